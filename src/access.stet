@@ -58,3 +58,13 @@ pub Materials is row_ids.Table {
 }
 
 pub fn materials() -> sql.Rows<Materials> { Materials.rows().read_only() }
+
+pub fn materials_to_change(_: Staff<Text>) -> sql.Writable<Materials, sql.Everyone> {
+  Materials.rows()
+}
+
+pub type Yard {}
+Yard is tables.Shared { name = "yard" }
+
+pub fn yard() -> sql.Rows<Yard> { Yard.rows().read_only() }
+pub fn yard_to_change(_: Staff<Text>) -> sql.Writable<Yard, sql.Everyone> { Yard.rows() }

@@ -40,5 +40,19 @@ pub Migrations is db.Schema {
           ('coarse leftovers', 'coarse', 40, 45, 1)
         """,
     ),
+    db.step(
+      "create_yard",
+      """
+        create table yard (
+          id bigint primary key check (id = 1),
+          min_moisture_percent numeric(5, 2) not null,
+          max_moisture_percent numeric(5, 2) not null,
+          min_carbon_ratio bigint not null,
+          max_carbon_ratio bigint not null,
+          max_row_kg bigint not null,
+          capacity_kg bigint not null);
+        insert into yard values (1, 50, 60, 25, 35, 50000, 1000000)
+        """,
+    ),
   ]
 }

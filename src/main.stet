@@ -13,10 +13,12 @@ import ./access { Role }
 import ./accounts
 import ./database
 import ./materials
+import ./yard
 
 fn add_routes(edit router: http.Router<Text>) {
   accounts.add_routes(edit router)
   materials.add_routes(edit router)
+  yard.add_routes(edit router)
   router.health("/healthz", () => true)
 }
 

@@ -1,8 +1,9 @@
+import keys
 import server/scenarios { anonymous }
 import ./scene { hire, manager, test_keys, with_server }
 
 with scenarios
-with Keys, KeyChecks = test_keys()
+with Keys, keys.KeyChecks = test_keys()
 
 test "only the manager hands out tokens, and a new token ends the last one" {
   with_server(() => {

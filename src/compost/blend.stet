@@ -17,3 +17,18 @@ pub Analysis is Row
 pub type Kind = food | woody | coarse
 pub Kind is Json
 pub Kind is Row
+
+// Parts of carbon to one of nitrogen.
+pub type CarbonRatio = Int where 1 <= it <= 1_000
+
+pub data Ranges {
+  min_moisture_percent: Moisture,
+  max_moisture_percent: Moisture,
+  min_carbon_ratio: CarbonRatio,
+  max_carbon_ratio: CarbonRatio,
+}
+  where min_moisture_percent < max_moisture_percent and min_carbon_ratio < max_carbon_ratio,
+    "must have each minimum below its maximum"
+
+pub Ranges is Json
+pub Ranges is Row

@@ -1,0 +1,39 @@
+// The yard's own limits, which the manager sets.
+import json { Json }
+import sql { Row }
+import server/db { Tx }
+import server/http { SignedIn, Staff }
+import server/row
+import server/verbs { Verbs }
+import ./access
+import ./compost/blend { Ranges }
+import ./compost/weights { Portion }
+
+pub fn add_routes(edit router: http.Router<Text>) {
+  router.query("GET /yard", show_limits)
+  router.change("PATCH /yard", change_limits)
+}
+
+pub type Capacity = Int where 0 <= it <= 1_000_000_000
+
+// The capacity covers everything on the site, whether it's in stock or in a row.
+pub data Limits { ranges: Ranges, max_row_kg: Portion, capacity_kg: Capacity }
+pub Limits is Json
+pub Limits is Row
+
+data Stored is Row { id: Int, limits: Limits }
+
+fn stored(edit tx: Tx) -> Stored {
+  row.required(tx.one<Stored>("select * from {access.yard()}"))
+}
+
+pub fn limits(edit tx: Tx) -> Limits { stored(edit tx).limits }
+
+fn show_limits(_: SignedIn<Text>, edit tx: Tx) -> Limits { limits(edit tx) }
+
+fn change_limits(manager: Staff<Text>, edit tx: Tx, patch: http.Patch<Limits>) -> Limits {
+  before = stored(edit tx)
+  after = Stored { ..before, limits: patch.applied_to(before.limits) }
+  tx.save(access.yard_to_change(manager), before, after)
+  after.limits
+}
