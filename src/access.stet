@@ -1,5 +1,6 @@
 // Who is calling, and which tables they may change. All who work at the yard may read its records.
 
+import error
 import json { Json }
 import keys
 import sql { Row }
@@ -7,6 +8,7 @@ import server/auth
 import server/http { MaybeStaff, SignedIn, Staff }
 import server/row_ids { Id }
 import server/tables
+import server/verbs { NoDatabase }
 
 // ## Callers
 
@@ -34,6 +36,35 @@ pub fn sign_in(request: http.SignInRequest, admin_token: keys.Key) -> auth.SignI
     owner = Accounts.whole().find_by_token<TokenOwner>("token_hash", hash) else return :unknown
     :found("{owner.id}", Int(owner.role))
   })
+}
+
+// Anyone who works at the yard, with the account that the journal names.
+pub check Worker { pub readonly id: Int }
+
+// A manager may do either job.
+pub check Clerk { pub readonly worker: Worker }
+
+fn worker_of(by: SignedIn<Text>) -> Worker {
+  Worker { id: by.id.to_int() else panic("sign_in only gives an account's number") }
+}
+
+fn worker_as(by: SignedIn<Text>, role: Role) -> Worker {
+  claim fails == (by.role != Int(role) and by.role != Int(Role.manager))
+
+  if by.role != Int(role) and by.role != Int(Role.manager) { fail error.forbidden() }
+  worker_of(by)
+}
+
+pub Worker is verbs.Caller<Text> {
+  checks = []
+  fn admit(take by: SignedIn<Text>, _given: (), edit _tx: NoDatabase) -> Worker { worker_of(by) }
+}
+
+pub Clerk is verbs.Caller<Text> {
+  checks = ["clerk"]
+  fn admit(take by: SignedIn<Text>, _given: (), edit _tx: NoDatabase) -> Clerk {
+    Clerk { worker: worker_as(by, :clerk) }
+  }
 }
 
 // ## Tables
@@ -68,3 +99,20 @@ Yard is tables.Shared { name = "yard" }
 
 pub fn yard() -> sql.Rows<Yard> { Yard.rows().read_only() }
 pub fn yard_to_change(_: Staff<Text>) -> sql.Writable<Yard, sql.Everyone> { Yard.rows() }
+
+pub type Lots {}
+Lots is tables.Shared { name = "lot" }
+
+pub Lots is row_ids.Table {
+  Key = Int
+  fn column() -> row_ids.Column { Lots.whole().ids_in("id") }
+}
+
+pub fn lots() -> sql.Rows<Lots> { Lots.rows().read_only() }
+pub fn lots_to_change(_: Worker) -> sql.Writable<Lots, sql.Everyone> { Lots.rows() }
+
+pub type Journal {}
+Journal is tables.Shared { name = "entry" }
+
+pub fn journal() -> sql.Rows<Journal> { Journal.rows().read_only() }
+pub fn journal_to_change(_: Worker) -> sql.Writable<Journal, sql.Everyone> { Journal.rows() }

@@ -1,5 +1,6 @@
 // The tables. `stet test` checks every statement in the program against them.
 import server/db
+import server/db_rules
 import server/idempotency_sql
 
 pub type Migrations {}
@@ -54,5 +55,39 @@ pub Migrations is db.Schema {
         insert into yard values (1, 50, 60, 25, 35, 50000, 1000000)
         """,
     ),
+    db.step(
+      "create_lot",
+      """
+        create table lot (
+          id bigserial primary key,
+          material_id bigint not null references material,
+          kind text not null,
+          supplier text,
+          arrived_kg bigint not null,
+          kg bigint not null check (kg >= 0),
+          rejected_kg bigint not null check (rejected_kg >= 0),
+          moisture_percent numeric(5, 2) not null,
+          carbon_percent numeric(5, 2) not null,
+          nitrogen_percent numeric(5, 2) not null,
+          arrived_at timestamptz not null default now(),
+          constraint lot_adds_up check (arrived_kg = kg + rejected_kg));
+        create index lot_on_hand on lot (id) where kg > 0
+        """,
+    ),
+    db.step(
+      "create_entry",
+      """
+        create table entry (
+          id bigserial primary key,
+          at timestamptz not null default now(),
+          account_id bigint not null references account,
+          action text not null,
+          lot_id bigint references lot,
+          kg bigint,
+          note text);
+        create index entry_by_lot on entry (lot_id, id)
+        """,
+    ),
+    db_rules.on_update("entry_is_final", "entry", "false"),
   ]
 }

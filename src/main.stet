@@ -12,6 +12,8 @@ import server/http
 import ./access { Role }
 import ./accounts
 import ./database
+import ./journal
+import ./lots
 import ./materials
 import ./yard
 
@@ -19,6 +21,8 @@ fn add_routes(edit router: http.Router<Text>) {
   accounts.add_routes(edit router)
   materials.add_routes(edit router)
   yard.add_routes(edit router)
+  lots.add_routes(edit router)
+  journal.add_routes(edit router)
   router.health("/healthz", () => true)
 }
 

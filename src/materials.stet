@@ -21,6 +21,10 @@ pub data Material { id: Id<Materials>, name: Text, kind: Kind, analysis: Analysi
 pub Material is Json
 pub Material is Row
 
+pub fn find(edit tx: Tx, id: Int) -> Material {
+  error.found(tx.find<Material>(access.materials(), id))
+}
+
 fn list_materials(_: SignedIn<Text>, paging: owned.Wanted<100>) -> Page<Material> {
   db.page<Material>(access.materials(), "id", paging.page())
 }
@@ -45,10 +49,10 @@ data Editable is Json { analysis: Analysis }
 fn change_material(
   manager: Staff<Text>,
   edit tx: Tx,
-  id: Id<Materials>,
+  id: Int,
   patch: http.Patch<Editable>,
 ) -> Material {
-  before = error.found(tx.find<Material>(access.materials(), id))
+  before = find(edit tx, id)
   analysis = patch.applied_to(Editable { analysis: before.analysis }).analysis
   after = Material { ..copy before, analysis }
   tx.save(access.materials_to_change(manager), before, after)

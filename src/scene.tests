@@ -3,7 +3,7 @@
 import json
 import keys { FakeKeys }
 import server/db { Schema }
-import server/scenarios { TestClient, as_user }
+import server/scenarios { Reply, TestClient, as_user }
 import server/test_db
 import ./database
 import ./main
@@ -27,4 +27,31 @@ pub fn hire(name: Str, role: Str) -> TestClient {
   body = json.object().put("name", name).put("role", role).finish()
   id = manager().post("/accounts", body).int_at("id")
   with_token(name, manager().post("/accounts/{id}/token", "").text_at("token"))
+}
+
+// The materials that a new yard has.
+pub const scraps = 1
+pub const chips = 2
+pub const leaves = 3
+
+pub fn load_of(material_id: Int, kg: Int) -> Text {
+  json.object()
+    .put("supplier", "Rose Hall")
+    .put("material_id", material_id)
+    .put("gross_kg", kg + 3_000)
+    .put("tare_kg", 3_000)
+    .finish()
+}
+
+// Returns the lot's id.
+pub fn deliver(material_id: Int, kg: Int) -> Int {
+  manager().post("/loads", load_of(material_id, kg)).int_at("id")
+}
+
+pub fn rejection_of(kg: Int) -> Text { json.object().put("kg", kg).put("reason", "glass").finish() }
+
+// Returns the code of a 409.
+pub fn refusal(reply: Reply) -> Text {
+  expect reply.status() == 409
+  reply.text_at("code")
 }

@@ -1,0 +1,8 @@
+// Why the yard's rules refuse something. A client is sent the name as a code, and the message.
+import error
+
+pub table Refusal | message: Literal {
+  not_on_hand     | "That's more than is on hand."
+}
+
+pub fn Refusal.error(self) -> error.Error { error.conflict("{@message}", code: "{self}") }

@@ -1,0 +1,34 @@
+// The account of one lot: a load that came in, waiting to be mixed.
+import json { Json }
+import sql { Row }
+import ./refusals { Refusal }
+import ./weights { Kg }
+
+pub type Stock {
+  pub readonly arrived_kg: Kg,
+  pub readonly kg: Kg,
+  pub readonly rejected_kg: Kg = 0,
+}
+  claim @arrived_kg == @kg + @rejected_kg
+
+pub Stock is Json
+pub Stock is Row
+
+pub fn Stock.new(kg: Kg) -> Stock {
+  claim result.arrived_kg == kg and result.kg == kg
+
+  Stock { arrived_kg: kg, kg }
+}
+
+pub fn Stock.reject(edit self, kg: Kg) {
+  claim fails == (kg > old @kg)
+  claim if succeeds {
+    @kg == old @kg - kg and @rejected_kg == old @rejected_kg + kg
+  }
+
+  claim @arrived_kg == old @arrived_kg
+
+  if kg > @kg { fail Refusal.not_on_hand }
+  @kg -= kg
+  @rejected_kg += kg
+}

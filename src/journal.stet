@@ -1,0 +1,36 @@
+// Who did what, and when. An entry is saved with the change that it describes, and never edited.
+import format { Flat }
+import json { Json }
+import sql { Row }
+import server/db { Page, Tx }
+import server/http { SignedIn }
+import server/owned
+import server/verbs { Verbs }
+import ./access { Worker }
+
+pub fn add_routes(edit router: http.Router<Text>) { router.read("GET /journal", list_entries) }
+
+pub type Action = received | rejected
+pub Action is Json
+pub Action is Row
+
+pub type Reason = Text where 1 <= it.char_count() <= 500
+
+pub data Entry { action: Action, lot_id: Int? = none, kg: Int? = none, note: Text? = none }
+pub Entry is Json
+pub Entry is Row
+
+data Signed is Row { account_id: Int, entry: Entry }
+
+pub fn add(edit tx: Tx, worker: Worker, take entry: Entry) {
+  tx.insert(access.journal_to_change(worker), Signed { account_id: worker.id, entry })
+}
+
+data Saved is Json, Row { id: Int, at: Moment, account_id: Int, entry: Flat<Entry> }
+data Filter is http.Query { lot_id: Int? = none }
+
+fn list_entries(_: SignedIn<Text>, filter: Filter, paging: owned.Wanted<100>) -> Page<Saved> {
+  var entries = access.journal()
+  if filter.lot_id is some(id) { entries = entries.where("lot_id = {id}") }
+  db.page<Saved>(entries, "id", paging.page())
+}

@@ -1,0 +1,115 @@
+// The gate, and the stock behind it. Each load is kept as a lot until it has all been used.
+import error
+import format { Flat }
+import json { Json }
+import sql { Row }
+import server/db { Page, Tx }
+import server/http { Created, SignedIn }
+import server/owned
+import server/row
+import server/row_ids { Id }
+import server/verbs { Verbs }
+import ./access { Clerk, Lots, Worker }
+import ./accounts { Name }
+import ./compost/blend { Analysis, Kind, Moisture }
+import ./compost/refusals { Refusal }
+import ./compost/stock { Stock }
+import ./compost/weights { Portion, Weight }
+import ./journal { Entry, Reason }
+import ./materials { Material }
+
+pub fn add_routes(edit router: http.Router<Text>) {
+  router.change("POST /loads", weigh_load)
+  router.read("GET /lots", list_lots)
+  router.query("GET /lots/:id", show_lot)
+  router.change("POST /lots/:id/rejections", reject)
+}
+
+pub data Lot {
+  id: Id<Lots>,
+  material_id: Int,
+  kind: Kind,
+  supplier: Text?,
+  stock: Flat<Stock>,
+  analysis: Analysis,
+  arrived_at: Moment,
+}
+
+pub Lot is Json
+pub Lot is Row
+
+pub fn find(edit tx: Tx, id: Int) -> Lot { error.found(tx.find<Lot>(access.lots(), id)) }
+
+fn add(edit tx: Tx, worker: Worker, material: Material, supplier: Str?, stock: Stock) -> Lot {
+  Analysis { moisture_percent, carbon_percent, nitrogen_percent } = material.analysis
+  row.required(tx.execute_one<Lot>("""
+    insert into {access.lots_to_change(worker)} (
+      material_id, kind, supplier, arrived_kg, kg, rejected_kg,
+      moisture_percent, carbon_percent, nitrogen_percent)
+    values (
+      {material.id}, {material.kind}, {supplier}, {stock.arrived_kg}, {stock.kg},
+      {stock.rejected_kg}, {moisture_percent}, {carbon_percent}, {nitrogen_percent})
+    returning *
+    """))
+}
+
+// Applies a change to a lot's account, and saves it.
+pub fn update(edit tx: Tx, worker: Worker, id: Int, change: fn(edit Stock) fails Refusal) -> Lot {
+  before = find(edit tx, id)
+  var stock = before.stock.value
+  change(edit stock) catch refusal { fail refusal.error() }
+  after = Lot { ..copy before, stock: Flat(stock) }
+  tx.save(access.lots_to_change(worker), before, after)
+  after
+}
+
+// The gross weight is the full truck's, and the tare is the empty one's. The moisture is only given
+// if it was measured.
+data NewLoad is Json {
+  supplier: Name,
+  material_id: Int,
+  gross_kg: Portion,
+  tare_kg: Weight,
+  rejected_kg: Weight = 0,
+  moisture_percent: Moisture? = none,
+}
+
+fn weigh_load(clerk: Clerk, edit tx: Tx, load: NewLoad) -> Created<Lot> {
+  error.check(load.gross_kg > load.tare_kg, "The gross weight has to be more than the tare.")
+  var stock = Stock(load.gross_kg - load.tare_kg)
+  stock.reject(load.rejected_kg) catch _ { fail error.bad_request("More is rejected than came.") }
+
+  var material = materials.find(edit tx, load.material_id)
+  error.check(material.kind != :coarse, "Coarse leftovers only come from screening.")
+  if load.moisture_percent is some(measured) { material.analysis.moisture_percent = measured }
+
+  lot = add(edit tx, clerk.worker, material, load.supplier, stock)
+  lot_id = lot.id.value
+  journal.add(edit tx, clerk.worker, Entry { action: :received, lot_id, kg: stock.arrived_kg })
+  if load.rejected_kg > 0 {
+    journal.add(edit tx, clerk.worker, Entry { action: :rejected, lot_id, kg: load.rejected_kg })
+  }
+
+  Created(lot)
+}
+
+data Filter is http.Query { kind: Kind? = none, include_empty: Bool = false }
+
+fn list_lots(_: SignedIn<Text>, filter: Filter, paging: owned.Wanted<100>) -> Page<Lot> {
+  var lots = access.lots()
+  if not filter.include_empty { lots = lots.where("kg > 0") }
+  if filter.kind is some(kind) { lots = lots.where("kind = {kind}") }
+  db.page<Lot>(lots, "id", paging.page())
+}
+
+fn show_lot(_: SignedIn<Text>, edit tx: Tx, id: Int) -> Lot { find(edit tx, id) }
+
+pub data Rejection { kg: Portion, reason: Reason }
+pub Rejection is Json
+
+fn reject(worker: Worker, edit tx: Tx, id: Int, rejection: Rejection) -> Lot {
+  Rejection { kg, reason } = rejection
+  lot = update(edit tx, worker, id, stock => stock.reject(kg))
+  journal.add(edit tx, worker, Entry { action: :rejected, lot_id: id, kg, note: reason })
+  lot
+}
