@@ -17,11 +17,13 @@ import ./compost/stock { Stock }
 import ./compost/weights { Portion, Weight }
 import ./journal { Entry, Reason }
 import ./materials { Material }
+import ./yard
 
 pub fn add_routes(edit router: http.Router<Text>) {
   router.change("POST /loads", weigh_load)
   router.read("GET /lots", list_lots)
   router.query("GET /lots/:id", show_lot)
+  router.query("GET /lots/:id/needs", show_needs)
   router.change("POST /lots/:id/rejections", reject)
 }
 
@@ -103,6 +105,27 @@ fn list_lots(_: SignedIn<Text>, filter: Filter, paging: owned.Wanted<100>) -> Pa
 }
 
 fn show_lot(_: SignedIn<Text>, edit tx: Tx, id: Int) -> Lot { find(edit tx, id) }
+
+// `kg` is null if no weight of this material would do by itself.
+data Need { material_id: Int, name: Text, kg: Int? }
+Need is Json { writes_null = true }
+data Needs is Json { lot_id: Int, kg: Int, any_one_of: List<Need> }
+
+// This doesn't depend on what's on hand, so it also says what to order.
+fn show_needs(_: SignedIn<Text>, edit tx: Tx, id: Int) -> Needs {
+  lot = find(edit tx, id)
+  if lot.kind != :food { fail Refusal.not_food.error() }
+  ranges = yard.limits(edit tx).ranges
+  kg = lot.stock.value.kg
+  dry = tx.all<Material>("select * from {access.materials()} where kind <> 'food' order by id")
+  any_one_of = dry.map(material => Need {
+    material_id: material.id.value,
+    name: material.name,
+    kg: ranges.kg_needed(lot.analysis, kg, material.analysis),
+  })
+
+  Needs { lot_id: id, kg, any_one_of }
+}
 
 pub data Rejection { kg: Portion, reason: Reason }
 pub Rejection is Json

@@ -66,3 +66,18 @@ test "a retry doesn't count a load twice, even if a reply is lost" {
     expect clerk.get("/lots").int_at("items.size") == 1
   })
 }
+
+// A tonne of scraps has 750 kg of water. With 500 kg of chips, that's 900 in 1,500, or 60%.
+test "a wet load is told how much of each dry material it needs" {
+  with_server(() => {
+    id = deliver(scraps, 1_000)
+    needs = manager().get("/lots/{id}/needs")
+    expect [0, 1, 2].map(at => needs.int_at("any_one_of.{at}.kg")) == [500, 600, 750]
+
+    // That many chips make a ratio of 31.9.
+    _ = manager().patch("/yard", `{"ranges":{"max_carbon_ratio":31}}`)
+    expect manager().get("/lots/{id}/needs").json_at("any_one_of.0")
+      == `{"material_id":2,"name":"wood chips","kg":null}`
+    expect refusal(manager().get("/lots/{deliver(chips, 10)}/needs")) == "not_food"
+  })
+}

@@ -1,6 +1,7 @@
-// What materials are made of.
+// What materials are made of, and whether a mix of them is within the yard's ranges.
 import json { Json }
 import sql { Row }
+import ./weights { Weight }
 
 pub type Percent = Decimal(2)
 
@@ -32,3 +33,95 @@ pub data Ranges {
 
 pub Ranges is Json
 pub Ranges is Row
+
+// ## The rule
+// A Percent's units are hundredths of a percent, so the whole is 10,000.
+
+spec fn water_in(a: Analysis) -> Int { a.moisture_percent.units }
+spec fn carbon_in(a: Analysis) -> Int { (10_000 - water_in(a)) * a.carbon_percent.units }
+spec fn nitrogen_in(a: Analysis) -> Int { (10_000 - water_in(a)) * a.nitrogen_percent.units }
+
+// Says that water / kg and carbon / nitrogen are in their ranges, with nothing rounded.
+spec fn totals_fit(ranges: Ranges, kg: Int, water: Int, carbon: Int, nitrogen: Int) -> Bool {
+  ranges.min_moisture_percent.units * kg <= water <= ranges.max_moisture_percent.units * kg
+    and ranges.min_carbon_ratio * nitrogen <= carbon <= ranges.max_carbon_ratio * nitrogen
+}
+
+spec fn pair_fits(ranges: Ranges, wet: Analysis, wet_kg: Int, dry: Analysis, dry_kg: Int) -> Bool {
+  totals_fit(
+    ranges,
+    wet_kg + dry_kg,
+    wet_kg * water_in(wet) + dry_kg * water_in(dry),
+    wet_kg * carbon_in(wet) + dry_kg * carbon_in(dry),
+    wet_kg * nitrogen_in(wet) + dry_kg * nitrogen_in(dry),
+  )
+}
+
+// ## What a load needs
+
+fn Analysis.water(self) -> Int { @moisture_percent.units }
+fn Analysis.carbon(self) -> Int { (10_000 - @water()) * @carbon_percent.units }
+fn Analysis.nitrogen(self) -> Int { (10_000 - @water()) * @nitrogen_percent.units }
+
+// Returns how far a kilogram of the material is inside each of the four limits. A mix is in range
+// when, for every limit, its parts' margins add up to zero or more.
+pub fn Ranges.margins(self, material: Analysis) -> [Int; 4] {
+  [
+    material.water() - @min_moisture_percent.units,
+    @max_moisture_percent.units - material.water(),
+    material.carbon() - @min_carbon_ratio * material.nitrogen(),
+    @max_carbon_ratio * material.nitrogen() - material.carbon(),
+  ]
+}
+
+// Returns the least weight of a dry material that brings a wet load into range, or none if no
+// weight of it would.
+pub fn Ranges.kg_needed(self, wet: Analysis, wet_kg: Weight, dry: Analysis) -> Int? {
+  claim if result is some(kg) { kg >= 0 and pair_fits(self, wet, wet_kg, dry, kg) }
+  claim every other: Int {
+    if other >= 0 and pair_fits(self, wet, wet_kg, dry, other) {
+      result is some(kg) and kg <= other
+    }
+  }
+
+  (of_wet, of_dry) = (@margins(wet), @margins(dry))
+  prove every other: Int {
+    pair_fits(self, wet, wet_kg, dry, other) == balances(of_wet, wet_kg, of_dry, other)
+  }
+
+  least_to_balance(of_wet, wet_kg, of_dry)
+}
+
+spec fn balances(of_wet: [Int; 4], wet_kg: Int, of_dry: [Int; 4], dry_kg: Int) -> Bool {
+  every limit in 0..4 { wet_kg * of_wet[limit] + dry_kg * of_dry[limit] >= 0 }
+}
+
+fn least_to_balance(of_wet: [Int; 4], wet_kg: Weight, of_dry: [Int; 4]) -> Int? {
+  claim if result is some(kg) { kg >= 0 and balances(of_wet, wet_kg, of_dry, kg) }
+  claim every other: Int {
+    if other >= 0 and balances(of_wet, wet_kg, of_dry, other) { result is some(kg) and kg <= other }
+  }
+
+  var kg = 0
+  for limit in 0..4 {
+    invariant kg >= 0
+    invariant every other: Int {
+      if other >= 0 and balances(of_wet, wet_kg, of_dry, other) { kg <= other }
+    }
+
+    invariant every done in 0..limit {
+      if of_dry[done] > 0 { wet_kg * of_wet[done] + kg * of_dry[done] >= 0 }
+    }
+
+    if of_dry[limit] > 0 {
+      kg = max(kg, (-wet_kg * of_wet[limit]).ceil_div(of_dry[limit]))
+    }
+  }
+
+  // Any less would break a limit that the dry material helps with. More can't mend the others.
+  for limit in 0..4 {
+    if i128(wet_kg) * of_wet[limit] + i128(kg) * of_dry[limit] < 0 { return none }
+  }
+
+  kg
+}

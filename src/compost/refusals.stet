@@ -3,6 +3,7 @@ import error
 
 pub table Refusal | message: Literal {
   not_on_hand     | "That's more than is on hand."
+  not_food        | "That lot isn't food waste."
 }
 
 pub fn Refusal.error(self) -> error.Error { error.conflict("{@message}", code: "{self}") }

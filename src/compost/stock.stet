@@ -2,25 +2,25 @@
 import json { Json }
 import sql { Row }
 import ./refusals { Refusal }
-import ./weights { Kg }
+import ./weights { Weight }
 
 pub type Stock {
-  pub readonly arrived_kg: Kg,
-  pub readonly kg: Kg,
-  pub readonly rejected_kg: Kg = 0,
+  pub readonly arrived_kg: Weight,
+  pub readonly kg: Weight,
+  pub readonly rejected_kg: Weight = 0,
 }
   claim @arrived_kg == @kg + @rejected_kg
 
 pub Stock is Json
 pub Stock is Row
 
-pub fn Stock.new(kg: Kg) -> Stock {
+pub fn Stock.new(kg: Weight) -> Stock {
   claim result.arrived_kg == kg and result.kg == kg
 
   Stock { arrived_kg: kg, kg }
 }
 
-pub fn Stock.reject(edit self, kg: Kg) {
+pub fn Stock.reject(edit self, kg: Weight) {
   claim fails == (kg > old @kg)
   claim if succeeds {
     @kg == old @kg - kg and @rejected_kg == old @rejected_kg + kg
