@@ -1,0 +1,98 @@
+// How far a row is on its way to compost. It has to be hot on enough days, and turned on enough
+// days, to kill what was in the waste. Then it cures.
+import sql { Row }
+import time
+
+pub type Day = time.DayNumber
+pub type Celsius = Decimal(1)
+
+pub fn today() -> Day { time.date(Clock.now()).day_number() }
+
+const hot: Celsius = 55
+const hot_days_needed = 15
+const turns_needed = 5
+const curing_days = 30
+
+type HotDays = Int where 0 <= it <= hot_days_needed
+type Turns = Int where 0 <= it <= turns_needed
+
+// Each count has the first day on which it can go up again. Once it's full, that day stays as it
+// is.
+pub type Progress {
+  pub readonly started_on: Day,
+  pub readonly hot_days: HotDays,
+  next_hot_on: Day,
+  pub readonly turns: Turns,
+  next_turn_on: Day,
+}
+  claim @next_hot_on > @started_on + @hot_days
+
+pub Progress is Row
+
+// Nothing counts on the first day, since any heat then is from before the waste was added.
+pub fn Progress.new(today: Day) -> Progress {
+  claim result.started_on == today and result.hot_days == 0 and result.turns == 0
+
+  tomorrow = today + 1
+  Progress {
+    started_on: today,
+    hot_days: 0,
+    next_hot_on: tomorrow,
+    turns: 0,
+    next_turn_on: tomorrow,
+  }
+}
+
+pub fn Progress.record_temperature(edit self, celsius: Celsius, today: Day) {
+  if celsius < hot or today < @next_hot_on or @hot_days == hot_days_needed { return }
+  @hot_days += 1
+  @next_hot_on = today + 1
+}
+
+// Turning is to bring the outside into the heat, so it only counts once there has been some.
+pub fn Progress.record_turn(edit self, today: Day) {
+  if @hot_days == 0 or today < @next_turn_on or @turns == turns_needed { return }
+  @turns += 1
+  @next_turn_on = today + 1
+}
+
+pub fn Progress.is_curing(self) -> Bool { @hot_days == hot_days_needed and @turns == turns_needed }
+
+// Returns the day on which a count was filled, or else the earliest on which it can be.
+fn filled_on(missing: Int, next_on: Day, today: Day) -> Int {
+  if missing == 0 { next_on - 1 } else { max(today, next_on) + missing - 1 }
+}
+
+// Until the row is curing, this supposes that no day will be missed.
+pub fn Progress.ready_on(self, today: Day) -> Int {
+  heated_on = filled_on(hot_days_needed - @hot_days, @next_hot_on, today)
+  turned_on = filled_on(turns_needed - @turns, @next_turn_on, today)
+  max(heated_on, turned_on) + curing_days
+}
+
+pub fn Progress.is_ready(self, today: Day) -> Bool {
+  claim if result {
+    @hot_days == 15 and @turns == 5 and today >= @started_on + 45
+  }
+
+  @ready_on(today) <= today
+}
+
+// One row may be behind in heat and the other in turns, so each count is taken by itself. The count
+// that's ahead is wound back to the other, by a day for each that it loses.
+pub fn least_mature(a: Progress, b: Progress) -> Progress {
+  claim result.hot_days == min(a.hot_days, b.hot_days) and result.turns == min(a.turns, b.turns)
+  claim result.started_on == max(a.started_on, b.started_on)
+  claim every day: Day {
+    result.ready_on(day) == max(a.ready_on(day), b.ready_on(day))
+  }
+
+  (hot_days, turns) = (min(a.hot_days, b.hot_days), min(a.turns, b.turns))
+  Progress {
+    started_on: max(a.started_on, b.started_on),
+    hot_days,
+    next_hot_on: max(a.next_hot_on - a.hot_days, b.next_hot_on - b.hot_days) + hot_days,
+    turns,
+    next_turn_on: max(a.next_turn_on - a.turns, b.next_turn_on - b.turns) + turns,
+  }
+}
