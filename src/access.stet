@@ -43,6 +43,7 @@ pub check Worker { pub readonly id: Int }
 
 // A manager may do either job.
 pub check Clerk { pub readonly worker: Worker }
+pub check Hand { pub readonly worker: Worker }
 
 fn worker_of(by: SignedIn<Text>) -> Worker {
   Worker { id: by.id.to_int() else panic("sign_in only gives an account's number") }
@@ -64,6 +65,13 @@ pub Clerk is verbs.Caller<Text> {
   checks = ["clerk"]
   fn admit(take by: SignedIn<Text>, _given: (), edit _tx: NoDatabase) -> Clerk {
     Clerk { worker: worker_as(by, :clerk) }
+  }
+}
+
+pub Hand is verbs.Caller<Text> {
+  checks = ["hand"]
+  fn admit(take by: SignedIn<Text>, _given: (), edit _tx: NoDatabase) -> Hand {
+    Hand { worker: worker_as(by, :hand) }
   }
 }
 
@@ -110,6 +118,19 @@ pub Lots is row_ids.Table {
 
 pub fn lots() -> sql.Rows<Lots> { Lots.rows().read_only() }
 pub fn lots_to_change(_: Worker) -> sql.Writable<Lots, sql.Everyone> { Lots.rows() }
+
+pub type Windrows {}
+Windrows is tables.Shared { name = "windrow" }
+
+pub fn rows() -> sql.Rows<Windrows> { Windrows.rows().read_only() }
+pub fn rows_to_change(_: Worker) -> sql.Writable<Windrows, sql.Everyone> { Windrows.rows() }
+
+pub type Ingredients {}
+Ingredients is tables.Shared { name = "ingredient" }
+
+pub fn ingredients_to_change(_: Worker) -> sql.Writable<Ingredients, sql.Everyone> {
+  Ingredients.rows()
+}
 
 pub type Journal {}
 Journal is tables.Shared { name = "entry" }

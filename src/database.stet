@@ -65,14 +65,49 @@ pub Migrations is db.Schema {
           supplier text,
           arrived_kg bigint not null,
           kg bigint not null check (kg >= 0),
+          mixed_kg bigint not null default 0,
           rejected_kg bigint not null check (rejected_kg >= 0),
           moisture_percent numeric(5, 2) not null,
           carbon_percent numeric(5, 2) not null,
           nitrogen_percent numeric(5, 2) not null,
           arrived_at timestamptz not null default now(),
-          constraint lot_adds_up check (arrived_kg = kg + rejected_kg));
+          constraint lot_adds_up check (arrived_kg = kg + mixed_kg + rejected_kg));
         create index lot_on_hand on lot (id) where kg > 0
         """,
+    ),
+    // A day is kept as its number, counting from 1970-01-01.
+    db.step(
+      "create_windrow",
+      """
+        create table windrow (
+          id bigserial primary key,
+          started_on bigint not null,
+          hot_days bigint not null,
+          next_hot_on bigint not null,
+          turns bigint not null,
+          next_turn_on bigint not null,
+          mixed_kg bigint not null,
+          kg bigint not null check (kg >= 0),
+          constraint row_adds_up check (mixed_kg = kg));
+        create table ingredient (
+          id bigserial primary key,
+          row_id bigint not null references windrow,
+          lot_id bigint not null references lot,
+          kg bigint not null check (kg > 0));
+        create index ingredient_by_row on ingredient (row_id);
+        create index ingredient_by_lot on ingredient (lot_id)
+        """,
+    ),
+    // With the two tables' own sums, these make the whole yard's books balance.
+    db_rules.always(
+      "mixed_from_lot",
+      "lot",
+      "mixed_kg = (select coalesce(sum(kg), 0) from ingredient where lot_id = lot.id)",
+    ),
+    db_rules.always(
+      "mixed_into_row",
+      "windrow",
+      "mixed_kg = (select coalesce(sum(kg), 0) from ingredient where row_id = windrow.id)",
     ),
     db.step(
       "create_entry",
@@ -83,9 +118,11 @@ pub Migrations is db.Schema {
           account_id bigint not null references account,
           action text not null,
           lot_id bigint references lot,
+          row_id bigint references windrow,
           kg bigint,
           note text);
-        create index entry_by_lot on entry (lot_id, id)
+        create index entry_by_lot on entry (lot_id, id);
+        create index entry_by_row on entry (row_id, id)
         """,
     ),
     db_rules.on_update("entry_is_final", "entry", "false"),

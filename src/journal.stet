@@ -10,13 +10,20 @@ import ./access { Worker }
 
 pub fn add_routes(edit router: http.Router<Text>) { router.read("GET /journal", list_entries) }
 
-pub type Action = received | rejected
+pub type Action = received | rejected | mixed
 pub Action is Json
 pub Action is Row
 
 pub type Reason = Text where 1 <= it.char_count() <= 500
 
-pub data Entry { action: Action, lot_id: Int? = none, kg: Int? = none, note: Text? = none }
+pub data Entry {
+  action: Action,
+  lot_id: Int? = none,
+  row_id: Int? = none,
+  kg: Int? = none,
+  note: Text? = none,
+}
+
 pub Entry is Json
 pub Entry is Row
 
@@ -26,11 +33,17 @@ pub fn add(edit tx: Tx, worker: Worker, take entry: Entry) {
   tx.insert(access.journal_to_change(worker), Signed { account_id: worker.id, entry })
 }
 
+pub fn add_all(edit tx: Tx, worker: Worker, entries: [Entry]) {
+  signed = entries.map(entry => Signed { account_id: worker.id, entry })
+  _ = tx.insert_all(access.journal_to_change(worker), signed)
+}
+
 data Saved is Json, Row { id: Int, at: Moment, account_id: Int, entry: Flat<Entry> }
-data Filter is http.Query { lot_id: Int? = none }
+data Filter is http.Query { lot_id: Int? = none, row_id: Int? = none }
 
 fn list_entries(_: SignedIn<Text>, filter: Filter, paging: owned.Wanted<100>) -> Page<Saved> {
   var entries = access.journal()
   if filter.lot_id is some(id) { entries = entries.where("lot_id = {id}") }
+  if filter.row_id is some(id) { entries = entries.where("row_id = {id}") }
   db.page<Saved>(entries, "id", paging.page())
 }

@@ -15,6 +15,8 @@ import ./database
 import ./journal
 import ./lots
 import ./materials
+import ./mixes
+import ./rows
 import ./yard
 
 fn add_routes(edit router: http.Router<Text>) {
@@ -23,6 +25,8 @@ fn add_routes(edit router: http.Router<Text>) {
   yard.add_routes(edit router)
   lots.add_routes(edit router)
   journal.add_routes(edit router)
+  mixes.add_routes(edit router)
+  rows.add_routes(edit router)
   router.health("/healthz", () => true)
 }
 

@@ -55,3 +55,17 @@ pub fn refusal(reply: Reply) -> Text {
   expect reply.status() == 409
   reply.text_at("code")
 }
+
+data Ingredient is json.Json { lot_id: Int, kg: Int }
+data Mix is json.Json { row_id: Int?, ingredients: List<Ingredient> }
+
+// Each ingredient is a lot's id and a weight.
+pub fn mix(ingredients: [(Int, Int)], row_id: Int? = none) -> Reply {
+  listed = ingredients.map(((lot_id, kg)) => Ingredient { lot_id, kg })
+  manager().post("/mixes", json.encode(Mix { row_id, ingredients: listed }))
+}
+
+// Returns the id of a new row, of 1,000 kg of scraps and 500 kg of chips.
+pub fn build_row() -> Int {
+  mix([(deliver(scraps, 1_000), 1_000), (deliver(chips, 500), 500)]).int_at("row.id")
+}

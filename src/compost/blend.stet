@@ -1,7 +1,7 @@
 // What materials are made of, and whether a mix of them is within the yard's ranges.
 import json { Json }
 import sql { Row }
-import ./weights { Weight }
+import ./weights { Kg, Weight }
 
 pub type Percent = Decimal(2)
 
@@ -34,6 +34,8 @@ pub data Ranges {
 pub Ranges is Json
 pub Ranges is Row
 
+pub data Part { analysis: Analysis, kg: Kg }
+
 // ## The rule
 // A Percent's units are hundredths of a percent, so the whole is 10,000.
 
@@ -47,6 +49,16 @@ spec fn totals_fit(ranges: Ranges, kg: Int, water: Int, carbon: Int, nitrogen: I
     and ranges.min_carbon_ratio * nitrogen <= carbon <= ranges.max_carbon_ratio * nitrogen
 }
 
+pub spec fn mix_fits(ranges: Ranges, parts: [Part]) -> Bool {
+  totals_fit(
+    ranges,
+    parts.sum(part => part.kg),
+    parts.sum(part => part.kg * water_in(part.analysis)),
+    parts.sum(part => part.kg * carbon_in(part.analysis)),
+    parts.sum(part => part.kg * nitrogen_in(part.analysis)),
+  )
+}
+
 spec fn pair_fits(ranges: Ranges, wet: Analysis, wet_kg: Int, dry: Analysis, dry_kg: Int) -> Bool {
   totals_fit(
     ranges,
@@ -57,11 +69,52 @@ spec fn pair_fits(ranges: Ranges, wet: Analysis, wet_kg: Int, dry: Analysis, dry
   )
 }
 
-// ## What a load needs
+// ## Judging a mix
 
 fn Analysis.water(self) -> Int { @moisture_percent.units }
 fn Analysis.carbon(self) -> Int { (10_000 - @water()) * @carbon_percent.units }
 fn Analysis.nitrogen(self) -> Int { (10_000 - @water()) * @nitrogen_percent.units }
+
+data Totals { kg: i128, water: i128, carbon: i128, nitrogen: i128 }
+
+fn totals_of(parts: [Part]) -> Totals {
+  Totals {
+    kg: parts.sum(part => i128(part.kg)),
+    water: parts.sum(part => i128(part.kg) * part.analysis.water()),
+    carbon: parts.sum(part => i128(part.kg) * part.analysis.carbon()),
+    nitrogen: parts.sum(part => i128(part.kg) * part.analysis.nitrogen()),
+  }
+}
+
+pub fn Ranges.allow(self, parts: [Part]) -> Bool {
+  claim result == mix_fits(self, parts)
+
+  Totals { kg, water, carbon, nitrogen } = totals_of(parts)
+  kg * @min_moisture_percent.units <= water <= kg * @max_moisture_percent.units
+    and nitrogen * @min_carbon_ratio <= carbon <= nitrogen * @max_carbon_ratio
+}
+
+pub type Ratio = Decimal(2)
+
+// The figures are rounded for people to read, but `is_in_range` is exact.
+pub data Summary { kg: Int, moisture_percent: Percent, carbon_ratio: Ratio, is_in_range: Bool }
+pub Summary is Json
+
+fn nearest(amount: i128, per: i128) -> Int { Int((2 * amount + per) / (2 * per)) }
+
+pub fn Ranges.summarize(self, parts: [Part]) -> Summary {
+  require parts.any(part => part.kg > 0)
+
+  totals = totals_of(parts)
+  Summary {
+    kg: Int(totals.kg),
+    moisture_percent: Percent.units(nearest(totals.water, totals.kg)),
+    carbon_ratio: Ratio.units(nearest(100 * totals.carbon, totals.nitrogen)),
+    is_in_range: @allow(parts),
+  }
+}
+
+// ## What a load needs
 
 // Returns how far a kilogram of the material is inside each of the four limits. A mix is in range
 // when, for every limit, its parts' margins add up to zero or more.

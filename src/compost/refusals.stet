@@ -4,6 +4,7 @@ import error
 pub table Refusal | message: Literal {
   not_on_hand     | "That's more than is on hand."
   not_food        | "That lot isn't food waste."
+  row_too_large   | "The row would be heavier than the yard allows."
 }
 
 pub fn Refusal.error(self) -> error.Error { error.conflict("{@message}", code: "{self}") }

@@ -7,9 +7,10 @@ import ./weights { Weight }
 pub type Stock {
   pub readonly arrived_kg: Weight,
   pub readonly kg: Weight,
+  pub readonly mixed_kg: Weight = 0,
   pub readonly rejected_kg: Weight = 0,
 }
-  claim @arrived_kg == @kg + @rejected_kg
+  claim @arrived_kg == @kg + @mixed_kg + @rejected_kg
 
 pub Stock is Json
 pub Stock is Row
@@ -18,6 +19,16 @@ pub fn Stock.new(kg: Weight) -> Stock {
   claim result.arrived_kg == kg and result.kg == kg
 
   Stock { arrived_kg: kg, kg }
+}
+
+pub fn Stock.mix(edit self, kg: Weight) {
+  claim fails == (kg > old @kg)
+  claim if succeeds { @kg == old @kg - kg and @mixed_kg == old @mixed_kg + kg }
+  claim @arrived_kg == old @arrived_kg
+
+  if kg > @kg { fail Refusal.not_on_hand }
+  @kg -= kg
+  @mixed_kg += kg
 }
 
 pub fn Stock.reject(edit self, kg: Weight) {
