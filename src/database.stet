@@ -88,7 +88,9 @@ pub Migrations is db.Schema {
           next_turn_on bigint not null,
           mixed_kg bigint not null,
           kg bigint not null check (kg >= 0),
-          constraint row_adds_up check (mixed_kg = kg));
+          lost_kg bigint not null check (lost_kg >= 0),
+          rejected_kg bigint not null check (rejected_kg >= 0),
+          constraint row_adds_up check (mixed_kg = kg + lost_kg + rejected_kg));
         create table ingredient (
           id bigserial primary key,
           row_id bigint not null references windrow,
@@ -120,6 +122,7 @@ pub Migrations is db.Schema {
           lot_id bigint references lot,
           row_id bigint references windrow,
           kg bigint,
+          celsius numeric(4, 1),
           note text);
         create index entry_by_lot on entry (lot_id, id);
         create index entry_by_row on entry (row_id, id)

@@ -7,10 +7,11 @@ import server/http { SignedIn }
 import server/owned
 import server/verbs { Verbs }
 import ./access { Worker }
+import ./compost/progress { Celsius }
 
 pub fn add_routes(edit router: http.Router<Text>) { router.read("GET /journal", list_entries) }
 
-pub type Action = received | rejected | mixed
+pub type Action = received | rejected | mixed | turned | probed | weighed
 pub Action is Json
 pub Action is Row
 
@@ -21,6 +22,7 @@ pub data Entry {
   lot_id: Int? = none,
   row_id: Int? = none,
   kg: Int? = none,
+  celsius: Celsius? = none,
   note: Text? = none,
 }
 

@@ -16,6 +16,7 @@ import ./journal
 import ./lots
 import ./materials
 import ./mixes
+import ./reports
 import ./rows
 import ./yard
 
@@ -27,6 +28,7 @@ fn add_routes(edit router: http.Router<Text>) {
   journal.add_routes(edit router)
   mixes.add_routes(edit router)
   rows.add_routes(edit router)
+  reports.add_routes(edit router)
   router.health("/healthz", () => true)
 }
 

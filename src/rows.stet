@@ -8,14 +8,21 @@ import server/http { SignedIn }
 import server/owned
 import server/row
 import server/verbs { Verbs }
-import ./access { Worker }
-import ./compost/progress { Day }
+import ./access { Hand, Worker }
+import ./compost/progress { Celsius, Day }
 import ./compost/refusals { Refusal }
+import ./compost/weights { Portion }
 import ./compost/windrow { Stage, Windrow }
+import ./journal { Entry }
+import ./lots { Rejection }
 
 pub fn add_routes(edit router: http.Router<Text>) {
   router.read("GET /rows", list_rows)
   router.query("GET /rows/:id", show_row)
+  router.change("POST /rows/:id/temperatures", record_temperature)
+  router.change("POST /rows/:id/turns", record_turn)
+  router.change("POST /rows/:id/weighings", record_weight)
+  router.change("POST /rows/:id/rejections", reject)
 }
 
 pub data Stored { id: Int, row: Windrow }
@@ -30,6 +37,8 @@ pub data View {
   ready_on: Date,
   mixed_kg: Int,
   kg: Int,
+  lost_kg: Int,
+  rejected_kg: Int,
 }
 
 pub View is Json
@@ -44,6 +53,8 @@ pub fn Stored.view(self, today: Day) -> View {
     ready_on: Date.from_day_number(@row.progress.ready_on(today)),
     mixed_kg: @row.mixed_kg,
     kg: @row.kg,
+    lost_kg: @row.lost_kg,
+    rejected_kg: @row.rejected_kg,
   }
 }
 
@@ -70,12 +81,58 @@ pub fn update(
   after
 }
 
-fn list_rows(_: SignedIn<Text>, paging: owned.Wanted<100>) -> Page<View> {
-  page = db.page<Stored>(access.rows(), "id", paging.page())
+data Filter is http.Query { include_empty: Bool = false }
+
+fn list_rows(_: SignedIn<Text>, filter: Filter, paging: owned.Wanted<100>) -> Page<View> {
+  var rows = access.rows()
+  if not filter.include_empty { rows = rows.where("kg > 0") }
+  page = db.page<Stored>(rows, "id", paging.page())
   today = progress.today()
   Page { items: page.items.map(stored => stored.view(today)), next: page.next }
 }
 
 fn show_row(_: SignedIn<Text>, edit tx: Tx, id: Int) -> View {
   find(edit tx, id).view(progress.today())
+}
+
+// Does one job on a row, and puts it in the journal.
+fn work_on(
+  edit tx: Tx,
+  worker: Worker,
+  id: Int,
+  entry: Entry,
+  job: fn(edit Windrow, Day) fails Refusal,
+) -> View {
+  today = progress.today()
+  after = update(edit tx, worker, id, row => job(edit row, today))
+  journal.add(edit tx, worker, Entry { ..entry, row_id: id })
+  after.view(today)
+}
+
+// This also catches most readings of a hot row that are in Fahrenheit.
+type Temperature = Celsius where -60 <= it <= 100
+data Reading is Json { celsius: Temperature }
+
+fn record_temperature(hand: Hand, edit tx: Tx, id: Int, reading: Reading) -> View {
+  entry = Entry { action: :probed, celsius: reading.celsius }
+  work_on(edit tx, hand.worker, id, entry, (row, today) => {
+    row.record_temperature(reading.celsius, today)
+  })
+}
+
+fn record_turn(hand: Hand, edit tx: Tx, id: Int) -> View {
+  entry = Entry { action: :turned }
+  work_on(edit tx, hand.worker, id, entry, (row, today) => row.record_turn(today))
+}
+
+data Weighing is Json { kg: Portion }
+
+fn record_weight(hand: Hand, edit tx: Tx, id: Int, weighing: Weighing) -> View {
+  entry = Entry { action: :weighed, kg: weighing.kg }
+  work_on(edit tx, hand.worker, id, entry, (row, _) => row.weigh(weighing.kg))
+}
+
+fn reject(hand: Hand, edit tx: Tx, id: Int, rejection: Rejection) -> View {
+  entry = Entry { action: :rejected, kg: rejection.kg, note: rejection.reason }
+  work_on(edit tx, hand.worker, id, entry, (row, _) => row.reject(rejection.kg))
 }

@@ -3,7 +3,7 @@
 import json
 import keys { FakeKeys }
 import server/db { Schema }
-import server/scenarios { Reply, TestClient, as_user }
+import server/scenarios { Reply, TestClient, as_user, day, kill, start, wait }
 import server/test_db
 import ./database
 import ./main
@@ -68,4 +68,34 @@ pub fn mix(ingredients: [(Int, Int)], row_id: Int? = none) -> Reply {
 // Returns the id of a new row, of 1,000 kg of scraps and 500 kg of chips.
 pub fn build_row() -> Int {
   mix([(deliver(scraps, 1_000), 1_000), (deliver(chips, 500), 500)]).int_at("row.id")
+}
+
+// Time passes quickest while the server is off.
+pub fn pass_days(days: Int) {
+  kill()
+  wait(day * days)
+  start([])
+}
+
+// Each of the next days has a hot reading and a turning.
+pub fn tend(row_ids: [Int], days: Int) {
+  for _ in 0..days {
+    pass_days(1)
+    for id in row_ids {
+      expect manager().post("/rows/{id}/temperatures", `{"celsius":61.5}`).status() == 200
+      expect manager().post("/rows/{id}/turns", "").status() == 200
+    }
+  }
+}
+
+pub fn weigh(row_id: Int, kg: Int) -> Reply {
+  manager().post("/rows/{row_id}/weighings", json.object().put("kg", kg).finish())
+}
+
+// Returns the kilograms that are held, rejected and lost, which have to add up to those received.
+pub fn balance() -> List<Int> {
+  reply = manager().get("/balance")
+  parts = ["held", "rejected", "lost"].map(name => reply.int_at("{name}_kg"))
+  expect parts.sum() == reply.int_at("received_kg")
+  parts
 }

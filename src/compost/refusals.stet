@@ -1,10 +1,12 @@
 // Why the yard's rules refuse something. A client is sent the name as a code, and the message.
 import error
 
-pub table Refusal | message: Literal {
-  not_on_hand     | "That's more than is on hand."
-  not_food        | "That lot isn't food waste."
-  row_too_large   | "The row would be heavier than the yard allows."
+pub table Refusal      | message: Literal {
+  not_on_hand          | "That's more than is on hand."
+  not_food             | "That lot isn't food waste."
+  row_too_large        | "The row would be heavier than the yard allows."
+  row_gone             | "There's nothing left in that row."
+  heavier_than_its_mix | "A row can't weigh more than what went into it."
 }
 
 pub fn Refusal.error(self) -> error.Error { error.conflict("{@message}", code: "{self}") }

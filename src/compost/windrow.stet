@@ -1,7 +1,7 @@
 // One row of compost: where its kilograms have gone, and what may be done to it.
 import json { Json }
 import sql { Row }
-import ./progress { Day, Progress }
+import ./progress { Celsius, Day, Progress }
 import ./refusals { Refusal }
 import ./weights { Kg, Portion, Weight }
 
@@ -9,23 +9,31 @@ pub type Windrow {
   pub readonly progress: Progress,
   pub readonly mixed_kg: Kg,
   pub readonly kg: Weight,
+  pub readonly lost_kg: Kg = 0,
+  pub readonly rejected_kg: Kg = 0,
 }
   // All that was mixed into the row is accounted for.
-  claim @mixed_kg == @kg
+  claim @mixed_kg == @kg + @lost_kg + @rejected_kg
 
 pub Windrow is Row
 
-pub type Stage = heating | curing | ready
+pub type Stage = heating | curing | ready | gone
 pub Stage is Json
 
 pub fn Windrow.stage(self, today: Day) -> Stage {
-  if @progress.is_ready(today) {
+  if @kg == 0 {
+    :gone
+  } else if @progress.is_ready(today) {
     :ready
   } else if @progress.is_curing() {
     :curing
   } else {
     :heating
   }
+}
+
+fn Windrow.must_be_there(self) {
+  if @kg == 0 { fail Refusal.row_gone }
 }
 
 pub fn Windrow.new(kg: Kg, max_kg: Portion, today: Day) -> Windrow {
@@ -39,12 +47,49 @@ pub fn Windrow.new(kg: Kg, max_kg: Portion, today: Day) -> Windrow {
 
 // Whatever is added, the row starts again.
 pub fn Windrow.feed(edit self, kg: Kg, max_kg: Portion, today: Day) {
-  claim fails == (old @kg + kg > max_kg)
+  claim fails == (old @kg == 0 or old @kg + kg > max_kg)
   claim if succeeds { @mixed_kg == old @mixed_kg + kg and @kg == old @kg + kg }
   claim if succeeds { @progress == Progress(today) }
 
+  @must_be_there()
   if @kg + kg > max_kg { fail Refusal.row_too_large }
   @mixed_kg += kg
   @kg += kg
   @progress = Progress(today)
+}
+
+pub fn Windrow.record_temperature(edit self, celsius: Celsius, today: Day) {
+  @must_be_there()
+  @progress.record_temperature(celsius, today)
+}
+
+pub fn Windrow.record_turn(edit self, today: Day) {
+  @must_be_there()
+  @progress.record_turn(today)
+}
+
+// The difference is what composting took. A row that's heavier than it was, as after rain or a
+// mistyped weight, takes back some of that loss.
+pub fn Windrow.weigh(edit self, kg: Portion) {
+  claim fails == (old @kg == 0 or kg > old @kg + old @lost_kg)
+  claim if succeeds { @kg == kg and @lost_kg == old @lost_kg + old @kg - kg }
+  claim @mixed_kg == old @mixed_kg
+
+  @must_be_there()
+  if kg > @kg + @lost_kg { fail Refusal.heavier_than_its_mix }
+  @lost_kg = @lost_kg + @kg - kg
+  @kg = kg
+}
+
+pub fn Windrow.reject(edit self, kg: Portion) {
+  claim fails == (kg > old @kg)
+  claim if succeeds {
+    @kg == old @kg - kg and @rejected_kg == old @rejected_kg + kg
+  }
+
+  claim @mixed_kg == old @mixed_kg
+
+  if kg > @kg { fail Refusal.not_on_hand }
+  @kg -= kg
+  @rejected_kg += kg
 }
