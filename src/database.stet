@@ -75,7 +75,8 @@ pub Migrations is db.Schema {
         create index lot_on_hand on lot (id) where kg > 0
         """,
     ),
-    // A day is kept as its number, counting from 1970-01-01.
+    // A day is kept as its number, counting from 1970-01-01. An ingredient names the row that has
+    // it now, so a merge moves it. The journal has the row that it was first mixed into.
     db.step(
       "create_windrow",
       """
@@ -90,7 +91,9 @@ pub Migrations is db.Schema {
           kg bigint not null check (kg >= 0),
           lost_kg bigint not null check (lost_kg >= 0),
           rejected_kg bigint not null check (rejected_kg >= 0),
+          merged_into bigint references windrow,
           constraint row_adds_up check (mixed_kg = kg + lost_kg + rejected_kg));
+        create index row_on_hand on windrow (id) where kg > 0;
         create table ingredient (
           id bigserial primary key,
           row_id bigint not null references windrow,
@@ -121,11 +124,13 @@ pub Migrations is db.Schema {
           action text not null,
           lot_id bigint references lot,
           row_id bigint references windrow,
+          from_row_id bigint references windrow,
           kg bigint,
           celsius numeric(4, 1),
           note text);
         create index entry_by_lot on entry (lot_id, id);
-        create index entry_by_row on entry (row_id, id)
+        create index entry_by_row on entry (row_id, id);
+        create index entry_by_merged_row on entry (from_row_id, id)
         """,
     ),
     db_rules.on_update("entry_is_final", "entry", "false"),

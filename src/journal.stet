@@ -11,7 +11,7 @@ import ./compost/progress { Celsius }
 
 pub fn add_routes(edit router: http.Router<Text>) { router.read("GET /journal", list_entries) }
 
-pub type Action = received | rejected | mixed | turned | probed | weighed
+pub type Action = received | rejected | mixed | turned | probed | weighed | merged
 pub Action is Json
 pub Action is Row
 
@@ -21,6 +21,7 @@ pub data Entry {
   action: Action,
   lot_id: Int? = none,
   row_id: Int? = none,
+  from_row_id: Int? = none,
   kg: Int? = none,
   celsius: Celsius? = none,
   note: Text? = none,
@@ -46,6 +47,9 @@ data Filter is http.Query { lot_id: Int? = none, row_id: Int? = none }
 fn list_entries(_: SignedIn<Text>, filter: Filter, paging: owned.Wanted<100>) -> Page<Saved> {
   var entries = access.journal()
   if filter.lot_id is some(id) { entries = entries.where("lot_id = {id}") }
-  if filter.row_id is some(id) { entries = entries.where("row_id = {id}") }
+  if filter.row_id is some(id) {
+    entries = entries.where_any(["row_id = {id}", "from_row_id = {id}"])
+  }
+
   db.page<Saved>(entries, "id", paging.page())
 }

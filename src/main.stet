@@ -15,6 +15,7 @@ import ./database
 import ./journal
 import ./lots
 import ./materials
+import ./merges
 import ./mixes
 import ./reports
 import ./rows
@@ -29,6 +30,7 @@ fn add_routes(edit router: http.Router<Text>) {
   mixes.add_routes(edit router)
   rows.add_routes(edit router)
   reports.add_routes(edit router)
+  merges.add_routes(edit router)
   router.health("/healthz", () => true)
 }
 

@@ -25,7 +25,7 @@ pub fn add_routes(edit router: http.Router<Text>) {
   router.change("POST /rows/:id/rejections", reject)
 }
 
-pub data Stored { id: Int, row: Windrow }
+pub data Stored { id: Int, row: Windrow, merged_into: Int? = none }
 pub Stored is Row
 
 pub data View {
@@ -39,6 +39,7 @@ pub data View {
   kg: Int,
   lost_kg: Int,
   rejected_kg: Int,
+  merged_into: Int?,
 }
 
 pub View is Json
@@ -55,10 +56,15 @@ pub fn Stored.view(self, today: Day) -> View {
     kg: @row.kg,
     lost_kg: @row.lost_kg,
     rejected_kg: @row.rejected_kg,
+    merged_into: @merged_into,
   }
 }
 
 pub fn find(edit tx: Tx, id: Int) -> Stored { error.found(tx.find<Stored>(access.rows(), id)) }
+
+pub fn on_hand(edit tx: Tx) -> List<Stored> {
+  tx.all<Stored>("select * from {access.rows()} where kg > 0 order by id")
+}
 
 pub fn add(edit tx: Tx, worker: Worker, new: Windrow) -> Stored {
   id = row.required(tx.execute_one<Int>("select nextval('windrow_id_seq')"))

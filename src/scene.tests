@@ -92,6 +92,10 @@ pub fn weigh(row_id: Int, kg: Int) -> Reply {
   manager().post("/rows/{row_id}/weighings", json.object().put("kg", kg).finish())
 }
 
+pub fn merge_into(row_id: Int, part_id: Int) -> Reply {
+  manager().post("/rows/{row_id}/merges", json.object().put("row_id", part_id).finish())
+}
+
 // Returns the kilograms that are held, rejected and lost, which have to add up to those received.
 pub fn balance() -> List<Int> {
   reply = manager().get("/balance")

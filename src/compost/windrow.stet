@@ -93,3 +93,39 @@ pub fn Windrow.reject(edit self, kg: Portion) {
   @kg -= kg
   @rejected_kg += kg
 }
+
+pub fn Windrow.merge_refusal(self, other: Windrow, max_kg: Portion) -> Refusal? {
+  if @kg == 0 or other.kg == 0 { return :row_gone }
+  if @kg + other.kg > max_kg { return :row_too_large }
+  none
+}
+
+// The other row's whole account moves here, and leaves it empty.
+pub fn Windrow.absorb(edit self, edit other: Windrow, max_kg: Portion) {
+  claim succeeds == (old @kg > 0 and old other.kg > 0 and old @kg + old other.kg <= max_kg)
+  claim if succeeds {
+    @progress == progress.least_mature(old @progress, old other.progress)
+  }
+
+  claim if succeeds {
+    other.mixed_kg == 0
+      and @mixed_kg == old @mixed_kg + old other.mixed_kg
+      and @kg == old @kg + old other.kg
+      and @lost_kg == old @lost_kg + old other.lost_kg
+  }
+
+  // Merging is no way to get raw waste ready sooner.
+  claim every day: Day {
+    if succeeds and @progress.is_ready(day) {
+      (old @progress).is_ready(day) and (old other.progress).is_ready(day)
+    }
+  }
+
+  if @merge_refusal(other, max_kg) is some(refusal) { fail refusal }
+  @progress = progress.least_mature(@progress, other.progress)
+  @mixed_kg += other.mixed_kg
+  @kg += other.kg
+  @lost_kg += other.lost_kg
+  @rejected_kg += other.rejected_kg
+  other = Windrow { progress: other.progress, mixed_kg: 0, kg: 0 }
+}
