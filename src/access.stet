@@ -128,6 +128,8 @@ pub fn rows_to_change(_: Worker) -> sql.Writable<Windrows, sql.Everyone> { Windr
 pub type Ingredients {}
 Ingredients is tables.Shared { name = "ingredient" }
 
+pub fn ingredients() -> sql.Rows<Ingredients> { Ingredients.rows().read_only() }
+
 pub fn ingredients_to_change(_: Worker) -> sql.Writable<Ingredients, sql.Everyone> {
   Ingredients.rows()
 }

@@ -91,16 +91,27 @@ pub Migrations is db.Schema {
           kg bigint not null check (kg >= 0),
           lost_kg bigint not null check (lost_kg >= 0),
           rejected_kg bigint not null check (rejected_kg >= 0),
+          coarse_kg bigint not null check (coarse_kg >= 0),
+          sold_kg bigint not null check (sold_kg >= 0),
+          screened_on bigint check (screened_on is not null or sold_kg = 0),
           merged_into bigint references windrow,
-          constraint row_adds_up check (mixed_kg = kg + lost_kg + rejected_kg));
+          constraint row_adds_up
+            check (mixed_kg = kg + lost_kg + rejected_kg + coarse_kg + sold_kg));
         create index row_on_hand on windrow (id) where kg > 0;
         create table ingredient (
           id bigserial primary key,
           row_id bigint not null references windrow,
           lot_id bigint not null references lot,
           kg bigint not null check (kg > 0));
-        create index ingredient_by_row on ingredient (row_id);
+        create index ingredient_by_row on ingredient (row_id, id);
         create index ingredient_by_lot on ingredient (lot_id)
+        """,
+    ),
+    db.step(
+      "add_leftovers",
+      """
+        alter table lot add from_row_id bigint unique references windrow;
+        create unique index one_coarse_material on material (kind) where kind = 'coarse'
         """,
     ),
     // With the two tables' own sums, these make the whole yard's books balance.
@@ -113,6 +124,11 @@ pub Migrations is db.Schema {
       "mixed_into_row",
       "windrow",
       "mixed_kg = (select coalesce(sum(kg), 0) from ingredient where row_id = windrow.id)",
+    ),
+    db_rules.always(
+      "leftovers_are_stocked",
+      "windrow",
+      "coarse_kg = (select coalesce(sum(arrived_kg), 0) from lot where from_row_id = windrow.id)",
     ),
     db.step(
       "create_entry",

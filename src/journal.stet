@@ -11,7 +11,18 @@ import ./compost/progress { Celsius }
 
 pub fn add_routes(edit router: http.Router<Text>) { router.read("GET /journal", list_entries) }
 
-pub type Action = received | rejected | mixed | turned | probed | weighed | merged
+pub type Action =
+  | received
+  | rejected
+  | mixed
+  | turned
+  | probed
+  | weighed
+  | merged
+  | screened
+  | stocked
+  | sold
+
 pub Action is Json
 pub Action is Row
 

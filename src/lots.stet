@@ -32,6 +32,7 @@ pub data Lot {
   material_id: Int,
   kind: Kind,
   supplier: Text?,
+  from_row_id: Int?,
   stock: Flat<Stock>,
   analysis: Analysis,
   arrived_at: Moment,
@@ -42,17 +43,33 @@ pub Lot is Row
 
 pub fn find(edit tx: Tx, id: Int) -> Lot { error.found(tx.find<Lot>(access.lots(), id)) }
 
-fn add(edit tx: Tx, worker: Worker, material: Material, supplier: Str?, stock: Stock) -> Lot {
+// A lot comes from either a supplier or a row.
+fn add(
+  edit tx: Tx,
+  worker: Worker,
+  material: Material,
+  stock: Stock,
+  supplier: Str? = none,
+  from_row_id: Int? = none,
+) -> Lot {
   Analysis { moisture_percent, carbon_percent, nitrogen_percent } = material.analysis
   row.required(tx.execute_one<Lot>("""
     insert into {access.lots_to_change(worker)} (
-      material_id, kind, supplier, arrived_kg, kg, rejected_kg,
+      material_id, kind, supplier, from_row_id, arrived_kg, kg, rejected_kg,
       moisture_percent, carbon_percent, nitrogen_percent)
     values (
-      {material.id}, {material.kind}, {supplier}, {stock.arrived_kg}, {stock.kg},
+      {material.id}, {material.kind}, {supplier}, {from_row_id}, {stock.arrived_kg}, {stock.kg},
       {stock.rejected_kg}, {moisture_percent}, {carbon_percent}, {nitrogen_percent})
     returning *
     """))
+}
+
+pub fn add_leftovers(edit tx: Tx, worker: Worker, row_id: Int, kg: Weight) -> Lot {
+  coarse =
+    row.required(tx.one<Material>("select * from {access.materials()} where kind = 'coarse'"))
+  lot = add(edit tx, worker, coarse, Stock(kg), from_row_id: row_id)
+  journal.add(edit tx, worker, Entry { action: :stocked, lot_id: lot.id.value, row_id, kg })
+  lot
 }
 
 // Applies a change to a lot's account, and saves it.
@@ -85,7 +102,7 @@ fn weigh_load(clerk: Clerk, edit tx: Tx, load: NewLoad) -> Created<Lot> {
   error.check(material.kind != :coarse, "Coarse leftovers only come from screening.")
   if load.moisture_percent is some(measured) { material.analysis.moisture_percent = measured }
 
-  lot = add(edit tx, clerk.worker, material, load.supplier, stock)
+  lot = add(edit tx, clerk.worker, material, stock, supplier: load.supplier)
   lot_id = lot.id.value
   journal.add(edit tx, clerk.worker, Entry { action: :received, lot_id, kg: stock.arrived_kg })
   if load.rejected_kg > 0 {

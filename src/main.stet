@@ -12,6 +12,7 @@ import server/http
 import ./access { Role }
 import ./accounts
 import ./database
+import ./finishing
 import ./journal
 import ./lots
 import ./materials
@@ -31,6 +32,7 @@ fn add_routes(edit router: http.Router<Text>) {
   rows.add_routes(edit router)
   reports.add_routes(edit router)
   merges.add_routes(edit router)
+  finishing.add_routes(edit router)
   router.health("/healthz", () => true)
 }
 

@@ -21,7 +21,7 @@ test "a merged row takes the progress of its least mature part, whichever goes i
     merged = merge_into(kept, part)
     expect merged.int_at("hot_days") == 2 and merged.int_at("turns") == 2
     expect merged.text_at("ready_on") == "2027-04-18" and merged.int_at("kg") == 2_400
-    expect balance() == [2_400, 0, 600]
+    expect balance() == [2_400, 0, 0, 600]
 
     gone = manager().get("/rows/{part}")
     expect gone.text_at("stage") == "gone" and gone.int_at("merged_into") == kept
@@ -54,6 +54,6 @@ test "when two rows are pushed into each other at once, nothing is lost" {
   with_server(() => {
     ids = [build_row(), build_row()]
     statuses = tasks.map_index(2, at => merge_into(ids[at], ids[1 - at]).status())
-    expect statuses.sorted() == [200, 409] and balance() == [3_000, 0, 0]
+    expect statuses.sorted() == [200, 409] and balance() == [3_000, 0, 0, 0]
   })
 }

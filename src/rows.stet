@@ -19,6 +19,7 @@ import ./lots { Rejection }
 pub fn add_routes(edit router: http.Router<Text>) {
   router.read("GET /rows", list_rows)
   router.query("GET /rows/:id", show_row)
+  router.query("GET /rows/:id/ingredients", list_ingredients)
   router.change("POST /rows/:id/temperatures", record_temperature)
   router.change("POST /rows/:id/turns", record_turn)
   router.change("POST /rows/:id/weighings", record_weight)
@@ -39,6 +40,8 @@ pub data View {
   kg: Int,
   lost_kg: Int,
   rejected_kg: Int,
+  coarse_kg: Int,
+  sold_kg: Int,
   merged_into: Int?,
 }
 
@@ -56,6 +59,8 @@ pub fn Stored.view(self, today: Day) -> View {
     kg: @row.kg,
     lost_kg: @row.lost_kg,
     rejected_kg: @row.rejected_kg,
+    coarse_kg: @row.coarse_kg,
+    sold_kg: @row.sold_kg,
     merged_into: @merged_into,
   }
 }
@@ -101,8 +106,32 @@ fn show_row(_: SignedIn<Text>, edit tx: Tx, id: Int) -> View {
   find(edit tx, id).view(progress.today())
 }
 
+// Coarse leftovers have the row that they were screened from, whose ingredients go further back.
+data Source is Json, Row {
+  id: Int,
+  lot_id: Int,
+  kg: Int,
+  material_id: Int,
+  supplier: Text?,
+  from_row_id: Int?,
+}
+
+fn list_ingredients(
+  _: SignedIn<Text>,
+  edit tx: Tx,
+  id: Int,
+  paging: owned.Wanted<100>,
+) -> Page<Source> {
+  stored = find(edit tx, id)
+  sources: sql.Rows<Source> = """
+    select ingredient.id, lot_id, ingredient.kg, material_id, supplier, from_row_id
+    from {access.ingredients()} join {access.lots()} on lot.id = lot_id where row_id = {stored.id}
+    """
+  tx.page<Source>(sources, "id", paging.page())
+}
+
 // Does one job on a row, and puts it in the journal.
-fn work_on(
+pub fn work_on(
   edit tx: Tx,
   worker: Worker,
   id: Int,

@@ -45,13 +45,13 @@ test "every reading is kept, even one that doesn't count" {
 
 test "what a row loses is in the balance, and rain can only take that back" {
   with_server(() => {
-    expect balance() == [0, 0, 0]
+    expect balance() == [0, 0, 0, 0]
     id = build_row()
     _ = manager().post("/lots/{deliver(leaves, 70)}/rejections", rejection_of(20))
-    expect weigh(id, 1_100).int_at("lost_kg") == 400 and balance() == [1_150, 20, 400]
+    expect weigh(id, 1_100).int_at("lost_kg") == 400 and balance() == [1_150, 0, 20, 400]
     expect manager().post("/rows/{id}/rejections", rejection_of(100)).int_at("kg") == 1_000
     expect refusal(weigh(id, 1_401)) == "heavier_than_its_mix"
-    expect weigh(id, 1_400).status() == 200 and balance() == [1_450, 120, 0]
+    expect weigh(id, 1_400).status() == 200 and balance() == [1_450, 0, 120, 0]
   })
 }
 

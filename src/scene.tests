@@ -96,10 +96,25 @@ pub fn merge_into(row_id: Int, part_id: Int) -> Reply {
   manager().post("/rows/{row_id}/merges", json.object().put("row_id", part_id).finish())
 }
 
-// Returns the kilograms that are held, rejected and lost, which have to add up to those received.
+pub fn finish(row_ids: [Int]) {
+  tend(row_ids, 15)
+  pass_days(30)
+}
+
+pub fn screen_row(row_id: Int, fine_kg: Int, coarse_kg: Int, trash_kg: Int = 0) -> Reply {
+  body = json.object().put("fine_kg", fine_kg).put("coarse_kg", coarse_kg).put("trash_kg", trash_kg)
+  manager().post("/rows/{row_id}/screening", body.finish())
+}
+
+pub fn sale_of(kg: Int) -> Text {
+  json.object().put("customer", "Elm Farm").put("kg", kg).finish()
+}
+
+// Returns the kilograms that are held, sold, rejected and lost, which have to add up to those
+// received.
 pub fn balance() -> List<Int> {
   reply = manager().get("/balance")
-  parts = ["held", "rejected", "lost"].map(name => reply.int_at("{name}_kg"))
+  parts = ["held", "sold", "rejected", "lost"].map(name => reply.int_at("{name}_kg"))
   expect parts.sum() == reply.int_at("received_kg")
   parts
 }

@@ -7,6 +7,9 @@ pub table Refusal      | message: Literal {
   row_too_large        | "The row would be heavier than the yard allows."
   row_gone             | "There's nothing left in that row."
   heavier_than_its_mix | "A row can't weigh more than what went into it."
+  not_ready            | "That row hasn't finished heating and curing."
+  not_screened         | "A row has to be finished and screened before it's sold."
+  already_screened     | "A screened row is kept apart, for sale."
 }
 
 pub fn Refusal.error(self) -> error.Error { error.conflict("{@message}", code: "{self}") }

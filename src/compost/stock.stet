@@ -1,4 +1,4 @@
-// The account of one lot: a load that came in, waiting to be mixed.
+// The account of one lot: a load that came in, or a screen's coarse leftovers, waiting to be mixed.
 import json { Json }
 import sql { Row }
 import ./refusals { Refusal }

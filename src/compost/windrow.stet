@@ -7,29 +7,34 @@ import ./weights { Kg, Portion, Weight }
 
 pub type Windrow {
   pub readonly progress: Progress,
+  pub readonly screened_on: Day? = none,
   pub readonly mixed_kg: Kg,
   pub readonly kg: Weight,
   pub readonly lost_kg: Kg = 0,
   pub readonly rejected_kg: Kg = 0,
+  pub readonly coarse_kg: Kg = 0,
+  pub readonly sold_kg: Kg = 0,
 }
   // All that was mixed into the row is accounted for.
-  claim @mixed_kg == @kg + @lost_kg + @rejected_kg
+  claim @mixed_kg == @kg + @lost_kg + @rejected_kg + @coarse_kg + @sold_kg
+
+  // Only a screened row has been sold from, and only a finished one has been screened.
+  claim if @screened_on is some(day) {
+    @progress.is_ready(day)
+  } else {
+    @sold_kg == 0 and @coarse_kg == 0
+  }
 
 pub Windrow is Row
 
-pub type Stage = heating | curing | ready | gone
+pub type Stage = heating | curing | ready | for_sale | gone
 pub Stage is Json
 
 pub fn Windrow.stage(self, today: Day) -> Stage {
-  if @kg == 0 {
-    :gone
-  } else if @progress.is_ready(today) {
-    :ready
-  } else if @progress.is_curing() {
-    :curing
-  } else {
-    :heating
-  }
+  if @kg == 0 { return :gone }
+  if @screened_on is not none { return :for_sale }
+  if @progress.is_ready(today) { return :ready }
+  if @progress.is_curing() { :curing } else { :heating }
 }
 
 fn Windrow.must_be_there(self) {
@@ -47,11 +52,12 @@ pub fn Windrow.new(kg: Kg, max_kg: Portion, today: Day) -> Windrow {
 
 // Whatever is added, the row starts again.
 pub fn Windrow.feed(edit self, kg: Kg, max_kg: Portion, today: Day) {
-  claim fails == (old @kg == 0 or old @kg + kg > max_kg)
+  claim fails == (old @kg == 0 or old @screened_on is not none or old @kg + kg > max_kg)
   claim if succeeds { @mixed_kg == old @mixed_kg + kg and @kg == old @kg + kg }
   claim if succeeds { @progress == Progress(today) }
 
   @must_be_there()
+  if @screened_on is not none { fail Refusal.already_screened }
   if @kg + kg > max_kg { fail Refusal.row_too_large }
   @mixed_kg += kg
   @kg += kg
@@ -96,13 +102,19 @@ pub fn Windrow.reject(edit self, kg: Portion) {
 
 pub fn Windrow.merge_refusal(self, other: Windrow, max_kg: Portion) -> Refusal? {
   if @kg == 0 or other.kg == 0 { return :row_gone }
+  if @screened_on is not none or other.screened_on is not none { return :already_screened }
   if @kg + other.kg > max_kg { return :row_too_large }
   none
 }
 
 // The other row's whole account moves here, and leaves it empty.
 pub fn Windrow.absorb(edit self, edit other: Windrow, max_kg: Portion) {
-  claim succeeds == (old @kg > 0 and old other.kg > 0 and old @kg + old other.kg <= max_kg)
+  claim succeeds
+    == (old @kg > 0
+      and old other.kg > 0
+      and old @screened_on is none
+      and old other.screened_on is none
+      and old @kg + old other.kg <= max_kg)
   claim if succeeds {
     @progress == progress.least_mature(old @progress, old other.progress)
   }
@@ -128,4 +140,46 @@ pub fn Windrow.absorb(edit self, edit other: Windrow, max_kg: Portion) {
   @lost_kg += other.lost_kg
   @rejected_kg += other.rejected_kg
   other = Windrow { progress: other.progress, mixed_kg: 0, kg: 0 }
+}
+
+// What came off the screen: compost, woody pieces to use again, and plastic or glass.
+pub data Screening { fine_kg: Weight, coarse_kg: Weight, trash_kg: Weight = 0 }
+pub Screening is Json
+
+// The fine part stays in the row, to be sold. The total counts as a weighing.
+pub fn Windrow.screen(edit self, screening: Screening, today: Day) {
+  spec total = screening.fine_kg + screening.coarse_kg + screening.trash_kg
+  claim succeeds == ((old self).stage(today) == :ready and total <= old @kg + old @lost_kg)
+  claim if succeeds {
+    @screened_on == today
+      and @kg == screening.fine_kg
+      and @coarse_kg == screening.coarse_kg
+      and @rejected_kg == old @rejected_kg + screening.trash_kg
+  }
+
+  claim @mixed_kg == old @mixed_kg and @sold_kg == old @sold_kg
+
+  @must_be_there()
+  if @screened_on is not none { fail Refusal.already_screened }
+  if not @progress.is_ready(today) { fail Refusal.not_ready }
+
+  Screening { fine_kg, coarse_kg, trash_kg } = screening
+  lost_kg = @lost_kg + @kg - (fine_kg + coarse_kg + trash_kg)
+  if lost_kg < 0 { fail Refusal.heavier_than_its_mix }
+  @screened_on = today
+  @kg = fine_kg
+  @coarse_kg = coarse_kg
+  @rejected_kg += trash_kg
+  @lost_kg = lost_kg
+}
+
+pub fn Windrow.sell(edit self, kg: Portion) {
+  claim succeeds == (old @screened_on is not none and kg <= old @kg)
+  claim if succeeds { @kg == old @kg - kg and @sold_kg == old @sold_kg + kg }
+  claim @mixed_kg == old @mixed_kg
+
+  if @screened_on is none { fail Refusal.not_screened }
+  if kg > @kg { fail Refusal.not_on_hand }
+  @kg -= kg
+  @sold_kg += kg
 }

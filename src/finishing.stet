@@ -1,0 +1,40 @@
+// The end of a row: it's screened, its coarse leftovers go back into stock, and the rest is sold.
+import error
+import json { Json }
+import server/db { Tx }
+import server/http
+import server/verbs { Verbs }
+import ./access { Clerk, Hand }
+import ./accounts { Name }
+import ./compost/weights { Portion }
+import ./compost/windrow { Screening }
+import ./journal { Entry }
+import ./lots { Lot }
+import ./rows
+
+pub fn add_routes(edit router: http.Router<Text>) {
+  router.change("POST /rows/:id/screening", screen)
+  router.change("POST /rows/:id/sales", sell)
+}
+
+data Screened is Json { row: rows.View, leftovers: Lot? }
+
+fn screen(hand: Hand, edit tx: Tx, id: Int, screening: Screening) -> Screened {
+  Screening { fine_kg, coarse_kg, trash_kg } = screening
+  error.check(fine_kg + coarse_kg + trash_kg > 0, "Something has to come off the screen.")
+  entry = Entry { action: :screened, kg: fine_kg }
+  row = rows.work_on(edit tx, hand.worker, id, entry, (row, today) => row.screen(screening, today))
+  if trash_kg > 0 {
+    journal.add(edit tx, hand.worker, Entry { action: :rejected, row_id: id, kg: trash_kg })
+  }
+
+  if coarse_kg == 0 { return Screened { row, leftovers: none } }
+  Screened { row, leftovers: lots.add_leftovers(edit tx, hand.worker, id, coarse_kg) }
+}
+
+data Sale is Json { customer: Name, kg: Portion }
+
+fn sell(clerk: Clerk, edit tx: Tx, id: Int, sale: Sale) -> rows.View {
+  entry = Entry { action: :sold, kg: sale.kg, note: sale.customer }
+  rows.work_on(edit tx, clerk.worker, id, entry, (row, _) => row.sell(sale.kg))
+}
