@@ -11,7 +11,8 @@ import server/row_ids { Id }
 import server/verbs { Verbs }
 import ./access { Clerk, Lots, Worker }
 import ./accounts { Name }
-import ./compost/blend { Analysis, Kind, Moisture }
+import ./compost/blend { Analysis, Kind, Moisture, Part }
+import ./compost/mixer { Offer }
 import ./compost/refusals { Refusal }
 import ./compost/stock { Stock }
 import ./compost/weights { Portion, Weight }
@@ -42,6 +43,15 @@ pub Lot is Json
 pub Lot is Row
 
 pub fn find(edit tx: Tx, id: Int) -> Lot { error.found(tx.find<Lot>(access.lots(), id)) }
+
+// Oldest first.
+pub fn on_hand(edit tx: Tx) -> List<Lot> {
+  tx.all<Lot>("select * from {access.lots()} where kg > 0 order by id")
+}
+
+pub fn Lot.offer(self) -> Offer {
+  Offer { kind: @kind, on_hand: Part { analysis: @analysis, kg: @stock.value.kg } }
+}
 
 // A lot comes from either a supplier or a row.
 fn add(

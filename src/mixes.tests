@@ -1,7 +1,9 @@
 import keys
 import tasks
 import server/scenarios
-import ./scene { build_row, chips, deliver, manager, mix, refusal, scraps, test_keys, with_server }
+import ./scene {
+  build_row, chips, deliver, leaves, load_of, manager, mix, refusal, scraps, test_keys, with_server,
+}
 
 with scenarios
 with Keys, keys.KeyChecks = test_keys()
@@ -50,5 +52,44 @@ test "when several hands reach for the same chips, only one gets them" {
     statuses = tasks.map_index(3, at => mix([(loads[at], 1_000), (wood, 500)]).status())
     expect statuses.sorted() == [201, 409, 409]
     expect manager().get("/lots").int_at("items.size") == 2
+  })
+}
+
+test "the proposal for a new load can be posted as it is" {
+  with_server(() => {
+    (_, _, _) = (deliver(chips, 300), deliver(scraps, 5_000), deliver(chips, 900))
+    proposal = manager().get("/proposal?lot_id={deliver(scraps, 1_000)}")
+    expect proposal.json_at("mix")
+      == `{"ingredients":[{"lot_id":1,"kg":300},{"lot_id":3,"kg":200},{"lot_id":4,"kg":1000}]}`
+    expect proposal.int_at("food_left_kg") == 0
+    expect manager().post("/mixes", proposal.json_at("mix")).json_at("blend")
+      == proposal.json_at("blend")
+
+    // The 700 kg of chips that are left only do for part of the other load.
+    rest = manager().get("/proposal")
+    expect rest.int_at("blend.kg") == 2_100 and rest.int_at("food_left_kg") == 3_600
+    expect manager().post("/mixes", rest.json_at("mix")).status() == 201
+    expect refusal(manager().get("/proposal")) == "no_mix"
+  })
+}
+
+test "a proposal follows the yard's ranges, a measured moisture and the room in a row" {
+  with_server(() => {
+    (row, wood) = (build_row(), deliver(leaves, 9_000))
+    _ = manager().post("/loads", load_of(scraps, 1_000).replace("}", `,"moisture_percent":85}`))
+
+    // It takes a tonne of leaves to dry that load, and they bring its carbon ratio to 37.
+    expect refusal(manager().get("/proposal")) == "no_mix"
+    _ = manager().patch("/yard", `{"ranges":{"max_carbon_ratio":45}}`)
+    expect manager().get("/proposal").int_at("mix.ingredients.0.kg") == 1_000
+    _ = manager().patch("/yard", `{"ranges":{"max_moisture_percent":55},"max_row_kg":2000}`)
+
+    proposal = manager().get("/proposal?row_id={row}")
+    expect proposal.json_at("mix")
+      == `{"row_id":1,"ingredients":[{"lot_id":3,"kg":300},{"lot_id":4,"kg":200}]}`
+    expect manager().post("/mixes", proposal.json_at("mix")).int_at("row.kg") == 2_000
+    expect refusal(manager().get("/proposal?row_id={row}")) == "no_mix"
+    expect refusal(manager().get("/proposal?lot_id={wood}")) == "not_food"
+    expect manager().get("/proposal?lot_id=99").status() == 404
   })
 }

@@ -10,6 +10,7 @@ pub table Refusal      | message: Literal {
   not_ready            | "That row hasn't finished heating and curing."
   not_screened         | "A row has to be finished and screened before it's sold."
   already_screened     | "A screened row is kept apart, for sale."
+  no_mix               | "No mix with that food was found in what's on hand."
 }
 
 pub fn Refusal.error(self) -> error.Error { error.conflict("{@message}", code: "{self}") }

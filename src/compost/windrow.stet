@@ -50,15 +50,21 @@ pub fn Windrow.new(kg: Kg, max_kg: Portion, today: Day) -> Windrow {
   Windrow { progress: Progress(today), mixed_kg: kg, kg }
 }
 
+// Returns how much may be added. A row can be over the limit, if that was lowered.
+pub fn Windrow.room_kg(self, max_kg: Portion) -> Weight {
+  @must_be_there()
+  if @screened_on is not none { fail Refusal.already_screened }
+  max(max_kg - @kg, 0)
+}
+
 // Whatever is added, the row starts again.
 pub fn Windrow.feed(edit self, kg: Kg, max_kg: Portion, today: Day) {
+  require kg > 0
   claim fails == (old @kg == 0 or old @screened_on is not none or old @kg + kg > max_kg)
   claim if succeeds { @mixed_kg == old @mixed_kg + kg and @kg == old @kg + kg }
   claim if succeeds { @progress == Progress(today) }
 
-  @must_be_there()
-  if @screened_on is not none { fail Refusal.already_screened }
-  if @kg + kg > max_kg { fail Refusal.row_too_large }
+  if kg > @room_kg(max_kg) { fail Refusal.row_too_large }
   @mixed_kg += kg
   @kg += kg
   @progress = Progress(today)
