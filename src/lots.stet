@@ -12,7 +12,7 @@ import server/verbs { Verbs }
 import ./access { Clerk, Lots, Worker }
 import ./accounts { Name }
 import ./compost/blend { Analysis, Kind, Moisture, Part }
-import ./compost/mixer { Offer }
+import ./compost/mixer { Offer, Source }
 import ./compost/refusals { Refusal }
 import ./compost/stock { Stock }
 import ./compost/weights { Portion, Weight }
@@ -50,7 +50,13 @@ pub fn on_hand(edit tx: Tx) -> List<Lot> {
 }
 
 pub fn Lot.offer(self) -> Offer {
-  Offer { kind: @kind, on_hand: Part { analysis: @analysis, kg: @stock.value.kg } }
+  source: Source = match @kind {
+    :food => :food
+    :woody => :woody
+    :coarse => :coarse
+  }
+
+  Offer { source, on_hand: Part { analysis: @analysis, kg: @stock.value.kg } }
 }
 
 // A lot comes from either a supplier or a row.

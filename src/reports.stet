@@ -1,13 +1,26 @@
 // The yard as a whole.
+import error
 import json { Json }
 import sql { Row }
+import time { Date }
 import server/db { Tx }
 import server/http { SignedIn }
 import server/row
 import server/verbs { Verbs }
 import ./access
+import ./compost/mixer
+import ./compost/progress
+import ./compost/windrow { Stage }
+import ./lots
+import ./materials
+import ./rows
+import ./yard
 
-pub fn add_routes(edit router: http.Router<Text>) { router.query("GET /balance", show_balance) }
+pub fn add_routes(edit router: http.Router<Text>) {
+  router.query("GET /balance", show_balance)
+  router.read("GET /capacity", show_capacity)
+  router.query("GET /forecast", show_forecast)
+}
 
 data Balance is Json, Row {
   received_kg: Int,
@@ -35,4 +48,60 @@ fn show_balance(_: SignedIn<Text>, edit tx: Tx) -> Balance {
           sum(lost_kg) as lost
         from {access.rows()}) in_rows
     """))
+}
+
+// The first material is the food scraps that a new yard starts with.
+data Incoming is http.Query { material_id: Int = 1 }
+
+type Shortage = space | dry_material
+
+data Capacity is Json {
+  material_id: Int,
+  can_accept_kg: Int,
+  limited_by: Shortage,
+  free_space_kg: Int,
+  food_waiting_kg: Int,
+}
+
+fn show_capacity(_: SignedIn<Text>, request: http.Request, incoming: Incoming) -> Capacity {
+  (material, limits, stock, in_rows) = db.snapshot(
+    tx => (
+      materials.find(edit tx, incoming.material_id),
+      yard.limits(edit tx),
+      lots.on_hand(edit tx).map(lot => lot.offer()),
+      rows.on_hand(edit tx).sum(stored => stored.row.kg),
+    )
+  )
+  error.check(material.kind == :food, "Capacity is for a kind of food waste.")
+
+  // The gate doesn't enforce the capacity, so the yard can be over it.
+  free_space_kg = max(limits.capacity_kg - in_rows - stock.sum(offer => offer.on_hand.kg), 0)
+  kg = request.compute(() => mixer.room_for(material.analysis, free_space_kg, stock, limits.ranges))
+  Capacity {
+    material_id: incoming.material_id,
+    can_accept_kg: kg,
+    limited_by: if kg == free_space_kg { :space } else { :dry_material },
+    free_space_kg,
+    food_waiting_kg: stock.filter(offer => offer.source == :food).sum(offer => offer.on_hand.kg),
+  }
+}
+
+// The weight is the row's latest, and it will shrink further.
+data Coming { row_id: Int, stage: Stage, ready_on: Date, kg: Int }
+data Forecast is Json { for_sale_kg: Int, coming: List<Coming> }
+
+fn show_forecast(_: SignedIn<Text>, edit tx: Tx) -> Forecast {
+  today = progress.today()
+  var forecast = Forecast { for_sale_kg: 0, coming: [] }
+  for stored in rows.on_hand(edit tx) {
+    rows.View { stage, ready_on, kg, .. } = stored.view(today)
+    if stage == :for_sale {
+      forecast.for_sale_kg += kg
+    } else {
+      forecast.coming.push(Coming { row_id: stored.id, stage, ready_on, kg })
+    }
+  }
+
+  forecast.coming.sort_by(row => row.ready_on)
+  forecast
 }

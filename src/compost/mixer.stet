@@ -1,10 +1,11 @@
 // Chooses mixes. The solver suggests amounts, and an exact check decides whether they'll do.
-import ./blend { Analysis, Kind, Part, Ranges }
+import ./blend { Analysis, Part, Ranges }
 import ./simplex { Column, PerLimit }
 import ./weights { Kg, Weight }
 
-// A lot that a mix may draw on.
-pub data Offer { kind: Kind, on_hand: Part }
+// What a mix may draw on: a lot, or food that hasn't come yet.
+pub type Source = food | woody | coarse | expected
+pub data Offer { source: Source, on_hand: Part }
 
 // A mix has one part for each offer, which may weigh nothing.
 spec fn is_sound(mix: [Part], offers: [Offer], ranges: Ranges, max_kg: Int) -> Bool {
@@ -132,14 +133,14 @@ fn Search.aim_inside(edit self, bounds: [Bounds]) {
 
 // If there's just one food, and one lot has all that it needs, that mix must never be missed.
 fn Search.try_one_lot(edit self) {
-  [food] = @offers.filter(offer => offer.kind == :food) else return
+  [food] = @offers.filter(offer => offer.source == :food) else return
   wet_kg = Weight.of(food.on_hand.kg) else return
   for at in 0..@offers.size {
     Part { analysis, kg } = @offers[at].on_hand
     needed = @ranges.kg_needed(food.on_hand.analysis, wet_kg, analysis) else continue
-    if @offers[at].kind == :food or needed > kg or wet_kg + needed > @max_kg { continue }
+    if @offers[at].source == :food or needed > kg or wet_kg + needed > @max_kg { continue }
 
-    var amounts = @offers.map(offer => if offer.kind == :food { F64(wet_kg) } else { 0.0 })
+    var amounts = @offers.map(offer => if offer.source == :food { F64(wet_kg) } else { 0.0 })
     amounts[at] = F64(needed)
     return @consider(amounts)
   }
@@ -165,22 +166,22 @@ fn Search.branch(edit self, take bounds: List<Bounds>) {
 }
 
 // Lots that are alike are searched as one, since the choice between them makes no difference.
-fn pooled(offers: [Offer]) -> Map<(Kind, Analysis), Kg> {
-  var pools = Map<(Kind, Analysis), Kg>()
+fn pooled(offers: [Offer]) -> Map<(Source, Analysis), Kg> {
+  var pools = Map<(Source, Analysis), Kg>()
   for offer in offers {
-    pools.get_or_insert((offer.kind, offer.on_hand.analysis), 0) += offer.on_hand.kg
+    pools.get_or_insert((offer.source, offer.on_hand.analysis), 0) += offer.on_hand.kg
   }
 
   pools
 }
 
-// Each goal is to have as much, or as little, of one kind as can be.
-type Goal = most(Kind) | least(Kind)
+// Each goal is to have as much, or as little, from one source as can be.
+type Goal = most(Source) | least(Source)
 
-fn Goal.worth_of(self, offered: Kind) -> F64 {
+fn Goal.worth_of(self, offered: Source) -> F64 {
   match self {
-    :most(kind) => if offered == kind { 1.0 } else { 0.0 }
-    :least(kind) => if offered == kind { -1.0 } else { 0.0 }
+    :most(source) => if offered == source { 1.0 } else { 0.0 }
+    :least(source) => if offered == source { -1.0 } else { 0.0 }
   }
 }
 
@@ -189,7 +190,7 @@ fn best_mix(offers: [Offer], ranges: Ranges, max_kg: Kg, goals: [Goal]) -> List<
 
   var pools = pooled(offers)
   var search = Search {
-    offers: pools.map((key, kg) => Offer { kind: key.0, on_hand: Part { analysis: key.1, kg } }),
+    offers: pools.map((key, kg) => Offer { source: key.0, on_hand: Part { analysis: key.1, kg } }),
     ranges,
     max_kg,
     goals: goals.map(goal => pools.map((key, _) => goal.worth_of(key.0))),
@@ -201,11 +202,11 @@ fn best_mix(offers: [Offer], ranges: Ranges, max_kg: Kg, goals: [Goal]) -> List<
   search.branch(bounds)
 
   // Each pool's share is drawn from its lots in order.
-  for at, part in try search.best { pools[(search.offers[at].kind, part.analysis)] = part.kg }
+  for at, part in try search.best { pools[(search.offers[at].source, part.analysis)] = part.kg }
   var mix = List<Part>()
   for offer in offers {
     edit wanted =
-      pools.get((offer.kind, offer.on_hand.analysis)) else panic("each lot is in a pool")
+      pools.get((offer.source, offer.on_hand.analysis)) else panic("each lot is in a pool")
     kg = min(wanted, offer.on_hand.kg)
     wanted -= kg
     mix.push(Part { ..offer.on_hand, kg })
@@ -218,7 +219,7 @@ fn best_mix(offers: [Offer], ranges: Ranges, max_kg: Kg, goals: [Goal]) -> List<
 fn food_kg(mix: [Part], offers: [Offer]) -> Int {
   var total = 0
   for at, part in mix {
-    if offers[at].kind == :food { total += part.kg }
+    if offers[at].source == :food { total += part.kg }
   }
 
   total
@@ -231,4 +232,17 @@ pub fn propose(offers: [Offer], ranges: Ranges, max_kg: Kg) -> List<Part>? {
 
   mix = try best_mix(offers, ranges, max_kg, [:most(:food), :least(:woody), :least(:coarse)])
   if food_kg(mix, offers) > 0 { mix } else { none }
+}
+
+// Returns how much more of one food could be mixed, up to `at_most`, along with all of the food
+// that's waiting. That may take several rows, so their size doesn't come into it.
+pub fn room_for(food: Analysis, at_most: Kg, stock: [Offer], ranges: Ranges) -> Kg {
+  claim result <= at_most
+
+  var offers = copy stock
+  offers.push(Offer { source: :expected, on_hand: Part { analysis: food, kg: at_most } })
+  everything = offers.map(offer => offer.on_hand)
+  max_kg = everything.sum(part => part.kg)
+  mix = best_mix(offers, ranges, max_kg, [:most(:food), :most(:expected)]) else return 0
+  if food_kg(mix, offers) < food_kg(everything, offers) { 0 } else { mix[stock.size].kg }
 }

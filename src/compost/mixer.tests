@@ -7,14 +7,14 @@ const usual = Ranges {
   max_carbon_ratio: 35,
 }
 
-fn offer(kind: Kind, moisture: Moisture, carbon: Share, nitrogen: Share, kg: Kg) -> Offer {
+fn offer(source: Source, moisture: Moisture, carbon: Share, nitrogen: Share, kg: Kg) -> Offer {
   analysis = Analysis {
     moisture_percent: moisture,
     carbon_percent: carbon,
     nitrogen_percent: nitrogen,
   }
 
-  Offer { kind, on_hand: Part { analysis, kg } }
+  Offer { source, on_hand: Part { analysis, kg } }
 }
 
 fn scraps(kg: Kg) -> Offer { offer(:food, 75, 48, 3, kg) }
@@ -129,10 +129,26 @@ test "a load is mixed whole if one lot has what it needs" (
 
 // No lot or yard can hold more than a u32.
 test "odd materials and ranges cause no panic" (
-  lots: List<(Kind, Analysis, u32)>,
+  lots: List<(Source, Analysis, u32)>,
   ranges: Ranges,
   max_kg: u32,
 ) {
-  offers = lots.map(((kind, analysis, kg)) => Offer { kind, on_hand: Part { analysis, kg } })
+  offers = lots.map(((source, analysis, kg)) => Offer { source, on_hand: Part { analysis, kg } })
   _ = propose(offers, ranges, max_kg)
+}
+
+fn room(stock: [Offer], at_most: Kg = 1_000_000_000) -> Int {
+  room_for(scraps(0).on_hand.analysis, at_most, stock, usual)
+}
+
+test "the food that's waiting has first call on the dry material" {
+  expect room([]) == 0 and room([chips(500), coarse(750)]) == 2_000
+  expect room([chips(500), scraps(400)]) == 600 and room([chips(500), scraps(400)], 50) == 50
+  expect room([chips(500), scraps(1_000)]) == 0 and room([chips(500), scraps(1_001)]) == 0
+}
+
+// Two kilograms of scraps take one of chips, and five take three of leaves.
+test "all the room that there is, is found" (waiting: Many, chips_kg: Many, leaves_kg: Many) {
+  most = (30 * chips_kg + 25 * leaves_kg) / 15
+  expect room([scraps(waiting), chips(chips_kg), leaves(leaves_kg)]) == max(most - waiting, 0)
 }
