@@ -84,7 +84,7 @@ Accounts is tables.OfMember {
   member_column = "id"
 }
 
-pub fn accounts_to_change(manager: Staff<Text>) -> sql.Writable<Accounts, sql.Everyone> {
+pub fn accounts(manager: Staff<Text>) -> sql.Writable<Accounts, sql.Everyone> {
   Accounts.whole().for_staff(manager)
 }
 

@@ -1,6 +1,13 @@
 import keys
+import server/access_test { Customer }
+import server/db
+import server/request_search
 import server/scenarios { anonymous }
-import ./scene { hire, manager, test_keys, with_server }
+import server/test_db
+import ./scene {
+  build_row, chips, deliver, hire, load_of, manager, merge_into, sale_of, scraps, test_keys,
+  with_server,
+}
 
 with scenarios
 with Keys, keys.KeyChecks = test_keys()
@@ -13,4 +20,66 @@ test "only the manager hands out tokens, and a new token ends the last one" {
     expect manager().post("/accounts/2/token", "").status() == 201
     expect ann.get("/materials").status() == 401
   })
+}
+
+test "someone who has left is shut out, but stays on the list" {
+  with_server(() => {
+    ann = hire("ann", "hand")
+    expect manager().delete("/accounts/2/token").status() == 204
+    expect ann.get("/rows").status() == 401
+    expect manager().get("/accounts").json_at("items.1") == `{"id":2,"name":"ann","role":"hand"}`
+  })
+}
+
+// The set-up runs hundreds of times, so it skips the 45 days that these rows would take.
+fn backdate(row_ids: [Int]) {
+  with db.Pool = db.new_pool(), db.Db = test_db.of_scene() {
+    _ = db.execute("""
+      update windrow set hot_days = 15, turns = 5, started_on = started_on - 45,
+        next_hot_on = next_hot_on - 30, next_turn_on = next_turn_on - 40
+      where id = any({row_ids})
+      """) catch e {
+      panic("couldn't backdate: {e}")
+    }
+  }
+}
+
+// Leaves a row at each stage, and stock of each kind.
+fn set_up_yard(name: Str) -> Customer {
+  (clerk, hand) = (hire("{name} the clerk", "clerk"), hire("{name} the hand", "hand"))
+  (for_sale, ready) = (build_row(), build_row())
+  backdate([for_sale, ready])
+  _ = hand.post("/rows/{for_sale}/screening", `{"fine_kg":600,"coarse_kg":200}`)
+  _ = clerk.post("/rows/{for_sale}/sales", sale_of(5))
+  _ = merge_into(build_row(), build_row())
+  _ = clerk.post("/loads", load_of(scraps, 100))
+  _ = hand.post("/mixes", `{"ingredients":[{"kg":1,"lot_id":` + "{deliver(chips, 100)}}]}")
+
+  boss = hire(name, "manager")
+  _ = boss.patch(
+    "/yard",
+    `{"ranges":{"max_carbon_ratio":40},"max_row_kg":9000,"capacity_kg":90000}`,
+  )
+
+  manager_only = "POST PATCH DELETE /materials/* /yard"
+  Customer {
+    people: [boss, clerk, hand],
+    refused: [
+      (clerk, "/accounts/*"),
+      (clerk, "POST PATCH DELETE /* except /loads /lots/:id/rejections /rows/:id/sales"),
+      (hand, "/accounts/*"),
+      (hand, "{manager_only} /loads /rows/:id/sales"),
+    ],
+  }
+}
+
+// This finds each route by itself, including any that's added later.
+test "each role is kept to its own work, and strangers to none" {
+  set_time_limit(5m)
+  access_test.run(with_server, set_up_yard, [:shared("/*")])
+}
+
+test "no run of requests breaks a rule or gets a 500" (seed: request_search.Seed) {
+  set_time_limit(5m)
+  request_search.run(with_server, seed, set_up_yard, requests: 300)
 }

@@ -3,7 +3,7 @@
 import json
 import keys { FakeKeys }
 import server/db { Schema }
-import server/scenarios { Reply, TestClient, as_user, day, kill, start, wait }
+import server/scenarios { Reply, TestClient, as_user, day, move_clock }
 import server/test_db
 import ./database
 import ./main
@@ -70,12 +70,7 @@ pub fn build_row() -> Int {
   mix([(deliver(scraps, 1_000), 1_000), (deliver(chips, 500), 500)]).int_at("row.id")
 }
 
-// Time passes quickest while the server is off.
-pub fn pass_days(days: Int) {
-  kill()
-  wait(day * days)
-  start([])
-}
+pub fn pass_days(days: Int) { move_clock(day * days) }
 
 // Each of the next days has a hot reading and a turning.
 pub fn tend(row_ids: [Int], days: Int) {
