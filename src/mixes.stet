@@ -19,7 +19,12 @@ import ./yard
 
 pub fn add_routes(edit router: http.Router<Text>) {
   router.read("GET /proposal", propose)
-  router.change("POST /mixes", record_mix)
+
+  // A proposal can draw on thousands of lots.
+  router.with(
+    http.Options { max_body: 1_000_000 },
+    group => group.change("POST /mixes", record_mix),
+  )
 }
 
 data Ingredient is Json, Row { lot_id: Int, kg: Portion }

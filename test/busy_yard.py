@@ -1,0 +1,114 @@
+#!/usr/bin/env python3
+"""Runs two copies of the built server on one database, with a very large stock."""
+import json
+import os
+import subprocess
+import time
+import urllib.error
+import urllib.request
+from concurrent.futures import ThreadPoolExecutor
+
+TOKEN = "the-token-for-this-script"
+PORT = int(os.environ["PORT"])
+LOTS = 8_000
+opener = urllib.request.build_opener(urllib.request.ProxyHandler({}))
+
+
+def call(method, path, body=None, copy=0):
+    request = urllib.request.Request(
+        f"http://127.0.0.1:{PORT + copy}{path}",
+        data=None if body is None else json.dumps(body).encode(),
+        headers={"authorization": f"Bearer {TOKEN}", "content-type": "application/json"},
+        method=method,
+    )
+    try:
+        with opener.open(request, timeout=60) as reply:
+            return reply.status, json.load(reply)
+    except urllib.error.HTTPError as reply:
+        return reply.code, json.load(reply)
+
+
+def ok(method, path, body=None, copy=0):
+    status, reply = call(method, path, body, copy)
+    assert status in (200, 201), (method, path, status, reply)
+    return reply
+
+
+def timed(method, path, body=None):
+    started = time.monotonic()
+    reply = ok(method, path, body)
+    print(f"{method} {path}: {time.monotonic() - started:.2f} s")
+    return reply
+
+
+def wait_until_up(copy):
+    for _ in range(600):
+        try:
+            return ok("GET", "/yard", copy=copy)
+        except OSError:
+            time.sleep(0.1)
+    raise SystemExit("the server didn't start")
+
+
+def deliver(material_id, kg, copy=0, **more):
+    load = {"supplier": "Rose Hall", "material_id": material_id, "gross_kg": kg, "tare_kg": 0}
+    return ok("POST", "/loads", load | more, copy)["id"]
+
+
+def deliver_unique(n):
+    """Few of these lots are alike, which is the most work for the solver."""
+    material_id, driest = [(1, 6500), (2, 1500), (3, 1500)][n % 3]
+    deliver(material_id, 100, n % 2, moisture_percent=(driest + n * 7 % 2999) / 100)
+
+
+def race_for_one_lot(pool):
+    mix = {"ingredients": [{"lot_id": deliver(2, 500), "kg": 100}]}
+    statuses = sorted(pool.map(lambda n: call("POST", "/mixes", mix, n % 2)[0], range(8)))
+    assert statuses == [201] * 5 + [409] * 3, statuses
+
+
+def mix_a_large_stock(pool):
+    ok("PATCH", "/yard", {"max_row_kg": 1_000_000, "capacity_kg": 1_000_000_000})
+    list(pool.map(deliver_unique, range(LOTS)))
+    assert timed("GET", "/capacity")["can_accept_kg"] > 0
+
+    proposal = timed("GET", "/proposal")
+    assert proposal["food_left_kg"] == 0 and proposal["blend"]["is_in_range"]
+    print(len(proposal["mix"]["ingredients"]), "ingredients")
+    mixed = timed("POST", "/mixes", proposal["mix"])
+    assert mixed["blend"] == proposal["blend"]
+
+    assert len(timed("GET", "/rows/1/merges")["items"]) == 5
+    timed("POST", "/rows/1/merges", {"row_id": mixed["row"]["id"]})
+    assert len(timed("GET", "/forecast")["coming"]) == 5
+
+
+def mix_the_heaviest_load():
+    food, _ = deliver(1, 1_000_000), deliver(2, 1_000_000)
+    assert timed("GET", f"/lots/{food}/needs")["any_one_of"][0]["kg"] == 500_000
+    assert timed("POST", "/mixes", timed("GET", "/proposal")["mix"])["blend"]["is_in_range"]
+
+
+servers = [
+    subprocess.Popen(
+        [os.environ["PROGRAM"]],
+        env=os.environ | {"ADMIN_TOKEN": TOKEN, "PORT": str(PORT + copy)},
+        stdout=subprocess.DEVNULL,
+        stderr=open(f"server-{copy}.log", "w"),
+    )
+    for copy in (0, 1)
+]
+try:
+    for copy in (0, 1):
+        wait_until_up(copy)
+    with ThreadPoolExecutor(8) as pool:
+        race_for_one_lot(pool)
+        mix_a_large_stock(pool)
+    mix_the_heaviest_load()
+
+    balance = timed("GET", "/balance")
+    assert balance["received_kg"] == balance["held_kg"] == 500 + 100 * LOTS + 2_000_000, balance
+finally:
+    for server in servers:
+        server.terminate()
+        server.wait()
