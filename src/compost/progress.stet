@@ -8,6 +8,7 @@ pub type Celsius = Decimal(1)
 
 pub fn today() -> Day { time.date(Clock.now()).day_number() }
 
+// A stored row is tested against these as it's read, so a change to them needs a migration.
 const hot: Celsius = 55
 const hot_days_needed = 15
 const turns_needed = 5
@@ -44,6 +45,9 @@ pub fn Progress.new(today: Day) -> Progress {
 }
 
 pub fn Progress.record_temperature(edit self, celsius: Celsius, today: Day) {
+  claim @hot_days == old @hot_days or (celsius >= 55 and @hot_days == old @hot_days + 1)
+  claim if @hot_days != old @hot_days { old @next_hot_on <= today and @next_hot_on == today + 1 }
+
   if celsius < hot or today < @next_hot_on or @hot_days == hot_days_needed { return }
   @hot_days += 1
   @next_hot_on = today + 1
@@ -51,6 +55,9 @@ pub fn Progress.record_temperature(edit self, celsius: Celsius, today: Day) {
 
 // Turning is to bring the outside into the heat, so it only counts once there has been some.
 pub fn Progress.record_turn(edit self, today: Day) {
+  claim @turns == old @turns or (@hot_days > 0 and @turns == old @turns + 1)
+  claim if @turns != old @turns { old @next_turn_on <= today and @next_turn_on == today + 1 }
+
   if @hot_days == 0 or today < @next_turn_on or @turns == turns_needed { return }
   @turns += 1
   @next_turn_on = today + 1
@@ -73,6 +80,10 @@ pub fn Progress.ready_on(self, today: Day) -> Int {
 pub fn Progress.is_ready(self, today: Day) -> Bool {
   claim if result {
     @hot_days == 15 and @turns == 5 and today >= @started_on + 45
+  }
+
+  claim if @is_curing() {
+    result == (today - (max(@next_hot_on, @next_turn_on) - 1) >= 30)
   }
 
   @ready_on(today) <= today
