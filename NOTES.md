@@ -19,3 +19,26 @@
 5. Fresh waste restarts a row's clock.
 6. Nobody is sold compost that hasn't been heated, turned, cured and screened.
 7. Only the right staff change the yard's records, and strangers see none of them.
+
+## Other rules
+- A hot day or a turning counts at most once a day, and not on the day that the clock starts. A
+  turning only counts once the row has had a hot day. A cold day doesn't undo the hot ones.
+- Work is dated when it's recorded. Nothing can be backdated, edited or undone. A mistyped weighing is
+  mended by weighing again, and a load that was entered too heavy by rejecting the excess.
+- Anything that's mixed into a row restarts its clock, even chips or coarse leftovers.
+- If one part of a merge is behind in heat and the other in turnings, the row takes the lower of each.
+- Any two unscreened rows may be merged, if together they're within `max_row_kg`.
+- A screened row can't be fed or merged, and a row with nothing left in it can't be used again.
+- A screening's total counts as a weighing. Its trash is rejected, and its coarse part isn't counted
+  as received a second time.
+- What's turned away at the gate counts as received and as rejected.
+- A lot keeps the analysis that its material had on arrival, and doesn't shrink in stock.
+- A mix for an existing row is judged by itself, without what's already in the row.
+- A proposal uses the least dry material that will do, so it's usually at the edge of a range. Of lots
+  with the same analysis it takes the oldest first. It reserves nothing.
+- The search for a mix is bounded, so for a load of a few kilograms it can miss the best one.
+- Capacity supposes that the waiting food and the new food share the dry stock in the best way. It's
+  zero if the waiting food couldn't all be mixed. Everything on the site takes up space.
+- A forecast supposes that no hot day or turning is missed from now on, so a neglected row's date slips.
+- One entered weight is at most 1,000,000 kg, and a temperature is from -60 to 100 °C.
+- ADMIN_TOKEN always signs in as account 1, a manager, even after that account's own token is removed.

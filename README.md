@@ -1,3 +1,74 @@
-# compost
+# Scraps Into Compost
 
-An HTTP service on Postgres that keeps a compost yard's records. SPEC.md says what it's for.
+An HTTP service on Postgres for a compost yard. It weighs loads in, proposes mixes of wet food and dry woody material, follows each row until it's sold, and accounts for every kilogram.
+
+## Running it
+    stet build
+    export ADMIN_TOKEN=$(openssl rand -hex 16)
+    kit/bin/with-database tmp/main &
+
+That serves http://127.0.0.1:8080, on a development database, for which Postgres 14 or later has to be installed. To use a database of your own, set DATABASE_URL and run the program by itself. HOST and PORT say where it listens, and HOSTS lists its public names. Several copies can share a database.
+
+Once it's listening, weigh in a tonne of scraps and some chips, and build a row:
+
+    yard() { path=$1; shift; curl -s "127.0.0.1:8080$path" -H "Authorization: Bearer $ADMIN_TOKEN" "$@"; echo; }
+    yard /loads --json '{"supplier": "Rose Hall", "material_id": 1, "gross_kg": 4000, "tare_kg": 3000}'
+    yard /loads --json '{"supplier": "Oak & Sons", "material_id": 2, "gross_kg": 3800, "tare_kg": 3000}'
+    yard /proposal     # all of the scraps, and 500 kg of the chips
+    yard /mixes --json '{"ingredients": [{"lot_id": 1, "kg": 1000}, {"lot_id": 2, "kg": 500}]}'
+    yard /rows/1/temperatures --json '{"celsius": 58.5}'
+    yard /capacity     # the other 300 kg of chips would do for 600 kg of scraps
+    yard /forecast     # ready in 45 days
+    yard /balance
+
+## The API
+Each load becomes a *lot* in stock, and mixes move lots into *rows*. A row is `heating` until it has had 15 days at 55 °C or more and 5 days with a turning. It's `curing` for 30 days, and then `ready`. Screening makes it `for_sale`, and puts its coarse leftovers back in stock as a lot. An empty row is `gone`.
+
+Everyone with a token may read, except for the accounts, and a manager may do everything. Weights are whole kilograms. A field in brackets is optional.
+
+| Route | Who writes | What it does |
+|-|-|-|
+| `POST /loads` | clerk | `supplier, material_id, gross_kg, tare_kg, [rejected_kg], [moisture_percent]` |
+| `GET /lots`, `/lots/:id` | | The stock, by `[kind]` and `[include_empty]` |
+| `GET /lots/:id/needs` | | How much of any one dry material a wet load needs, whether or not it's on hand |
+| `POST /lots/:id/rejections` | anyone | `kg, reason` |
+| `GET /proposal` | | A `mix` to post, for all waiting food or each `[lot_id]`, and for a new row or `[row_id]` |
+| `POST /mixes` | hand | `ingredients`, each with `lot_id, kg`, and `[row_id]` |
+| `GET /rows`, `/rows/:id` | | Each row's stage, progress, date and weights, by `[include_empty]` |
+| `GET /rows/:id/ingredients` | | Its lots, each with its supplier or the row that it was screened from |
+| `POST /rows/:id/temperatures` | hand | `celsius` |
+| `POST /rows/:id/turns` | hand | No body |
+| `POST /rows/:id/weighings` | hand | `kg`. What the row has lost is booked as lost in composting |
+| `POST /rows/:id/rejections` | hand | `kg, reason` |
+| `GET /rows/:id/merges` | | The rows that it can be merged with, and the delay that each would cause |
+| `POST /rows/:id/merges` | hand | `row_id`, which goes into this row |
+| `POST /rows/:id/screening` | hand | `fine_kg, coarse_kg, [trash_kg]` |
+| `POST /rows/:id/sales` | clerk | `customer, kg` |
+| `GET /capacity` | | How much more food the yard can accept, of `[material_id]`, and what limits that |
+| `GET /forecast` | | What's for sale, and when each other row will be ready |
+| `GET /balance` | | Kilograms received, held, sold, rejected and lost |
+| `GET /journal` | | Who did what and when, by `[lot_id]` or `[row_id]` |
+| `GET`, `PATCH /yard` | manager | `ranges` (at first 50 to 60% moisture, and 25 to 35 of carbon to 1 of nitrogen), `max_row_kg, capacity_kg` |
+| `GET`, `POST /materials` | manager | `name, kind` (`food` or `woody`), and `analysis` with `moisture_percent, carbon_percent, nitrogen_percent`. The last two are of the dry weight |
+| `PATCH /materials/:id` | manager | `analysis`. The four that a yard starts with are typical figures, so put in your lab's |
+| `GET`, `POST /accounts` | manager | `name, role` (`clerk`, `hand` or `manager`) |
+| `POST`, `DELETE /accounts/:id/token` | manager | Gives out a new token, or ends the current one |
+
+Lots, rows, ingredients, materials, accounts and the journal come in pages: pass a reply's `next` as `after`. A refusal by the yard's rules is a 409 with a `code`, such as `not_on_hand` or `no_mix`. Send an `Idempotency-Key` header with a write, and a retry won't do it twice. NOTES.md has the finer rules and the open questions.
+
+## What's proved, checked and tested
+Proved, of the rules in src/compost/:
+- Each lot's and each row's kilograms add up after any change, and no more can be taken from one than it holds.
+- A merged row has the lower of each count, and is ready on the later of its parts' dates.
+- Adding to a row restarts its clock.
+- Only a screened row is sold from, and only a ready one is screened. A ready row has 15 hot days and 5 turnings counted, is at least 45 days from the start of its clock, and has cured for 30.
+- The dry weight that a load is told it needs is the least that brings it into range, and it's only told that none would when that's so.
+
+Checked on every call:
+- A proposal passes an exact check that it's within the ranges, the stock and the row's limit. It's proved that the check is right and that the mixer can't skip it.
+- Postgres refuses any write after which the lots and the rows wouldn't balance.
+
+Only tested:
+- That the search finds a mix when there is one, and that the capacity is the most possible. Both are compared with plain calculations.
+- The routes: that they load and save the right rows, the reports' sums, and who may call what.
+- That races, retries, crashes and lost replies neither lose nor double anything. A script also runs two real servers on a stock of 8,000 lots.
