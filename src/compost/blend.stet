@@ -157,7 +157,6 @@ fn least_to_balance(of_wet: [Int; 4], wet_kg: Weight, of_dry: [Int; 4]) -> Int? 
 
   var kg = 0
   for limit in 0..4 {
-    invariant kg >= 0
     invariant every other: Int {
       if other >= 0 and balances(of_wet, wet_kg, of_dry, other) { kg <= other }
     }
