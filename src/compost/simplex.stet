@@ -1,8 +1,6 @@
 // A linear program with five limits and any number of bounded amounts, solved by the revised
 // simplex method. It works in floats, so its answer is only a suggestion, for the caller to check.
 
-import arrays
-
 pub const limit_count = 5
 
 pub type PerLimit = [F64; limit_count]
@@ -65,7 +63,9 @@ fn Solver.prices(self, goal: [F64]) -> PerLimit {
 // Moves a column off its bound, until it reaches its other one or one in the basis reaches a bound.
 // Returns whether it could.
 fn Solver.move(edit self, column: Size, direction: F64) -> Bool {
-  effects = arrays.map(@inverse, row => dot(row, @columns[column].uses))
+  var effects = [0.0; limit_count]
+  for slot, row in @inverse { effects[slot] = dot(row, @columns[column].uses) }
+
   var distance = @columns[column].most
   var blocker: (Size, F64)? = none
   for slot, basic in @basis {
@@ -95,7 +95,8 @@ fn Solver.move(edit self, column: Size, direction: F64) -> Bool {
 
 fn Solver.pivot(edit self, slot: Size, column: Size, effects: PerLimit) {
   @basis[slot] = column
-  row = arrays.map(@inverse[slot], entry => entry / effects[slot])
+  var row = @inverse[slot]
+  for edit entry in row { entry /= effects[slot] }
   for other in 0..limit_count {
     for limit in 0..limit_count { @inverse[other][limit] -= effects[other] * row[limit] }
   }

@@ -1,5 +1,3 @@
-import arrays
-
 fn column(first: F64, second: F64, most: F64) -> Column {
   Column { uses: [first, second, 0.0, 0.0, 0.0], most }
 }
@@ -23,12 +21,18 @@ test "a later goal only decides ties" {
 type Small = Int where -3 <= it <= 3
 data Drawn { uses: [Small; limit_count], worth: Small }
 
+fn per_limit(numbers: [Small; limit_count], change: fn(Int) -> Int) -> PerLimit {
+  var floats = [0.0; limit_count]
+  for limit, number in numbers { floats[limit] = F64(change(number)) }
+  floats
+}
+
 test "the answer is within the limits, and no whole amounts do better" (
   drawn: [Drawn; 4],
   room: [Small; limit_count],
 ) {
-  columns = drawn.map(each => Column { uses: arrays.map(each.uses, used => F64(used)), most: 3.0 })
-  left = arrays.map(room, amount => F64(amount.abs()))
+  columns = drawn.map(each => Column { uses: per_limit(each.uses, used => used), most: 3.0 })
+  left = per_limit(room, amount => amount.abs())
   worth = drawn.map(each => F64(each.worth))
   best = maximize(columns, left, [copy worth])
   expect best.all(amount => -1e-6 <= amount <= 3.0 + 1e-6) and fits(columns, left, best)
