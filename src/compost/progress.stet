@@ -33,6 +33,8 @@ pub Progress is Row
 // Nothing counts on the first day, since any heat then is from before the waste was added.
 pub fn Progress.new(today: Day) -> Progress {
   claim result.started_on == today and result.hot_days == 0 and result.turns == 0
+  claim result.next_hot_on == today + 1 and result.next_turn_on == today + 1
+  claim result.ready_on(today) == today + 45
 
   tomorrow = today + 1
   Progress {
@@ -45,8 +47,17 @@ pub fn Progress.new(today: Day) -> Progress {
 }
 
 pub fn Progress.record_temperature(edit self, celsius: Celsius, today: Day) {
-  claim @hot_days == old @hot_days or (celsius >= 55 and @hot_days == old @hot_days + 1)
-  claim if @hot_days != old @hot_days { old @next_hot_on <= today and @next_hot_on == today + 1 }
+  claim if celsius >= 55 and today >= old @next_hot_on and old @hot_days < 15 {
+    @hot_days == old @hot_days + 1 and @next_hot_on == today + 1
+  } else {
+    self == old self
+  }
+
+  claim @started_on == old @started_on and @turns == old @turns
+  claim @next_turn_on == old @next_turn_on
+
+  // No number of readings gets a row ready before its forecast, or puts that off.
+  claim @ready_on(today) == (old self).ready_on(today)
 
   if celsius < hot or today < @next_hot_on or @hot_days == hot_days_needed { return }
   @hot_days += 1
@@ -55,15 +66,39 @@ pub fn Progress.record_temperature(edit self, celsius: Celsius, today: Day) {
 
 // Turning is to bring the outside into the heat, so it only counts once there has been some.
 pub fn Progress.record_turn(edit self, today: Day) {
-  claim @turns == old @turns or (@hot_days > 0 and @turns == old @turns + 1)
-  claim if @turns != old @turns { old @next_turn_on <= today and @next_turn_on == today + 1 }
+  claim if old @hot_days > 0 and today >= old @next_turn_on and old @turns < 5 {
+    @turns == old @turns + 1 and @next_turn_on == today + 1
+  } else {
+    self == old self
+  }
+
+  claim @started_on == old @started_on and @hot_days == old @hot_days
+  claim @next_hot_on == old @next_hot_on
+  claim @ready_on(today) == (old self).ready_on(today)
 
   if @hot_days == 0 or today < @next_turn_on or @turns == turns_needed { return }
   @turns += 1
   @next_turn_on = today + 1
 }
 
-pub fn Progress.is_curing(self) -> Bool { @hot_days == hot_days_needed and @turns == turns_needed }
+// A claim can't call a method that edits, so these are the two above for claims to name.
+pub spec fn Progress.with_temperature(self, celsius: Celsius, today: Day) -> Progress {
+  var after = self
+  after.record_temperature(celsius, today)
+  after
+}
+
+pub spec fn Progress.with_turn(self, today: Day) -> Progress {
+  var after = self
+  after.record_turn(today)
+  after
+}
+
+pub fn Progress.is_curing(self) -> Bool {
+  claim result == (@hot_days == 15 and @turns == 5)
+
+  @hot_days == hot_days_needed and @turns == turns_needed
+}
 
 // Returns the day on which a count was filled, or else the earliest on which it can be.
 fn filled_on(missing: Int, next_on: Day, today: Day) -> Int {
@@ -87,6 +122,14 @@ pub fn Progress.is_ready(self, today: Day) -> Bool {
   }
 
   @ready_on(today) <= today
+}
+
+// As days pass, a row's date can slip, but never comes sooner. Once it's curing, the date stays.
+pub proof fn waiting_gains_nothing(row: Progress, today: Day, later: Day) {
+  require today <= later
+
+  claim row.ready_on(later) >= row.ready_on(today)
+  claim if row.is_curing() { row.ready_on(later) == row.ready_on(today) }
 }
 
 // One row may be behind in heat and the other in turns, so each count is taken by itself. The count

@@ -11,6 +11,9 @@ pub type Stock {
   pub readonly rejected_kg: Weight = 0,
 }
   claim @arrived_kg == @kg + @mixed_kg + @rejected_kg
+  claim every method {
+    if fails { self == old self }
+  }
 
 pub Stock is Json
 pub Stock is Row

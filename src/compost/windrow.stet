@@ -25,16 +25,46 @@ pub type Windrow {
     @sold_kg == 0 and @coarse_kg == 0
   }
 
+  // These also bind any method that's added later. A refusal changes nothing.
+  claim every method {
+    if fails { self == old self }
+  }
+
+  // Whatever gets more into a row, other than a merge, starts it from nothing.
+  claim every method except [absorb] {
+    if @mixed_kg > old @mixed_kg { @progress.hot_days == 0 and @progress.turns == 0 }
+  }
+
+  // Nothing else touches its progress.
+  claim every method except [feed, absorb, record_temperature, record_turn] {
+    @progress == old @progress
+  }
+
 pub Windrow is Row
 
 pub type Stage = heating | curing | ready | for_sale | gone
 pub Stage is Json
 
 pub fn Windrow.stage(self, today: Day) -> Stage {
+  claim (result == :gone) == (@kg == 0)
+  claim (result == :for_sale) == (@kg > 0 and @screened_on is not none)
+  claim (result == :ready) == (@kg > 0 and @screened_on is none and @progress.is_ready(today))
+  claim (result == :heating) == (@kg > 0 and not @progress.is_curing())
+
   if @kg == 0 { return :gone }
   if @screened_on is not none { return :for_sale }
   if @progress.is_ready(today) { return :ready }
   if @progress.is_curing() { :curing } else { :heating }
+}
+
+// Says that two rows differ in nothing but their progress.
+spec fn same_but_progress(a: Windrow, b: Windrow) -> Bool {
+  a.screened_on == b.screened_on
+    and a.kg == b.kg
+    and a.lost_kg == b.lost_kg
+    and a.rejected_kg == b.rejected_kg
+    and a.coarse_kg == b.coarse_kg
+    and a.sold_kg == b.sold_kg
 }
 
 fn Windrow.must_be_there(self) {
@@ -44,7 +74,9 @@ fn Windrow.must_be_there(self) {
 pub fn Windrow.new(kg: Kg, max_kg: Portion, today: Day) -> Windrow {
   claim fails == (kg > max_kg)
   claim if succeeds { result.mixed_kg == kg and result.kg == kg }
-  claim if succeeds { result.progress == Progress(today) }
+  claim if succeeds {
+    result.progress == Progress(today) and result.screened_on is none
+  }
 
   if kg > max_kg { fail Refusal.row_too_large }
   Windrow { progress: Progress(today), mixed_kg: kg, kg }
@@ -52,6 +84,9 @@ pub fn Windrow.new(kg: Kg, max_kg: Portion, today: Day) -> Windrow {
 
 // Returns how much may be added. A row can be over the limit, if that was lowered.
 pub fn Windrow.room_kg(self, max_kg: Portion) -> Weight {
+  claim fails == (@kg == 0 or @screened_on is not none)
+  claim if succeeds { result == max(max_kg - @kg, 0) }
+
   @must_be_there()
   if @screened_on is not none { fail Refusal.already_screened }
   max(max_kg - @kg, 0)
@@ -63,6 +98,7 @@ pub fn Windrow.feed(edit self, kg: Kg, max_kg: Portion, today: Day) {
   claim fails == (old @kg == 0 or old @screened_on is not none or old @kg + kg > max_kg)
   claim if succeeds { @mixed_kg == old @mixed_kg + kg and @kg == old @kg + kg }
   claim if succeeds { @progress == Progress(today) }
+  claim @lost_kg == old @lost_kg and @rejected_kg == old @rejected_kg
 
   if kg > @room_kg(max_kg) { fail Refusal.row_too_large }
   @mixed_kg += kg
@@ -71,11 +107,22 @@ pub fn Windrow.feed(edit self, kg: Kg, max_kg: Portion, today: Day) {
 }
 
 pub fn Windrow.record_temperature(edit self, celsius: Celsius, today: Day) {
+  claim fails == (old @kg == 0)
+  claim if succeeds {
+    @progress == (old @progress).with_temperature(celsius, today)
+  }
+
+  claim same_but_progress(self, old self)
+
   @must_be_there()
   @progress.record_temperature(celsius, today)
 }
 
 pub fn Windrow.record_turn(edit self, today: Day) {
+  claim fails == (old @kg == 0)
+  claim if succeeds { @progress == (old @progress).with_turn(today) }
+  claim same_but_progress(self, old self)
+
   @must_be_there()
   @progress.record_turn(today)
 }
@@ -85,7 +132,7 @@ pub fn Windrow.record_turn(edit self, today: Day) {
 pub fn Windrow.weigh(edit self, kg: Portion) {
   claim fails == (old @kg == 0 or kg > old @kg + old @lost_kg)
   claim if succeeds { @kg == kg and @lost_kg == old @lost_kg + old @kg - kg }
-  claim @mixed_kg == old @mixed_kg
+  claim self == Windrow { ..old self, kg: @kg, lost_kg: @lost_kg }
 
   @must_be_there()
   if kg > @kg + @lost_kg { fail Refusal.heavier_than_its_mix }
@@ -99,7 +146,7 @@ pub fn Windrow.reject(edit self, kg: Portion) {
     @kg == old @kg - kg and @rejected_kg == old @rejected_kg + kg
   }
 
-  claim @mixed_kg == old @mixed_kg
+  claim self == Windrow { ..old self, kg: @kg, rejected_kg: @rejected_kg }
 
   if kg > @kg { fail Refusal.not_on_hand }
   @kg -= kg
@@ -132,6 +179,8 @@ pub fn Windrow.absorb(edit self, edit other: Windrow, max_kg: Portion) {
       and @lost_kg == old @lost_kg + old other.lost_kg
   }
 
+  claim @screened_on == old @screened_on and other.progress == old other.progress
+
   // Merging is no way to get raw waste ready sooner.
   claim every day: Day {
     if succeeds and @progress.is_ready(day) {
@@ -163,7 +212,7 @@ pub fn Windrow.screen(edit self, screening: Screening, today: Day) {
       and @rejected_kg == old @rejected_kg + screening.trash_kg
   }
 
-  claim @mixed_kg == old @mixed_kg and @sold_kg == old @sold_kg
+  claim @progress == old @progress and @mixed_kg == old @mixed_kg and @sold_kg == old @sold_kg
 
   @must_be_there()
   if @screened_on is not none { fail Refusal.already_screened }
@@ -182,7 +231,7 @@ pub fn Windrow.screen(edit self, screening: Screening, today: Day) {
 pub fn Windrow.sell(edit self, kg: Portion) {
   claim succeeds == (old @screened_on is not none and kg <= old @kg)
   claim if succeeds { @kg == old @kg - kg and @sold_kg == old @sold_kg + kg }
-  claim @mixed_kg == old @mixed_kg
+  claim self == Windrow { ..old self, kg: @kg, sold_kg: @sold_kg }
 
   if @screened_on is none { fail Refusal.not_screened }
   if kg > @kg { fail Refusal.not_on_hand }
