@@ -19,6 +19,7 @@
 5. Fresh waste restarts a row's clock.
 6. Nobody is sold compost that hasn't been heated, turned, cured and screened.
 7. Only the right staff change the yard's records, and strangers see none of them.
+8. The journal's entries are never changed or removed, and its kilograms are those in the books.
 
 ## Other rules
 - A hot day or a turning counts at most once a day, and not on the day that the clock starts. A

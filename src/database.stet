@@ -150,5 +150,79 @@ pub Migrations is db.Schema {
         """,
     ),
     db_rules.on_update("entry_is_final", "entry", "false"),
+    db_rules.on_delete("entry_is_kept", "entry", "false"),
+    // The rules below find an entry by its lot or its row, so it has to have the right ones.
+    db.step(
+      "complete_entries",
+      """
+        alter table entry add constraint entry_is_complete check (
+          case
+            when action = 'received' then lot_id is not null and row_id is null
+            when action = 'rejected' then num_nonnulls(lot_id, row_id) = 1
+            when action in ('mixed', 'stocked') then lot_id is not null and row_id is not null
+            when action = 'sold' then lot_id is null and row_id is not null and note is not null
+            else lot_id is null and row_id is not null
+          end
+          and (from_row_id is not null) = (action = 'merged')
+          and (kg is null) = (action in ('probed', 'turned'))
+          and kg >= 0)
+        """,
+    ),
+    db_rules.always(
+      "lot_is_in_journal",
+      "lot",
+      """
+        (select
+            lot.arrived_kg = coalesce(sum(kg) filter (where action in ('received', 'stocked')), 0)
+            and lot.mixed_kg = coalesce(sum(kg) filter (where action = 'mixed'), 0)
+            and lot.rejected_kg = coalesce(sum(kg) filter (where action = 'rejected'), 0)
+          from entry where lot_id = lot.id)
+        """,
+    ),
+    db_rules.always(
+      "sales_are_in_journal",
+      "windrow",
+      """
+        sold_kg = (
+          select coalesce(sum(kg), 0) from entry where row_id = windrow.id and action = 'sold')
+        """,
+    ),
+    // A row holds what it last weighed, with what has come and gone since. A screening's trash is
+    // the one rejection with no note, and is already out of that weight.
+    db_rules.always(
+      "weight_is_in_journal",
+      "windrow",
+      """
+        merged_into is not null or kg = (
+          select coalesce(sum(case
+              when action in ('weighed', 'screened', 'mixed', 'merged') then kg
+              when action in ('sold', 'rejected') and note is not null then -kg
+            end), 0)
+          from entry where row_id = windrow.id and id >= (
+            select coalesce(max(id), 0) from entry
+            where row_id = windrow.id and action in ('weighed', 'screened')))
+        """,
+    ),
+    // A merged row also has its parts' rejections. Following those back would take a recursive
+    // query, for which every write at the yard would have to wait its turn.
+    db_rules.always(
+      "rejections_are_in_journal",
+      "windrow",
+      """
+        merged_into is not null or (
+          select case when bool_or(action = 'merged')
+            then windrow.rejected_kg >= coalesce(sum(kg) filter (where action = 'rejected'), 0)
+            else windrow.rejected_kg = coalesce(sum(kg) filter (where action = 'rejected'), 0) end
+          from entry where row_id = windrow.id)
+        """,
+    ),
+    db_rules.always(
+      "merge_is_in_journal",
+      "windrow",
+      """
+        merged_into is not distinct from (select row_id from entry where from_row_id = windrow.id)
+        and (merged_into is null or mixed_kg = 0)
+        """,
+    ),
   ]
 }

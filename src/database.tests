@@ -1,34 +1,156 @@
 import keys
 import sql
+import tasks
 import server/scenarios { becomes_true }
 import server/test_db
-import ./scene { balance, build_row, chips, deliver, manager, scraps, test_keys, with_server }
+import ./scene {
+  balance, build_row, chips, deliver, finish, manager, merge_into, rejection_of, sale_of, scraps,
+  screen_row, test_keys, weigh, with_server,
+}
 
 with scenarios
 with Keys, keys.KeyChecks = test_keys()
 
-fn is_refused(statement: sql.Statement) -> Bool {
+// Sends the statements as one transaction, as a faulty route might. Returns "saved", or else the
+// name of the rule that refused them, so that one rule can't hide the loss of another.
+fn outcome(statements: [sql.Statement]) -> Text {
   with db.Pool = db.new_pool(), db.Db = test_db.of_scene() {
-    _ = db.execute(statement) catch _ { return true }
+    db.transaction(tx => {
+      for statement in statements { tx.execute(statement) }
+    }) catch e {
+      // It ends with "(violates NAME)" or "broke the rule NAME".
+      detail = "{e.detail()}"
+      return copy (detail.words().last() else "").trim_suffix(")")
+    }
   }
 
-  false
+  "saved"
+}
+
+fn entry(
+  action: Str,
+  kg: Int?,
+  lot_id: Int? = none,
+  row_id: Int? = none,
+  from_row_id: Int? = none,
+  note: Str? = none,
+) -> sql.Statement {
+  """
+    insert into entry (account_id, action, kg, lot_id, row_id, from_row_id, note)
+    values (1, {action}, {kg}, {lot_id}, {row_id}, {from_row_id}, {note})
+    """
 }
 
 test "the database refuses a write that would unbalance the books" {
   with_server(() => {
-    _ = build_row()
-    expect not is_refused("update windrow set kg = kg - 1, lost_kg = 1")
+    row_id = build_row()
+    shrink: sql.Statement = "update windrow set kg = kg - 1, lost_kg = 1"
+    expect outcome([shrink, entry("weighed", 1_499, row_id: row_id)]) == "saved"
 
-    expect is_refused("update lot set kg = kg + 1")
-    expect is_refused("update lot set kg = 1, mixed_kg = mixed_kg - 1")
-    expect is_refused("update windrow set kg = kg - 1")
-    expect is_refused("update windrow set kg = kg + 1, mixed_kg = mixed_kg + 1")
-    expect is_refused("update windrow set kg = kg - 1, coarse_kg = 1")
-    expect is_refused("update windrow set kg = kg - 1, sold_kg = 1")
-    expect is_refused("delete from ingredient")
-    expect is_refused("update entry set kg = 0")
+    expect outcome(["update lot set kg = kg + 1"]) == "lot_adds_up"
+    expect outcome(["update lot set kg = 1, mixed_kg = mixed_kg - 1"]) == "mixed_from_lot"
+    expect outcome(["update windrow set kg = kg - 1"]) == "row_adds_up"
+    expect outcome(["update windrow set kg = kg + 1, mixed_kg = mixed_kg + 1"]) == "mixed_into_row"
+    expect outcome(["update windrow set kg = kg - 1, coarse_kg = 1"]) == "leftovers_are_stocked"
+    expect outcome(["update windrow set kg = kg - 1, sold_kg = 1"]) == "windrow_check"
+    expect outcome(["delete from ingredient"]) == "mixed_from_lot"
     expect balance() == [1_499, 0, 0, 1]
+  })
+}
+
+test "nothing in the journal can be edited or deleted, or be added without its details" {
+  with_server(() => {
+    row_id = build_row()
+    _ = manager().post("/rows/{row_id}/turns", "")
+    before = manager().get("/journal").body
+
+    expect outcome(["update entry set kg = 0 where kg > 0"]) == "entry_is_final"
+    expect outcome(["update entry set note = 'someone else'"]) == "entry_is_final"
+    expect outcome(["delete from entry where action = 'turned'"]) == "entry_is_kept"
+    expect outcome(["truncate entry"]) != "saved"
+    for incomplete in [
+      entry("sold", 5, row_id: row_id),
+      entry("sold", 5, note: "Elm Farm"),
+      entry("sold", none, row_id: row_id, note: "Elm Farm"),
+      entry("sold", -5, row_id: row_id, note: "Elm Farm"),
+      entry("received", 5),
+      entry("rejected", 5),
+      entry("mixed", 5, lot_id: 1),
+      entry("merged", 5, row_id: row_id),
+    ] {
+      expect outcome([incomplete]) == "entry_is_complete"
+    }
+
+    expect manager().get("/journal").body == before
+  })
+}
+
+test "a lot's kilograms can't move without the journal, nor the journal's without the lot" {
+  with_server(() => {
+    lot_id = deliver(scraps, 100)
+    reject: sql.Statement = "update lot set kg = kg - 5, rejected_kg = 5"
+    expect outcome([reject]) == "lot_is_in_journal"
+    expect outcome([reject, entry("rejected", 4, lot_id)]) == "lot_is_in_journal"
+    expect outcome([entry("rejected", 5, lot_id)]) == "lot_is_in_journal"
+    expect outcome([entry("received", 5, lot_id)]) == "lot_is_in_journal"
+    expect outcome(["update lot set kg = kg + 5, arrived_kg = 105"]) == "lot_is_in_journal"
+    expect outcome([reject, entry("rejected", 5, lot_id)]) == "saved"
+    expect outcome([entry("mixed", 5, lot_id, build_row())]) == "lot_is_in_journal"
+  })
+}
+
+test "a sale can't be saved without its customer, nor a customer without the sale" {
+  with_server(() => {
+    row_id = build_row()
+    finish([row_id])
+    _ = screen_row(row_id, 600, 200, 15)
+
+    sell: sql.Statement = "update windrow set kg = kg - 5, sold_kg = sold_kg + 5"
+    sale = entry("sold", 5, row_id: row_id, note: "Elm Farm")
+    expect outcome([sell]) == "sales_are_in_journal" and outcome([sale]) == "sales_are_in_journal"
+    expect outcome([sell, sale, sale]) == "sales_are_in_journal"
+    expect outcome([sell, sale]) == "saved" and balance() == [795, 5, 15, 685]
+  })
+}
+
+test "a row's weight, rejections and merges have to be those in the journal" {
+  with_server(() => {
+    (row_id, other) = (build_row(), build_row())
+    lose: sql.Statement = "update windrow set kg = kg - 5, lost_kg = 5 where id = 1"
+    weighing = entry("weighed", 1_495, row_id: row_id)
+    rejection = entry("rejected", 5, row_id: row_id, note: "glass")
+    expect outcome([lose]) == "weight_is_in_journal"
+    expect outcome([weighing]) == "weight_is_in_journal"
+    expect outcome([lose, rejection]) == "rejections_are_in_journal"
+    expect outcome(["update windrow set kg = kg - 5, rejected_kg = 5 where id = 1", weighing])
+      == "rejections_are_in_journal"
+
+    hide: sql.Statement = "update windrow set merged_into = 1 where id = 2"
+    expect outcome([hide]) == "merge_is_in_journal"
+    expect outcome([hide, entry("merged", 0, row_id: row_id, from_row_id: other)])
+      == "merge_is_in_journal"
+
+    _ = merge_into(row_id, other)
+    expect outcome([lose, rejection]) == "rejections_are_in_journal"
+  })
+}
+
+// A weighing that finds no change writes only to the journal, so the row itself shows no conflict.
+test "jobs that are done on one row at once are all saved, in the order of the journal" {
+  with_server(() => {
+    id = build_row()
+    _ = weigh(id, 1_000)
+    statuses = simulate(only: [], () => tasks.map_index(3, at => {
+      if at == 0 {
+        return manager().post("/rows/{id}/rejections", rejection_of(100)).status()
+      }
+
+      weigh(id, 1_000).status()
+    }))
+
+    expect statuses == [200, 200, 200]
+    is_weighed_last = manager().get("/journal?row_id={id}").text_at("items.5.action") == "weighed"
+    expect balance() == if is_weighed_last { [1_000, 0, 100, 400] } else { [900, 0, 100, 500] }
   })
 }
 

@@ -24,6 +24,8 @@ fn screen(hand: Hand, edit tx: Tx, id: Int, screening: Screening) -> Screened {
   error.check(fine_kg + coarse_kg + trash_kg > 0, "Something has to come off the screen.")
   entry = Entry { action: :screened, kg: fine_kg }
   row = rows.work_on(edit tx, hand.worker, id, entry, (row, today) => row.screen(screening, today))
+
+  // With a note, the database would take the trash off the fine part's weight.
   if trash_kg > 0 {
     journal.add(edit tx, hand.worker, Entry { action: :rejected, row_id: id, kg: trash_kg })
   }

@@ -1,4 +1,5 @@
 // Who did what, and when. An entry is saved with the change that it describes, and never edited.
+// The rules in database.stet add up the entries, and refuse a change whose kilograms don't match.
 import format { Flat }
 import json { Json }
 import sql { Row }
