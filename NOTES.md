@@ -41,5 +41,6 @@
 - Capacity supposes that the waiting food and the new food share the dry stock in the best way. It's
   zero if the waiting food couldn't all be mixed. Everything on the site takes up space.
 - A forecast supposes that no hot day or turning is missed from now on, so a neglected row's date slips.
+- A server's clock mustn't be more than an hour behind the database's, or mixes fail after midnight.
 - One entered weight is at most 1,000,000 kg, and a temperature is from -60 to 100 °C.
 - ADMIN_TOKEN always signs in as account 1, a manager, even after that account's own token is removed.

@@ -224,5 +224,65 @@ pub Migrations is db.Schema {
         and (merged_into is null or mixed_kg = 0)
         """,
     ),
+    // These numbers are also in compost/progress.stet. Curing starts the day before the later of
+    // the two next days.
+    db.step(
+      "check_progress",
+      """
+        alter table windrow
+          add constraint counts_fit_the_days check (
+            hot_days between 0 and 15 and next_hot_on > started_on + hot_days
+            and turns between 0 and 5 and next_turn_on > started_on + turns),
+          add constraint screened_when_ready check (
+            screened_on is null or (hot_days = 15 and turns = 5
+              and screened_on >= greatest(next_hot_on, next_turn_on) - 1 + 30))
+        """,
+    ),
+    // The hour allows for a server whose clock is behind the database's at midnight.
+    db_rules.on_insert(
+      "mixing_restarts_clock",
+      "ingredient",
+      """
+        exists (
+          select 1 from windrow where id = new.row_id and hot_days = 0 and turns = 0
+            and started_on >= floor(extract(epoch from now() - interval '1 hour') / 86400))
+        """,
+    ),
+    // Otherwise, more could get into a row without an insert.
+    db_rules.on_update(
+      "ingredient_is_final",
+      "ingredient",
+      "new.lot_id = old.lot_id and new.kg = old.kg",
+    ),
+    // A merge is held to both of its parts: by this rule to the one that goes, and by the next to
+    // the one that stays. The lower `next_hot_on - hot_days` is, the sooner a row can be ready.
+    db_rules.on_update(
+      "merge_is_least_mature",
+      "ingredient",
+      """
+        exists (
+          select 1 from windrow part, windrow whole
+          where part.id = old.row_id and whole.id = new.row_id and whole.screened_on is null
+            and whole.started_on >= part.started_on
+            and whole.hot_days <= part.hot_days and whole.turns <= part.turns
+            and whole.next_hot_on - whole.hot_days >= part.next_hot_on - part.hot_days
+            and whole.next_turn_on - whole.turns >= part.next_turn_on - part.turns)
+        """,
+    ),
+    // Unless a row starts again today, its date never comes sooner. A count goes up by one at a
+    // time, and not in a merge.
+    db_rules.on_update(
+      "progress_is_earned",
+      "windrow",
+      """
+        (new.hot_days = 0 and new.turns = 0
+          and new.started_on >= floor(extract(epoch from now() - interval '1 hour') / 86400))
+        or (new.started_on >= old.started_on
+          and new.next_hot_on - new.hot_days >= old.next_hot_on - old.hot_days
+          and new.next_turn_on - new.turns >= old.next_turn_on - old.turns
+          and greatest(new.hot_days - old.hot_days, new.turns - old.turns)
+            <= case when new.mixed_kg = old.mixed_kg then 1 else 0 end)
+        """,
+    ),
   ]
 }

@@ -1,11 +1,11 @@
 import keys
 import sql
 import tasks
-import server/scenarios { becomes_true }
+import server/scenarios { becomes_true, move_clock }
 import server/test_db
 import ./scene {
-  balance, build_row, chips, deliver, finish, manager, merge_into, rejection_of, sale_of, scraps,
-  screen_row, test_keys, weigh, with_server,
+  balance, build_row, chips, deliver, finish, manager, merge_into, pass_days, tend, rejection_of,
+  sale_of, scraps, screen_row, test_keys, weigh, with_server,
 }
 
 with scenarios
@@ -132,6 +132,123 @@ test "a row's weight, rejections and merges have to be those in the journal" {
 
     _ = merge_into(row_id, other)
     expect outcome([lose, rejection]) == "rejections_are_in_journal"
+  })
+}
+
+// Puts a kilogram of lot 3 into row 1, with the books and the journal in order.
+fn feeding() -> List<sql.Statement> {
+  [
+    "update lot set kg = kg - 1, mixed_kg = mixed_kg + 1 where id = 3",
+    "update windrow set kg = kg + 1, mixed_kg = mixed_kg + 1",
+    "insert into ingredient (row_id, lot_id, kg) values (1, 3, 1)",
+    entry("mixed", 1, lot_id: 3, row_id: 1),
+  ]
+}
+
+// A row's progress. Its days are counted from the scene's first.
+data Progress { started_on: Int, hot_days: Int, next_hot_on: Int, turns: Int, next_turn_on: Int }
+
+fn fresh(day: Int) -> Progress {
+  Progress { started_on: day, hot_days: 0, next_hot_on: day + 1, turns: 0, next_turn_on: day + 1 }
+}
+
+const first_day = 20_878
+
+fn Progress.columns(self) -> sql.Fragment<Progress> {
+  """
+    started_on = {first_day + @started_on},
+    hot_days = {@hot_days}, next_hot_on = {first_day + @next_hot_on},
+    turns = {@turns}, next_turn_on = {first_day + @next_turn_on}
+    """
+}
+
+fn set_progress(id: Int, progress: Progress) -> sql.Statement {
+  "update windrow set {progress.columns()} where id = {id}"
+}
+
+test "nothing can be added to a row without restarting its clock" {
+  with_server(() => {
+    (id, _) = (build_row(), deliver(scraps, 100))
+    pass_days(1)
+    expect outcome(feeding()) == "mixing_restarts_clock"
+    tend([id], 3)
+    expect outcome(feeding()) == "mixing_restarts_clock"
+
+    for partly in [
+      Progress { ..fresh(4), hot_days: 1, next_hot_on: 6 },
+      Progress { ..fresh(4), turns: 1, next_turn_on: 6 },
+      fresh(3),
+    ] {
+      expect outcome(feeding() + [set_progress(id, partly)]) == "mixing_restarts_clock"
+    }
+
+    expect outcome([set_progress(id, Progress { ..fresh(4), next_hot_on: 4 })])
+      == "counts_fit_the_days"
+    expect outcome(feeding() + [set_progress(id, fresh(4))]) == "saved"
+
+    var topping_up = feeding()
+    topping_up[2] = "update ingredient set kg = kg + 1 where lot_id = 3"
+    expect outcome(topping_up) == "ingredient_is_final"
+  })
+}
+
+test "a server whose clock is a little behind can still mix just after midnight" {
+  with_server(() => {
+    (id, _) = (build_row(), deliver(scraps, 100))
+    move_clock(15h + 10m)
+    expect outcome(feeding() + [set_progress(id, fresh(0))]) == "saved"
+    move_clock(1h)
+    expect outcome(feeding() + [set_progress(id, fresh(0))]) == "mixing_restarts_clock"
+  })
+}
+
+// Merges two rows of 1,500 kg, with the books and the journal in order.
+fn merging(kept: Int, part: Int, progress: Progress) -> List<sql.Statement> {
+  [
+    "update windrow set kg = 3000, mixed_kg = 3000, {progress.columns()} where id = {kept}",
+    "update windrow set kg = 0, mixed_kg = 0, merged_into = {kept} where id = {part}",
+    "update ingredient set row_id = {kept} where row_id = {part}",
+    entry("merged", 1_500, row_id: kept, from_row_id: part),
+  ]
+}
+
+test "a merged row can't be ahead of its least mature part in any way" {
+  with_server(() => {
+    older = build_row()
+    tend([older], 3)
+    younger = build_row()
+    pass_days(1)
+    tend([older, younger], 2)
+
+    least = Progress { started_on: 3, hot_days: 2, next_hot_on: 7, turns: 2, next_turn_on: 7 }
+    for ahead in [
+      Progress { started_on: 0, hot_days: 5, next_hot_on: 7, turns: 5, next_turn_on: 7 },
+      Progress { ..least, started_on: 2 },
+      Progress { ..least, hot_days: 3, next_hot_on: 8 },
+      Progress { ..least, next_hot_on: 6 },
+      Progress { ..least, turns: 3, next_turn_on: 8 },
+      Progress { ..least, next_turn_on: 6 },
+    ] {
+      expect outcome(merging(older, younger, ahead)) == "merge_is_least_mature"
+      expect outcome(merging(younger, older, ahead)) == "progress_is_earned"
+    }
+
+    expect outcome(merging(older, younger, least)) == "saved"
+  })
+}
+
+test "a row can't skip its heating or its curing" {
+  with_server(() => {
+    id = build_row()
+    screen: sql.Statement = "update windrow set screened_on = {first_day + 45}"
+    expect outcome([screen]) == "screened_when_ready"
+    expect outcome([set_progress(id, fresh(-45))]) == "progress_is_earned"
+    expect outcome([set_progress(id, Progress { ..fresh(0), hot_days: 2, next_hot_on: 3 })])
+      == "progress_is_earned"
+
+    finish([id])
+    expect outcome(["update windrow set screened_on = {first_day + 44}"]) == "screened_when_ready"
+    expect outcome([screen]) == "saved"
   })
 }
 

@@ -31,14 +31,19 @@ test "someone who has left is shut out, but stays on the list" {
   })
 }
 
-// The set-up runs hundreds of times, so it skips the 45 days that these rows would take.
+// The set-up runs hundreds of times, so it skips the 45 days that these rows would take. The
+// database's rules forbid that, so they're off for this one statement.
 fn backdate(row_ids: [Int]) {
   with db.Pool = db.new_pool(), db.Db = test_db.of_scene() {
-    _ = db.execute("""
-      update windrow set hot_days = 15, turns = 5, started_on = started_on - 45,
-        next_hot_on = next_hot_on - 30, next_turn_on = next_turn_on - 40
-      where id = any({row_ids})
-      """) catch e {
+    db.transaction(tx => {
+      tx.execute("alter table windrow disable trigger user")
+      tx.execute("""
+        update windrow set hot_days = 15, turns = 5, started_on = started_on - 45,
+          next_hot_on = next_hot_on - 30, next_turn_on = next_turn_on - 40
+        where id = any({row_ids})
+        """)
+      tx.execute("alter table windrow enable trigger user")
+    }) catch e {
       panic("couldn't backdate: {e}")
     }
   }

@@ -8,7 +8,8 @@ pub type Celsius = Decimal(1)
 
 pub fn today() -> Day { time.date(Clock.now()).day_number() }
 
-// A stored row is tested against these as it's read, so a change to them needs a migration.
+// A stored row is tested against these as it's read, and by the constraints in database.stet, so a
+// change to them needs a migration.
 const hot: Celsius = 55
 const hot_days_needed = 15
 const turns_needed = 5
