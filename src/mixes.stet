@@ -6,14 +6,14 @@ import server/db { Tx }
 import server/http { Created, SignedIn }
 import server/verbs { Verbs }
 import ./access { Hand }
-import ./compost/blend { Part, Ranges, Summary }
-import ./compost/mixer
+import ./compost/blend { Part, Summary }
 import ./compost/progress
+import ./compost/proposal { Choices, Ingredient, Mix, Proposal }
 import ./compost/refusals { Refusal }
-import ./compost/weights { Portion, Weight }
+import ./compost/weights { Weight }
 import ./compost/windrow { Windrow }
 import ./journal { Entry }
-import ./lots { Lot }
+import ./lots
 import ./rows
 import ./yard
 
@@ -27,14 +27,8 @@ pub fn add_routes(edit router: http.Router<Text>) {
   )
 }
 
-data Ingredient is Json, Row { lot_id: Int, kg: Portion }
-
-// With no row, the mix starts a new one.
-data Mix is Json { row_id: Int? = none, ingredients: List<Ingredient> }
-
 // With no lots named, it's for all of the food that's waiting.
 data Wanted is http.Query { lot_id: List<Int> = [], row_id: Int? = none }
-data Choices { lots: List<Lot>, ranges: Ranges, max_kg: Weight }
 
 fn choices_for(edit tx: Tx, wanted: Wanted) -> Choices {
   for id in wanted.lot_id {
@@ -48,34 +42,18 @@ fn choices_for(edit tx: Tx, wanted: Wanted) -> Choices {
     max_kg = row.room_kg(limits.max_row_kg) catch refusal { fail refusal.error() }
   }
 
-  usable = lots.on_hand(edit tx).filter(lot => {
-    lot.kind != :food or wanted.lot_id.is_empty() or wanted.lot_id.has(lot.id.value)
-  })
-
-  Choices { lots: usable, ranges: limits.ranges, max_kg }
+  Choices {
+    lots: Map.of(lots.on_hand(edit tx), lot => (lot.id.value, lot.offer())),
+    food_ids: wanted.lot_id,
+    row_id: wanted.row_id,
+    ranges: limits.ranges,
+    max_kg,
+  }
 }
-
-// `mix` can be posted as it is. Nothing is reserved until it is.
-data Proposal is Json { mix: Mix, blend: Summary, food_left_kg: Int }
 
 fn propose(_: SignedIn<Text>, request: http.Request, wanted: Wanted) -> Proposal {
   choices = db.snapshot(tx => choices_for(edit tx, wanted))
-  offers = choices.lots.map(lot => lot.offer())
-  parts = request.compute(() => mixer.propose(offers, choices.ranges, choices.max_kg))
-    else fail Refusal.no_mix.error()
-
-  var ingredients = List<Ingredient>(), food_left_kg = 0
-  for at, lot in choices.lots {
-    kg = parts[at].kg
-    if kg > 0 { ingredients.push(Ingredient { lot_id: lot.id.value, kg }) }
-    if lot.kind == :food { food_left_kg += lot.stock.value.kg - kg }
-  }
-
-  Proposal {
-    mix: Mix { row_id: wanted.row_id, ingredients },
-    blend: choices.ranges.summarize(parts),
-    food_left_kg,
-  }
+  request.compute(() => choices.propose()) else fail Refusal.no_mix.error()
 }
 
 data Mixed is Json { row: rows.View, blend: Summary }

@@ -59,6 +59,17 @@ pub spec fn mix_fits(ranges: Ranges, parts: [Part]) -> Bool {
   )
 }
 
+// Says that two mixes weigh the same, and have the same water, carbon and nitrogen.
+pub spec fn same_totals(a: [Part], b: [Part]) -> Bool {
+  a.sum(part => part.kg) == b.sum(part => part.kg)
+    and a.sum(part => part.kg * water_in(part.analysis))
+      == b.sum(part => part.kg * water_in(part.analysis))
+    and a.sum(part => part.kg * carbon_in(part.analysis))
+      == b.sum(part => part.kg * carbon_in(part.analysis))
+    and a.sum(part => part.kg * nitrogen_in(part.analysis))
+      == b.sum(part => part.kg * nitrogen_in(part.analysis))
+}
+
 spec fn pair_fits(ranges: Ranges, wet: Analysis, wet_kg: Int, dry: Analysis, dry_kg: Int) -> Bool {
   totals_fit(
     ranges,
@@ -104,6 +115,7 @@ fn nearest(amount: i128, per: i128) -> Int { Int((2 * amount + per) / (2 * per))
 
 pub fn Ranges.summarize(self, parts: [Part]) -> Summary {
   require parts.any(part => part.kg > 0)
+  claim result.kg == parts.sum(part => part.kg) and result.is_in_range == mix_fits(self, parts)
 
   totals = totals_of(parts)
   Summary {

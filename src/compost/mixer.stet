@@ -8,7 +8,7 @@ pub type Source = food | woody | coarse | expected
 pub data Offer { source: Source, on_hand: Part }
 
 // A mix has one part for each offer, which may weigh nothing.
-spec fn is_sound(mix: [Part], offers: [Offer], ranges: Ranges, max_kg: Int) -> Bool {
+pub spec fn is_sound(mix: [Part], offers: [Offer], ranges: Ranges, max_kg: Int) -> Bool {
   blend.mix_fits(ranges, mix)
     and mix.sum(part => part.kg) <= max_kg
     and mix.size == offers.size
@@ -229,9 +229,16 @@ fn food_kg(mix: [Part], offers: [Offer]) -> Int {
 // the woody material by using coarse leftovers, and of two lots that are alike, uses the first.
 pub fn propose(offers: [Offer], ranges: Ranges, max_kg: Kg) -> List<Part>? {
   claim if result is some(mix) { is_sound(mix, offers, ranges, max_kg) }
+  claim if result is some(mix) {
+    any at, part in mix { offers[at].source == :food and part.kg > 0 }
+  }
 
   mix = try best_mix(offers, ranges, max_kg, [:most(:food), :least(:woody), :least(:coarse)])
-  if food_kg(mix, offers) > 0 { mix } else { none }
+  for at, part in mix {
+    if offers[at].source == :food and part.kg > 0 { return mix }
+  }
+
+  none
 }
 
 // Returns how much more of one food could be mixed, up to `at_most`, along with all of the food
