@@ -37,7 +37,8 @@
 - A mix for an existing row is judged by itself, without what's already in the row.
 - A proposal uses the least dry material that will do, so it's usually at the edge of a range. Of lots
   with the same analysis it takes the oldest first. It reserves nothing.
-- The search for a mix is bounded, so for a load of a few kilograms it can miss the best one.
+- The search for a mix is bounded, so it can miss the best one, or the only one. That has only been
+  seen with a few hundred kilograms or less, and a moisture range under half a percent wide.
 - Capacity supposes that the waiting food and the new food share the dry stock in the best way. It's
   zero if the waiting food couldn't all be mixed. Everything on the site takes up space.
 - A forecast supposes that no hot day or turning is missed from now on, so a neglected row's date slips.

@@ -115,10 +115,11 @@ fn Search.gain(self, goal: Size, amounts: [F64]) -> F64 {
   if @best is none { F64.infinity() } else { worth(@goals[goal], amounts) - @best_scores[goal] }
 }
 
-// The first two goals count whole kilograms, so a smaller gain can't be had.
+// The solver may give up a lot of the second goal for a crumb of the first, so the second is only
+// judged at a tie. It counts whole kilograms, so a smaller gain can't be had.
 fn Search.could_gain(self, amounts: [F64]) -> Bool {
   first = @gain(0, amounts)
-  first > crumb or (first > -crumb and @gain(1, amounts) > 1.0 - crumb)
+  first > 0.0 or (first > -crumb and @gain(1, amounts) > 1.0 - crumb)
 }
 
 // The best amounts are at the edge of a range, where rounding can push them out. So this aims
@@ -146,6 +147,20 @@ fn Search.try_one_lot(edit self) {
   }
 }
 
+// Returns the amount whose rounding would move the mix furthest, or none if they're all whole. Even
+// a few grams can matter, of a material that's far outside the ranges.
+fn Search.worst_fraction(self, amounts: [F64], bounds: [Bounds]) -> Size? {
+  effects = List.filled_by(amounts.size, at => {
+    amount = amounts[at].clamp(bounds[at].least, bounds[at].most)
+    uses = uses_of(@offers[at].on_hand.analysis, @ranges, 0.0)
+    (amount - amount.round()).abs()
+      * (uses[0].abs() + uses[1].abs() + uses[2].abs() + uses[3].abs())
+  })
+
+  at = try effects.find_max_by(effect => effect)
+  if effects[at] > 0.0 { at } else { none }
+}
+
 // For small weights, a kilogram is a large step. This is branch and bound, which would find the
 // best whole amounts in the end, but is only given a few hundredths of a second.
 fn Search.branch(edit self, take bounds: List<Bounds>) {
@@ -156,7 +171,7 @@ fn Search.branch(edit self, take bounds: List<Bounds>) {
     @consider(amounts)
     if not @could_gain(amounts) { continue }
 
-    at = amounts.find_where(amount => (amount - amount.round()).abs() > crumb) else continue
+    at = @worst_fraction(amounts, below) else continue
     var above = copy below
     below[at].most = amounts[at].floor()
     above[at].least = amounts[at].ceil()
@@ -216,15 +231,6 @@ fn best_mix(offers: [Offer], ranges: Ranges, max_kg: Kg, goals: [Goal]) -> List<
   mix
 }
 
-fn food_kg(mix: [Part], offers: [Offer]) -> Int {
-  var total = 0
-  for at, part in mix {
-    if offers[at].source == :food { total += part.kg }
-  }
-
-  total
-}
-
 // Returns a mix with as much of the food as it can, or none if it found none with any. It spares
 // the woody material by using coarse leftovers, and of two lots that are alike, uses the first.
 pub fn propose(offers: [Offer], ranges: Ranges, max_kg: Kg) -> List<Part>? {
@@ -241,15 +247,36 @@ pub fn propose(offers: [Offer], ranges: Ranges, max_kg: Kg) -> List<Part>? {
   none
 }
 
+// Says that a mix is in range, and is made of all the waiting food, dry material that's on hand,
+// and lastly the new food.
+spec fn makes_room(mix: [Part], food: Analysis, kg: Int, stock: [Offer], ranges: Ranges) -> Bool {
+  blend.mix_fits(ranges, mix)
+    and mix.size == stock.size + 1
+    and mix[stock.size].analysis == food
+    and mix[stock.size].kg == kg
+    and every at, lot in stock {
+      mix[at].analysis == lot.on_hand.analysis
+        and mix[at].kg <= lot.on_hand.kg
+        and (lot.source != :food or mix[at].kg == lot.on_hand.kg)
+    }
+}
+
 // Returns how much more of one food could be mixed, up to `at_most`, along with all of the food
 // that's waiting. That may take several rows, so their size doesn't come into it.
 pub fn room_for(food: Analysis, at_most: Kg, stock: [Offer], ranges: Ranges) -> Kg {
   claim result <= at_most
 
+  // The yard is never told to accept food that it couldn't mix.
+  claim result == 0 or any mix: List<Part> { makes_room(mix, food, result, stock, ranges) }
+
   var offers = copy stock
   offers.push(Offer { source: :expected, on_hand: Part { analysis: food, kg: at_most } })
-  everything = offers.map(offer => offer.on_hand)
-  max_kg = everything.sum(part => part.kg)
+  max_kg = offers.sum(offer => offer.on_hand.kg)
   mix = best_mix(offers, ranges, max_kg, [:most(:food), :most(:expected)]) else return 0
-  if food_kg(mix, offers) < food_kg(everything, offers) { 0 } else { mix[stock.size].kg }
+  for at, lot in stock {
+    if lot.source == :food and mix[at].kg < lot.on_hand.kg { return 0 }
+  }
+
+  prove makes_room(mix, food, mix[stock.size].kg, stock, ranges)
+  mix[stock.size].kg
 }

@@ -61,6 +61,42 @@ test "a small bin gets its mix among many different crumbs" {
   expect proposed([offer(:food, 81, 48, 3, 11), leaves(10)] + crumbs)[0] == 11
 }
 
+// The solver asks for a tenth of a gram of the first wood, which was once taken for none.
+test "a mix is found when it hangs on a few grams of one material" {
+  narrow = Ranges { ..usual, min_carbon_ratio: 249, max_carbon_ratio: 250 }
+  wood = [offer(:woody, 50, 30.01, 0.93, 1), offer(:woody, 50, 30.01, 0.12, 1_549)]
+  expect proposed([offer(:food, 50, 30.01, 0.12, 2)] + wood, ranges: narrow) == [2, 1, 1_549]
+}
+
+// Branching on the two large amounts first used up the search's steps.
+test "there's room for a bin whose mix needs just one kilogram of a rich material" {
+  narrow = Ranges {
+    min_moisture_percent: 35.61,
+    max_moisture_percent: 36.11,
+    min_carbon_ratio: 278,
+    max_carbon_ratio: 279,
+  }
+
+  stock = [
+    offer(:food, 74.33, 30.01, 0.11, 1),
+    offer(:woody, 0, 30.96, 0.11, 695),
+    offer(:woody, 72.01, 30.01, 0.11, 681),
+    offer(:woody, 0, 30.01, 0.66, 1),
+  ]
+  expect room_for(offer(:food, 0, 30.01, 0.11, 0).on_hand.analysis, 1, stock, narrow) == 1
+}
+
+test "wood isn't spent on a few more grams of food" {
+  offers = [
+    offer(:food, 99.98, 30.01, 0.11, 4),
+    offer(:food, 0, 30.01, 0.11, 1),
+    offer(:woody, 99.99, 30.01, 0.14, 2),
+    offer(:coarse, 9.41, 14.23, 0.03, 3),
+  ]
+  exact = Leeway { drier: 0, wetter: 0, richer: 0, poorer: 0 }
+  expect proposed(offers, 9, contents_of(offers, [4, 0, 0, 2]).ranges_around(exact)) == [4, 0, 0, 2]
+}
+
 test "there's no mix without food, dry material or room" {
   expect proposed([]) == [] and proposed([scraps(1_000)]) == [] and proposed([chips(50)]) == []
   expect proposed([scraps(0), chips(50)]) == [] and proposed([scraps(9), chips(9)], max_kg: 0) == []
@@ -151,4 +187,154 @@ test "the food that's waiting has first call on the dry material" {
 test "all the room that there is, is found" (waiting: Many, chips_kg: Many, leaves_kg: Many) {
   most = (30 * chips_kg + 25 * leaves_kg) / 15
   expect room([scraps(waiting), chips(chips_kg), leaves(leaves_kg)]) == max(most - waiting, 0)
+}
+
+// ## Any materials and any ranges
+// Ranges that are drawn by themselves would seldom allow a mix. So a mix is drawn first, and the
+// ranges are put around it, as tightly as a hundredth of a percent.
+
+data Contents { kg: Int, water: Int, carbon: Int, nitrogen: Int }
+
+// A percent is in hundredths, so the sums are exact.
+fn contents_of(offers: [Offer], amounts: [Int]) -> Contents {
+  var sum = Contents { kg: 0, water: 0, carbon: 0, nitrogen: 0 }
+  for at, kg in amounts {
+    analysis = offers[at].on_hand.analysis
+    water = kg * analysis.moisture_percent.units
+    sum.kg += kg
+    sum.water += water
+    sum.carbon += (kg * 10_000 - water) * analysis.carbon_percent.units
+    sum.nitrogen += (kg * 10_000 - water) * analysis.nitrogen_percent.units
+  }
+
+  sum
+}
+
+fn Contents.is_within(self, ranges: Ranges) -> Bool {
+  ranges.min_moisture_percent.units * @kg <= @water <= ranges.max_moisture_percent.units * @kg
+    and ranges.min_carbon_ratio * @nitrogen <= @carbon <= ranges.max_carbon_ratio * @nitrogen
+}
+
+type Moister = Int where 0 <= it <= 1_500
+type Richer = Int where 0 <= it <= 15
+data Leeway { drier: Moister, wetter: Moister, richer: Richer, poorer: Richer }
+
+// A mix with a carbon ratio that no yard can ask for is left outside of them.
+fn Contents.ranges_around(self, leeway: Leeway) -> Ranges {
+  (moisture, ratio) = (@water / @kg, @carbon / @nitrogen)
+  Ranges {
+    min_moisture_percent: Moisture.units((moisture - leeway.drier).clamp(0, 9_998)),
+    max_moisture_percent: Moisture.units(min(moisture + 1 + leeway.wetter, 9_999)),
+    min_carbon_ratio: (ratio - leeway.richer).clamp(1, 999),
+    max_carbon_ratio: (ratio + 1 + leeway.poorer).clamp(2, 1_000),
+  }
+}
+
+// These are any that a manager can enter, but nine in ten have a likely share of nitrogen.
+type Tenth = Int where 0 <= it <= 9
+data Material { analysis: Analysis, oddness: Tenth }
+
+fn Material.offer(self, source: Source, kg: Kg) -> Offer {
+  var analysis = @analysis
+  if @oddness < 9 {
+    analysis.carbon_percent = Share.units(3_000 + analysis.carbon_percent.units % 3_000)
+    analysis.nitrogen_percent = Share.units(10 + analysis.nitrogen_percent.units % 600)
+  }
+
+  Offer { source, on_hand: Part { analysis, kg } }
+}
+
+type Handful = Int where 0 <= it <= 5
+data SmallLot { material: Material, used_kg: Handful, spare_kg: Handful }
+
+// The first lot has at least a kilogram in the drawn mix.
+fn small_yard(lots: [SmallLot], sources: [Source], leeway: Leeway) -> (List<Offer>, Ranges) {
+  var used = lots.map(lot => Int(lot.used_kg))
+  used[0] += 1
+  offers = List.filled_by(lots.size, at => {
+    lots[at].material.offer(sources[at], used[at] + lots[at].spare_kg)
+  })
+
+  (offers, contents_of(offers, used).ranges_around(leeway))
+}
+
+// Tries every amount of every offer, and returns the mixes that are in range.
+fn every_mix(offers: [Offer], ranges: Ranges) -> List<List<Int>> {
+  var mixes: List<List<Int>> = [[]]
+  for offer in offers {
+    mixes = mixes.flat_map(mix => List.filled_by(offer.on_hand.kg + 1, kg => mix + [kg]))
+  }
+
+  mixes.filter(mix => contents_of(offers, mix).is_within(ranges))
+}
+
+type RowLimit = Int where 1 <= it <= 45
+
+test "for any materials and ranges, a proposal has the most food and then the least wood" (
+  lots: [SmallLot; 4],
+  leeway: Leeway,
+  max_kg: RowLimit,
+) {
+  (offers, ranges) = small_yard(lots, [:food, :food, :woody, :coarse], leeway)
+  possible = every_mix(offers, ranges).filter(mix => mix[0] + mix[1] > 0 and mix.sum() <= max_kg)
+  amounts = proposed(offers, max_kg, ranges)
+  if possible.max_by(mix => (mix[0] + mix[1], -mix[2])) is some(best) {
+    expect possible.has(amounts)
+    expect amounts[0] + amounts[1] == best[0] + best[1] and amounts[2] == best[2]
+  } else {
+    expect amounts == []
+  }
+}
+
+test "for any materials and ranges, the capacity is the most that a plain search finds" (
+  lots: [SmallLot; 4],
+  leeway: Leeway,
+) {
+  (offers, ranges) = small_yard(lots, [:expected, :food, :woody, :coarse], leeway)
+  Part { analysis, kg } = offers[0].on_hand
+  possible = every_mix(offers, ranges).filter(mix => mix[1] == offers[1].on_hand.kg)
+  expect room_for(analysis, kg, offers[1..], ranges) == (possible.map(mix => mix[0]).max() else 0)
+}
+
+data LargeLot { material: Material, used_kg: Many, spare_kg: Many }
+
+// Too many mixes to try, but the one that was drawn is known to be possible.
+test "for any materials and ranges, tonnes of food are all mixed if they can be" (
+  foods: [LargeLot; 2],
+  dry: [LargeLot; 3],
+  leeway: Leeway,
+) {
+  offers = foods.map(lot => lot.material.offer(:food, lot.used_kg + 1))
+    + dry.map(lot => lot.material.offer(:woody, lot.used_kg + lot.spare_kg))
+  drawn = contents_of(offers, foods.map(lot => lot.used_kg + 1) + dry.map(lot => Int(lot.used_kg)))
+  ranges = drawn.ranges_around(leeway)
+  if not drawn.is_within(ranges) { return }
+
+  amounts = proposed(offers, 1_000_000, ranges)
+  expect contents_of(offers, amounts).is_within(ranges)
+
+  // As NOTES.md says, the search can run out of steps if the range is a hair wide.
+  if ranges.max_moisture_percent - ranges.min_moisture_percent < 0.5 { return }
+  expect amounts.first_items(2) == offers[..2].map(food => Int(food.on_hand.kg))
+  Part { analysis, kg } = offers[0].on_hand
+  expect room_for(analysis, kg, offers[1..], ranges) == kg
+}
+
+// With one dry lot, `kg_needed` is proved to say whether a weight of food can be mixed.
+test "for any two materials and ranges, the capacity is the most that the dry one will do for" (
+  food: LargeLot,
+  dry: LargeLot,
+  leeway: Leeway,
+) {
+  (at_most, dry_kg) = (food.used_kg + 1 + food.spare_kg, dry.used_kg + dry.spare_kg)
+  offers = [food.material.offer(:expected, at_most), dry.material.offer(:woody, dry_kg)]
+  ranges = contents_of(offers, [food.used_kg + 1, dry.used_kg]).ranges_around(leeway)
+  (wet, wood) = (offers[0].on_hand.analysis, offers[1].on_hand.analysis)
+
+  var most = at_most
+  while most > 0 and not (ranges.kg_needed(wet, most, wood) is some(kg) and kg <= dry_kg) {
+    most -= 1
+  }
+
+  expect room_for(wet, at_most, offers[1..], ranges) == most
 }
