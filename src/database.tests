@@ -4,8 +4,8 @@ import tasks
 import server/scenarios { becomes_true, move_clock }
 import server/test_db
 import ./scene {
-  balance, build_row, chips, deliver, finish, manager, merge_into, pass_days, tend, rejection_of,
-  sale_of, scraps, screen_row, test_keys, weigh, with_server,
+  balance, build_row, chips, deliver, finish, first_day, manager, merge_into, pass_days, tend,
+  rejection_of, sale_of, scraps, screen_row, test_keys, weigh, with_server,
 }
 
 with scenarios
@@ -151,8 +151,6 @@ data Progress { started_on: Int, hot_days: Int, next_hot_on: Int, turns: Int, ne
 fn fresh(day: Int) -> Progress {
   Progress { started_on: day, hot_days: 0, next_hot_on: day + 1, turns: 0, next_turn_on: day + 1 }
 }
-
-const first_day = 20_878
 
 fn Progress.columns(self) -> sql.Fragment<Progress> {
   """

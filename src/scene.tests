@@ -70,6 +70,9 @@ pub fn build_row() -> Int {
   mix([(deliver(scraps, 1_000), 1_000), (deliver(chips, 500), 500)]).int_at("row.id")
 }
 
+// The number of 2027-03-01, counting from 1970-01-01.
+pub const first_day = 20_878
+
 pub fn pass_days(days: Int) { move_clock(day * days) }
 
 // Each of the next days has a hot reading and a turning.

@@ -1,0 +1,196 @@
+// A plain ledger of a yard, written from README.md and NOTES.md, for seasons.tests to compare the
+// server with. It mustn't use the server's code. Days count from the scene's first.
+//
+// Each job returns "ok", or else the code that the server has to refuse it with.
+
+// What was mixed together on one day. A merged row keeps each of its batches' diaries.
+data Batch { started_on: Int, hot_on: List<Int> = [], turned_on: List<Int> = [] }
+
+// A day is noted once, unless it's the batch's first or there are enough already.
+fn note(edit days: List<Int>, day: Int, started_on: Int, needed: Int) {
+  if day != started_on and not days.has(day) and days.size < needed { days.push(day) }
+}
+
+pub data Row {
+  batches: List<Batch>,
+  is_screened: Bool = false,
+  mixed_kg: Int = 0,
+  kg: Int = 0,
+  lost_kg: Int = 0,
+  rejected_kg: Int = 0,
+  coarse_kg: Int = 0,
+  sold_kg: Int = 0,
+  merged_into: Int? = none,
+}
+
+pub fn Row.started_on(self) -> Int { @batches.map(batch => batch.started_on).max() else 0 }
+pub fn Row.hot_days(self) -> Int { @batches.map(batch => Int(batch.hot_on.size)).min() else 0 }
+
+pub fn Row.turns(self) -> Int {
+  @batches.map(batch => Int(batch.turned_on.size)).min() else 0
+}
+
+fn Row.is_heating(self) -> Bool { @hot_days() < 15 or @turns() < 5 }
+
+fn Row.heat(edit self, day: Int) {
+  for edit batch in @batches { note(edit batch.hot_on, day, batch.started_on, 15) }
+}
+
+fn Row.turn(edit self, day: Int) {
+  if @hot_days() == 0 { return }
+  for edit batch in @batches { note(edit batch.turned_on, day, batch.started_on, 5) }
+}
+
+// Tends a copy of the row on every day from today, and then lets it cure.
+pub fn Row.ready_on(self, today: Int) -> Int {
+  var row = copy self, day = today
+  while row.is_heating() {
+    row.heat(day)
+    row.turn(day)
+    day += 1
+  }
+
+  (row.batches.flat_map(batch => batch.hot_on + batch.turned_on).max() else 0) + 30
+}
+
+pub fn Row.stage(self, today: Int) -> Text {
+  if @kg == 0 { return "gone" }
+  if @is_screened { return "for_sale" }
+  if @is_heating() { return "heating" }
+  if today < @ready_on(today) { "curing" } else { "ready" }
+}
+
+pub data Lot { material_id: Int, arrived_kg: Int, kg: Int, mixed_kg: Int = 0, rejected_kg: Int = 0 }
+
+pub const coarse = 4
+
+// A lot or a row is at its id less one. The totals are kept as they happen, apart from the rows.
+pub data Ledger {
+  today: Int = 0,
+  max_row_kg: Int = 50_000,
+  lots: List<Lot> = [],
+  rows: List<Row> = [],
+  received_kg: Int = 0,
+  sold_kg: Int = 0,
+  rejected_kg: Int = 0,
+  lost_kg: Int = 0,
+}
+
+pub fn Ledger.held_kg(self) -> Int { @lots.sum(lot => lot.kg) + @rows.sum(row => row.kg) }
+
+pub fn Ledger.receive(edit self, material_id: Int, kg: Int, turned_away_kg: Int) -> Text {
+  @lots.push(Lot { material_id, arrived_kg: kg, kg })
+  @received_kg += kg
+  @reject_from_lot(@lots.size, turned_away_kg)
+}
+
+pub fn Ledger.reject_from_lot(edit self, id: Int, kg: Int) -> Text {
+  edit lot = @lots[id - 1]
+  if kg > lot.kg { return "not_on_hand" }
+  lot.kg -= kg
+  lot.rejected_kg += kg
+  @rejected_kg += kg
+  "ok"
+}
+
+// Each ingredient is a lot's id and a weight.
+pub fn Ledger.mix(edit self, ingredients: [(Int, Int)], row_id: Int?) -> Text {
+  if ingredients.any(((id, kg)) => kg > @lots[id - 1].kg) { return "not_on_hand" }
+  var row = Row { batches: [] }
+  if row_id is some(id) {
+    row = @rows[id - 1]
+    if row.kg == 0 { return "row_gone" }
+    if row.is_screened { return "already_screened" }
+  }
+
+  added_kg = ingredients.sum(((_, kg)) => kg)
+  if row.kg + added_kg > @max_row_kg { return "row_too_large" }
+  for (id, kg) in ingredients {
+    @lots[id - 1].kg -= kg
+    @lots[id - 1].mixed_kg += kg
+  }
+
+  row.kg += added_kg
+  row.mixed_kg += added_kg
+  row.batches = [Batch { started_on: @today }]
+  if row_id is some(id) { @rows[id - 1] = row } else { @rows.push(row) }
+  "ok"
+}
+
+pub fn Ledger.probe(edit self, id: Int, is_hot: Bool) -> Text {
+  if @rows[id - 1].kg == 0 { return "row_gone" }
+  if is_hot { @rows[id - 1].heat(@today) }
+  "ok"
+}
+
+pub fn Ledger.turn(edit self, id: Int) -> Text {
+  if @rows[id - 1].kg == 0 { return "row_gone" }
+  @rows[id - 1].turn(@today)
+  "ok"
+}
+
+pub fn Ledger.weigh(edit self, id: Int, kg: Int) -> Text {
+  edit row = @rows[id - 1]
+  if row.kg == 0 { return "row_gone" }
+  lost_kg = row.kg - kg
+  if row.lost_kg + lost_kg < 0 { return "heavier_than_its_mix" }
+  row.kg = kg
+  row.lost_kg += lost_kg
+  @lost_kg += lost_kg
+  "ok"
+}
+
+pub fn Ledger.reject_from_row(edit self, id: Int, kg: Int) -> Text {
+  edit row = @rows[id - 1]
+  if kg > row.kg { return "not_on_hand" }
+  row.kg -= kg
+  row.rejected_kg += kg
+  @rejected_kg += kg
+  "ok"
+}
+
+pub fn Ledger.merge(edit self, id: Int, part_id: Int) -> Text {
+  part = copy @rows[part_id - 1]
+  edit row = @rows[id - 1]
+  if row.kg == 0 or part.kg == 0 { return "row_gone" }
+  if row.is_screened or part.is_screened { return "already_screened" }
+  if row.kg + part.kg > @max_row_kg { return "row_too_large" }
+  row.batches.extend(part.batches)
+  row.kg += part.kg
+  row.mixed_kg += part.mixed_kg
+  row.lost_kg += part.lost_kg
+  row.rejected_kg += part.rejected_kg
+  @rows[part_id - 1] = Row { batches: part.batches, merged_into: id }
+  "ok"
+}
+
+pub fn Ledger.screen(edit self, id: Int, fine_kg: Int, coarse_kg: Int, trash_kg: Int) -> Text {
+  match @rows[id - 1].stage(@today) {
+    "gone" => return "row_gone"
+    "for_sale" => return "already_screened"
+    "ready" => {}
+    else => return "not_ready"
+  }
+
+  weighed = @weigh(id, fine_kg + coarse_kg + trash_kg)
+  if weighed != "ok" { return weighed }
+  edit row = @rows[id - 1]
+  row.is_screened = true
+  row.kg -= coarse_kg
+  row.coarse_kg = coarse_kg
+  if coarse_kg > 0 {
+    @lots.push(Lot { material_id: coarse, arrived_kg: coarse_kg, kg: coarse_kg })
+  }
+
+  @reject_from_row(id, trash_kg)
+}
+
+pub fn Ledger.sell(edit self, id: Int, kg: Int) -> Text {
+  edit row = @rows[id - 1]
+  if not row.is_screened { return "not_screened" }
+  if kg > row.kg { return "not_on_hand" }
+  row.kg -= kg
+  row.sold_kg += kg
+  @sold_kg += kg
+  "ok"
+}

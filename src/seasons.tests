@@ -1,0 +1,275 @@
+// Takes a yard through some months of random work, by its routes, and compares what it reports with
+// a plain ledger after every job.
+import json { Json }
+import keys
+import random
+import time { Date }
+import server/scenarios { Reply }
+import ./ledger { Ledger, Lot, Row }
+import ./scene {
+  balance, chips, leaves, load_of, manager, merge_into, mix, pass_days, refusal, rejection_of,
+  sale_of, scraps, screen_row, test_keys, weigh, with_server,
+}
+
+with scenarios
+with Keys, keys.KeyChecks = test_keys()
+
+// ## What the server has to report
+
+data Listed<T> { items: List<T> }
+Listed<T: Json> is Json
+
+data ShownRow is Json {
+  id: Int,
+  stage: Text,
+  started_on: Date,
+  hot_days: Int,
+  turns: Int,
+  ready_on: Date,
+  mixed_kg: Int,
+  kg: Int,
+  lost_kg: Int,
+  rejected_kg: Int,
+  coarse_kg: Int,
+  sold_kg: Int,
+  merged_into: Int?,
+}
+
+data ShownLot is Json {
+  material_id: Int,
+  arrived_kg: Int,
+  kg: Int,
+  mixed_kg: Int,
+  rejected_kg: Int,
+}
+
+data Coming { row_id: Int, stage: Text, ready_on: Date, kg: Int }
+data Forecast is Json { for_sale_kg: Int, coming: List<Coming> }
+
+fn date_of(day: Int) -> Date { Date.from_day_number(scene.first_day + day) }
+
+fn shown(id: Int, row: Row, today: Int) -> ShownRow {
+  ShownRow {
+    id,
+    stage: row.stage(today),
+    started_on: date_of(row.started_on()),
+    hot_days: row.hot_days(),
+    turns: row.turns(),
+    ready_on: date_of(row.ready_on(today)),
+    mixed_kg: row.mixed_kg,
+    kg: row.kg,
+    lost_kg: row.lost_kg,
+    rejected_kg: row.rejected_kg,
+    coarse_kg: row.coarse_kg,
+    sold_kg: row.sold_kg,
+    merged_into: row.merged_into,
+  }
+}
+
+fn compare_reports(ledger: Ledger) {
+  rows = List.filled_by(ledger.rows.size, at => shown(at + 1, ledger.rows[at], ledger.today))
+  expect json.decode<Listed<ShownRow>>(manager().get("/rows?include_empty=true").body).items == rows
+
+  lots = json.decode<Listed<ShownLot>>(manager().get("/lots?include_empty=true").body).items
+  expect lots.map(lot => Lot {
+    material_id: lot.material_id,
+    arrived_kg: lot.arrived_kg,
+    kg: lot.kg,
+    mixed_kg: lot.mixed_kg,
+    rejected_kg: lot.rejected_kg,
+  }) == ledger.lots
+
+  totals = [ledger.held_kg(), ledger.sold_kg, ledger.rejected_kg, ledger.lost_kg]
+  expect balance() == totals and totals.sum() == ledger.received_kg
+
+  coming = rows
+    .filter(row => row.stage != "gone" and row.stage != "for_sale")
+    .map(row => Coming { row_id: row.id, stage: row.stage, ready_on: row.ready_on, kg: row.kg })
+  expect json.decode<Forecast>(manager().get("/forecast").body) == Forecast {
+    for_sale_kg: rows.filter(row => row.stage == "for_sale").sum(row => row.kg),
+    coming: coming.sorted_by(row => row.ready_on),
+  }
+}
+
+// ## The work
+
+type Season { ledger: Ledger = Ledger {}, rng: random.Rng }
+
+fn outcome(reply: Reply) -> Text {
+  if reply.status() < 300 { "ok" } else { refusal(reply) }
+}
+
+fn Season.one_of<T: Copy>(edit self, choices: [T]) -> T { choices[@rng.below(choices.size)] }
+
+// Mostly some of it, but sometimes all of it, or a kilogram too much.
+fn Season.share_of(edit self, kg: Int) -> Int {
+  match @rng.below(8) {
+    0 => kg + 1
+    1 => max(kg, 1)
+    else => 1 + @rng.below(max(kg, 1))
+  }
+}
+
+fn Season.row_ids(self, stages: [Str]) -> List<Int> {
+  ids = List.filled_by(@ledger.rows.size, at => at + 1)
+  ids.filter(id => stages.has(@ledger.rows[id - 1].stage(@ledger.today)))
+}
+
+const unscreened: [Str] = ["heating", "curing", "ready"]
+
+// Mostly a row that the job suits, but sometimes any.
+fn Season.pick_row(edit self, stages: [Str]) -> Int {
+  suited = @row_ids(stages)
+  if suited.is_empty() or @rng.chance(0.2) { return 1 + @rng.below(@ledger.rows.size) }
+  @one_of(suited)
+}
+
+// Mostly one of the last few, which are likelier to have something left.
+fn Season.pick_lot(edit self) -> Int { @ledger.lots.size - @rng.below(min(@ledger.lots.size, 5)) }
+
+fn Season.receive(edit self, material_id: Int) {
+  kg = @rng.between(1, 2_000)
+  turned_away_kg = if @rng.chance(0.3) { @rng.between(0, kg - 1) } else { 0 }
+  load = load_of(material_id, kg).replace("}", ",\"rejected_kg\":{turned_away_kg}}")
+  expect outcome(manager().post("/loads", load)) == @ledger.receive(material_id, kg, turned_away_kg)
+}
+
+fn Season.mix(edit self, row_id: Int?) {
+  var ingredients = List<(Int, Int)>()
+  for id in Set.of([@pick_lot(), @pick_lot()]) {
+    ingredients.push((id, @share_of(@ledger.lots[id - 1].kg)))
+  }
+
+  expect outcome(mix(ingredients, row_id)) == @ledger.mix(ingredients, row_id)
+}
+
+fn Season.probe(edit self, id: Int, is_hot: Bool) {
+  celsius = if is_hot { @one_of(["55", "71.5"]) } else { @one_of(["54.9", "-3"]) }
+  reply = manager().post("/rows/{id}/temperatures", "\{\"celsius\":{celsius}}")
+  expect outcome(reply) == @ledger.probe(id, is_hot)
+}
+
+fn Season.turn(edit self, id: Int) {
+  expect outcome(manager().post("/rows/{id}/turns", "")) == @ledger.turn(id)
+}
+
+fn Season.wait(edit self, days: Int) {
+  pass_days(days)
+  @ledger.today += days
+}
+
+// Each spell has its own habits, so that a row can fall behind in heat or in turnings.
+fn Season.tend(edit self) {
+  ids = @rng.sample(@row_ids(["heating"]), min(@row_ids(["heating"]).size, 2))
+  turning = @one_of([0.1, 0.6, 0.6])
+  for _ in 0..@one_of([1, 3, 10, 17]) {
+    @wait(1)
+    for id in ids {
+      @probe(id, @rng.chance(0.9))
+      if @rng.chance(turning) { @turn(id) }
+    }
+  }
+}
+
+// Waits until a row is ready, or until the day before.
+fn Season.cure(edit self) {
+  row = @ledger.rows[@pick_row(["curing"]) - 1]
+  @wait(max(row.ready_on(@ledger.today) - @ledger.today - @one_of([0, 0, 1]), 1))
+}
+
+fn Season.merge(edit self) {
+  (id, part_id) = (@pick_row(unscreened), @pick_row(unscreened))
+  if id != part_id {
+    expect outcome(merge_into(id, part_id)) == @ledger.merge(id, part_id)
+  }
+}
+
+fn Season.screen(edit self) {
+  id = @pick_row(["ready"])
+  row = @ledger.rows[id - 1]
+  total = @share_of(row.kg + row.lost_kg)
+  (coarse_kg, trash_kg) = (total / 4 * @one_of([0, 1, 1]), total / 9 * @one_of([0, 1]))
+  fine_kg = total - coarse_kg - trash_kg
+  expect outcome(screen_row(id, fine_kg, coarse_kg, trash_kg))
+    == @ledger.screen(id, fine_kg, coarse_kg, trash_kg)
+}
+
+// Each job is done this often, compared with the others.
+table Job         | weight: F64 {
+  receive         | 4.0
+  reject_from_lot | 1.0
+  start_row       | 3.0
+  feed_row        | 1.0
+  probe           | 1.0
+  turn            | 1.0
+  tend            | 4.0
+  cure            | 2.0
+  weigh           | 2.0
+  reject_from_row | 1.5
+  merge           | 2.0
+  screen          | 3.0
+  sell            | 3.0
+  limit_rows      | 0.5
+}
+
+fn Season.work(edit self, job: Job) {
+  match job {
+    :receive => @receive(@one_of([scraps, scraps, chips, leaves]))
+    :reject_from_lot => {
+      id = @pick_lot()
+      kg = @share_of(@ledger.lots[id - 1].kg)
+      expect outcome(manager().post("/lots/{id}/rejections", rejection_of(kg)))
+        == @ledger.reject_from_lot(id, kg)
+    }
+    :start_row => @mix(none)
+    :feed_row => @mix(@pick_row(unscreened))
+    :probe => @probe(@pick_row(["heating"]), @rng.chance(0.7))
+    :turn => @turn(@pick_row(["heating"]))
+    :tend => @tend()
+    :cure => @cure()
+    :weigh => {
+      id = @pick_row(unscreened)
+      kg = @share_of(@ledger.rows[id - 1].kg + @ledger.rows[id - 1].lost_kg)
+      expect outcome(weigh(id, kg)) == @ledger.weigh(id, kg)
+    }
+    :reject_from_row => {
+      id = @pick_row(unscreened)
+      kg = @share_of(@ledger.rows[id - 1].kg)
+      expect outcome(manager().post("/rows/{id}/rejections", rejection_of(kg)))
+        == @ledger.reject_from_row(id, kg)
+    }
+    :merge => @merge()
+    :screen => @screen()
+    :sell => {
+      id = @pick_row(["for_sale"])
+      kg = @share_of(@ledger.rows[id - 1].kg)
+      expect outcome(manager().post("/rows/{id}/sales", sale_of(kg))) == @ledger.sell(id, kg)
+    }
+    :limit_rows => {
+      @ledger.max_row_kg = @one_of([600, 1_500, 50_000])
+      expect manager().patch("/yard", "\{\"max_row_kg\":{@ledger.max_row_kg}}").status() == 200
+    }
+  }
+}
+
+type Seed = u8 where it < 32
+
+// A run goes on until it has sold something, so that none passes without reaching a row's end.
+test "a yard's rows, lots, balance and forecast follow a plain ledger for months" (seed: Seed) {
+  set_time_limit(5m)
+  with_server(() => {
+    var season = Season { rng: random.new(seed) }
+    while season.ledger.rows.size < 3 {
+      season.work(:receive)
+      season.work(:start_row)
+    }
+
+    for done in 0..300 {
+      if done >= 70 and season.ledger.sold_kg > 0 { break }
+      season.work(Job.all[season.rng.weighted(Job.all.map(job => job.weight)) else 0])
+      compare_reports(season.ledger)
+    }
+
+    expect season.ledger.sold_kg > 0
+  })
+}
