@@ -2,6 +2,7 @@
 // server with. It mustn't use the server's code. Days count from the scene's first.
 //
 // Each job returns "ok", or else the code that the server has to refuse it with.
+import ./scene { scraps }
 
 // What was mixed together on one day. A merged row keeps each of its batches' diaries.
 data Batch { started_on: Int, hot_on: List<Int> = [], turned_on: List<Int> = [] }
@@ -60,14 +61,26 @@ pub fn Row.stage(self, today: Int) -> Text {
   if today < @ready_on(today) { "curing" } else { "ready" }
 }
 
-pub data Lot { material_id: Int, arrived_kg: Int, kg: Int, mixed_kg: Int = 0, rejected_kg: Int = 0 }
+// The moisture is a whole percent.
+pub data Lot {
+  material_id: Int,
+  moisture: Int,
+  arrived_kg: Int,
+  kg: Int,
+  mixed_kg: Int = 0,
+  rejected_kg: Int = 0,
+}
 
-pub const coarse = 4
+// Those of the four materials that a yard starts with, in hundredths of a percent.
+const carbon = [4_800, 5_000, 4_800, 4_500]
+const nitrogen = [300, 50, 90, 100]
 
 // A lot or a row is at its id less one. The totals are kept as they happen, apart from the rows.
 pub data Ledger {
   today: Int = 0,
   max_row_kg: Int = 50_000,
+  max_moisture: Int = 60,
+  max_carbon_ratio: Int = 35,
   lots: List<Lot> = [],
   rows: List<Row> = [],
   received_kg: Int = 0,
@@ -78,8 +91,54 @@ pub data Ledger {
 
 pub fn Ledger.held_kg(self) -> Int { @lots.sum(lot => lot.kg) + @rows.sum(row => row.kg) }
 
-pub fn Ledger.receive(edit self, material_id: Int, kg: Int, turned_away_kg: Int) -> Text {
-  @lots.push(Lot { material_id, arrived_kg: kg, kg })
+pub data Contents { kg: Int, water: Int, carbon: Int, nitrogen: Int }
+
+// Each ingredient is a lot's id and a weight.
+pub fn Ledger.contents_of(self, ingredients: [(Int, Int)]) -> Contents {
+  var sum = Contents { kg: 0, water: 0, carbon: 0, nitrogen: 0 }
+  for (id, kg) in ingredients {
+    lot = @lots[id - 1]
+    sum.kg += kg
+    sum.water += kg * lot.moisture
+    sum.carbon += kg * (100 - lot.moisture) * carbon[lot.material_id - 1]
+    sum.nitrogen += kg * (100 - lot.moisture) * nitrogen[lot.material_id - 1]
+  }
+
+  sum
+}
+
+pub fn Ledger.is_in_range(self, ingredients: [(Int, Int)]) -> Bool {
+  mix = @contents_of(ingredients)
+  50 * mix.kg <= mix.water <= @max_moisture * mix.kg
+    and 25 * mix.nitrogen <= mix.carbon <= @max_carbon_ratio * mix.nitrogen
+}
+
+// Returns the most of one lot of food that any one dry lot will do for, within a weight.
+pub fn Ledger.most_with_one_lot(self, food_id: Int, max_kg: Int) -> Int {
+  food = @lots[food_id - 1]
+  for food_kg in reverse 1..=min(food.kg, max_kg) {
+    for at, dry in @lots {
+      if dry.material_id == scraps { continue }
+
+      // This is the least that makes it dry enough.
+      kg = (food_kg * (food.moisture - @max_moisture)).ceil_div(@max_moisture - dry.moisture)
+      if kg <= min(dry.kg, max_kg - food_kg) and @is_in_range([(food_id, food_kg), (at + 1, kg)]) {
+        return food_kg
+      }
+    }
+  }
+
+  0
+}
+
+pub fn Ledger.receive(
+  edit self,
+  material_id: Int,
+  moisture: Int,
+  kg: Int,
+  turned_away_kg: Int,
+) -> Text {
+  @lots.push(Lot { material_id, moisture, arrived_kg: kg, kg })
   @received_kg += kg
   @reject_from_lot(@lots.size, turned_away_kg)
 }
@@ -93,7 +152,6 @@ pub fn Ledger.reject_from_lot(edit self, id: Int, kg: Int) -> Text {
   "ok"
 }
 
-// Each ingredient is a lot's id and a weight.
 pub fn Ledger.mix(edit self, ingredients: [(Int, Int)], row_id: Int?) -> Text {
   if ingredients.any(((id, kg)) => kg > @lots[id - 1].kg) { return "not_on_hand" }
   var row = Row { batches: [] }
@@ -179,7 +237,7 @@ pub fn Ledger.screen(edit self, id: Int, fine_kg: Int, coarse_kg: Int, trash_kg:
   row.kg -= coarse_kg
   row.coarse_kg = coarse_kg
   if coarse_kg > 0 {
-    @lots.push(Lot { material_id: coarse, arrived_kg: coarse_kg, kg: coarse_kg })
+    @lots.push(Lot { material_id: 4, moisture: 40, arrived_kg: coarse_kg, kg: coarse_kg })
   }
 
   @reject_from_row(id, trash_kg)

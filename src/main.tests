@@ -5,8 +5,8 @@ import server/request_search
 import server/scenarios { anonymous }
 import server/test_db
 import ./scene {
-  build_row, chips, deliver, hire, load_of, manager, merge_into, sale_of, scraps, test_keys,
-  with_server,
+  balance, build_row, chips, deliver, hire, load_of, manager, merge_into, sale_of, scraps,
+  test_keys, with_server,
 }
 
 with scenarios
@@ -84,7 +84,16 @@ test "each role is kept to its own work, and strangers to none" {
   access_test.run(with_server, set_up_yard, [:shared("/*")])
 }
 
-test "no run of requests breaks a rule or gets a 500" (seed: request_search.Seed) {
+fn with_books_checked(scene: fn()) {
+  with_server(() => {
+    scene()
+    _ = balance()
+  })
+}
+
+test "no run of requests breaks a rule, gets a 500 or leaves a balance that doesn't add up" (
+  seed: request_search.Seed,
+) {
   set_time_limit(5m)
-  request_search.run(with_server, seed, set_up_yard, requests: 300)
+  request_search.run(with_books_checked, seed, set_up_yard, requests: 300)
 }

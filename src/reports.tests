@@ -30,6 +30,23 @@ test "the yard can accept what its dry material and its space both allow" {
   })
 }
 
+// Cake is short of carbon, and not too wet. To reach a ratio of 25, each 100 kg takes 36 of chips,
+// and to reach 28 it takes 50.
+test "the capacity goes by the material that's asked about, and the yard's own ranges" {
+  with_server(() => {
+    analysis = `{"moisture_percent":65,"carbon_percent":48,"nitrogen_percent":3}`
+    cake = manager().post("/materials", `{"name":"cake","kind":"food","analysis":` + analysis + "}")
+    path = "/capacity?material_id={cake.int_at("id")}"
+    _ = deliver(chips, 900)
+    expect manager().get(path).int_at("can_accept_kg") == 2_500
+
+    _ = manager().patch("/yard", `{"ranges":{"min_carbon_ratio":28}}`)
+    expect manager().get(path).int_at("can_accept_kg") == 1_800
+    _ = deliver(cake.int_at("id"), 500)
+    expect manager().get(path).int_at("can_accept_kg") == 1_300
+  })
+}
+
 test "the forecast has what's for sale, and the other rows by their dates" {
   with_server(() => {
     (idle, screened, ready) = (build_row(), build_row(), build_row())

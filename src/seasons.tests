@@ -16,6 +16,8 @@ with Keys, keys.KeyChecks = test_keys()
 
 // ## What the server has to report
 
+type Figure = Decimal(2)
+
 data Listed<T> { items: List<T> }
 Listed<T: Json> is Json
 
@@ -35,8 +37,11 @@ data ShownRow is Json {
   merged_into: Int?,
 }
 
+data ShownAnalysis { moisture_percent: Figure }
+
 data ShownLot is Json {
   material_id: Int,
+  analysis: ShownAnalysis,
   arrived_kg: Int,
   kg: Int,
   mixed_kg: Int,
@@ -73,6 +78,7 @@ fn compare_reports(ledger: Ledger) {
   lots = json.decode<Listed<ShownLot>>(manager().get("/lots?include_empty=true").body).items
   expect lots.map(lot => Lot {
     material_id: lot.material_id,
+    moisture: lot.analysis.moisture_percent.units / 100,
     arrived_kg: lot.arrived_kg,
     kg: lot.kg,
     mixed_kg: lot.mixed_kg,
@@ -89,6 +95,42 @@ fn compare_reports(ledger: Ledger) {
     for_sale_kg: rows.filter(row => row.stage == "for_sale").sum(row => row.kg),
     coming: coming.sorted_by(row => row.ready_on),
   }
+}
+
+data MergeOption { row_id: Int, kg: Int, ready_on: Date, delay_days: Int }
+MergeOption is Json
+
+// Tries each merge on a copy of the ledger.
+fn compare_merge_options(ledger: Ledger, id: Int) {
+  today = ledger.today
+  var options = List<MergeOption>()
+  for at, part in ledger.rows {
+    var after = copy ledger
+    if at + 1 == id or after.merge(id, at + 1) != "ok" { continue }
+    merged = after.rows[id - 1]
+    waits = [merged, ledger.rows[id - 1], part].map(row => max(row.ready_on(today) - today, 0))
+    options.push(MergeOption {
+      row_id: at + 1,
+      kg: merged.kg,
+      ready_on: date_of(merged.ready_on(today)),
+      delay_days: waits[0] - min(waits[1], waits[2]),
+    })
+  }
+
+  expect json.decode<Listed<MergeOption>>(manager().get("/rows/{id}/merges").body).items
+    == options.sorted_by(option => option.delay_days)
+}
+
+data Blend { kg: Int, moisture_percent: Figure, carbon_ratio: Figure, is_in_range: Bool }
+Blend is Json
+
+fn compare_blend(ledger: Ledger, ingredients: [(Int, Int)], reply: Reply) {
+  (blend, mix) = (json.decode<Blend>(reply.json_at("blend")), ledger.contents_of(ingredients))
+  expect blend.kg == mix.kg and blend.is_in_range == ledger.is_in_range(ingredients)
+
+  // Each figure is to the nearest hundredth.
+  expect 2 * (blend.moisture_percent.units * mix.kg - 100 * mix.water).abs() <= mix.kg
+  expect 2 * (blend.carbon_ratio.units * mix.nitrogen - 100 * mix.carbon).abs() <= mix.nitrogen
 }
 
 // ## The work
@@ -130,8 +172,11 @@ fn Season.pick_lot(edit self) -> Int { @ledger.lots.size - @rng.below(min(@ledge
 fn Season.receive(edit self, material_id: Int) {
   kg = @rng.between(1, 2_000)
   turned_away_kg = if @rng.chance(0.3) { @rng.between(0, kg - 1) } else { 0 }
-  load = load_of(material_id, kg).replace("}", ",\"rejected_kg\":{turned_away_kg}}")
-  expect outcome(manager().post("/loads", load)) == @ledger.receive(material_id, kg, turned_away_kg)
+  moisture = if material_id == scraps { @rng.between(66, 82) } else { @rng.between(15, 45) }
+  load = load_of(material_id, kg)
+    .replace("}", ",\"rejected_kg\":{turned_away_kg},\"moisture_percent\":{moisture}}")
+  expect outcome(manager().post("/loads", load))
+    == @ledger.receive(material_id, moisture, kg, turned_away_kg)
 }
 
 fn Season.mix(edit self, row_id: Int?) {
@@ -140,7 +185,43 @@ fn Season.mix(edit self, row_id: Int?) {
     ingredients.push((id, @share_of(@ledger.lots[id - 1].kg)))
   }
 
-  expect outcome(mix(ingredients, row_id)) == @ledger.mix(ingredients, row_id)
+  reply = mix(ingredients, row_id)
+  expect outcome(reply) == @ledger.mix(ingredients, row_id)
+  if reply.status() == 201 { compare_blend(@ledger, ingredients, reply) }
+}
+
+data Ingredient is Json { lot_id: Int, kg: Int }
+
+// Asks for a mix of all the food or some of it, judges that by the ledger, and posts it as it is.
+fn Season.follow_proposal(edit self, row_id: Int?) {
+  ids = List.filled_by(@ledger.lots.size, at => at + 1)
+  food_ids = ids.filter(id => @ledger.lots[id - 1].material_id == scraps)
+  named = food_ids.filter(_ => @rng.chance(0.2))
+  wanted = if named.is_empty() { food_ids } else { named }
+  var query = named.map(id => "lot_id={id}"), room_kg = @ledger.max_row_kg
+  if row_id is some(id) {
+    query.push("row_id={id}")
+    room_kg -= @ledger.rows[id - 1].kg
+  }
+
+  reply = manager().get("/proposal?{query.join("&")}")
+  least_food_kg = wanted.map(id => @ledger.most_with_one_lot(id, room_kg)).max() else 0
+  if reply.status() != 200 {
+    expect refusal(reply) == "no_mix" and least_food_kg == 0
+    return
+  }
+
+  ingredients = json.decode<List<Ingredient>>(reply.json_at("mix.ingredients"))
+    .map(each => (each.lot_id, each.kg))
+  food = ingredients.filter(((id, _)) => food_ids.has(id))
+  food_kg = food.sum(((_, kg)) => kg)
+  expect food.all(((id, _)) => wanted.has(id)) and food_kg >= max(least_food_kg, 1)
+  expect reply.int_at("food_left_kg") == wanted.sum(id => @ledger.lots[id - 1].kg) - food_kg
+  expect @ledger.is_in_range(ingredients)
+  compare_blend(@ledger, ingredients, reply)
+
+  expect outcome(manager().post("/mixes", reply.json_at("mix"))) == "ok"
+  expect @ledger.mix(ingredients, row_id) == "ok"
 }
 
 fn Season.probe(edit self, id: Int, is_hot: Bool) {
@@ -179,6 +260,7 @@ fn Season.cure(edit self) {
 
 fn Season.merge(edit self) {
   (id, part_id) = (@pick_row(unscreened), @pick_row(unscreened))
+  compare_merge_options(@ledger, id)
   if id != part_id {
     expect outcome(merge_into(id, part_id)) == @ledger.merge(id, part_id)
   }
@@ -194,11 +276,24 @@ fn Season.screen(edit self) {
     == @ledger.screen(id, fine_kg, coarse_kg, trash_kg)
 }
 
+fn Season.set_limits(edit self) {
+  @ledger.max_row_kg = @one_of([600, 1_500, 50_000, 50_000])
+  @ledger.max_moisture = @rng.between(52, 65)
+  @ledger.max_carbon_ratio = @rng.between(28, 45)
+  ranges = json.object()
+    .put("max_moisture_percent", @ledger.max_moisture)
+    .put("max_carbon_ratio", @ledger.max_carbon_ratio)
+  limits = json.object().put("max_row_kg", @ledger.max_row_kg).object("ranges", ranges)
+  expect manager().patch("/yard", limits.finish()).status() == 200
+}
+
 // Each job is done this often, compared with the others.
 table Job         | weight: F64 {
   receive         | 4.0
   reject_from_lot | 1.0
-  start_row       | 3.0
+  start_row       | 1.5
+  propose_row     | 1.5
+  propose_feed    | 0.7
   feed_row        | 1.0
   probe           | 1.0
   turn            | 1.0
@@ -209,7 +304,7 @@ table Job         | weight: F64 {
   merge           | 2.0
   screen          | 3.0
   sell            | 3.0
-  limit_rows      | 0.5
+  set_limits      | 1.0
 }
 
 fn Season.work(edit self, job: Job) {
@@ -223,6 +318,8 @@ fn Season.work(edit self, job: Job) {
     }
     :start_row => @mix(none)
     :feed_row => @mix(@pick_row(unscreened))
+    :propose_row => @follow_proposal(none)
+    :propose_feed => if @rng.choice(@row_ids(unscreened)) is some(id) { @follow_proposal(id) }
     :probe => @probe(@pick_row(["heating"]), @rng.chance(0.7))
     :turn => @turn(@pick_row(["heating"]))
     :tend => @tend()
@@ -245,10 +342,7 @@ fn Season.work(edit self, job: Job) {
       kg = @share_of(@ledger.rows[id - 1].kg)
       expect outcome(manager().post("/rows/{id}/sales", sale_of(kg))) == @ledger.sell(id, kg)
     }
-    :limit_rows => {
-      @ledger.max_row_kg = @one_of([600, 1_500, 50_000])
-      expect manager().patch("/yard", "\{\"max_row_kg\":{@ledger.max_row_kg}}").status() == 200
-    }
+    :set_limits => @set_limits()
   }
 }
 
