@@ -13,7 +13,7 @@ pub Ingredient is Row
 pub data Mix { row_id: Int? = none, ingredients: List<Ingredient> }
 pub Mix is Json
 
-// `mix` can be posted as it is. Nothing is reserved until it is. A route can't make or edit one.
+// `mix` can be posted as it is. Nothing is reserved until it is. A route can't edit a proposal.
 pub type Proposal {
   pub readonly mix: Mix,
   pub readonly blend: Summary,
@@ -39,8 +39,10 @@ spec fn fetched(ingredient: Ingredient, lots: Map<Int, Offer>) -> Part {
   Part { analysis: lot.on_hand.analysis, kg: ingredient.kg }
 }
 
-spec fn food_in(ingredient: Ingredient, lots: Map<Int, Offer>) -> Int {
-  if lots.get(ingredient.lot_id) is some(lot) and lot.source == :food { ingredient.kg } else { 0 }
+spec fn food_mixed(ingredients: [Ingredient], lots: Map<Int, Offer>) -> Int {
+  ingredients.sum(each => {
+    if lots.get(each.lot_id) is some(lot) and lot.source == :food { each.kg } else { 0 }
+  })
 }
 
 spec fn is_asked_for(id: Int, food_ids: [Int]) -> Bool { food_ids.size == 0 or food_ids.has(id) }
@@ -75,7 +77,7 @@ pub fn Choices.propose(self) -> Proposal? {
   // The food that was asked for is either in the mix or left, and some is in the mix.
   spec waiting_kg = @lots.entry_list().sum(lot => waiting_in(lot.key, lot.value, @food_ids))
   claim if result is some(proposal) {
-    proposal.food_left_kg + proposal.mix.ingredients.sum(each => food_in(each, @lots)) == waiting_kg
+    proposal.food_left_kg + food_mixed(proposal.mix.ingredients, @lots) == waiting_kg
       and 0 <= proposal.food_left_kg < waiting_kg
   }
 
@@ -93,11 +95,11 @@ pub fn Choices.propose(self) -> Proposal? {
     parts[at].analysis == lot.value.on_hand.analysis and parts[at].kg <= lot.value.on_hand.kg
   }
 
-  prove waiting_kg
-    == usable.sum(lot => if lot.value.source == :food { lot.value.on_hand.kg } else { 0 })
+  prove waiting_kg == usable.sum(lot => waiting_in(lot.key, lot.value, @food_ids))
 
   var ingredients = List<Ingredient>(), food_left_kg = 0
   for at, lot in usable {
+    // Each ingredient is one of the parts so far, and together they make the same mix.
     invariant every each in ingredients {
       any done in 0..at {
         usable[done].key == each.lot_id and parts[done].kg == each.kg
@@ -110,19 +112,13 @@ pub fn Choices.propose(self) -> Proposal? {
 
     invariant ingredients.sum(each => each.kg) == parts[..at].sum(part => part.kg)
     invariant blend.same_totals(ingredients.map(each => fetched(each, @lots)), parts[..at])
-    invariant food_left_kg >= 0
-    invariant food_left_kg + ingredients.sum(each => food_in(each, @lots))
-      == usable[..at].sum(done => if done.value.source == :food {
-        done.value.on_hand.kg
-      } else {
-        0
-      })
 
-    invariant ingredients.sum(each => food_in(each, @lots)) >= 0
+    // The food so far is mixed or left, and what's mixed includes each of its parts.
+    invariant food_left_kg >= 0 and food_mixed(ingredients, @lots) >= 0
+    invariant food_left_kg + food_mixed(ingredients, @lots)
+      == usable[..at].sum(done => waiting_in(done.key, done.value, @food_ids))
     invariant every done in 0..at {
-      if usable[done].value.source == :food {
-        parts[done].kg <= ingredients.sum(each => food_in(each, @lots))
-      }
+      usable[done].value.source != :food or parts[done].kg <= food_mixed(ingredients, @lots)
     }
 
     kg = parts[at].kg
