@@ -57,18 +57,30 @@ Everyone with a token may read, except for the accounts, and a manager may do ev
 Lots, rows, ingredients, materials, accounts and the journal come in pages: pass a reply's `next` as `after`. A refusal by the yard's rules is a 409 with a `code`, such as `not_on_hand` or `no_mix`. Send an `Idempotency-Key` header with a write, and a retry won't do it twice. NOTES.md has the finer rules and the open questions.
 
 ## What's proved, checked and tested
-Proved, of the rules in src/compost/:
-- Each lot's and each row's kilograms add up after any change, and no more can be taken from one than it holds.
+Proved, of the rules in src/compost/. These proofs stop at the routes, so they don't say that a route loads the right rows, passes today's date or saves the result.
+- Each lot's and each row's kilograms add up after any change, and no more can be taken from one than it holds. A job that's refused changes nothing.
+- A reading counts if, and only if, it's 55 °C or more, the row still needs hot days, and its next day to count has come. A turning is the same, once the row has had a hot day. Neither touches the other's count, the start or any weight.
+- Neither tending a row nor waiting brings its forecast date forward.
+- Weighing, rejecting, screening and selling leave a row's progress as it was.
 - A merged row has the lower of each count, and is ready on the later of its parts' dates.
 - Adding to a row restarts its clock.
 - Only a screened row is sold from, and only a ready one is screened. A ready row has 15 hot days and 5 turnings counted, is at least 45 days from the start of its clock, and has cured for 30.
 - The dry weight that a load is told it needs is the least that brings it into range, and it's only told that none would when that's so.
 
-Checked on every call:
-- A proposal passes an exact check that it's within the ranges, the stock and the row's limit. It's proved that the check is right and that the mixer can't skip it.
-- Postgres refuses any write after which the lots and the rows wouldn't balance.
+Checked on every call. The search's answer has to pass an exact check, and it's proved that the check is right and can't be skipped. These are proved from there, for the lots and limits that the route loaded. They don't say that any mix is found.
+- A proposal's lot ids and weights are within the ranges, the stock and the row's limit. It names no lot twice, and has some of the food that was asked for and no other. `food_left_kg` is the rest of that food.
+- If the yard is told that it can accept some food, then there's a mix in range of that food, all the food that's waiting, and dry material that's on hand.
+
+Checked by Postgres at every commit, whichever route or program makes it:
+- The lots and the rows balance.
+- A row that gets an ingredient starts again from today, or from yesterday in the first hour after midnight. A merged row isn't ahead of either part. Otherwise a row's date never comes sooner, and its counts go up by one at a time.
+- A screened row has all of its hot days and turnings, and is dated after its curing. Postgres doesn't check that a counted day had a hot reading or a turning, or that those dates have come yet.
+- No journal entry is edited or deleted, and each sale's names a customer.
+- The journal's kilograms equal what each lot received, mixed and rejected, and what each row holds, sold and rejected. For a row that has taken in another, it only checks that the rejections are at least its own.
 
 Only tested:
-- That the search finds a mix when there is one, and that the capacity is the most possible. Both are compared with plain calculations.
-- The routes: that they load and save the right rows, the reports' sums, and who may call what.
+- That the search finds the mix with the most food and then the least wood, and that the capacity is the most possible. With generated materials and ranges, both are compared with every possible mix of a few kilograms. For tonnes, they have to do as well as a mix that's known to exist. NOTES.md says when the search can miss.
+- The routes and the reports. In 32 runs of random work over some months, the refusals, rows, lots, proposals, merge options, balance and forecast are compared with a plain ledger. The capacity's route has only fixed cases.
+- Who may call what, and that generated requests get no 500 and leave a balance that adds up.
+- That each of the checks in Postgres refuses a bad write.
 - That races, retries, crashes and lost replies neither lose nor double anything. A script also runs two real servers on a stock of 8,000 lots.
