@@ -1,0 +1,49 @@
+# Reviews
+
+## 2027-01-09
+I read the code and the claims, and ran the built server on Postgres. I tried odd text and numbers,
+the edges of the rules, repeats, 16 writers on two servers, a kill with retries, a mix of 2,000 lots
+during other work, tokens that end mid-request, and each gap that README.md or NOTES.md names. I
+compared some 48,000 proposals and capacities with known mixes or an exact linear program. The books
+always balanced.
+
+### Bug
+**Someone whose token has been ended can still write, and a manager can get a new token.** Hire a
+manager as account 2. They begin `POST /accounts/2/token` and take a second to send its body.
+Meanwhile the admin sends `DELETE /accounts/2/token`, and gets 204. The first request should get 401,
+by rule 7 in NOTES.md. It got 201 and a working manager's token. A manager who just renews their token
+in a loop outlasted 17 of 20 removals. In the same way, a removed clerk sold 900 kg, and a removed hand
+rejected a whole row 3 s after the 204.
+
+### For the owner to decide
+1. **Following the proposals can strand a wet load.** With `max_row_kg` 5,000, take 1,000 kg of scraps
+   at 85% moisture, 7,200 kg at 70% and 4,000 kg of chips. Two like rows would hold it all, and the
+   capacity is 1,533 kg more. But each proposal takes the driest food, since more of that fits. After
+   two, 782 kg of the oldest load has no mix, and the capacity is 0. Each row could take a share of
+   every load instead, and would then hold less food.
+2. **A weighing can put more on sale than came off the screen.** A row of 1,500 kg was screened to 300
+   fine and 100 coarse, weighed at 1,400, and all 1,400 were sold. That allows for rain and for a
+   mistyped screening. But a row can't be screened in two goes, so a hand who stops halfway has the
+   rest booked as lost, and can only get it back as screened compost. A cap would stop all three.
+3. **A mix for an existing row ignores what's in it.** For a row of 5,000 kg of bare scraps, the
+   proposal was 100 kg more with 50 of chips, "in range". The 2,500 kg of chips that put the row right
+   were "out of range". Judging the whole row would need its present moisture.
+4. **A manager can take a token for any account,** even the admin's, and it outlasts their own. The
+   journal then names that account. So when a manager leaves, replace every token that they gave out.
+5. **A retry is only safe with an `Idempotency-Key`,** which is optional. A sale of 700 kg that was sent
+   twice without one was booked twice. Requiring it would refuse a plain `curl`.
+6. **The search misses more than NOTES.md said, but only small mixes.** With 200 different dry lots, it
+   gave `no_mix` for 5 kg of food that had one at 55 to 60% moisture, and for 21 kg at 59 to 60%. At the
+   usual ranges it was a kilogram short in 3 of 12,000 cases. It could search for longer.
+7. **A program that writes to the database itself can cheat.** With psql I gave a new row 15 hot days
+   and a screening date 45 days off, and the server sold from it. I also moved a merged row's 1,000 kg
+   from lost to rejected. No route does either, so keep the database's password to the server.
+8. **If a server's date is behind the database's** for more than an hour, its mixes get a bare 500.
+
+NOTES.md's first five questions also stand. Of those, the time zone matters most: where midnight UTC
+falls in working hours, two readings in one afternoon count as two hot days.
+
+### Not bugs
+- Two mixes that list the same lots in opposite orders can deadlock, which costs a second. With 16
+  writers on five lots, 1 request in 1,000 got a 503.
+- A supplier or a customer may be just a space, and "Leaves" may be a material beside "leaves".
