@@ -1,8 +1,9 @@
 import keys
+import tasks
 import server/access_test { Customer }
 import server/db
 import server/request_search
-import server/scenarios { anonymous }
+import server/scenarios { anonymous, wait }
 import server/test_db
 import ./scene {
   balance, build_row, chips, deliver, hire, load_of, manager, merge_into, sale_of, scraps,
@@ -28,6 +29,20 @@ test "someone who has left is shut out, but stays on the list" {
     expect manager().delete("/accounts/2/token").status() == 204
     expect ann.get("/rows").status() == 401
     expect manager().get("/accounts").json_at("items.1") == `{"id":2,"name":"ann","role":"hand"}`
+  })
+}
+
+test "a manager who is shut out can't get a new token by a request that was under way" {
+  with_server(() => {
+    ann = hire("ann", "manager")
+    (renewal, removal) = tasks.all(
+      () => ann.with_slow_body(1s).post("/accounts/2/token", "    "),
+      () => {
+        wait(300ms)
+        manager().delete("/accounts/2/token")
+      },
+    )
+    expect removal.status() == 204 and renewal.status() == 401
   })
 }
 
