@@ -3,11 +3,11 @@ import tasks
 import server/access_test { Customer }
 import server/db
 import server/request_search
-import server/scenarios { anonymous, wait }
+import server/scenarios { Call, anonymous, served_routes, wait }
 import server/test_db
 import ./scene {
   balance, build_row, chips, deliver, hire, load_of, manager, merge_into, sale_of, scraps,
-  test_keys, with_server,
+  test_keys, with_new_token, with_server,
 }
 
 with scenarios
@@ -32,17 +32,44 @@ test "someone who has left is shut out, but stays on the list" {
   })
 }
 
+// Ends account 2's token while the call's body is still on its way, and returns the call's status.
+fn status_if_ended_during(call: Call, ending: Str) -> Int {
+  (reply, ended) = tasks.all(
+    () => call.send(),
+    () => {
+      wait(300ms)
+      manager().call(ending, "/accounts/2/token", "")
+    },
+  )
+  expect ended.status() < 300
+  reply.status()
+}
+
 test "a manager who is shut out can't get a new token by a request that was under way" {
   with_server(() => {
-    ann = hire("ann", "manager")
-    (renewal, removal) = tasks.all(
-      () => ann.with_slow_body(1s).post("/accounts/2/token", "    "),
-      () => {
-        wait(300ms)
-        manager().delete("/accounts/2/token")
-      },
-    )
-    expect removal.status() == 204 and renewal.status() == 401
+    ann = hire("ann", "manager").with_slow_body(1s)
+    renewal = ann.new_request("POST", "/accounts/2/token", "    ")
+    expect status_if_ended_during(renewal, "DELETE") == 401
+  })
+}
+
+// This finds each route by itself, including any that's added later. A manager may call them all.
+test "no route writes for a token that was removed or replaced after the request began" {
+  with_server(() => {
+    _ = hire("ann", "manager")
+    writes = served_routes().filter(((method, _)) => method != "GET" and method != "HEAD")
+    expect not writes.is_empty()
+
+    var let_in = List<Text>()
+    for (method, pattern) in writes {
+      for ending in ["DELETE", "POST"] {
+        ann = with_new_token("ann", 2).with_slow_body(1s)
+        call = ann.new_request(method, pattern.replace(":id", "2"), `{    }`)
+        if status_if_ended_during(call, ending) != 401 { let_in.push_unique("{method} {pattern}") }
+      }
+    }
+
+    expect let_in == []
   })
 }
 

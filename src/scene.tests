@@ -23,10 +23,13 @@ fn with_token(name: Str, token: Str) -> TestClient {
 
 pub fn manager() -> TestClient { with_token("admin", admin_token) }
 
+pub fn with_new_token(name: Str, account_id: Int) -> TestClient {
+  with_token(name, manager().post("/accounts/{account_id}/token", "").text_at("token"))
+}
+
 pub fn hire(name: Str, role: Str) -> TestClient {
   body = json.object().put("name", name).put("role", role).finish()
-  id = manager().post("/accounts", body).int_at("id")
-  with_token(name, manager().post("/accounts/{id}/token", "").text_at("token"))
+  with_new_token(name, manager().post("/accounts", body).int_at("id"))
 }
 
 // The materials that a new yard has.
