@@ -44,4 +44,6 @@
 - A forecast supposes that no hot day or turning is missed from now on, so a neglected row's date slips.
 - A server's clock mustn't be more than an hour behind the database's, or mixes fail after midnight.
 - One entered weight is at most 1,000,000 kg, and a temperature is from -60 to 100 °C.
+- Once a token is removed or replaced, a write that was still on its way is refused. One that the
+  database is already working on may finish, as if it had come first.
 - ADMIN_TOKEN always signs in as account 1, a manager, even after that account's own token is removed.

@@ -81,6 +81,7 @@ Checked by Postgres at every commit, whichever route or program makes it:
 Only tested:
 - That the search finds the mix with the most food and then the least wood, and that the capacity is the most possible. With generated materials and ranges, both are compared with every possible mix of a few kilograms. For tonnes, they have to do as well as a mix that's known to exist. NOTES.md says when the search can miss.
 - The routes and the reports. In 32 runs of random work over some months, the refusals, rows, lots, proposals, merge options, balance and forecast are compared with a plain ledger. The capacity's route has only fixed cases.
-- Who may call what, and that generated requests get no 500 and leave a balance that adds up.
+- Who may call what, and that no route writes for a token that was ended while its request was on the way.
+- That generated requests get no 500 and leave a balance that adds up.
 - That each of the checks in Postgres refuses a bad write.
 - That races, retries, crashes and lost replies neither lose nor double anything. A script also runs two real servers on a stock of 8,000 lots.

@@ -5,10 +5,11 @@ import json { Json }
 import keys
 import sql { Row }
 import server/auth
-import server/http { MaybeStaff, SignedIn, Staff }
+import server/db { Tx }
+import server/http { SignedIn, Staff }
 import server/row_ids { Id }
 import server/tables
-import server/verbs { NoDatabase }
+import server/verbs
 
 // ## Callers
 
@@ -17,61 +18,87 @@ pub type Role = clerk | hand | manager
 pub Role is Json
 pub Role is Row
 
+// An account, and the stored token that it signed in with. ADMIN_TOKEN isn't one of those.
+pub type Badge { account_id: Int, token_hash: [u8; 32]? }
+
+fn Badge.account(self) -> Text { "{@account_id}" }
+
 // The first migration adds this account, which is a manager's.
-const admin_id: Str = "1"
+const admin = Badge { account_id: 1, token_hash: none }
 
 data TokenOwner is Row { id: Int, role: Role }
 
 // The admin's token is a setting. Every other is stored, as its hash.
-pub fn sign_in(request: http.SignInRequest, admin_token: keys.Key) -> auth.SignIn<Text> {
+pub fn sign_in(request: http.SignInRequest, admin_token: keys.Key) -> auth.SignIn<Badge> {
   proof = auth.verify_key("ADMIN_TOKEN", request.bearer(), admin_token) catch e {
     return auth.key_unavailable(e)
   }
 
   if proof is not none {
-    return auth.by_proof_lookup(proof, _ => :found(copy admin_id, Int(Role.manager)))
+    return auth.by_proof_lookup_with_id(proof, _ => :found(admin, Int(Role.manager)), Badge.account)
   }
 
-  auth.by_hash(request.bearer(), hash => {
-    owner = Accounts.whole().find_by_token<TokenOwner>("token_hash", hash) else return :unknown
-    :found("{owner.id}", Int(owner.role))
-  })
+  auth.by_hash_with_id(request.bearer(), find_by_token, Badge.account)
 }
 
-// Anyone who works at the yard, with the account that the journal names.
+fn find_by_token(take hash: [u8; 32]) -> auth.LookupResult<Badge> {
+  owner = Accounts.whole().find_by_token<TokenOwner>("token_hash", hash) else return :unknown
+  :found(Badge { account_id: owner.id, token_hash: hash }, Int(owner.role))
+}
+
+// Someone who still works at the yard, with the account that the journal names. Every change to a
+// table starts from one of these.
 pub check Worker { pub readonly id: Int }
 
 // A manager may do either job.
 pub check Clerk { pub readonly worker: Worker }
 pub check Hand { pub readonly worker: Worker }
+pub check Manager { staff: Staff<Badge> }
 
-fn worker_of(by: SignedIn<Text>) -> Worker {
-  Worker { id: by.id.to_int() else panic("sign_in only gives an account's number") }
+// A token can be ended after `sign_in` has seen it, so the write's own transaction looks again.
+fn worker_of(by: SignedIn<Badge>, edit tx: Tx) -> Worker {
+  if by.id.token_hash is some(hash) {
+    own = Accounts.readable(by.owner())
+    if tx.one<Int>("select id from {own} where token_hash = {hash}") is none {
+      fail error.new(401, "That token has been ended.")
+    }
+  }
+
+  Worker { id: by.id.account_id }
 }
 
-fn worker_as(by: SignedIn<Text>, role: Role) -> Worker {
+fn require_role(by: SignedIn<Badge>, role: Role) {
   claim fails == (by.role != Int(role) and by.role != Int(Role.manager))
 
   if by.role != Int(role) and by.role != Int(Role.manager) { fail error.forbidden() }
-  worker_of(by)
 }
 
-pub Worker is verbs.Caller<Text> {
+pub Worker is verbs.Caller<Badge> {
   checks = []
-  fn admit(take by: SignedIn<Text>, _given: (), edit _tx: NoDatabase) -> Worker { worker_of(by) }
+  fn admit(take by: SignedIn<Badge>, _given: (), edit tx: Tx) -> Worker { worker_of(by, edit tx) }
 }
 
-pub Clerk is verbs.Caller<Text> {
+pub Clerk is verbs.Caller<Badge> {
   checks = ["clerk"]
-  fn admit(take by: SignedIn<Text>, _given: (), edit _tx: NoDatabase) -> Clerk {
-    Clerk { worker: worker_as(by, :clerk) }
+  fn admit(take by: SignedIn<Badge>, _given: (), edit tx: Tx) -> Clerk {
+    require_role(by, :clerk)
+    Clerk { worker: worker_of(by, edit tx) }
   }
 }
 
-pub Hand is verbs.Caller<Text> {
+pub Hand is verbs.Caller<Badge> {
   checks = ["hand"]
-  fn admit(take by: SignedIn<Text>, _given: (), edit _tx: NoDatabase) -> Hand {
-    Hand { worker: worker_as(by, :hand) }
+  fn admit(take by: SignedIn<Badge>, _given: (), edit tx: Tx) -> Hand {
+    require_role(by, :hand)
+    Hand { worker: worker_of(by, edit tx) }
+  }
+}
+
+pub Manager is verbs.Caller<Badge> {
+  checks = []
+  fn admit(take by: Staff<Badge>, _given: (), edit tx: Tx) -> Manager {
+    _ = worker_of(http.caller_of_staff(by), edit tx)
+    Manager { staff: by }
   }
 }
 
@@ -84,8 +111,12 @@ Accounts is tables.OfMember {
   member_column = "id"
 }
 
-pub fn accounts(manager: Staff<Text>) -> sql.Writable<Accounts, sql.Everyone> {
-  Accounts.whole().for_staff(manager)
+pub fn accounts(manager: Staff<Badge>) -> sql.Rows<Accounts> {
+  Accounts.whole().for_staff(manager).read_only()
+}
+
+pub fn accounts_to_change(manager: Manager) -> sql.Writable<Accounts, sql.Everyone> {
+  Accounts.whole().for_staff(manager.staff)
 }
 
 pub type Materials {}
@@ -98,15 +129,13 @@ pub Materials is row_ids.Table {
 
 pub fn materials() -> sql.Rows<Materials> { Materials.rows().read_only() }
 
-pub fn materials_to_change(_: Staff<Text>) -> sql.Writable<Materials, sql.Everyone> {
-  Materials.rows()
-}
+pub fn materials_to_change(_: Manager) -> sql.Writable<Materials, sql.Everyone> { Materials.rows() }
 
 pub type Yard {}
 Yard is tables.Shared { name = "yard" }
 
 pub fn yard() -> sql.Rows<Yard> { Yard.rows().read_only() }
-pub fn yard_to_change(_: Staff<Text>) -> sql.Writable<Yard, sql.Everyone> { Yard.rows() }
+pub fn yard_to_change(_: Manager) -> sql.Writable<Yard, sql.Everyone> { Yard.rows() }
 
 pub type Lots {}
 Lots is tables.Shared { name = "lot" }

@@ -7,9 +7,9 @@ import server/http { Created, Staff }
 import server/owned
 import server/row
 import server/verbs { Verbs }
-import ./access { Role }
+import ./access { Badge, Manager, Role }
 
-pub fn add_routes(edit router: http.Router<Text>) {
+pub fn add_routes(edit router: http.Router<Badge>) {
   router.read("GET /accounts", list_accounts)
   router.change("POST /accounts", add_account)
 
@@ -22,28 +22,32 @@ pub type Name = Text where 1 <= it.char_count() <= 100
 
 data Account is Json, Row { id: Int, name: Text, role: Role }
 
-fn list_accounts(manager: Staff<Text>, paging: owned.Wanted<100>) -> Page<Account> {
-  db.page<Account>(access.accounts(manager).read_only(), "id", paging.page())
+fn list_accounts(manager: Staff<Badge>, paging: owned.Wanted<100>) -> Page<Account> {
+  db.page<Account>(access.accounts(manager), "id", paging.page())
 }
 
 data NewAccount is Json { name: Name, role: Role }
 data Added is Json, Row { id: Int }
 
-fn add_account(manager: Staff<Text>, edit tx: Tx, new: NewAccount) -> Created<Added> {
+fn add_account(manager: Manager, edit tx: Tx, new: NewAccount) -> Created<Added> {
   Created(row.required(tx.execute_one<Added>("""
-    insert into {access.accounts(manager)} (name, role) values ({new.name}, {new.role})
+    insert into {access.accounts_to_change(manager)} (name, role) values ({new.name}, {new.role})
     returning *
     """)))
 }
 
 // The account's last token stops working. `must_change` fails with 404 if no row matches.
-fn replace_token(manager: Staff<Text>, edit tx: Tx, id: Int) -> http.Response {
+fn replace_token(manager: Manager, edit tx: Tx, id: Int) -> http.Response {
   token = auth.new_token()
-  tx.must_change("update {access.accounts(manager)} set token_hash = {token.hash} where id = {id}")
+  tx.must_change(
+    "update {access.accounts_to_change(manager)} set token_hash = {token.hash} where id = {id}"
+  )
   http.json_with_token(201, "token", token)
 }
 
 // This is for someone who has left. Their account stays, since the journal names it.
-fn remove_token(manager: Staff<Text>, edit tx: Tx, id: Int) {
-  tx.must_change("update {access.accounts(manager)} set token_hash = null where id = {id}")
+fn remove_token(manager: Manager, edit tx: Tx, id: Int) {
+  tx.must_change(
+    "update {access.accounts_to_change(manager)} set token_hash = null where id = {id}"
+  )
 }

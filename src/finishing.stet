@@ -4,7 +4,7 @@ import json { Json }
 import server/db { Tx }
 import server/http
 import server/verbs { Verbs }
-import ./access { Clerk, Hand }
+import ./access { Badge, Clerk, Hand }
 import ./accounts { Name }
 import ./compost/weights { Portion }
 import ./compost/windrow { Screening }
@@ -12,7 +12,7 @@ import ./journal { Entry }
 import ./lots { Lot }
 import ./rows
 
-pub fn add_routes(edit router: http.Router<Text>) {
+pub fn add_routes(edit router: http.Router<Badge>) {
   router.change("POST /rows/:id/screening", screen)
   router.change("POST /rows/:id/sales", sell)
 }

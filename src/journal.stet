@@ -7,10 +7,10 @@ import server/db { Page, Tx }
 import server/http { SignedIn }
 import server/owned
 import server/verbs { Verbs }
-import ./access { Worker }
+import ./access { Badge, Worker }
 import ./compost/progress { Celsius }
 
-pub fn add_routes(edit router: http.Router<Text>) { router.read("GET /journal", list_entries) }
+pub fn add_routes(edit router: http.Router<Badge>) { router.read("GET /journal", list_entries) }
 
 pub type Action =
   | received
@@ -56,7 +56,7 @@ pub fn add_all(edit tx: Tx, worker: Worker, entries: [Entry]) {
 data Saved is Json, Row { id: Int, at: Moment, account_id: Int, entry: Flat<Entry> }
 data Filter is http.Query { lot_id: Int? = none, row_id: Int? = none }
 
-fn list_entries(_: SignedIn<Text>, filter: Filter, paging: owned.Wanted<100>) -> Page<Saved> {
+fn list_entries(_: SignedIn<Badge>, filter: Filter, paging: owned.Wanted<100>) -> Page<Saved> {
   var entries = access.journal()
   if filter.lot_id is some(id) { entries = entries.where("lot_id = {id}") }
   if filter.row_id is some(id) {

@@ -9,7 +9,7 @@ import server/owned
 import server/row
 import server/row_ids { Id }
 import server/verbs { Verbs }
-import ./access { Clerk, Lots, Worker }
+import ./access { Badge, Clerk, Lots, Worker }
 import ./accounts { Name }
 import ./compost/blend { Analysis, Kind, Moisture, Part }
 import ./compost/mixer { Offer, Source }
@@ -20,7 +20,7 @@ import ./journal { Entry, Reason }
 import ./materials { Material }
 import ./yard
 
-pub fn add_routes(edit router: http.Router<Text>) {
+pub fn add_routes(edit router: http.Router<Badge>) {
   router.change("POST /loads", weigh_load)
   router.read("GET /lots", list_lots)
   router.query("GET /lots/:id", show_lot)
@@ -130,14 +130,14 @@ fn weigh_load(clerk: Clerk, edit tx: Tx, load: NewLoad) -> Created<Lot> {
 
 data Filter is http.Query { kind: Kind? = none, include_empty: Bool = false }
 
-fn list_lots(_: SignedIn<Text>, filter: Filter, paging: owned.Wanted<100>) -> Page<Lot> {
+fn list_lots(_: SignedIn<Badge>, filter: Filter, paging: owned.Wanted<100>) -> Page<Lot> {
   var lots = access.lots()
   if not filter.include_empty { lots = lots.where("kg > 0") }
   if filter.kind is some(kind) { lots = lots.where("kind = {kind}") }
   db.page<Lot>(lots, "id", paging.page())
 }
 
-fn show_lot(_: SignedIn<Text>, edit tx: Tx, id: Int) -> Lot { find(edit tx, id) }
+fn show_lot(_: SignedIn<Badge>, edit tx: Tx, id: Int) -> Lot { find(edit tx, id) }
 
 // `kg` is null if no weight of this material would do by itself.
 data Need { material_id: Int, name: Text, kg: Int? }
@@ -145,7 +145,7 @@ Need is Json { writes_null = true }
 data Needs is Json { lot_id: Int, kg: Int, any_one_of: List<Need> }
 
 // This doesn't depend on what's on hand, so it also says what to order.
-fn show_needs(_: SignedIn<Text>, edit tx: Tx, id: Int) -> Needs {
+fn show_needs(_: SignedIn<Badge>, edit tx: Tx, id: Int) -> Needs {
   lot = find(edit tx, id)
   if lot.kind != :food { fail Refusal.not_food.error() }
   ranges = yard.limits(edit tx).ranges

@@ -9,7 +9,7 @@ import system
 import server/config
 import server/db { Db, Tx }
 import server/http
-import ./access { Role }
+import ./access { Badge, Role }
 import ./accounts
 import ./database
 import ./finishing
@@ -22,7 +22,7 @@ import ./reports
 import ./rows
 import ./yard
 
-fn add_routes(edit router: http.Router<Text>) {
+fn add_routes(edit router: http.Router<Badge>) {
   accounts.add_routes(edit router)
   materials.add_routes(edit router)
   yard.add_routes(edit router)

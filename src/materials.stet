@@ -3,15 +3,15 @@ import error
 import json { Json }
 import sql { Row }
 import server/db { Page, Tx }
-import server/http { Created, SignedIn, Staff }
+import server/http { Created, SignedIn }
 import server/owned
 import server/row_ids { Id }
 import server/verbs { Verbs }
-import ./access { Materials }
+import ./access { Badge, Manager, Materials }
 import ./accounts { Name }
 import ./compost/blend { Analysis, Kind }
 
-pub fn add_routes(edit router: http.Router<Text>) {
+pub fn add_routes(edit router: http.Router<Badge>) {
   router.read("GET /materials", list_materials)
   router.change("POST /materials", add_material)
   router.change("PATCH /materials/:id", change_material)
@@ -25,13 +25,13 @@ pub fn find(edit tx: Tx, id: Int) -> Material {
   error.found(tx.find<Material>(access.materials(), id))
 }
 
-fn list_materials(_: SignedIn<Text>, paging: owned.Wanted<100>) -> Page<Material> {
+fn list_materials(_: SignedIn<Badge>, paging: owned.Wanted<100>) -> Page<Material> {
   db.page<Material>(access.materials(), "id", paging.page())
 }
 
 data NewMaterial is Json { name: Name, kind: Kind, analysis: Analysis }
 
-fn add_material(manager: Staff<Text>, edit tx: Tx, new: NewMaterial) -> Created<Material> {
+fn add_material(manager: Manager, edit tx: Tx, new: NewMaterial) -> Created<Material> {
   error.check(new.kind != :coarse, "A new material is either food or woody.")
   Analysis { moisture_percent, carbon_percent, nitrogen_percent } = new.analysis
   added = tx.execute_one<Material>("""
@@ -47,7 +47,7 @@ data Editable is Json { analysis: Analysis }
 
 // What has already arrived keeps the analysis that it came with.
 fn change_material(
-  manager: Staff<Text>,
+  manager: Manager,
   edit tx: Tx,
   id: Int,
   patch: http.Patch<Editable>,

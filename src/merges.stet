@@ -5,13 +5,13 @@ import time { Date }
 import server/db { Tx }
 import server/http { SignedIn }
 import server/verbs { Verbs }
-import ./access { Hand }
+import ./access { Badge, Hand }
 import ./compost/progress
 import ./journal { Entry }
 import ./rows
 import ./yard
 
-pub fn add_routes(edit router: http.Router<Text>) {
+pub fn add_routes(edit router: http.Router<Badge>) {
   router.query("GET /rows/:id/merges", list_options)
   router.change("POST /rows/:id/merges", merge)
 }
@@ -22,7 +22,7 @@ data MergeOption { row_id: Int, kg: Int, ready_on: Date, delay_days: Int }
 data MergeOptions is Json { items: List<MergeOption> }
 
 // Lists the rows that this one can be merged with, starting with the least delay.
-fn list_options(_: SignedIn<Text>, edit tx: Tx, id: Int) -> MergeOptions {
+fn list_options(_: SignedIn<Badge>, edit tx: Tx, id: Int) -> MergeOptions {
   row = rows.find(edit tx, id).row
   (max_kg, today) = (yard.limits(edit tx).max_row_kg, progress.today())
   var items = List<MergeOption>()

@@ -5,7 +5,7 @@ import sql { Row }
 import server/db { Tx }
 import server/http { Created, SignedIn }
 import server/verbs { Verbs }
-import ./access { Hand }
+import ./access { Badge, Hand }
 import ./compost/blend { Part, Summary }
 import ./compost/progress
 import ./compost/proposal { Choices, Ingredient, Mix, Proposal }
@@ -17,7 +17,7 @@ import ./lots
 import ./rows
 import ./yard
 
-pub fn add_routes(edit router: http.Router<Text>) {
+pub fn add_routes(edit router: http.Router<Badge>) {
   router.read("GET /proposal", propose)
 
   // A proposal can draw on thousands of lots.
@@ -51,7 +51,7 @@ fn choices_for(edit tx: Tx, wanted: Wanted) -> Choices {
   }
 }
 
-fn propose(_: SignedIn<Text>, request: http.Request, wanted: Wanted) -> Proposal {
+fn propose(_: SignedIn<Badge>, request: http.Request, wanted: Wanted) -> Proposal {
   choices = db.snapshot(tx => choices_for(edit tx, wanted))
   request.compute(() => choices.propose()) else fail Refusal.no_mix.error()
 }

@@ -7,7 +7,7 @@ import server/db { Tx }
 import server/http { SignedIn }
 import server/row
 import server/verbs { Verbs }
-import ./access
+import ./access { Badge }
 import ./compost/mixer
 import ./compost/progress
 import ./compost/windrow { Stage }
@@ -16,7 +16,7 @@ import ./materials
 import ./rows
 import ./yard
 
-pub fn add_routes(edit router: http.Router<Text>) {
+pub fn add_routes(edit router: http.Router<Badge>) {
   router.query("GET /balance", show_balance)
   router.read("GET /capacity", show_capacity)
   router.query("GET /forecast", show_forecast)
@@ -32,7 +32,7 @@ data Balance is Json, Row {
 
 // Each figure is added up by itself, so none is just what's left over from the others. Coarse
 // leftovers were received once already.
-fn show_balance(_: SignedIn<Text>, edit tx: Tx) -> Balance {
+fn show_balance(_: SignedIn<Badge>, edit tx: Tx) -> Balance {
   row.required(tx.one<Balance>("""
     select
       coalesce(stock.received, 0)::bigint as received_kg,
@@ -63,7 +63,7 @@ data Capacity is Json {
   food_waiting_kg: Int,
 }
 
-fn show_capacity(_: SignedIn<Text>, request: http.Request, incoming: Incoming) -> Capacity {
+fn show_capacity(_: SignedIn<Badge>, request: http.Request, incoming: Incoming) -> Capacity {
   (material, limits, stock, in_rows) = db.snapshot(
     tx => (
       materials.find(edit tx, incoming.material_id),
@@ -90,7 +90,7 @@ fn show_capacity(_: SignedIn<Text>, request: http.Request, incoming: Incoming) -
 data Coming { row_id: Int, stage: Stage, ready_on: Date, kg: Int }
 data Forecast is Json { for_sale_kg: Int, coming: List<Coming> }
 
-fn show_forecast(_: SignedIn<Text>, edit tx: Tx) -> Forecast {
+fn show_forecast(_: SignedIn<Badge>, edit tx: Tx) -> Forecast {
   today = progress.today()
   var forecast = Forecast { for_sale_kg: 0, coming: [] }
   for stored in rows.on_hand(edit tx) {

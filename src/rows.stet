@@ -8,7 +8,7 @@ import server/http { SignedIn }
 import server/owned
 import server/row
 import server/verbs { Verbs }
-import ./access { Hand, Worker }
+import ./access { Badge, Hand, Worker }
 import ./compost/progress { Celsius, Day }
 import ./compost/refusals { Refusal }
 import ./compost/weights { Portion }
@@ -16,7 +16,7 @@ import ./compost/windrow { Stage, Windrow }
 import ./journal { Entry }
 import ./lots { Rejection }
 
-pub fn add_routes(edit router: http.Router<Text>) {
+pub fn add_routes(edit router: http.Router<Badge>) {
   router.read("GET /rows", list_rows)
   router.query("GET /rows/:id", show_row)
   router.query("GET /rows/:id/ingredients", list_ingredients)
@@ -94,7 +94,7 @@ pub fn update(
 
 data Filter is http.Query { include_empty: Bool = false }
 
-fn list_rows(_: SignedIn<Text>, filter: Filter, paging: owned.Wanted<100>) -> Page<View> {
+fn list_rows(_: SignedIn<Badge>, filter: Filter, paging: owned.Wanted<100>) -> Page<View> {
   var rows = access.rows()
   if not filter.include_empty { rows = rows.where("kg > 0") }
   page = db.page<Stored>(rows, "id", paging.page())
@@ -102,7 +102,7 @@ fn list_rows(_: SignedIn<Text>, filter: Filter, paging: owned.Wanted<100>) -> Pa
   Page { items: page.items.map(stored => stored.view(today)), next: page.next }
 }
 
-fn show_row(_: SignedIn<Text>, edit tx: Tx, id: Int) -> View {
+fn show_row(_: SignedIn<Badge>, edit tx: Tx, id: Int) -> View {
   find(edit tx, id).view(progress.today())
 }
 
@@ -117,7 +117,7 @@ data Source is Json, Row {
 }
 
 fn list_ingredients(
-  _: SignedIn<Text>,
+  _: SignedIn<Badge>,
   edit tx: Tx,
   id: Int,
   paging: owned.Wanted<100>,

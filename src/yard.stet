@@ -2,14 +2,14 @@
 import json { Json }
 import sql { Row }
 import server/db { Tx }
-import server/http { SignedIn, Staff }
+import server/http { SignedIn }
 import server/row
 import server/verbs { Verbs }
-import ./access
+import ./access { Badge, Manager }
 import ./compost/blend { Ranges }
 import ./compost/weights { Portion }
 
-pub fn add_routes(edit router: http.Router<Text>) {
+pub fn add_routes(edit router: http.Router<Badge>) {
   router.query("GET /yard", show_limits)
   router.change("PATCH /yard", change_limits)
 }
@@ -29,9 +29,9 @@ fn stored(edit tx: Tx) -> Stored {
 
 pub fn limits(edit tx: Tx) -> Limits { stored(edit tx).limits }
 
-fn show_limits(_: SignedIn<Text>, edit tx: Tx) -> Limits { limits(edit tx) }
+fn show_limits(_: SignedIn<Badge>, edit tx: Tx) -> Limits { limits(edit tx) }
 
-fn change_limits(manager: Staff<Text>, edit tx: Tx, patch: http.Patch<Limits>) -> Limits {
+fn change_limits(manager: Manager, edit tx: Tx, patch: http.Patch<Limits>) -> Limits {
   before = stored(edit tx)
   after = Stored { ..before, limits: patch.applied_to(before.limits) }
   tx.save(access.yard_to_change(manager), before, after)
