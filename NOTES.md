@@ -9,12 +9,27 @@
   the clerk records what was turned away.
 - **Where do rain and hose water go in the books?** The spec's sum has no place for them. So the
   loss is net: a row that gains weight takes back what it had lost, but never more.
-- **Which time zone is the yard in?** Days are counted in UTC.
+- **Which time zone is the yard in?** Days are counted in UTC. If its midnight falls in working
+  hours, two readings in one afternoon count as two hot days.
+- **When the food needs several rows, should each take a share of every load?** Each proposal takes
+  the most food that fits, which is the driest. That can leave a wet load with no mix, though the
+  capacity counted on it.
+- **May a screened row gain weight?** It may, for rain or a mistyped screening, up to all that it ever
+  lost. So more can be sold than came off the screen. And a row can't be screened in two goes.
+- **Should a mix for an existing row be judged with what's already in it?** It's judged by itself, so
+  nothing is proposed to put a wet row right.
+- **Should a write need an `Idempotency-Key`?** It doesn't, and without one a repeated sale or mix is
+  booked again.
+- **Should a manager be able to get a token for anyone's account?** They can, and it outlasts their
+  own. So when a manager leaves, replace each token that they gave out.
+
+REVIEWS.md has an example of each of the last five.
 
 ## What must always hold
 1. Every kilogram that was received is held, sold, rejected or lost in composting.
 2. A proposed mix is within the yard's moisture and carbon ranges, and uses only what's on hand.
-3. No kilogram is mixed or sold twice, even if two people try at once or a request is retried.
+3. No kilogram is mixed or sold twice, even if two people try at once or a request is retried with
+   its key.
 4. A merged row is only as far along as its least mature part.
 5. Fresh waste restarts a row's clock.
 6. Nobody is sold compost that hasn't been heated, turned, cured and screened.
@@ -34,13 +49,15 @@
   as received a second time.
 - What's turned away at the gate counts as received and as rejected.
 - A lot keeps the analysis that its material had on arrival, and doesn't shrink in stock.
-- A mix for an existing row is judged by itself, without what's already in the row.
-- A proposal uses the least dry material that will do, so it's usually at the edge of a range. Of lots
-  with the same analysis it takes the oldest first. It reserves nothing.
-- The search for a mix is bounded, so it can miss the best one, or the only one. That has only been
-  seen with a few hundred kilograms or less, and a moisture range under half a percent wide.
+- A proposal uses the least woody material that will do, and then the least coarse leftovers, so it's
+  usually at the edge of a range. Of lots with the same analysis it takes the oldest first. It reserves
+  nothing.
+- The search for a mix is bounded, so it can miss the best one, or the only one. That has been seen
+  with a few hundred kilograms or less in a moisture range under half a percent wide, and in any range
+  with a few kilograms of food among hundreds of different lots.
 - Capacity supposes that the waiting food and the new food share the dry stock in the best way. It's
-  zero if the waiting food couldn't all be mixed. Everything on the site takes up space.
+  zero if the waiting food couldn't all be mixed, even with new food. Everything on the site takes up
+  space.
 - A forecast supposes that no hot day or turning is missed from now on, so a neglected row's date slips.
 - A server's clock mustn't be more than an hour behind the database's, or mixes fail after midnight.
 - One entered weight is at most 1,000,000 kg, and a temperature is from -60 to 100 °C.
