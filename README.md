@@ -54,22 +54,23 @@ Everyone with a token may read, except for the accounts, and a manager may do ev
 | `GET`, `POST /accounts` | manager | `name, role` (`clerk`, `hand` or `manager`) |
 | `POST`, `DELETE /accounts/:id/token` | manager | Gives out a new token, or ends the current one |
 
-Lots, rows, ingredients, materials, accounts and the journal come in pages: pass a reply's `next` as `after`. A refusal by the yard's rules is a 409 with a `code`, such as `not_on_hand` or `no_mix`. Send an `Idempotency-Key` header with a write, and a retry won't do it twice. NOTES.md has the finer rules and the open questions.
+Lots, rows, ingredients, materials, accounts and the journal come in pages: pass a reply's `next` as `after`. A refusal by the yard's rules is a 409 with a `code`, such as `not_on_hand` or `no_mix`. Send an `Idempotency-Key` header with a write, and a retry within a day won't do it twice. NOTES.md has the finer rules and the open questions.
 
 ## What's proved, checked and tested
-Proved, of the rules in src/compost/. These proofs stop at the routes, so they don't say that a route loads the right rows, passes today's date or saves the result.
-- Each lot's and each row's kilograms add up after any change, and no more can be taken from one than it holds. A job that's refused changes nothing.
-- A reading counts if, and only if, it's 55 °C or more, the row still needs hot days, and its next day to count has come. A turning is the same, once the row has had a hot day. Neither touches the other's count, the start or any weight.
+Proved, of the rules in src/compost/. These proofs stop at the routes, so they don't say that a route loads the right rows, passes today's date or saves the result. Moisture and carbon go by the analyses that were entered.
+- Each lot's and each row's kilograms add up after any change, and no more can be mixed, rejected or sold than it holds. A job that's refused changes nothing.
+- Only a reading of 55 °C or more counts as a hot day. It counts once a day until there are 15, but not on the day that the clock starts. Turnings count in the same way up to 5, once the row has had a hot day. Neither changes the other's count or any weight.
 - Neither tending a row nor waiting brings its forecast date forward.
 - Weighing, rejecting, screening and selling leave a row's progress as it was.
-- A merged row has the lower of each count, and is ready on the later of its parts' dates.
+- A merged row has the fewer of its parts' hot days and the fewer of their turnings, and is ready on the later of its parts' dates.
 - Adding to a row restarts its clock.
 - Only a screened row is sold from, and only a ready one is screened. A ready row has 15 hot days and 5 turnings counted, is at least 45 days from the start of its clock, and has cured for 30.
-- The dry weight that a load is told it needs is the least that brings it into range, and it's only told that none would when that's so.
+- A weighing or a screening can't add more to a row than it had lost. That's the only limit, so weighing a screened row can put more on sale than came off the screen.
+- The dry weight that a load is told it needs is the least that brings it into range, and it's only told that none would when that's so. That's for the dry material's usual analysis, which a lot on hand may not have.
 
 Checked on every call. The search's answer has to pass an exact check, and it's proved that the check is right and can't be skipped. These are proved from there, for the lots and limits that the route loaded. They don't say that any mix is found.
-- A proposal's lot ids and weights are within the ranges, the stock and the row's limit. It names no lot twice, and has some of the food that was asked for and no other. `food_left_kg` is the rest of that food.
-- If the yard is told that it can accept some food, then there's a mix in range of that food, all the food that's waiting, and dry material that's on hand.
+- A proposal's lot ids and weights are within the ranges, the stock and the row's limit. It names no lot twice, and has some of the food that was asked for and no other. `food_left_kg` is the rest of that food. For an existing row, it's what is added that's in range, and not the whole row.
+- If the yard is told that it can accept some food, then there's a mix in range of that food, all the food that's waiting, and dry material that's on hand. That mix may need several rows, and following the proposals one row at a time can still leave some food over.
 
 Checked by Postgres at every commit, whichever route or program makes it:
 - The lots and the rows balance.

@@ -13,7 +13,7 @@ manager as account 2. They begin `POST /accounts/2/token` and take a second to s
 Meanwhile the admin sends `DELETE /accounts/2/token`, and gets 204. The first request should get 401,
 by rule 7 in NOTES.md. It got 201 and a working manager's token. A manager who just renews their token
 in a loop outlasted 17 of 20 removals. In the same way, a removed clerk sold 900 kg, and a removed hand
-rejected a whole row 3 s after the 204.
+rejected a whole row 3 s after the 204. This has been fixed.
 
 ### For the owner to decide
 1. **Following the proposals can strand a wet load.** With `max_row_kg` 5,000, take 1,000 kg of scraps
