@@ -1,29 +1,15 @@
 # Notes
 
 ## Open questions
-- **When is compost finished?** The spec doesn't say. A row needs 15 days with a reading of 55 °C or
-  more and 5 days with a turning, and then cures for 30 days. Does the yard's permit agree?
-- **Should a mix that's out of range be refused?** The spec only binds proposals. What the hands
-  really mixed is recorded, and the reply says whether it was in range.
-- **Should the gate refuse a load when the yard is full?** It doesn't. The capacity is advice, and
-  the clerk records what was turned away.
-- **Where do rain and hose water go in the books?** The spec's sum has no place for them. So the
-  loss is net: a row that gains weight takes back what it had lost, but never more.
-- **Which time zone is the yard in?** Days are counted in UTC. If its midnight falls in working
-  hours, two readings in one afternoon count as two hot days.
 - **When the food needs several rows, should each take a share of every load?** Each proposal takes
   the most food that fits, which is the driest. That can leave a wet load with no mix, though the
   capacity counted on it.
 - **May a screened row gain weight?** It may, for rain or a mistyped screening, up to all that it ever
   lost. So more can be sold than came off the screen. And a row can't be screened in two goes.
-- **Should a mix for an existing row be judged with what's already in it?** It's judged by itself, so
-  nothing is proposed to put a wet row right.
-- **Should a write need an `Idempotency-Key`?** It doesn't, and without one a repeated sale or mix is
-  booked again.
 - **Should a manager be able to get a token for anyone's account?** They can, and it outlasts their
   own. So when a manager leaves, replace each token that they gave out.
 
-REVIEWS.md has an example of each of the last five.
+REVIEWS.md has an example of each.
 
 ## What must always hold
 1. Every kilogram that was received is held, sold, rejected or lost in composting.
@@ -37,10 +23,15 @@ REVIEWS.md has an example of each of the last five.
 8. The journal's entries are never changed or removed, and its kilograms are those in the books.
 
 ## Other rules
+- Days are counted in UTC. If its midnight falls in working hours, two readings in one afternoon count
+  as two hot days.
 - A hot day or a turning counts at most once a day, and not on the day that the clock starts. A
   turning only counts once the row has had a hot day. A cold day doesn't undo the hot ones.
 - Work is dated when it's recorded. Nothing can be backdated, edited or undone. A mistyped weighing is
   mended by weighing again, and a load that was entered too heavy by rejecting the excess.
+- Loss is net. A row that gains weight, as from rain, takes back what it had lost, but never more.
+- A recorded mix that's out of range is kept, and the reply flags it.
+- A mix for an existing row is judged by itself, so nothing is proposed to put a wet row right.
 - Anything that's mixed into a row restarts its clock, even chips or coarse leftovers.
 - If one part of a merge is behind in heat and the other in turnings, the row takes the lower of each.
 - Any two unscreened rows may be merged, if together they're within `max_row_kg`.
@@ -55,11 +46,14 @@ REVIEWS.md has an example of each of the last five.
 - The search for a mix is bounded, so it can miss the best one, or the only one. That has been seen
   with a few hundred kilograms or less in a moisture range under half a percent wide, and in any range
   with a few kilograms of food among hundreds of different lots.
+- The capacity is advice. The gate doesn't refuse a load, and the clerk records what was turned away.
 - Capacity supposes that the waiting food and the new food share the dry stock in the best way. It's
   zero if the waiting food couldn't all be mixed, even with new food. Everything on the site takes up
   space.
 - A forecast supposes that no hot day or turning is missed from now on, so a neglected row's date slips.
 - A server's clock mustn't be more than an hour behind the database's, or mixes fail after midnight.
+- The `Idempotency-Key` is optional, and without one a repeated sale or mix is booked again.
+- Someone who has the database's password can get around the yard's rules, so keep it to the server.
 - One entered weight is at most 1,000,000 kg, and a temperature is from -60 to 100 °C.
 - Once a token is removed or replaced, a write that was still on its way is refused. One that the
   database is already working on may finish, as if it had come first.
