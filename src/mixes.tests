@@ -1,3 +1,4 @@
+import json
 import keys
 import tasks
 import server/scenarios
@@ -91,5 +92,81 @@ test "a proposal follows the yard's ranges, a measured moisture and the room in 
     expect refusal(manager().get("/proposal?row_id={row}")) == "no_mix"
     expect refusal(manager().get("/proposal?lot_id={wood}")) == "not_food"
     expect manager().get("/proposal?lot_id=99").status() == 404
+  })
+}
+
+fn deliver_scraps(kg: Int, moisture_percent: Int) -> Int {
+  load = load_of(scraps, kg).replace("}", ",\"moisture_percent\":{moisture_percent}}")
+  manager().post("/loads", load).int_at("id")
+}
+
+fn limit_rows(kg: Int) {
+  expect manager().patch("/yard", json.object().put("max_row_kg", kg).finish()).status() == 200
+}
+
+// Posts each proposal until there's none, and returns how many there were.
+fn follow(query: Str = "") -> Int {
+  var built = 0
+  loop {
+    proposal = manager().get("/proposal?{query}")
+    if proposal.status() != 200 {
+      expect refusal(proposal) == "no_mix"
+      return built
+    }
+
+    expect manager().post("/mixes", proposal.json_at("mix")).json_at("blend.is_in_range") == "true"
+    built += 1
+  }
+}
+
+fn food_waiting() -> Int { manager().get("/capacity").int_at("food_waiting_kg") }
+
+fn deliver_two_loads() -> List<Int> {
+  [deliver_scraps(1_000, 85), deliver_scraps(7_200, 70), deliver(chips, 4_000)]
+}
+
+fn deliver_three_loads(chips_kg: Int) {
+  for (kg, moisture) in [(2_000, 88), (4_000, 65), (1_500, 80)] { _ = deliver_scraps(kg, moisture) }
+  _ = deliver(chips, chips_kg)
+}
+
+test "following the proposals mixes a wet load along with the drier one that it needs" {
+  with_server(() => {
+    limit_rows(5_000)
+    _ = deliver_two_loads()
+    expect follow() <= 4 and food_waiting() == 0
+  })
+}
+
+test "following the proposals leaves no food when there are chips for it all" {
+  with_server(() => {
+    limit_rows(3_000)
+    deliver_three_loads(4_500)
+    expect follow() <= 5 and food_waiting() == 0
+  })
+}
+
+test "when the chips run short, following the proposals mixes what one large row would" {
+  with_server(() => {
+    deliver_three_loads(2_000)
+    whole = manager().get("/proposal")
+    expect [0, 1, 2, 3].map(at => whole.int_at("mix.ingredients.{at}.kg"))
+      == [357, 4_000, 1_500, 2_000]
+    expect whole.int_at("food_left_kg") == 1_643
+
+    limit_rows(3_000)
+    expect follow() <= 4 and 5_845 <= 7_500 - food_waiting() <= 5_857
+  })
+}
+
+test "topping up a row from some of the loads leaves a mix for the rest of them" {
+  with_server(() => {
+    (row, _) = (build_row(), deliver_scraps(900, 66))
+    limit_rows(10_500)
+    ids = deliver_two_loads()
+    wanted = "lot_id={ids[0]}&lot_id={ids[1]}"
+    expect follow("{wanted}&row_id={row}") >= 1
+    expect manager().get("/rows/{row}").int_at("kg") > 10_400
+    expect follow(wanted) == 1 and food_waiting() == 900
   })
 }
