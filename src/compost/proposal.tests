@@ -1,0 +1,143 @@
+// Builds each proposal in turn, and compares the outcome with one mix in a row that has no limit.
+// mixer.tests checks that such a mix has the most food.
+import random
+import ./blend { Moisture, Share }
+import ./mixer { Source }
+
+const usual = Ranges {
+  min_moisture_percent: 50,
+  max_moisture_percent: 60,
+  min_carbon_ratio: 25,
+  max_carbon_ratio: 35,
+}
+
+// The moisture is in hundredths of a percent.
+fn Choices.deliver(
+  edit self,
+  source: Source,
+  carbon: Share,
+  nitrogen: Share,
+  moisture: Int,
+  kg: Int,
+) {
+  analysis = Analysis {
+    moisture_percent: Moisture.units(moisture),
+    carbon_percent: carbon,
+    nitrogen_percent: nitrogen,
+  }
+
+  id = @lots.size + 1
+  @lots[id] = Offer { source, on_hand: Part { analysis, kg } }
+}
+
+fn Choices.scraps(edit self, moisture: Int, kg: Int) { @deliver(:food, 48, 3, moisture, kg) }
+fn Choices.chips(edit self, kg: Int) { @deliver(:woody, 50, 0.5, 3_000, kg) }
+
+fn empty_yard(max_kg: Weight) -> Choices {
+  Choices { lots: Map(), food_ids: [], row_id: none, ranges: usual, max_kg }
+}
+
+data Built { proposals: Int = 0, new_rows: Int = 0, kg: Int = 0, food_kg: Int = 0 }
+
+// Takes the next proposal out of the stock, and returns its weight.
+fn Choices.build(edit self, edit built: Built) -> Int? {
+  proposal = try @propose()
+  for Ingredient { lot_id, kg } in proposal.mix.ingredients {
+    edit lot = @lots.get(lot_id) else panic("a proposal is on hand")
+    lot.on_hand.kg -= kg
+    if lot.source == :food { built.food_kg += kg }
+  }
+
+  // Of lots that are alike, and were asked for, the oldest goes first.
+  for Ingredient { lot_id, .. } in proposal.mix.ingredients {
+    used = @lots[lot_id]
+    for id, lot in @lots {
+      is_usable = lot.source != :food or @food_ids.is_empty() or @food_ids.has(id)
+      if id < lot_id and is_usable and lot.on_hand.analysis == used.on_hand.analysis {
+        expect lot.on_hand.kg == 0
+      }
+    }
+  }
+
+  built.proposals += 1
+  built.kg += proposal.blend.kg
+  proposal.blend.kg
+}
+
+fn Choices.one_mix(self, ranges: Ranges) -> Built {
+  var yard = Choices { ..self, ranges, max_kg: 1_000_000 }, built = Built {}
+  _ = yard.build(edit built)
+  built
+}
+
+// Tops up a row that has this much room, and then builds new rows.
+fn Choices.follow(self, room_kg: Weight = 0) -> Built {
+  var yard = Choices { ..self, row_id: 1, max_kg: room_kg }, built = Built {}
+  while yard.build(edit built) is some(kg) { yard.max_kg -= kg }
+
+  yard.row_id = none
+  yard.max_kg = @max_kg
+  while yard.build(edit built) is not none { built.new_rows += 1 }
+  built
+}
+
+test "with a wet load, a drier one and chips, at most 3 kg is left over for each row" {
+  var rng = random.new(1)
+  for _ in 0..100 {
+    var yard = empty_yard(rng.between(2_000, 6_000))
+    yard.scraps(rng.between(8_000, 9_000), rng.between(500, 3_000))
+    yard.scraps(rng.between(6_500, 7_200), rng.between(3_000, 9_000))
+    yard.chips(rng.between(1_500, 6_000))
+
+    (whole, built) = (yard.one_mix(usual), yard.follow())
+    expect built.food_kg >= whole.food_kg - 3 * built.proposals
+    expect built.new_rows <= whole.kg.ceil_div(yard.max_kg) + 1
+  }
+}
+
+// Has from one load to hundreds, some of them alike, and up to three kinds of dry material.
+fn any_yard(edit rng: random.Rng) -> Choices {
+  var yard = empty_yard(rng.between(500, 8_000))
+  loads = [1, 2, 3, 3, 5, 8, 20, 200][rng.below(8)]
+  for _ in 0..loads {
+    moisture = if rng.chance(0.2) { 7_500 } else { rng.between(6_200, 9_200) }
+    yard.scraps(moisture, rng.between(1, 25_000 / loads))
+  }
+
+  if rng.chance(0.3) {
+    yard.food_ids = yard.lots.keys().filter(_ => rng.chance(0.7))
+  }
+
+  for _ in 0..2 { yard.chips(rng.between(1, 4_000)) }
+  if rng.chance(0.4) {
+    yard.deliver(:woody, 48, 0.9, rng.between(1_500, 4_500), rng.between(1, 4_000))
+  }
+
+  if rng.chance(0.3) { yard.deliver(:coarse, 45, 1, 4_000, rng.between(1, 4_000)) }
+  if rng.chance(0.3) {
+    yard.ranges.max_moisture_percent = Moisture.units(rng.between(5_300, 6_500))
+    yard.ranges.max_carbon_ratio = rng.between(27, 45)
+  }
+
+  yard
+}
+
+// README.md's limit: 3 kg for each proposal, unless half a kilogram of water in a row decides more.
+fn Choices.most_left_over(self, proposals: Int) -> Int {
+  water = Moisture.units(5_000.ceil_div(@max_kg))
+  var narrower = @ranges
+  narrower.min_moisture_percent += water
+  narrower.max_moisture_percent -= water
+  max(3 * proposals, @one_mix(@ranges).food_kg - @one_mix(narrower).food_kg)
+}
+
+type Seed = u8
+
+test "the size of the rows doesn't decide how much food is mixed" (seed: Seed) {
+  var rng = random.new(seed)
+  yard = any_yard(edit rng)
+  room_kg = if rng.chance(0.3) { rng.between(1, yard.max_kg) } else { 0 }
+  (whole, built) = (yard.one_mix(yard.ranges), yard.follow(room_kg))
+  expect built.food_kg >= whole.food_kg - yard.most_left_over(built.proposals)
+  expect built.new_rows <= whole.kg.ceil_div(yard.max_kg) + 1
+}
