@@ -1,9 +1,6 @@
 # Notes
 
 ## Open questions
-- **When the food needs several rows, should each take a share of every load?** Each proposal takes
-  the most food that fits, which is the driest. That can leave a wet load with no mix, though the
-  capacity counted on it.
 - **May a screened row gain weight?** It may, for rain or a mistyped screening, up to all that it ever
   lost. So more can be sold than came off the screen. And a row can't be screened in two goes.
 - **Should a manager be able to get a token for anyone's account?** They can, and it outlasts their
@@ -21,6 +18,7 @@ REVIEWS.md has an example of each.
 6. Nobody is sold compost that hasn't been heated, turned, cured and screened.
 7. Only the right staff change the yard's records, and strangers see none of them.
 8. The journal's entries are never changed or removed, and its kilograms are those in the books.
+9. The size of the rows doesn't decide how much food gets mixed, beyond rounding.
 
 ## Other rules
 - Days are counted in UTC. If its midnight falls in working hours, two readings in one afternoon count
@@ -40,9 +38,12 @@ REVIEWS.md has an example of each.
   as received a second time.
 - What's turned away at the gate counts as received and as rejected.
 - A lot keeps the analysis that its material had on arrival, and doesn't shrink in stock.
-- A proposal uses the least woody material that will do, and then the least coarse leftovers, so it's
-  usually at the edge of a range. Of lots with the same analysis it takes the oldest first. It reserves
-  nothing.
+- A mix is planned with the most food, then the least woody material that will do, and then the least
+  coarse leftovers, so it's usually at the edge of a range. Of lots with the same analysis a proposal
+  takes the oldest first. It reserves nothing.
+- If the row's limit would keep some food out, the proposal is a share of the mix that's planned with no
+  limit. It has some of each large load, and mostly all or none of one that's under 1% of that mix. It
+  may leave the row some tens of kilograms short of full, where that rounds better.
 - The search for a mix is bounded, so it can miss the best one, or the only one. That has been seen
   with a few hundred kilograms or less in a moisture range under half a percent wide, and in any range
   with a few kilograms of food among hundreds of different lots.

@@ -56,6 +56,13 @@ Everyone with a token may read, except for the accounts, and a manager may do ev
 
 Lots, rows, ingredients, materials, accounts and the journal come in pages: pass a reply's `next` as `after`. A refusal by the yard's rules is a 409 with a `code`, such as `not_on_hand` or `no_mix`. Send an `Idempotency-Key` header with a write, and a retry within a day won't do it twice. NOTES.md has the finer rules and the open questions.
 
+### Food that needs several rows
+Build each proposal in turn, until there's `no_mix`. If nothing else changes, that mixes as much of the food that you asked for as one mix could if a row had no limit, and takes at most one row more than that mix's weight needs. It's the same with `lot_id`, or if you first top up a row with `row_id`.
+
+Whole kilograms can leave some food over. **The limit is 3 kg for each proposal that's built,** and it's usually under 1. Two cases are beyond that:
+- **Food that only just has a mix,** such as scraps at 77% moisture with nothing but chips, which is at the top of both ranges at once. About 1 drawn stock in 1,000 was like that. The limit is then the food that the one mix would lose if its moisture range were narrower, at each end, by half a kilogram of water in a row. That has been up to a few hundred kilograms.
+- **Tiny rows.** A row may fall a kilogram or two short, so a hundred or more rows of a few hundred kilograms can need more than one extra. In a row of 100 kg or so, whole kilograms may make no mix at all.
+
 ## What's proved, checked and tested
 Proved, of the rules in src/compost/. These proofs stop at the routes, so they don't say that a route loads the right rows, passes today's date or saves the result. Moisture and carbon go by the analyses that were entered.
 - Each lot's and each row's kilograms add up after any change, and no more can be mixed, rejected or sold than it holds. A job that's refused changes nothing.
@@ -70,7 +77,7 @@ Proved, of the rules in src/compost/. These proofs stop at the routes, so they d
 
 Checked on every call. The search's answer has to pass an exact check, and it's proved that the check is right and can't be skipped. These are proved from there, for the lots and limits that the route loaded. They don't say that any mix is found.
 - A proposal's lot ids and weights are within the ranges, the stock and the row's limit. It names no lot twice, and has some of the food that was asked for and no other. `food_left_kg` is the rest of that food. For an existing row, it's what is added that's in range, and not the whole row.
-- If the yard is told that it can accept some food, then there's a mix in range of that food, all the food that's waiting, and dry material that's on hand. That mix may need several rows, and following the proposals one row at a time can still leave some food over.
+- If the yard is told that it can accept some food, then there's a mix in range of that food, all the food that's waiting, and dry material that's on hand. That mix may need several rows.
 
 Checked by Postgres at every commit, whichever route or program makes it:
 - The lots and the rows balance.
@@ -80,7 +87,8 @@ Checked by Postgres at every commit, whichever route or program makes it:
 - The journal's kilograms equal what each lot received, mixed and rejected, and what each row holds, sold and rejected. For a row that has taken in another, it only checks that the rejections are at least its own.
 
 Only tested:
-- That the search finds the mix with the most food and then the least wood, and that the capacity is the most possible. With generated materials and ranges, both are compared with every possible mix of a few kilograms. For tonnes, they have to do as well as a mix that's known to exist. NOTES.md says when the search can miss.
+- That following the proposals mixes as much as one mix could, within the limits above, and takes the oldest of like lots first. That's tried on drawn stocks of up to 200 loads, in rows of 500 to 8,000 kg.
+- That the search finds the mix with the most food and then the least wood, when one row will do, and that the capacity is the most possible. With generated materials and ranges, both are compared with every possible mix of a few kilograms. For tonnes, they have to do as well as a mix that's known to exist. NOTES.md says when the search can miss.
 - The routes and the reports. In 32 runs of random work over some months, the refusals, rows, lots, proposals, merge options, balance and forecast are compared with a plain ledger. The capacity's route has only fixed cases.
 - Who may call what, and that no route writes for a token that was ended while its request was on the way.
 - That generated requests get no 500 and leave a balance that adds up.

@@ -215,7 +215,12 @@ fn Season.follow_proposal(edit self, row_id: Int?) {
     .map(each => (each.lot_id, each.kg))
   food = ingredients.filter(((id, _)) => food_ids.has(id))
   food_kg = food.sum(((_, kg)) => kg)
-  expect food.all(((id, _)) => wanted.has(id)) and food_kg >= max(least_food_kg, 1)
+  expect food.all(((id, _)) => wanted.has(id)) and food_kg >= 1
+
+  // A row may hold less if the food needs several, which it can't if the whole stock would fit.
+  usable = ids.filter(id => wanted.has(id) or not food_ids.has(id))
+  if usable.sum(id => @ledger.lots[id - 1].kg) <= room_kg { expect food_kg >= least_food_kg }
+
   expect reply.int_at("food_left_kg") == wanted.sum(id => @ledger.lots[id - 1].kg) - food_kg
   expect @ledger.is_in_range(ingredients)
   compare_blend(@ledger, ingredients, reply)

@@ -72,6 +72,13 @@ def mix_a_large_stock(pool):
     list(pool.map(deliver_unique, range(LOTS)))
     assert timed("GET", "/capacity")["can_accept_kg"] > 0
 
+    # In the usual rows the food needs several, and each only draws on some of the lots.
+    ok("PATCH", "/yard", {"max_row_kg": 50_000})
+    share = timed("GET", "/proposal")
+    assert share["blend"]["is_in_range"] and share["blend"]["kg"] > 49_900, share["blend"]
+    assert len(share["mix"]["ingredients"]) < 1_000
+    ok("PATCH", "/yard", {"max_row_kg": 1_000_000})
+
     proposal = timed("GET", "/proposal")
     assert proposal["food_left_kg"] == 0 and proposal["blend"]["is_in_range"]
     print(len(proposal["mix"]["ingredients"]), "ingredients")

@@ -270,16 +270,20 @@ fn every_mix(offers: [Offer], ranges: Ranges) -> List<List<Int>> {
 
 type RowLimit = Int where 1 <= it <= 45
 
-test "for any materials and ranges, a proposal has the most food and then the least wood" (
+test "for any materials and ranges, one row has the most food and then the least wood" (
   lots: [SmallLot; 4],
   leeway: Leeway,
   max_kg: RowLimit,
 ) {
   (offers, ranges) = small_yard(lots, [:food, :food, :woody, :coarse], leeway)
-  possible = every_mix(offers, ranges).filter(mix => mix[0] + mix[1] > 0 and mix.sum() <= max_kg)
+  of_any_weight = every_mix(offers, ranges).filter(mix => mix[0] + mix[1] > 0)
+  possible = of_any_weight.filter(mix => mix.sum() <= max_kg)
   amounts = proposed(offers, max_kg, ranges)
   if possible.max_by(mix => (mix[0] + mix[1], -mix[2])) is some(best) {
     expect possible.has(amounts)
+
+    // If the food needs several rows, this is a share of it, which proposal.tests judges.
+    if of_any_weight.any(mix => mix[0] + mix[1] > best[0] + best[1]) { return }
     expect amounts[0] + amounts[1] == best[0] + best[1] and amounts[2] == best[2]
   } else {
     expect amounts == []
