@@ -342,3 +342,17 @@ test "for any two materials and ranges, the capacity is the most that the dry on
 
   expect room_for(wet, at_most, offers[1..], ranges) == most
 }
+
+// ## Thousands of lots
+
+fn unlike_scraps(count: Size) -> List<Offer> {
+  List.filled_by(count, at => offer(:food, Moisture.units(6_500 + at * 7 % 1_999), 48, 3, 100))
+}
+
+fn unlike_chips(count: Size) -> List<Offer> {
+  List.filled_by(count, at => offer(:woody, Moisture.units(1_500 + at * 7 % 1_999), 50, 0.5, 60))
+}
+
+test "all of the food is mixed when thousands of loads came before any chips" {
+  expect proposed(unlike_scraps(1_900) + unlike_chips(1_900), 1_000_000)[..1_900].sum() == 190_000
+}
