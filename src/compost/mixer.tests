@@ -1,3 +1,4 @@
+import random
 import ./blend { Analysis, Moisture, Share }
 
 const usual = Ranges {
@@ -355,4 +356,32 @@ fn unlike_chips(count: Size) -> List<Offer> {
 
 test "all of the food is mixed when thousands of loads came before any chips" {
   expect proposed(unlike_scraps(1_900) + unlike_chips(1_900), 1_000_000)[..1_900].sum() == 190_000
+}
+
+type Order = food_first | chips_first | driest_first | wettest_first
+
+// There are too few chips, so the search also has to choose among the loads.
+test "the order that lots came in doesn't decide how much is mixed, or the capacity" {
+  set_time_limit(120s)
+  (food, dry) = (unlike_scraps(1_900), unlike_chips(1_300))
+  ordered = match each(Order.all) {
+    :food_first => food + dry
+    :chips_first => dry + food
+    :driest_first => (food + dry).sorted_by(lot => lot.on_hand.analysis.moisture_percent)
+    :wettest_first => (food + dry).sorted_by(lot => -lot.on_hand.analysis.moisture_percent)
+  }
+
+  var shuffled = copy ordered, rng = random.new(7)
+  rng.shuffle(edit shuffled)
+  (most, kg) = (food_mixed(shuffled), food_mixed(ordered))
+  expect most > 150_000 and (most - kg).abs() <= 1
+
+  more_chips = [chips(40_000)]
+  expect room(shuffled + more_chips) > 0
+  expect (room(shuffled + more_chips) - room(ordered + more_chips)).abs() <= 1
+}
+
+fn food_mixed(offers: [Offer]) -> Int {
+  amounts = proposed(offers, 1_000_000)
+  List.filled_by(amounts.size, at => if offers[at].source == :food { amounts[at] } else { 0 }).sum()
 }
