@@ -1,5 +1,6 @@
 // A linear program with five limits and any number of bounded amounts, solved by the revised
 // simplex method. It works in floats, so its answer is only a suggestion, for the caller to check.
+import random
 
 pub const limit_count = 5
 
@@ -12,6 +13,10 @@ const tolerance = 1e-9
 
 // A pass visits every column, and a few dozen are usual. This only ends a cycle.
 const max_passes = 1_000
+
+// If the columns that use a limit all come before those that give it back, a pass only fills one or
+// two. So after this many, they're visited in a shuffled order, which is the same every time.
+const passes_in_order = 100
 
 // The columns are the caller's, and then one for the unused room in each limit. Those in the basis
 // may have any amount, and each of the rest is at one of its bounds.
@@ -105,10 +110,15 @@ fn Solver.pivot(edit self, slot: Size, column: Size, effects: PerLimit) {
 }
 
 fn Solver.pursue(edit self, goal: [F64]) {
-  var prices = @prices(goal)
-  for _ in 0..max_passes {
+  var prices = @prices(goal), order = List.filled_by(@columns.size, column => column)
+  for pass in 0..max_passes {
+    if pass == passes_in_order {
+      var rng = random.new(0)
+      rng.shuffle(edit order)
+    }
+
     var has_moved = false
-    for column in 0..@columns.size {
+    for column in order {
       if @is_settled[column] or @basis.has(column) { continue }
       direction = if @amounts[column] == 0.0 { 1.0 } else { -1.0 }
       gain = goal[column] - dot(prices, @columns[column].uses)
