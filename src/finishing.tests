@@ -2,8 +2,8 @@ import keys
 import tasks
 import server/scenarios
 import ./scene {
-  balance, build_row, deliver, finish, leaves, manager, merge_into, mix, pass_days, refusal,
-  sale_of, scraps, screen_row, tend, test_keys, with_server,
+  balance, build_row, deliver, finish, hire, leaves, manager, merge_into, mix, pass_days, refusal,
+  rejection_of, sale_of, scraps, screen_row, tend, test_keys, weigh, weigh_as, with_server,
 }
 
 with scenarios
@@ -70,5 +70,58 @@ test "when clerks sell from one row at once, it isn't oversold" {
     _ = screen_row(id, 600, 0)
     statuses = tasks.map_index(4, _ => manager().post("/rows/{id}/sales", sale_of(250)).status())
     expect statuses.sorted() == [200, 200, 409, 409] and balance() == [100, 500, 0, 900]
+  })
+}
+
+test "a hand can't weigh a row above what came off the screen, but a manager can" {
+  with_server(() => {
+    (id, hand) = (build_row(), hire("hal", "hand"))
+    finish([id])
+    _ = screen_row(id, 300, 100)
+    journal = manager().get("/journal").body
+    expect refusal(weigh_as(hand, id, 1_400)) == "heavier_than_screened"
+    expect refusal(weigh_as(hand, id, 301)) == "heavier_than_screened"
+    expect refusal(weigh_as(hand, id, 1_401)) == "heavier_than_its_mix"
+    expect manager().get("/journal").body == journal and balance() == [400, 0, 0, 1_100]
+
+    expect weigh_as(hand, id, 250).status() == 200
+    expect manager().post("/rows/{id}/sales", sale_of(100)).status() == 200
+    expect refusal(weigh_as(hand, id, 201)) == "heavier_than_screened"
+    expect weigh_as(hand, id, 200).status() == 200 and balance() == [300, 100, 0, 1_100]
+
+    expect refusal(weigh(id, 1_301)) == "heavier_than_its_mix"
+    expect weigh_as(hire("meg", "manager"), id, 240).status() == 200
+    expect weigh_as(hand, id, 240).status() == 200 and weigh_as(hand, id, 230).status() == 200
+    expect refusal(weigh_as(hand, id, 231)) == "heavier_than_screened"
+  })
+}
+
+test "only what's rejected after the screening comes off a hand's limit" {
+  with_server(() => {
+    (id, part, hand) = (build_row(), build_row(), hire("hal", "hand"))
+    for row in [id, part] { _ = hand.post("/rows/{row}/rejections", rejection_of(40)) }
+    _ = merge_into(id, part)
+    finish([id])
+    _ = screen_row(id, 300, 100, 25)
+    _ = hand.post("/rows/{id}/rejections", rejection_of(10))
+    _ = weigh_as(hand, id, 100)
+    expect refusal(weigh_as(hand, id, 291)) == "heavier_than_screened"
+    expect weigh_as(hand, id, 290).status() == 200
+  })
+}
+
+test "a weighing doesn't put back on sale what's sold at the same time" {
+  with_server(() => {
+    (id, hand) = (build_row(), hire("hal", "hand"))
+    finish([id])
+    _ = screen_row(id, 300, 0)
+    _ = weigh_as(hand, id, 250)
+    statuses = simulate(only: [], () => tasks.map_index(3, at => {
+      if at == 0 { return weigh_as(hand, id, 300).status() }
+      manager().post("/rows/{id}/sales", sale_of(50)).status()
+    }))
+
+    expect statuses == [200, 200, 200] and balance() == [200, 100, 0, 1_200]
+      or statuses == [409, 200, 200] and balance() == [150, 100, 0, 1_250]
   })
 }

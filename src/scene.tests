@@ -89,8 +89,10 @@ pub fn tend(row_ids: [Int], days: Int) {
   }
 }
 
-pub fn weigh(row_id: Int, kg: Int) -> Reply {
-  manager().post("/rows/{row_id}/weighings", json.object().put("kg", kg).finish())
+pub fn weigh(row_id: Int, kg: Int) -> Reply { weigh_as(manager(), row_id, kg) }
+
+pub fn weigh_as(worker: TestClient, row_id: Int, kg: Int) -> Reply {
+  worker.post("/rows/{row_id}/weighings", json.object().put("kg", kg).finish())
 }
 
 pub fn merge_into(row_id: Int, part_id: Int) -> Reply {
