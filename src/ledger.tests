@@ -15,6 +15,8 @@ fn note(edit days: List<Int>, day: Int, started_on: Int, needed: Int) {
 pub data Row {
   batches: List<Batch>,
   is_screened: Bool = false,
+  fine_kg: Int = 0,
+  gone_since_screening_kg: Int = 0,
   mixed_kg: Int = 0,
   kg: Int = 0,
   lost_kg: Int = 0,
@@ -187,11 +189,15 @@ pub fn Ledger.turn(edit self, id: Int) -> Text {
   "ok"
 }
 
-pub fn Ledger.weigh(edit self, id: Int, kg: Int) -> Text {
+pub fn Ledger.weigh(edit self, id: Int, kg: Int, is_by_hand: Bool = false) -> Text {
   edit row = @rows[id - 1]
   if row.kg == 0 { return "row_gone" }
   lost_kg = row.kg - kg
   if row.lost_kg + lost_kg < 0 { return "heavier_than_its_mix" }
+  if is_by_hand and row.is_screened and kg > row.kg and kg > row.fine_kg - row.gone_since_screening_kg {
+    return "heavier_than_screened"
+  }
+
   row.kg = kg
   row.lost_kg += lost_kg
   @lost_kg += lost_kg
@@ -203,6 +209,7 @@ pub fn Ledger.reject_from_row(edit self, id: Int, kg: Int) -> Text {
   if kg > row.kg { return "not_on_hand" }
   row.kg -= kg
   row.rejected_kg += kg
+  if row.is_screened { row.gone_since_screening_kg += kg }
   @rejected_kg += kg
   "ok"
 }
@@ -232,15 +239,17 @@ pub fn Ledger.screen(edit self, id: Int, fine_kg: Int, coarse_kg: Int, trash_kg:
 
   weighed = @weigh(id, fine_kg + coarse_kg + trash_kg)
   if weighed != "ok" { return weighed }
+  _ = @reject_from_row(id, trash_kg)
   edit row = @rows[id - 1]
   row.is_screened = true
+  row.fine_kg = fine_kg
   row.kg -= coarse_kg
   row.coarse_kg = coarse_kg
   if coarse_kg > 0 {
     @lots.push(Lot { material_id: 4, moisture: 40, arrived_kg: coarse_kg, kg: coarse_kg })
   }
 
-  @reject_from_row(id, trash_kg)
+  "ok"
 }
 
 pub fn Ledger.sell(edit self, id: Int, kg: Int) -> Text {
@@ -249,6 +258,7 @@ pub fn Ledger.sell(edit self, id: Int, kg: Int) -> Text {
   if kg > row.kg { return "not_on_hand" }
   row.kg -= kg
   row.sold_kg += kg
+  row.gone_since_screening_kg += kg
   @sold_kg += kg
   "ok"
 }

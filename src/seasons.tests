@@ -4,11 +4,11 @@ import json { Json }
 import keys
 import random
 import time { Date }
-import server/scenarios { Reply }
+import server/scenarios { Reply, TestClient }
 import ./ledger { Ledger, Lot, Row }
 import ./scene {
-  balance, chips, leaves, load_of, manager, merge_into, mix, pass_days, refusal, rejection_of,
-  sale_of, scraps, screen_row, test_keys, weigh, with_server,
+  balance, chips, hire, leaves, load_of, manager, merge_into, mix, pass_days, refusal, rejection_of,
+  sale_of, scraps, screen_row, test_keys, weigh, weigh_as, with_server,
 }
 
 with scenarios
@@ -135,7 +135,7 @@ fn compare_blend(ledger: Ledger, ingredients: [(Int, Int)], reply: Reply) {
 
 // ## The work
 
-type Season { ledger: Ledger = Ledger {}, rng: random.Rng }
+type Season { ledger: Ledger = Ledger {}, rng: random.Rng, hand: TestClient }
 
 fn outcome(reply: Reply) -> Text {
   if reply.status() < 300 { "ok" } else { refusal(reply) }
@@ -281,6 +281,23 @@ fn Season.screen(edit self) {
     == @ledger.screen(id, fine_kg, coarse_kg, trash_kg)
 }
 
+fn Season.reject_from_row(edit self, id: Int, kg: Int) {
+  expect outcome(manager().post("/rows/{id}/rejections", rejection_of(kg)))
+    == @ledger.reject_from_row(id, kg)
+}
+
+fn Season.sell(edit self, id: Int, kg: Int) {
+  expect outcome(manager().post("/rows/{id}/sales", sale_of(kg))) == @ledger.sell(id, kg)
+}
+
+// A hand mostly tries a weight near the row's own, or near the most that they may give it.
+fn Season.weigh_by_hand(edit self, id: Int) {
+  row = @ledger.rows[id - 1]
+  near = @one_of([row.kg, row.fine_kg - row.gone_since_screening_kg, row.kg + row.lost_kg])
+  kg = if @rng.chance(0.6) { max(near + @rng.between(-1, 1), 1) } else { @share_of(max(near, 0)) }
+  expect outcome(weigh_as(@hand, id, kg)) == @ledger.weigh(id, kg, is_by_hand: true)
+}
+
 fn Season.set_limits(edit self) {
   @ledger.max_row_kg = @one_of([600, 1_500, 50_000, 50_000])
   @ledger.max_moisture = @rng.between(52, 65)
@@ -305,6 +322,7 @@ table Job         | weight: F64 {
   tend            | 4.0
   cure            | 2.0
   weigh           | 2.0
+  weigh_by_hand   | 1.5
   reject_from_row | 1.5
   merge           | 2.0
   screen          | 3.0
@@ -334,18 +352,16 @@ fn Season.work(edit self, job: Job) {
       kg = @share_of(@ledger.rows[id - 1].kg + @ledger.rows[id - 1].lost_kg)
       expect outcome(weigh(id, kg)) == @ledger.weigh(id, kg)
     }
+    :weigh_by_hand => @weigh_by_hand(@pick_row(["curing", "for_sale"]))
     :reject_from_row => {
       id = @pick_row(unscreened)
-      kg = @share_of(@ledger.rows[id - 1].kg)
-      expect outcome(manager().post("/rows/{id}/rejections", rejection_of(kg)))
-        == @ledger.reject_from_row(id, kg)
+      @reject_from_row(id, @share_of(@ledger.rows[id - 1].kg))
     }
     :merge => @merge()
     :screen => @screen()
     :sell => {
       id = @pick_row(["for_sale"])
-      kg = @share_of(@ledger.rows[id - 1].kg)
-      expect outcome(manager().post("/rows/{id}/sales", sale_of(kg))) == @ledger.sell(id, kg)
+      @sell(id, @share_of(@ledger.rows[id - 1].kg))
     }
     :set_limits => @set_limits()
   }
@@ -353,16 +369,21 @@ fn Season.work(edit self, job: Job) {
 
 type Seed = u8 where it < 32
 
+fn Season.new(seed: Seed, rows: Int) -> Season {
+  var season = Season { rng: random.new(seed), hand: hire("hal", "hand") }
+  while season.ledger.rows.size < rows {
+    season.work(:receive)
+    season.work(:start_row)
+  }
+
+  season
+}
+
 // A run goes on until it has sold something, so that none passes without reaching a row's end.
 test "a yard's rows, lots, balance and forecast follow a plain ledger for months" (seed: Seed) {
   set_time_limit(5m)
   with_server(() => {
-    var season = Season { rng: random.new(seed) }
-    while season.ledger.rows.size < 3 {
-      season.work(:receive)
-      season.work(:start_row)
-    }
-
+    var season = Season(seed, rows: 3)
     for done in 0..300 {
       if done >= 70 and season.ledger.sold_kg > 0 { break }
       season.work(Job.all[season.rng.weighted(Job.all.map(job => job.weight)) else 0])
@@ -370,5 +391,39 @@ test "a yard's rows, lots, balance and forecast follow a plain ledger for months
     }
 
     expect season.ledger.sold_kg > 0
+  })
+}
+
+// A manager only weighs it in the second half.
+test "whatever a hand does to a screened row, no more is on sale than came off the screen" (
+  seed: Seed,
+) {
+  with_server(() => {
+    var season = Season(seed, rows: 1)
+    while season.ledger.rows[0].stage(season.ledger.today) != "ready" {
+      season.tend()
+      season.cure()
+    }
+
+    while not season.ledger.rows[0].is_screened { season.screen() }
+    screened = manager().get("/rows/1")
+    for done in 0..30 {
+      kg = season.share_of(season.ledger.rows[0].kg / 4)
+      match season.rng.below(4) {
+        0 => season.sell(1, kg)
+        1 => season.reject_from_row(1, kg)
+        else => season.weigh_by_hand(1)
+      }
+
+      row = manager().get("/rows/1")
+      if done < 15 {
+        expect row.int_at("kg") + row.int_at("sold_kg") + row.int_at("rejected_kg")
+          <= screened.int_at("kg") + screened.int_at("rejected_kg")
+      } else if done % 3 == 0 {
+        season.work(:weigh)
+      }
+    }
+
+    compare_reports(season.ledger)
   })
 }
