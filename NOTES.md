@@ -1,8 +1,6 @@
 # Notes
 
 ## Open questions
-- **May a screened row gain weight?** It may, for rain or a mistyped screening, up to all that it ever
-  lost. So more can be sold than came off the screen. And a row can't be screened in two goes.
 - **Should a manager be able to get a token for anyone's account?** They can, and it outlasts their
   own. So when a manager leaves, replace each token that they gave out.
 
@@ -19,6 +17,7 @@ REVIEWS.md has an example of each.
 7. Only the right staff change the yard's records, and strangers see none of them.
 8. The journal's entries are never changed or removed, and its kilograms are those in the books.
 9. The size of the rows doesn't decide how much food gets mixed, beyond rounding.
+10. No hand can put more of a row on sale than came off the screen.
 
 ## Other rules
 - Days are counted in UTC. If its midnight falls in working hours, two readings in one afternoon count
@@ -33,7 +32,7 @@ REVIEWS.md has an example of each.
 - Anything that's mixed into a row restarts its clock, even chips or coarse leftovers.
 - If one part of a merge is behind in heat and the other in turnings, the row takes the lower of each.
 - Any two unscreened rows may be merged, if together they're within `max_row_kg`.
-- A screened row can't be fed or merged, and a row with nothing left in it can't be used again.
+- A row can't be screened in two goes. A screened row can't be fed or merged, and a row with nothing left in it can't be used again.
 - A screening's total counts as a weighing. Its trash is rejected, and its coarse part isn't counted
   as received a second time.
 - What's turned away at the gate counts as received and as rejected.

@@ -38,7 +38,7 @@ Everyone with a token may read, except for the accounts, and a manager may do ev
 | `GET /rows/:id/ingredients` | | Its lots, each with its supplier or the row that it was screened from |
 | `POST /rows/:id/temperatures` | hand | `celsius` |
 | `POST /rows/:id/turns` | hand | No body |
-| `POST /rows/:id/weighings` | hand | `kg`. What the row has lost is booked as lost in composting |
+| `POST /rows/:id/weighings` | hand | `kg`. What the row has lost is booked as lost in composting. A hand can't raise a screened row above its `fine_kg`, less what has been sold or rejected since, and gets `heavier_than_screened`. A manager can, for rain or a mistyped screening |
 | `POST /rows/:id/rejections` | hand | `kg, reason` |
 | `GET /rows/:id/merges` | | The rows that it can be merged with, and the delay that each would cause |
 | `POST /rows/:id/merges` | hand | `row_id`, which goes into this row |
@@ -72,7 +72,8 @@ Proved, of the rules in src/compost/. These proofs stop at the routes, so they d
 - A merged row has the fewer of its parts' hot days and the fewer of their turnings, and is ready on the later of its parts' dates.
 - Adding to a row restarts its clock.
 - Only a screened row is sold from, and only a ready one is screened. A ready row has 15 hot days and 5 turnings counted, is at least 45 days from the start of its clock, and has cured for 30.
-- A weighing or a screening can't add more to a row than it had lost. That's the only limit, so weighing a screened row can put more on sale than came off the screen.
+- A weighing or a screening can't add more to a row than it had lost.
+- Only a weighing can raise a screened row. A hand's can't raise it above the fine weight, less what has been sold or rejected since, and one that doesn't raise it is always taken. Telling a hand from a manager, and reading the fine weight and those rejections from the journal, are only tested.
 - The dry weight that a load is told it needs is the least that brings it into range, and it's only told that none would when that's so. That's for the dry material's usual analysis, which a lot on hand may not have.
 
 Checked on every call. The search's answer has to pass an exact check, and it's proved that the check is right and can't be skipped. These are proved from there, for the lots and limits that the route loaded. They don't say that any mix is found.

@@ -52,7 +52,7 @@ pub check Worker { pub readonly id: Int }
 
 // A manager may do either job.
 pub check Clerk { pub readonly worker: Worker }
-pub check Hand { pub readonly worker: Worker }
+pub check Hand { pub readonly worker: Worker, pub readonly is_manager: Bool }
 pub check Manager { staff: Staff<Badge> }
 
 // A token can be ended after `sign_in` has seen it, so the write's own transaction looks again.
@@ -90,7 +90,7 @@ pub Hand is verbs.Caller<Badge> {
   checks = ["hand"]
   fn admit(take by: SignedIn<Badge>, _given: (), edit tx: Tx) -> Hand {
     require_role(by, :hand)
-    Hand { worker: worker_of(by, edit tx) }
+    Hand { worker: worker_of(by, edit tx), is_manager: by.role == Int(Role.manager) }
   }
 }
 

@@ -6,9 +6,11 @@ import sql { Row }
 import server/db { Page, Tx }
 import server/http { SignedIn }
 import server/owned
+import server/row
 import server/verbs { Verbs }
 import ./access { Badge, Worker }
 import ./compost/progress { Celsius }
+import ./compost/windrow { FinePart }
 
 pub fn add_routes(edit router: http.Router<Badge>) { router.read("GET /journal", list_entries) }
 
@@ -51,6 +53,19 @@ pub fn add(edit tx: Tx, worker: Worker, take entry: Entry) {
 pub fn add_all(edit tx: Tx, worker: Worker, entries: [Entry]) {
   signed = entries.map(entry => Signed { account_id: worker.id, entry })
   _ = tx.insert_all(access.journal_to_change(worker), signed)
+}
+
+// Both weights are zero until the row is screened. The screening's own trash is the one rejection
+// with no note, and was never in the fine part.
+pub fn fine_part(edit tx: Tx, row_id: Int) -> FinePart {
+  row.required(tx.one<FinePart>("""
+    select
+      coalesce(sum(kg) filter (where action = 'screened'), 0)::bigint as fine_kg,
+      coalesce(sum(kg) filter (where action = 'rejected' and note is not null), 0)::bigint
+        as rejected_kg
+    from {access.journal()} where row_id = {row_id} and id >= (
+      select id from {access.journal()} where row_id = {row_id} and action = 'screened')
+    """))
 }
 
 data Saved is Json, Row { id: Int, at: Moment, account_id: Int, entry: Flat<Entry> }

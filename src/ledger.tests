@@ -194,7 +194,10 @@ pub fn Ledger.weigh(edit self, id: Int, kg: Int, is_by_hand: Bool = false) -> Te
   if row.kg == 0 { return "row_gone" }
   lost_kg = row.kg - kg
   if row.lost_kg + lost_kg < 0 { return "heavier_than_its_mix" }
-  if is_by_hand and row.is_screened and kg > row.kg and kg > row.fine_kg - row.gone_since_screening_kg {
+  if is_by_hand
+      and row.is_screened
+      and kg > row.kg
+      and kg > row.fine_kg - row.gone_since_screening_kg {
     return "heavier_than_screened"
   }
 

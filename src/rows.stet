@@ -12,7 +12,7 @@ import ./access { Badge, Hand, Worker }
 import ./compost/progress { Celsius, Day }
 import ./compost/refusals { Refusal }
 import ./compost/weights { Portion }
-import ./compost/windrow { Stage, Windrow }
+import ./compost/windrow { Stage, Weigher, Windrow }
 import ./journal { Entry }
 import ./lots { Rejection }
 
@@ -164,7 +164,8 @@ data Weighing is Json { kg: Portion }
 
 fn record_weight(hand: Hand, edit tx: Tx, id: Int, weighing: Weighing) -> View {
   entry = Entry { action: :weighed, kg: weighing.kg }
-  work_on(edit tx, hand.worker, id, entry, (row, _) => row.weigh(weighing.kg))
+  by: Weigher = if hand.is_manager { :manager } else { :hand(journal.fine_part(edit tx, id)) }
+  work_on(edit tx, hand.worker, id, entry, (row, _) => row.weigh(weighing.kg, by))
 }
 
 fn reject(hand: Hand, edit tx: Tx, id: Int, rejection: Rejection) -> View {

@@ -40,6 +40,13 @@ pub type Windrow {
     @progress == old @progress
   }
 
+  // Once it's screened, only a weighing can put more on sale, or bring back what has gone.
+  claim every method except [weigh] {
+    if old @screened_on is not none {
+      @kg <= old @kg and @kg + @sold_kg + @rejected_kg == old @kg + old @sold_kg + old @rejected_kg
+    }
+  }
+
 pub Windrow is Row
 
 pub type Stage = heating | curing | ready | for_sale | gone
@@ -127,15 +134,36 @@ pub fn Windrow.record_turn(edit self, today: Day) {
   @progress.record_turn(today)
 }
 
+// What came off the screen for sale, and how much of the row has been rejected since then.
+pub data FinePart { fine_kg: Kg, rejected_kg: Kg }
+pub FinePart is Row
+
+// A hand is held to the row's screening. A manager isn't, so as to allow for rain or a typo in it.
+pub type Weigher = manager | hand(FinePart)
+
 // The difference is what composting took. A row that's heavier than it was, as after rain or a
 // mistyped weight, takes back some of that loss.
-pub fn Windrow.weigh(edit self, kg: Portion) {
-  claim fails == (old @kg == 0 or kg > old @kg + old @lost_kg)
+pub fn Windrow.weigh(edit self, kg: Portion, by: Weigher) {
+  spec is_over_screening = by is :hand(part)
+    and old @screened_on is not none
+    and kg > old @kg
+    and kg > part.fine_kg - old @sold_kg - part.rejected_kg
+  claim fails == (old @kg == 0 or kg > old @kg + old @lost_kg or is_over_screening)
   claim if succeeds { @kg == kg and @lost_kg == old @lost_kg + old @kg - kg }
   claim self == Windrow { ..old self, kg: @kg, lost_kg: @lost_kg }
 
+  // If a hand puts more on sale, then with all that has left the row, it came off the screen.
+  claim if by is :hand(part) and @screened_on is not none and @kg > old @kg {
+    @kg + @sold_kg + part.rejected_kg <= part.fine_kg
+  }
+
   @must_be_there()
   if kg > @kg + @lost_kg { fail Refusal.heavier_than_its_mix }
+  if by is :hand(part) and @screened_on is not none {
+    left_kg = part.fine_kg - @sold_kg - part.rejected_kg
+    if kg > max(@kg, left_kg) { fail Refusal.heavier_than_screened }
+  }
+
   @lost_kg = @lost_kg + @kg - kg
   @kg = kg
 }
