@@ -7,7 +7,7 @@ import server/scenarios { Call, anonymous, served_routes, wait }
 import server/test_db
 import ./scene {
   balance, build_row, chips, deliver, hire, load_of, manager, merge_into, sale_of, scraps,
-  test_keys, with_new_token, with_server,
+  test_keys, with_new_token, with_server, with_token,
 }
 
 with scenarios
@@ -29,6 +29,22 @@ test "someone who has left is shut out, but stays on the list" {
     expect manager().delete("/accounts/2/token").status() == 204
     expect ann.get("/rows").status() == 401
     expect manager().get("/accounts").json_at("items.1") == `{"id":2,"name":"ann","role":"hand"}`
+  })
+}
+
+test "a manager can't let anyone in as a manager, but can let in others and shut anyone out" {
+  with_server(() => {
+    (ann, bob) = (hire("ann", "manager"), hire("bob", "manager"))
+    expect ann.post("/accounts/1/token", "").status() == 403
+    expect ann.post("/accounts/3/token", "").status() == 403 and bob.get("/yard").status() == 200
+    expect ann.post("/accounts", `{"name":"eve","role":"manager"}`).status() == 403
+    expect ann.post("/accounts/9/token", "").status() == 404
+
+    renewed = with_token("ann", ann.post("/accounts/2/token", "").text_at("token"))
+    expect renewed.post("/accounts", `{"name":"hal","role":"hand"}`).int_at("id") == 4
+    hal = with_token("hal", renewed.post("/accounts/4/token", "").text_at("token"))
+    expect hal.get("/yard").status() == 200
+    expect renewed.delete("/accounts/3/token").status() == 204 and bob.get("/yard").status() == 401
   })
 }
 
