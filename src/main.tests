@@ -48,6 +48,46 @@ test "a manager can't let anyone in as a manager, but can let in others and shut
   })
 }
 
+fn writing_routes() -> List<(Text, Text)> {
+  served_routes().filter(((method, _)) => method != "GET" and method != "HEAD")
+}
+
+// Returns each manager's account but the caller's, with its token's hash if it has one.
+fn other_managers(caller_id: Int) -> List<List<Text?>> {
+  test_db.rows("select id::text, token_hash::text from account where role = 'manager' order by id")
+    .filter(account => account[0] != "{caller_id}")
+}
+
+// This finds each route by itself, including any that's added later, and aims it at every account.
+// Returns those that added a manager, or gave another manager's account a token.
+fn routes_that_let_managers_in(caller_id: Int) -> List<Text> {
+  for role in ["manager", "manager", "clerk", "hand"] { _ = hire(role, role) }
+  var found = List<Text>()
+  for (method, pattern) in writing_routes() {
+    for id in 1..=5 {
+      for body in ["", `{"role":"manager"}`, `{"name":"eve","role":"manager"}`] {
+        caller = with_new_token("caller", caller_id)
+        before = other_managers(caller_id)
+        _ = caller.call(method, pattern.replace(":id", "{id}"), body)
+        after = other_managers(caller_id)
+        if after.size > before.size
+            or after.any(each => each[1] is not none and not before.has(each)) {
+          found.push_unique("{method} {pattern}")
+        }
+      }
+    }
+  }
+
+  found
+}
+
+test "only account 1 can let another person in as a manager, by any route" {
+  with_server(() => expect routes_that_let_managers_in(2) == [])
+  with_server(() => {
+    expect routes_that_let_managers_in(1) == ["POST /accounts", "POST /accounts/:id/token"]
+  })
+}
+
 // Ends account 2's token while the call's body is still on its way, and returns the call's status.
 fn status_if_ended_during(call: Call, ending: Str) -> Int {
   (reply, ended) = tasks.all(
@@ -73,7 +113,7 @@ test "a manager who is shut out can't get a new token by a request that was unde
 test "no route writes for a token that was removed or replaced after the request began" {
   with_server(() => {
     _ = hire("ann", "manager")
-    writes = served_routes().filter(((method, _)) => method != "GET" and method != "HEAD")
+    writes = writing_routes()
     expect not writes.is_empty()
 
     var let_in = List<Text>()
