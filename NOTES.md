@@ -1,10 +1,7 @@
 # Notes
 
 ## Open questions
-- **Should a manager be able to get a token for anyone's account?** They can, and it outlasts their
-  own. So when a manager leaves, replace each token that they gave out.
-
-REVIEWS.md has an example of each.
+None.
 
 ## What must always hold
 1. Every kilogram that was received is held, sold, rejected or lost in composting.
@@ -18,6 +15,7 @@ REVIEWS.md has an example of each.
 8. The journal's entries are never changed or removed, and its kilograms are those in the books.
 9. The size of the rows doesn't decide how much food gets mixed, beyond rounding.
 10. No hand can put more of a row on sale than came off the screen.
+11. Only account 1 can let another person in as a manager.
 
 ## Other rules
 - Days are counted in UTC. If its midnight falls in working hours, two readings in one afternoon count

@@ -24,7 +24,7 @@ Once it's listening, weigh in a tonne of scraps and some chips, and build a row:
 ## The API
 Each load becomes a *lot* in stock, and mixes move lots into *rows*. A row is `heating` until it has had 15 days at 55 °C or more and 5 days with a turning. It's `curing` for 30 days, and then `ready`. Screening makes it `for_sale`, and puts its coarse leftovers back in stock as a lot. An empty row is `gone`.
 
-Everyone with a token may read, except for the accounts, and a manager may do everything. Weights are whole kilograms. A field in brackets is optional.
+Everyone with a token may read, except for the accounts, and a manager may do everything but let another manager in. Weights are whole kilograms. A field in brackets is optional.
 
 | Route | Who writes | What it does |
 |-|-|-|
@@ -51,10 +51,13 @@ Everyone with a token may read, except for the accounts, and a manager may do ev
 | `GET`, `PATCH /yard` | manager | `ranges` (at first 50 to 60% moisture, and 25 to 35 of carbon to 1 of nitrogen), `max_row_kg, capacity_kg` |
 | `GET`, `POST /materials` | manager | `name, kind` (`food` or `woody`), and `analysis` with `moisture_percent, carbon_percent, nitrogen_percent`. The last two are of the dry weight |
 | `PATCH /materials/:id` | manager | `analysis`. The four that a yard starts with are typical figures, so put in your lab's |
-| `GET`, `POST /accounts` | manager | `name, role` (`clerk`, `hand` or `manager`) |
-| `POST`, `DELETE /accounts/:id/token` | manager | Gives out a new token, or ends the current one |
+| `GET`, `POST /accounts` | manager | `name, role` (`clerk`, `hand` or `manager`). Only account 1 may add a manager |
+| `POST`, `DELETE /accounts/:id/token` | manager | Gives out a new token, or ends the current one. Only account 1 may give out another manager's |
 
 Lots, rows, ingredients, materials, accounts and the journal come in pages: pass a reply's `next` as `after`. A refusal by the yard's rules is a 409 with a `code`, such as `not_on_hand` or `no_mix`. Send an `Idempotency-Key` header with a write, and a retry within a day won't do it twice. NOTES.md has the finer rules and the open questions.
+
+### When a manager leaves
+End their token, and **replace the clerks' and hands' tokens,** since the manager could have kept any that they gave out. Earlier versions let any manager take any account's token. So if you're upgrading, check the list of managers once, and replace or end each one's token, including account 1's.
 
 ### Food that needs several rows
 Build each proposal in turn, until there's `no_mix`. If nothing else changes, that mixes as much of the food that you asked for as one mix could if a row had no limit, and takes at most one row more than that mix's weight needs. It's the same with `lot_id`, or if you first top up a row with `row_id`.
@@ -91,7 +94,7 @@ Only tested:
 - That following the proposals mixes as much as one mix could, within the limits above, and takes the oldest of like lots first. That's tried on drawn stocks of up to 200 loads, in rows of 500 to 8,000 kg.
 - That the search finds the mix with the most food and then the least wood, when one row will do, and that the capacity is the most possible. With generated materials and ranges, both are compared with every possible mix of a few kilograms. For tonnes, they have to do as well as a mix that's known to exist. NOTES.md says when the search can miss.
 - The routes and the reports. In 32 runs of random work over some months, the refusals, rows, lots, proposals, merge options, balance and forecast are compared with a plain ledger. The capacity's route has only fixed cases.
-- Who may call what, and that no route writes for a token that was ended while its request was on the way.
+- Who may call what, that only account 1 can let another manager in, and that no route writes for a token that was ended while its request was on the way.
 - That generated requests get no 500 and leave a balance that adds up.
 - That each of the checks in Postgres refuses a bad write.
 - That races, retries, crashes and lost replies neither lose nor double anything. A script also runs two real servers on a stock of 8,000 lots.

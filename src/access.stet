@@ -102,6 +102,14 @@ pub Manager is verbs.Caller<Badge> {
   }
 }
 
+// Call this before adding an account, which has no id yet, or giving out one's token.
+pub fn Manager.require_may_let_in(self, role: Role, account_id: Int? = none) {
+  own_id = @staff.id.account_id
+  if role == :manager and own_id != admin.account_id and account_id != own_id {
+    fail error.new(403, "Only account 1 can let another person in as a manager.")
+  }
+}
+
 // ## Tables
 
 pub type Accounts {}

@@ -1,4 +1,5 @@
 // The manager adds accounts, and hands out their tokens.
+import error
 import json { Json }
 import sql { Row }
 import server/auth
@@ -30,14 +31,18 @@ data NewAccount is Json { name: Name, role: Role }
 data Added is Json, Row { id: Int }
 
 fn add_account(manager: Manager, edit tx: Tx, new: NewAccount) -> Created<Added> {
+  manager.require_may_let_in(new.role)
   Created(row.required(tx.execute_one<Added>("""
     insert into {access.accounts_to_change(manager)} (name, role) values ({new.name}, {new.role})
     returning *
     """)))
 }
 
-// The account's last token stops working. `must_change` fails with 404 if no row matches.
+// The account's last token stops working.
 fn replace_token(manager: Manager, edit tx: Tx, id: Int) -> http.Response {
+  account = error.found(tx.find<Account>(access.accounts_to_change(manager), id))
+  manager.require_may_let_in(account.role, id)
+
   token = auth.new_token()
   tx.must_change(
     "update {access.accounts_to_change(manager)} set token_hash = {token.hash} where id = {id}"
@@ -45,7 +50,8 @@ fn replace_token(manager: Manager, edit tx: Tx, id: Int) -> http.Response {
   http.json_with_token(201, "token", token)
 }
 
-// This is for someone who has left. Their account stays, since the journal names it.
+// This is for someone who has left. Their account stays, since the journal names it. `must_change`
+// fails with 404 if no row matches.
 fn remove_token(manager: Manager, edit tx: Tx, id: Int) {
   tx.must_change(
     "update {access.accounts_to_change(manager)} set token_hash = null where id = {id}"

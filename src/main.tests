@@ -6,7 +6,7 @@ import server/request_search
 import server/scenarios { Call, anonymous, served_routes, wait }
 import server/test_db
 import ./scene {
-  balance, build_row, chips, deliver, hire, load_of, manager, merge_into, sale_of, scraps,
+  balance, build_row, chips, deliver, hire, load_of, manager, rejection_of, sale_of, scraps,
   test_keys, with_new_token, with_server, with_token,
 }
 
@@ -154,11 +154,14 @@ fn set_up_yard(name: Str) -> Customer {
   backdate([for_sale, ready])
   _ = hand.post("/rows/{for_sale}/screening", `{"fine_kg":600,"coarse_kg":200}`)
   _ = clerk.post("/rows/{for_sale}/sales", sale_of(5))
-  _ = merge_into(build_row(), build_row())
-  _ = clerk.post("/loads", load_of(scraps, 100))
+  (kept, part) = (build_row(), build_row())
+  _ = hand.post("/rows/{kept}/merges", "\{\"row_id\":{part}}")
+  lot = clerk.post("/loads", load_of(scraps, 100)).int_at("id")
+  _ = clerk.post("/lots/{lot}/rejections", rejection_of(1))
   _ = hand.post("/mixes", `{"ingredients":[{"kg":1,"lot_id":` + "{deliver(chips, 100)}}]}")
 
   boss = hire(name, "manager")
+  _ = boss.post("/accounts", `{"name":"new hand","role":"hand"}`)
   _ = boss.patch(
     "/yard",
     `{"ranges":{"max_carbon_ratio":40},"max_row_kg":9000,"capacity_kg":90000}`,
