@@ -1,3 +1,4 @@
+import json
 import keys
 import tasks
 import server/access_test { Customer }
@@ -7,7 +8,7 @@ import server/scenarios { Call, anonymous, served_routes, wait }
 import server/test_db
 import ./scene {
   balance, build_row, chips, deliver, hire, load_of, manager, rejection_of, sale_of, scraps,
-  test_keys, with_new_token, with_server, with_token,
+  screen_row, test_keys, with_new_token, with_server, with_token,
 }
 
 with scenarios
@@ -197,4 +198,70 @@ test "no run of requests breaks a rule, gets a 500 or leaves a balance that does
 ) {
   set_time_limit(5m)
   request_search.run(with_books_checked, seed, set_up_yard, requests: 300)
+}
+
+// Each route that takes a name or a reason, with that field and the rest of a good body.
+const named: [(Str, Str, Str)] = [
+  ("/loads", "supplier", `"material_id":1,"gross_kg":10,"tare_kg":0`),
+  ("/rows/1/sales", "customer", `"kg":1`),
+  ("/rows/1/rejections", "reason", `"kg":1`),
+  ("/lots/3/rejections", "reason", `"kg":1`),
+  ("/accounts", "name", `"role":"hand"`),
+  (
+    "/materials",
+    "name",
+    `"kind":"woody","analysis":{"moisture_percent":9,"carbon_percent":44,"nitrogen_percent":1}`,
+  ),
+]
+
+test "a name or a reason that's only white space is refused, as an empty one is" {
+  with_server(() => {
+    backdate([build_row()])
+    _ = screen_row(1, 600, 200)
+    before = balance()
+    for (path, field, rest) in named {
+      for blank in ["", " ", " \t", "\r\n", "\u{a0}", "\u{3000}\u{200b}"] {
+        reply = manager().post(path, "\{\"{field}\":{json.quote(blank)},{rest}}")
+        expect reply.status() == 400 and reply.text_at("field") == field
+      }
+    }
+
+    expect balance() == before
+    for (path, field, rest) in named {
+      expect manager().post(path, "\{\"{field}\":\" Rose Hall\",{rest}}").status() < 300
+    }
+
+    expect manager().get("/lots/4").text_at("supplier") == " Rose Hall"
+  })
+}
+
+test "records that already have a blank name can be read and worked with" {
+  with_server(() => {
+    (food, _) = (deliver(scraps, 100), hire("ann", "hand"))
+    with db.Pool = db.new_pool(), db.Db = test_db.of_scene() {
+      db.transaction(tx => {
+        tx.execute("update lot set supplier = ' '")
+        tx.execute("update account set name = ' '")
+        tx.execute("update material set name = ' ' where id = {chips}")
+        tx.execute("update lot set kg = kg - 1, rejected_kg = 1")
+        tx.execute("""
+          insert into entry (account_id, action, lot_id, kg, note)
+          values (2, 'rejected', {food}, 1, ' ')
+          """)
+      }) catch e {
+        panic("couldn't blank the names: {e}")
+      }
+    }
+
+    expect manager().get("/accounts").text_at("items.1.name") == " "
+    expect manager().get("/journal").text_at("items.1.note") == " "
+    expect manager().get("/lots/{food}/needs").text_at("any_one_of.0.name") == " "
+    expect manager().patch("/materials/{chips}", `{"analysis":{"moisture_percent":20}}`).status()
+      == 200
+
+    _ = deliver(chips, 100)
+    mix = manager().get("/proposal").json_at("mix")
+    expect with_new_token("ann", 2).post("/mixes", mix).status() == 201
+    expect manager().get("/rows/1/ingredients").text_at("items.0.supplier") == " "
+  })
 }
