@@ -52,6 +52,8 @@ None.
 - A server's clock mustn't be more than an hour behind the database's, or mixes fail after midnight.
 - The `Idempotency-Key` is optional, and without one a repeated sale or mix is booked again.
 - Someone who has the database's password can get around the yard's rules, so keep it to the server.
+- A name, supplier, customer or reason that's only white space gets 400. That includes Unicode's spaces
+  and zero-width characters. Any other is kept as it was sent, and old records may still be blank.
 - One entered weight is at most 1,000,000 kg, and a temperature is from -60 to 100 °C.
 - Once a token is removed or replaced, a write that was still on its way is refused. One that the
   database is already working on may finish, as if it had come first.

@@ -19,7 +19,7 @@ pub fn add_routes(edit router: http.Router<Badge>) {
   router.change("DELETE /accounts/:id/token", remove_token)
 }
 
-pub type Name = Text where 1 <= it.char_count() <= 100
+pub type Name = Text where 1 <= it.char_count() <= 100, not it.is_blank(), "can't be blank"
 
 data Account is Json, Row { id: Int, name: Text, role: Role }
 

@@ -29,7 +29,7 @@ pub type Action =
 pub Action is Json
 pub Action is Row
 
-pub type Reason = Text where 1 <= it.char_count() <= 500
+pub type Reason = Text where 1 <= it.char_count() <= 500, not it.is_blank(), "can't be blank"
 
 pub data Entry {
   action: Action,
