@@ -30,7 +30,8 @@ None.
 - Anything that's mixed into a row restarts its clock, even chips or coarse leftovers.
 - If one part of a merge is behind in heat and the other in turnings, the row takes the lower of each.
 - Any two unscreened rows may be merged, if together they're within `max_row_kg`.
-- A row can't be screened in two goes. A screened row can't be fed or merged, and a row with nothing left in it can't be used again.
+- A row can't be screened in two goes. A screened row can't be fed or merged, and a row with nothing
+  left in it can't be used again.
 - A screening's total counts as a weighing. Its trash is rejected, and its coarse part isn't counted
   as received a second time.
 - What's turned away at the gate counts as received and as rejected.
@@ -39,8 +40,8 @@ None.
   coarse leftovers, so it's usually at the edge of a range. Of lots with the same analysis a proposal
   takes the oldest first. It reserves nothing.
 - If the row's limit would keep some food out, the proposal is a share of the mix that's planned with no
-  limit. It has some of each large load, and mostly all or none of one that's under 1% of that mix. It
-  may leave the row some tens of kilograms short of full, where that rounds better.
+  limit. It has its share of each analysis that's 1% or more of that mix, and mostly all or none of the
+  others. It may leave the row some tens of kilograms short of full, where that rounds better.
 - The search for a mix is bounded, so it can miss the best one, or the only one. That has been seen
   with a few hundred kilograms or less in a moisture range under half a percent wide, and in any range
   with a few kilograms of food among hundreds of different lots.

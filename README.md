@@ -54,7 +54,7 @@ Everyone with a token may read, except for the accounts, and a manager may do ev
 | `GET`, `POST /accounts` | manager | `name, role` (`clerk`, `hand` or `manager`). Only account 1 may add a manager |
 | `POST`, `DELETE /accounts/:id/token` | manager | Gives out a new token, or ends the current one. Only account 1 may give out another manager's |
 
-Lots, rows, ingredients, materials, accounts and the journal come in pages: pass a reply's `next` as `after`. A refusal by the yard's rules is a 409 with a `code`, such as `not_on_hand` or `no_mix`. Send an `Idempotency-Key` header with a write, and a retry within a day won't do it twice. NOTES.md has the finer rules and the open questions.
+Lots, rows, ingredients, materials, accounts and the journal come in pages: pass a reply's `next` as `after`. A refusal by the yard's rules is a 409 with a `code`, such as `not_on_hand` or `no_mix`. Send an `Idempotency-Key` header with a write, and a retry within a day won't do it twice. NOTES.md has the finer rules.
 
 ### When a manager leaves
 End their token, and **replace the clerks' and hands' tokens,** since the manager could have kept any that they gave out. Earlier versions let any manager take any account's token. So if you're upgrading, check the list of managers once, and replace or end each one's token, including account 1's.
@@ -63,7 +63,7 @@ End their token, and **replace the clerks' and hands' tokens,** since the manage
 Build each proposal in turn, until there's `no_mix`. If nothing else changes, that mixes as much of the food that you asked for as one mix could if a row had no limit, and takes at most one row more than that mix's weight needs. It's the same with `lot_id`, or if you first top up a row with `row_id`.
 
 Whole kilograms can leave some food over. **The limit is 3 kg for each proposal that's built,** and it's usually under 1. Two cases are beyond that:
-- **Food that only just has a mix,** such as scraps at 77% moisture with nothing but chips, which is at the top of both ranges at once. About 1 drawn stock in 1,000 was like that. The limit is then the food that the one mix would lose if its moisture range were narrower, at each end, by half a kilogram of water in a row. That has been up to a few hundred kilograms.
+- **Food that only just has a mix,** such as scraps at 77% moisture with nothing but chips, which is at the top of both ranges at once. About 1 drawn stock in 1,000 went over 3 kg for that reason. The limit then grows by the food that the one mix would lose if its moisture range were narrower, at each end, by half a kilogram of water in a row. What was left has mostly been some tens of kilograms, and at worst a few hundred.
 - **Tiny rows.** A row may fall a kilogram or two short, so a hundred or more rows of a few hundred kilograms can need more than one extra. In a row of 100 kg or so, whole kilograms may make no mix at all.
 
 ## What's proved, checked and tested
@@ -92,7 +92,7 @@ Checked by Postgres at every commit, whichever route or program makes it:
 
 Only tested:
 - That following the proposals mixes as much as one mix could, within the limits above, and takes the oldest of like lots first. That's tried on drawn stocks of up to 200 loads, in rows of 500 to 8,000 kg.
-- That the search finds the mix with the most food and then the least wood, when one row will do, and that the capacity is the most possible. With generated materials and ranges, both are compared with every possible mix of a few kilograms. For tonnes, they have to do as well as a mix that's known to exist. NOTES.md says when the search can miss.
+- That the search finds the mix with the most food and then the least wood, when one row will do, and that the capacity is the most possible. With generated materials and ranges, both are compared with every possible mix of a few kilograms. For tonnes, they have to do as well as a mix that's known to exist, and thousands of lots as well in one order as in another. NOTES.md says when the search can miss.
 - The routes and the reports. In 32 runs of random work over some months, the refusals, rows, lots, proposals, merge options, balance and forecast are compared with a plain ledger. The capacity's route has only fixed cases.
 - Who may call what, that only account 1 can let another manager in, and that no route writes for a token that was ended while its request was on the way.
 - That generated requests get no 500 and leave a balance that adds up.

@@ -122,7 +122,8 @@ fn any_yard(edit rng: random.Rng) -> Choices {
   yard
 }
 
-// README.md's limit: 3 kg for each proposal, unless half a kilogram of water in a row decides more.
+// This is 3 kg for each proposal, unless half a kilogram of water in a row decides more. README.md
+// only promises the sum of the two.
 fn Choices.most_left_over(self, proposals: Int) -> Int {
   water = Moisture.units(5_000.ceil_div(@max_kg))
   var narrower = @ranges
