@@ -1,7 +1,11 @@
 # Notes
 
 ## Open questions
-None.
+1. The journal has never had a load's supplier, material or analysis, so a correction would have hidden
+   what was first recorded. It therefore also shows the ones that it replaced, as `was`. Is that the
+   right place for them?
+2. A correction is listed under each lot that its job had named by then. Should it also turn up under a
+   lot that only a later correction of the same mix names? For now it doesn't.
 
 ## What must always hold
 1. Every kilogram that was received is held, sold, rejected or lost in composting.
@@ -12,18 +16,39 @@ None.
 5. Fresh waste restarts a row's clock.
 6. Nobody is sold compost that hasn't been heated, turned, cured and screened.
 7. Only the right staff change the yard's records, and strangers see none of them.
-8. The journal's entries are never changed or removed, and its kilograms are those in the books.
+8. The journal's entries are never changed or removed, and its kilograms, as corrected, are those in the
+   books.
 9. The size of the rows doesn't decide how much food gets mixed, beyond rounding.
 10. No hand can put more of a row on sale than came off the screen.
 11. Only account 1 can let another person in as a manager.
+12. After any corrections, the yard is exactly as if the right jobs had been recorded in the first place.
+13. No correction leaves a kilogram unaccounted for or used twice, or compost screened or sold before it
+    was ready.
+14. A correction hides nothing. The journal shows what was first recorded, and who changed it and why.
 
 ## Other rules
 - Days are counted in UTC. If its midnight falls in working hours, two readings in one afternoon count
   as two hot days.
 - A hot day or a turning counts at most once a day, and not on the day that the clock starts. A
   turning only counts once the row has had a hot day. A cold day doesn't undo the hot ones.
-- Work is dated when it's recorded. Nothing can be backdated, edited or undone. A mistyped weighing is
-  mended by weighing again, and a load that was entered too heavy by rejecting the excess.
+- Work is dated when it's recorded, and keeps that date and its place in the order if it's corrected. A
+  job that was never recorded can't be backdated.
+- A correction can't move a job to another row, nor a rejection to another lot. Void the job, and record
+  it again.
+- A correction is checked in this order: its own fields (400), the entry (404, or 400 for a correction's),
+  who is asking (403), `instead`, the job at its time, and later work. `"void": false` and a null count
+  as left out. One that changes nothing is still taken, and is in the journal.
+- In a corrected mix, a lot that doesn't exist gets 404, and one that's void or came later is
+  `not_on_hand`. A job on a row that now never came about is refused as on any empty row.
+- A row that now never came about is `gone`, with the date of its void mix.
+- A corrected mix keeps its place among its row's ingredients, and each of its lots keeps its id there.
+- Leftovers that a correction first gives a screening have the screening's time, and the present analysis
+  of coarse leftovers. They have a new id, so a proposal takes them as the newest lot. If a void screening
+  is done again, its leftovers are another lot.
+- Work from before there were corrections is dated by its time in the journal, which is the database's.
+  If the server's clock was then on the other side of midnight, a correction counts it a day out.
+- A hand's weighing from before they were held to the screening may be over it. If so, it's `later_work`
+  for any earlier job on that row, until a manager has corrected it, which can be to the same weight.
 - Loss is net. A row that gains weight, as from rain, takes back what it had lost, but never more.
 - A recorded mix that's out of range is kept, and the reply flags it.
 - A mix for an existing row is judged by itself, so nothing is proposed to put a wet row right.
