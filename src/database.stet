@@ -284,5 +284,8 @@ pub Migrations is db.Schema {
             <= case when new.mixed_kg = old.mixed_kg then 1 else 0 end)
         """,
     ),
+    // The day that a job counted for is the server's, which near midnight may not be that of `at`.
+    // Older entries have none.
+    db.step("add_entry_day", "alter table entry add day bigint"),
   ]
 }

@@ -6,6 +6,7 @@ import server/http
 import server/verbs { Verbs }
 import ./access { Badge, Clerk, Hand }
 import ./accounts { Name }
+import ./compost/progress
 import ./compost/weights { Portion }
 import ./compost/windrow { Screening }
 import ./journal { Entry }
@@ -27,7 +28,8 @@ fn screen(hand: Hand, edit tx: Tx, id: Int, screening: Screening) -> Screened {
 
   // With a note, the database would take the trash off the fine part's weight.
   if trash_kg > 0 {
-    journal.add(edit tx, hand.worker, Entry { action: :rejected, row_id: id, kg: trash_kg })
+    trash = Entry { action: :rejected, row_id: id, kg: trash_kg }
+    journal.add(edit tx, hand.worker, progress.today(), trash)
   }
 
   if coarse_kg == 0 { return Screened { row, leftovers: none } }

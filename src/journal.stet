@@ -9,7 +9,7 @@ import server/owned
 import server/row
 import server/verbs { Verbs }
 import ./access { Badge, Worker }
-import ./compost/progress { Celsius }
+import ./compost/progress { Celsius, Day }
 import ./compost/windrow { FinePart }
 
 pub fn add_routes(edit router: http.Router<Badge>) { router.read("GET /journal", list_entries) }
@@ -44,14 +44,15 @@ pub data Entry {
 pub Entry is Json
 pub Entry is Row
 
-data Signed is Row { account_id: Int, entry: Entry }
+data Signed is Row { account_id: Int, day: Day, entry: Entry }
 
-pub fn add(edit tx: Tx, worker: Worker, take entry: Entry) {
-  tx.insert(access.journal_to_change(worker), Signed { account_id: worker.id, entry })
+// Pass the same day that the job's rules were given, since a correction will give them this one.
+pub fn add(edit tx: Tx, worker: Worker, day: Day, take entry: Entry) {
+  tx.insert(access.journal_to_change(worker), Signed { account_id: worker.id, day, entry })
 }
 
-pub fn add_all(edit tx: Tx, worker: Worker, entries: [Entry]) {
-  signed = entries.map(entry => Signed { account_id: worker.id, entry })
+pub fn add_all(edit tx: Tx, worker: Worker, day: Day, entries: [Entry]) {
+  signed = entries.map(entry => Signed { account_id: worker.id, day, entry })
   _ = tx.insert_all(access.journal_to_change(worker), signed)
 }
 

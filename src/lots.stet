@@ -13,6 +13,7 @@ import ./access { Badge, Clerk, Lots, Worker }
 import ./accounts { Name }
 import ./compost/blend { Analysis, Kind, Moisture, Part }
 import ./compost/mixer { Offer, Source }
+import ./compost/progress
 import ./compost/refusals { Refusal }
 import ./compost/stock { Stock }
 import ./compost/weights { Portion, Weight }
@@ -84,7 +85,13 @@ pub fn add_leftovers(edit tx: Tx, worker: Worker, row_id: Int, kg: Weight) -> Lo
   coarse =
     row.required(tx.one<Material>("select * from {access.materials()} where kind = 'coarse'"))
   lot = add(edit tx, worker, coarse, Stock(kg), from_row_id: row_id)
-  journal.add(edit tx, worker, Entry { action: :stocked, lot_id: lot.id.value, row_id, kg })
+  journal.add(edit tx, worker, progress.today(), Entry {
+    action: :stocked,
+    lot_id: lot.id.value,
+    row_id,
+    kg,
+  })
+
   lot
 }
 
@@ -119,10 +126,19 @@ fn weigh_load(clerk: Clerk, edit tx: Tx, load: NewLoad) -> Created<Lot> {
   if load.moisture_percent is some(measured) { material.analysis.moisture_percent = measured }
 
   lot = add(edit tx, clerk.worker, material, stock, supplier: load.supplier)
-  lot_id = lot.id.value
-  journal.add(edit tx, clerk.worker, Entry { action: :received, lot_id, kg: stock.arrived_kg })
+  (lot_id, today) = (lot.id.value, progress.today())
+  journal.add(edit tx, clerk.worker, today, Entry {
+    action: :received,
+    lot_id,
+    kg: stock.arrived_kg,
+  })
+
   if load.rejected_kg > 0 {
-    journal.add(edit tx, clerk.worker, Entry { action: :rejected, lot_id, kg: load.rejected_kg })
+    journal.add(edit tx, clerk.worker, today, Entry {
+      action: :rejected,
+      lot_id,
+      kg: load.rejected_kg,
+    })
   }
 
   Created(lot)
@@ -166,6 +182,7 @@ pub Rejection is Json
 fn reject(worker: Worker, edit tx: Tx, id: Int, rejection: Rejection) -> Lot {
   Rejection { kg, reason } = rejection
   lot = update(edit tx, worker, id, stock => stock.reject(kg))
-  journal.add(edit tx, worker, Entry { action: :rejected, lot_id: id, kg, note: reason })
+  entry = Entry { action: :rejected, lot_id: id, kg, note: reason }
+  journal.add(edit tx, worker, progress.today(), entry)
   lot
 }

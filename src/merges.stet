@@ -47,7 +47,7 @@ data Merge is Json { row_id: Int }
 
 fn merge(hand: Hand, edit tx: Tx, id: Int, wanted: Merge) -> rows.View {
   error.check(wanted.row_id != id, "A row can't be merged with itself.")
-  max_kg = yard.limits(edit tx).max_row_kg
+  (max_kg, today) = (yard.limits(edit tx).max_row_kg, progress.today())
   before = rows.find(edit tx, wanted.row_id)
   var part = rows.Stored { ..before, merged_into: id }
   merged = rows.update(edit tx, hand.worker, id, row => row.absorb(edit part.row, max_kg))
@@ -57,6 +57,6 @@ fn merge(hand: Hand, edit tx: Tx, id: Int, wanted: Merge) -> rows.View {
   )
 
   entry = Entry { action: :merged, row_id: id, from_row_id: part.id, kg: before.row.kg }
-  journal.add(edit tx, hand.worker, entry)
-  merged.view(progress.today())
+  journal.add(edit tx, hand.worker, today, entry)
+  merged.view(today)
 }

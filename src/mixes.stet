@@ -82,7 +82,7 @@ fn record_mix(hand: Hand, edit tx: Tx, mix: Mix) -> Created<Mixed> {
 
   in_row = mix.ingredients.map(ingredient => InRow { row_id: row.id, ingredient })
   _ = tx.insert_all(access.ingredients_to_change(hand.worker), in_row)
-  journal.add_all(edit tx, hand.worker, mix.ingredients.map(ingredient => {
+  journal.add_all(edit tx, hand.worker, today, mix.ingredients.map(ingredient => {
     Entry { action: :mixed, row_id: row.id, lot_id: ingredient.lot_id, kg: ingredient.kg }
   }))
 

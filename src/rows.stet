@@ -140,7 +140,7 @@ pub fn work_on(
 ) -> View {
   today = progress.today()
   after = update(edit tx, worker, id, row => job(edit row, today))
-  journal.add(edit tx, worker, Entry { ..entry, row_id: id })
+  journal.add(edit tx, worker, today, Entry { ..entry, row_id: id })
   after.view(today)
 }
 
