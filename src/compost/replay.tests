@@ -1,0 +1,68 @@
+fn mixed(entry_id: Int, kg: Weight) -> Use { Use { entry_id, kg, is_mixed: true } }
+fn rejected(entry_id: Int, kg: Weight) -> Use { Use { entry_id, kg, is_mixed: false } }
+
+test "a lot refuses the first use that came too early or took too much" {
+  arrival = Arrival { entry_id: 5, kg: 100 }
+  stock = lot(arrival, [rejected(5, 10), mixed(8, 60), mixed(9, 30)])
+  expect stock.kg == 0 and stock.mixed_kg == 90 and stock.rejected_kg == 10
+
+  expect lot(arrival, [mixed(4, 1)]) fails Refused { entry_id: 4, refusal: :not_on_hand }
+  expect lot(arrival, [mixed(6, 60), rejected(7, 41), mixed(8, 50)]) fails Refused {
+    entry_id: 7,
+    ..,
+  }
+}
+
+// Each job is a day, a row and its work. Their entries count from 1, and there are two rows.
+fn replayed(jobs: [(Day, Int, Work)]) -> List<Outcome> {
+  var steps = List<Step>()
+  for at, (day, row_id, work) in jobs { steps.push(Step { entry_id: at + 1, day, row_id, work }) }
+  rows(Map.of_pairs([(1, 0), (2, 0)]), steps).values()
+}
+
+// Row 1 is ready on day 45, after these 31 jobs.
+fn heated() -> List<(Day, Int, Work)> {
+  var jobs: List<(Day, Int, Work)> = [(0, 1, :build(1_500))]
+  for day in 1..=15 { jobs.extend([(day, 1, :probe(60)), (day, 1, :turn)]) }
+  jobs
+}
+
+test "a row that isn't built has nothing, and takes no work" {
+  expect replayed([])[0].row.stage(0) == :gone
+  work =
+    each<Work>(:feed(5), :probe(60), :turn, :weigh_as_manager(5), :reject(5), :merge(1), :sell(5))
+  expect replayed([(0, 1, :build(5)), (0, 2, work)]) fails Refused { entry_id: 2, .. }
+}
+
+test "a row's limit is a thousand tonnes" {
+  expect replayed([(0, 1, :build(999_999)), (0, 1, :feed(1))])[0].row.kg == 1_000_000
+  expect replayed([(0, 1, :build(999_999)), (0, 1, :feed(2))]) fails Refused {
+    entry_id: 2,
+    refusal: :row_too_large,
+  }
+}
+
+test "a merge takes the progress that its parts had on the day" {
+  outcomes = replayed(heated() + [(15, 2, :build(500)), (16, 2, :probe(60)), (16, 1, :merge(2))])
+  expect outcomes[0].row.kg == 2_000 and outcomes[0].row.progress.hot_days == 1
+  expect outcomes[1].row.mixed_kg == 0 and outcomes[1].merged_into == 1
+}
+
+test "a screening waits for the row, and a hand is held to it" {
+  screen = Work.screen(Screening { fine_kg: 600, coarse_kg: 200, trash_kg: 10 })
+  expect replayed(heated() + [(44, 1, screen)]) fails Refused { entry_id: 32, refusal: :not_ready }
+
+  jobs = heated() + [
+    (45, 1, :reject(7)),
+    (45, 1, screen),
+    (45, 1, :sell(100)),
+    (45, 1, :reject(20)),
+    (45, 1, :weigh_as_hand(50)),
+  ]
+  expect replayed(jobs + [(46, 1, :weigh_as_hand(480))])[0].row.kg == 480
+  expect replayed(jobs + [(46, 1, :weigh_as_manager(481))])[0].row.kg == 481
+  expect replayed(jobs + [(46, 1, :weigh_as_hand(481))]) fails Refused {
+    entry_id: 37,
+    refusal: :heavier_than_screened,
+  }
+}
