@@ -287,5 +287,129 @@ pub Migrations is db.Schema {
     // The day that a job counted for is the server's, which near midnight may not be that of `at`.
     // Older entries have none.
     db.step("add_entry_day", "alter table entry add day bigint"),
+    // A correction takes its id from the journal's, and is listed with its entries. A job goes by
+    // the id of its first entry. `instead` is the JSON that was sent, and a void has none.
+    //
+    // A correction reverses each entry that counted for its job, by a copy with a sign of -1, and
+    // adds those that count instead. A copy has the `entry_id` of what it reverses, and a new one
+    // has the job's. An older build would go by the entries that have been reversed.
+    db.step(
+      "create_correction",
+      """
+        create table correction (
+          id bigint primary key default nextval('entry_id_seq'),
+          at timestamptz not null default now(),
+          account_id bigint not null references account,
+          job_id bigint not null references entry,
+          reason text not null,
+          instead text,
+          unique (id, at));
+        create index correction_by_job on correction (job_id, id);
+        create table amendment (
+          id bigserial primary key,
+          correction_id bigint not null references correction,
+          job_id bigint not null,
+          entry_id bigint not null,
+          sign bigint not null check (sign in (-1, 1)),
+          day bigint not null,
+          action text not null,
+          lot_id bigint references lot,
+          row_id bigint references windrow,
+          from_row_id bigint references windrow,
+          kg bigint check (kg >= 0),
+          celsius numeric(4, 1),
+          note text);
+        create index amendment_by_entry on amendment (entry_id);
+        create index amendment_by_lot on amendment (lot_id);
+        create index amendment_by_row on amendment (row_id);
+        create index amendment_by_merged_row on amendment (from_row_id)
+        """,
+    ).block_rollback(),
+    db_rules.on_update("correction_is_final", "correction", "false"),
+    db_rules.on_delete("correction_is_kept", "correction", "false"),
+    db_rules.on_update("amendment_is_final", "amendment", "false"),
+    db_rules.on_delete("amendment_is_kept", "amendment", "false"),
+    // `now()` is when the transaction began, so only its own correction has that time.
+    db_rules.on_insert(
+      "amended_by_a_correction",
+      "amendment",
+      "exists (select 1 from correction where id = new.correction_id and at = now())",
+    ),
+    // These five take over from the rules about the journal above, and only add its amendments.
+    db_rules.always(
+      "lot_matches_journal",
+      "lot",
+      """
+        (select
+            lot.arrived_kg = coalesce(sum(e.kg) filter (where e.action in ('received', 'stocked')), 0)
+            and lot.mixed_kg = coalesce(sum(e.kg) filter (where e.action = 'mixed'), 0)
+            and lot.rejected_kg = coalesce(sum(e.kg) filter (where e.action = 'rejected'), 0)
+          from (
+            select action, kg from entry where lot_id = lot.id
+            union all select action, sign * kg from amendment where lot_id = lot.id) e)
+        """,
+    ),
+    db_rules.always(
+      "sales_match_journal",
+      "windrow",
+      """
+        sold_kg = (
+          select coalesce(sum(e.kg), 0) from (
+            select action, kg from entry where row_id = windrow.id
+            union all select action, sign * kg from amendment where row_id = windrow.id) e
+          where e.action = 'sold')
+        """,
+    ),
+    db_rules.always(
+      "weight_matches_journal",
+      "windrow",
+      """
+        merged_into is not null or kg = (
+          select coalesce(sum(case
+              when e.action in ('weighed', 'screened', 'mixed', 'merged') then e.kg
+              when e.action in ('sold', 'rejected') and e.note is not null then -e.kg
+            end), 0)
+          from (
+            select id, action, kg, note from entry where row_id = windrow.id
+            union all select entry_id, action, sign * kg, note from amendment
+              where row_id = windrow.id) e
+          where e.id >= (
+            select coalesce(max(weighing.id), 0) from (
+              select id from entry where row_id = windrow.id and action in ('weighed', 'screened')
+              union all select entry_id from amendment
+                where row_id = windrow.id and action in ('weighed', 'screened') and sign = 1
+              except all select entry_id from amendment where row_id = windrow.id and sign = -1
+            ) weighing))
+        """,
+    ),
+    db_rules.always(
+      "rejections_match_journal",
+      "windrow",
+      """
+        merged_into is not null or (
+          select case when sum(e.sign) filter (where e.action = 'merged') > 0
+            then windrow.rejected_kg >= coalesce(sum(e.kg) filter (where e.action = 'rejected'), 0)
+            else windrow.rejected_kg = coalesce(sum(e.kg) filter (where e.action = 'rejected'), 0) end
+          from (
+            select action, kg, 1::bigint as sign from entry where row_id = windrow.id
+            union all select action, sign * kg, sign from amendment where row_id = windrow.id) e)
+        """,
+    ),
+    db_rules.always(
+      "merge_matches_journal",
+      "windrow",
+      """
+        merged_into is not distinct from (
+          select row_id from entry where from_row_id = windrow.id
+          union all select row_id from amendment where from_row_id = windrow.id and sign = 1
+          except all select row_id from amendment where from_row_id = windrow.id and sign = -1)
+        and (merged_into is null or mixed_kg = 0)
+        """,
+    ),
+    db_rules.drop("lot_is_in_journal"),
+    db_rules.drop("sales_are_in_journal"),
+    db_rules.drop("weight_is_in_journal"),
+    db_rules.drop("rejections_are_in_journal"),
+    db_rules.drop("merge_is_in_journal"),
   ]
 }

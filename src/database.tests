@@ -89,13 +89,13 @@ test "a lot's kilograms can't move without the journal, nor the journal's withou
   with_server(() => {
     lot_id = deliver(scraps, 100)
     reject: sql.Statement = "update lot set kg = kg - 5, rejected_kg = 5"
-    expect outcome([reject]) == "lot_is_in_journal"
-    expect outcome([reject, entry("rejected", 4, lot_id)]) == "lot_is_in_journal"
-    expect outcome([entry("rejected", 5, lot_id)]) == "lot_is_in_journal"
-    expect outcome([entry("received", 5, lot_id)]) == "lot_is_in_journal"
-    expect outcome(["update lot set kg = kg + 5, arrived_kg = 105"]) == "lot_is_in_journal"
+    expect outcome([reject]) == "lot_matches_journal"
+    expect outcome([reject, entry("rejected", 4, lot_id)]) == "lot_matches_journal"
+    expect outcome([entry("rejected", 5, lot_id)]) == "lot_matches_journal"
+    expect outcome([entry("received", 5, lot_id)]) == "lot_matches_journal"
+    expect outcome(["update lot set kg = kg + 5, arrived_kg = 105"]) == "lot_matches_journal"
     expect outcome([reject, entry("rejected", 5, lot_id)]) == "saved"
-    expect outcome([entry("mixed", 5, lot_id, build_row())]) == "lot_is_in_journal"
+    expect outcome([entry("mixed", 5, lot_id, build_row())]) == "lot_matches_journal"
   })
 }
 
@@ -107,8 +107,8 @@ test "a sale can't be saved without its customer, nor a customer without the sal
 
     sell: sql.Statement = "update windrow set kg = kg - 5, sold_kg = sold_kg + 5"
     sale = entry("sold", 5, row_id: row_id, note: "Elm Farm")
-    expect outcome([sell]) == "sales_are_in_journal" and outcome([sale]) == "sales_are_in_journal"
-    expect outcome([sell, sale, sale]) == "sales_are_in_journal"
+    expect outcome([sell]) == "sales_match_journal" and outcome([sale]) == "sales_match_journal"
+    expect outcome([sell, sale, sale]) == "sales_match_journal"
     expect outcome([sell, sale]) == "saved" and balance() == [795, 5, 15, 685]
   })
 }
@@ -119,19 +119,73 @@ test "a row's weight, rejections and merges have to be those in the journal" {
     lose: sql.Statement = "update windrow set kg = kg - 5, lost_kg = 5 where id = 1"
     weighing = entry("weighed", 1_495, row_id: row_id)
     rejection = entry("rejected", 5, row_id: row_id, note: "glass")
-    expect outcome([lose]) == "weight_is_in_journal"
-    expect outcome([weighing]) == "weight_is_in_journal"
-    expect outcome([lose, rejection]) == "rejections_are_in_journal"
+    expect outcome([lose]) == "weight_matches_journal"
+    expect outcome([weighing]) == "weight_matches_journal"
+    expect outcome([lose, rejection]) == "rejections_match_journal"
     expect outcome(["update windrow set kg = kg - 5, rejected_kg = 5 where id = 1", weighing])
-      == "rejections_are_in_journal"
+      == "rejections_match_journal"
 
     hide: sql.Statement = "update windrow set merged_into = 1 where id = 2"
-    expect outcome([hide]) == "merge_is_in_journal"
+    expect outcome([hide]) == "merge_matches_journal"
     expect outcome([hide, entry("merged", 0, row_id: row_id, from_row_id: other)])
-      == "merge_is_in_journal"
+      == "merge_matches_journal"
 
     _ = merge_into(row_id, other)
-    expect outcome([lose, rejection]) == "rejections_are_in_journal"
+    expect outcome([lose, rejection]) == "rejections_match_journal"
+  })
+}
+
+fn correction(job_id: Int) -> sql.Statement {
+  "insert into correction (account_id, job_id, reason) values (1, {job_id}, 'a slip')"
+}
+
+// Has the latest correction reverse one of the journal's entries, or add it again.
+fn amendment(entry_id: Int, sign: Int) -> sql.Statement {
+  """
+    insert into amendment
+      (correction_id, job_id, entry_id, sign, day, action, lot_id, row_id, from_row_id, kg, note)
+    select (select max(id) from correction), id, id, {sign}, day, action, lot_id, row_id, from_row_id,
+      kg, note
+    from entry where id = {entry_id}
+    """
+}
+
+test "only a correction can amend the journal, and neither can be edited or deleted" {
+  with_server(() => {
+    _ = deliver(scraps, 100)
+    empty: sql.Statement = "update lot set arrived_kg = 0, kg = 0"
+    expect outcome([correction(1), empty]) == "lot_matches_journal"
+    expect outcome([correction(1), amendment(1, -1)]) == "lot_matches_journal"
+    expect outcome([correction(1), amendment(1, -1), empty]) == "saved"
+
+    refill: sql.Statement = "update lot set arrived_kg = 100, kg = 100"
+    expect outcome([amendment(1, 1), refill]) == "amended_by_a_correction"
+    expect outcome(["update correction set reason = 'none'"]) == "correction_is_final"
+    expect outcome(["update amendment set day = 0"]) == "amendment_is_final"
+    expect outcome(["delete from amendment", refill]) == "amendment_is_kept"
+    expect outcome([correction(1)]) == "saved"
+    expect outcome(["delete from correction where id = (select max(id) from correction)"])
+      == "correction_is_kept"
+  })
+}
+
+test "a row's weight, sales and rejections have to follow a correction" {
+  with_server(() => {
+    row_id = build_row()
+    finish([row_id])
+    _ = screen_row(row_id, 600, 0)
+    _ = manager().post("/rows/{row_id}/sales", sale_of(5))
+    _ = manager().post("/rows/{row_id}/rejections", rejection_of(7))
+    _ = weigh(row_id, 500)
+
+    (sale, rejection, weighing) = (36, 37, 38)
+    expect outcome([correction(sale), amendment(sale, -1)]) == "sales_match_journal"
+    expect outcome([correction(rejection), amendment(rejection, -1)]) == "rejections_match_journal"
+    expect outcome([correction(weighing), amendment(weighing, -1)]) == "weight_matches_journal"
+
+    unweigh: sql.Statement = "update windrow set kg = 588, lost_kg = 900"
+    expect outcome([correction(weighing), amendment(weighing, -1), unweigh]) == "saved"
+    expect outcome([correction(weighing), amendment(weighing, 1)]) == "weight_matches_journal"
   })
 }
 
