@@ -53,6 +53,7 @@ pub check Worker { pub readonly id: Int }
 // A manager may do either job.
 pub check Clerk { pub readonly worker: Worker }
 pub check Hand { pub readonly worker: Worker, pub readonly is_manager: Bool }
+pub check Corrector { pub readonly worker: Worker }
 pub check Manager { staff: Staff<Badge> }
 
 // A token can be ended after `sign_in` has seen it, so the write's own transaction looks again.
@@ -94,6 +95,14 @@ pub Hand is verbs.Caller<Badge> {
   }
 }
 
+pub Corrector is verbs.Caller<Badge> {
+  checks = ["manager"]
+  fn admit(take by: SignedIn<Badge>, _given: (), edit tx: Tx) -> Corrector {
+    require_role(by, :manager)
+    Corrector { worker: worker_of(by, edit tx) }
+  }
+}
+
 pub Manager is verbs.Caller<Badge> {
   checks = []
   fn admit(take by: Staff<Badge>, _given: (), edit tx: Tx) -> Manager {
@@ -126,6 +135,13 @@ pub fn accounts(manager: Staff<Badge>) -> sql.Rows<Accounts> {
 pub fn accounts_to_change(manager: Manager) -> sql.Writable<Accounts, sql.Everyone> {
   Accounts.whole().for_staff(manager.staff)
 }
+
+pub data HandId { id: Int }
+pub HandId is Row
+
+// Whoever makes a correction, it has to know which later weighings were a hand's. No reply shows
+// these, and an account's role never changes.
+pub fn hands() -> sql.Rows<HandId> { Accounts.whole().any_owner_read<HandId>("role = 'hand'") }
 
 pub type Materials {}
 Materials is tables.Shared { name = "material" }
@@ -176,3 +192,21 @@ Journal is tables.Shared { name = "entry" }
 
 pub fn journal() -> sql.Rows<Journal> { Journal.rows().read_only() }
 pub fn journal_to_change(_: Worker) -> sql.Writable<Journal, sql.Everyone> { Journal.rows() }
+
+pub type Corrections {}
+Corrections is tables.Shared { name = "correction" }
+
+pub fn corrections() -> sql.Rows<Corrections> { Corrections.rows().read_only() }
+
+pub fn corrections_to_change(_: Worker) -> sql.Writable<Corrections, sql.Everyone> {
+  Corrections.rows()
+}
+
+pub type Amendments {}
+Amendments is tables.Shared { name = "amendment" }
+
+pub fn amendments() -> sql.Rows<Amendments> { Amendments.rows().read_only() }
+
+pub fn amendments_to_change(_: Worker) -> sql.Writable<Amendments, sql.Everyone> {
+  Amendments.rows()
+}

@@ -411,5 +411,29 @@ pub Migrations is db.Schema {
     db_rules.drop("weight_is_in_journal"),
     db_rules.drop("rejections_are_in_journal"),
     db_rules.drop("merge_is_in_journal"),
+    // A row is stamped with the last correction that changed it. If that has the time of this
+    // transaction, then this is that correction, which may move the row's progress either way.
+    db.step(
+      "stamp_corrected_rows",
+      """
+        alter table windrow add correction_id bigint, add corrected_at timestamptz,
+          add foreign key (correction_id, corrected_at) references correction (id, at) match full
+        """,
+    ),
+    db_rules.on_update(
+      "progress_is_earned_or_corrected",
+      "windrow",
+      """
+        new.corrected_at is not distinct from now()
+        or (new.hot_days = 0 and new.turns = 0
+          and new.started_on >= floor(extract(epoch from now() - interval '1 hour') / 86400))
+        or (new.started_on >= old.started_on
+          and new.next_hot_on - new.hot_days >= old.next_hot_on - old.hot_days
+          and new.next_turn_on - new.turns >= old.next_turn_on - old.turns
+          and greatest(new.hot_days - old.hot_days, new.turns - old.turns)
+            <= case when new.mixed_kg = old.mixed_kg then 1 else 0 end)
+        """,
+    ),
+    db_rules.drop("progress_is_earned"),
   ]
 }

@@ -282,7 +282,7 @@ test "a merged row can't be ahead of its least mature part in any way" {
       Progress { ..least, next_turn_on: 6 },
     ] {
       expect outcome(merging(older, younger, ahead)) == "merge_is_least_mature"
-      expect outcome(merging(younger, older, ahead)) == "progress_is_earned"
+      expect outcome(merging(younger, older, ahead)) == "progress_is_earned_or_corrected"
     }
 
     expect outcome(merging(older, younger, least)) == "saved"
@@ -294,13 +294,28 @@ test "a row can't skip its heating or its curing" {
     id = build_row()
     screen: sql.Statement = "update windrow set screened_on = {first_day + 45}"
     expect outcome([screen]) == "screened_when_ready"
-    expect outcome([set_progress(id, fresh(-45))]) == "progress_is_earned"
+    expect outcome([set_progress(id, fresh(-45))]) == "progress_is_earned_or_corrected"
     expect outcome([set_progress(id, Progress { ..fresh(0), hot_days: 2, next_hot_on: 3 })])
-      == "progress_is_earned"
+      == "progress_is_earned_or_corrected"
 
     finish([id])
     expect outcome(["update windrow set screened_on = {first_day + 44}"]) == "screened_when_ready"
     expect outcome([screen]) == "saved"
+  })
+}
+
+test "a row's progress can only jump in the correction that it's stamped with" {
+  with_server(() => {
+    id = build_row()
+    stamp: sql.Statement =
+      "update windrow set (correction_id, corrected_at) = (select id, at from correction)"
+    expect outcome([correction(3), stamp, set_progress(id, fresh(-1))]) == "saved"
+
+    earlier = set_progress(id, fresh(-2))
+    expect outcome([earlier]) == "progress_is_earned_or_corrected"
+    expect outcome([stamp, earlier]) == "progress_is_earned_or_corrected"
+    expect outcome(["update windrow set corrected_at = now()", earlier])
+      == "windrow_correction_id_corrected_at_fkey"
   })
 }
 

@@ -36,9 +36,11 @@ fn screen(hand: Hand, edit tx: Tx, id: Int, screening: Screening) -> Screened {
   Screened { row, leftovers: lots.add_leftovers(edit tx, hand.worker, id, coarse_kg) }
 }
 
-data Sale is Json { customer: Name, kg: Portion }
+pub data Sale { customer: Name, kg: Portion }
+pub Sale is Json
+
+pub fn Sale.entry(self) -> Entry { Entry { action: :sold, kg: @kg, note: @customer } }
 
 fn sell(clerk: Clerk, edit tx: Tx, id: Int, sale: Sale) -> rows.View {
-  entry = Entry { action: :sold, kg: sale.kg, note: sale.customer }
-  rows.work_on(edit tx, clerk.worker, id, entry, (row, _) => row.sell(sale.kg))
+  rows.work_on(edit tx, clerk.worker, id, sale.entry(), (row, _) => row.sell(sale.kg))
 }

@@ -179,10 +179,10 @@ fn show_needs(_: SignedIn<Badge>, edit tx: Tx, id: Int) -> Needs {
 pub data Rejection { kg: Portion, reason: Reason }
 pub Rejection is Json
 
+pub fn Rejection.entry(self) -> Entry { Entry { action: :rejected, kg: @kg, note: @reason } }
+
 fn reject(worker: Worker, edit tx: Tx, id: Int, rejection: Rejection) -> Lot {
-  Rejection { kg, reason } = rejection
-  lot = update(edit tx, worker, id, stock => stock.reject(kg))
-  entry = Entry { action: :rejected, lot_id: id, kg, note: reason }
-  journal.add(edit tx, worker, progress.today(), entry)
+  lot = update(edit tx, worker, id, stock => stock.reject(rejection.kg))
+  journal.add(edit tx, worker, progress.today(), Entry { ..rejection.entry(), lot_id: id })
   lot
 }

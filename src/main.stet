@@ -11,6 +11,7 @@ import server/db { Db, Tx }
 import server/http
 import ./access { Badge, Role }
 import ./accounts
+import ./corrections
 import ./database
 import ./finishing
 import ./journal
@@ -33,6 +34,7 @@ fn add_routes(edit router: http.Router<Badge>) {
   reports.add_routes(edit router)
   merges.add_routes(edit router)
   finishing.add_routes(edit router)
+  corrections.add_routes(edit router)
   router.health("/healthz", () => true)
 }
 

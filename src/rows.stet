@@ -145,12 +145,14 @@ pub fn work_on(
 }
 
 // This also catches most readings of a hot row that are in Fahrenheit.
-type Temperature = Celsius where -60 <= it <= 100
-data Reading is Json { celsius: Temperature }
+pub type Temperature = Celsius where -60 <= it <= 100
+pub data Reading { celsius: Temperature }
+pub Reading is Json
+
+pub fn Reading.entry(self) -> Entry { Entry { action: :probed, celsius: @celsius } }
 
 fn record_temperature(hand: Hand, edit tx: Tx, id: Int, reading: Reading) -> View {
-  entry = Entry { action: :probed, celsius: reading.celsius }
-  work_on(edit tx, hand.worker, id, entry, (row, today) => {
+  work_on(edit tx, hand.worker, id, reading.entry(), (row, today) => {
     row.record_temperature(reading.celsius, today)
   })
 }
@@ -160,15 +162,16 @@ fn record_turn(hand: Hand, edit tx: Tx, id: Int) -> View {
   work_on(edit tx, hand.worker, id, entry, (row, today) => row.record_turn(today))
 }
 
-data Weighing is Json { kg: Portion }
+pub data Weighing { kg: Portion }
+pub Weighing is Json
+
+pub fn Weighing.entry(self) -> Entry { Entry { action: :weighed, kg: @kg } }
 
 fn record_weight(hand: Hand, edit tx: Tx, id: Int, weighing: Weighing) -> View {
-  entry = Entry { action: :weighed, kg: weighing.kg }
   by: Weigher = if hand.is_manager { :manager } else { :hand(journal.fine_part(edit tx, id)) }
-  work_on(edit tx, hand.worker, id, entry, (row, _) => row.weigh(weighing.kg, by))
+  work_on(edit tx, hand.worker, id, weighing.entry(), (row, _) => row.weigh(weighing.kg, by))
 }
 
 fn reject(hand: Hand, edit tx: Tx, id: Int, rejection: Rejection) -> View {
-  entry = Entry { action: :rejected, kg: rejection.kg, note: rejection.reason }
-  work_on(edit tx, hand.worker, id, entry, (row, _) => row.reject(rejection.kg))
+  work_on(edit tx, hand.worker, id, rejection.entry(), (row, _) => row.reject(rejection.kg))
 }

@@ -121,3 +121,21 @@ pub fn balance() -> List<Int> {
   expect parts.sum() == reply.int_at("received_kg")
   parts
 }
+
+pub fn correct(entry_id: Int, instead: Str) -> Reply { correct_as(manager(), entry_id, instead) }
+
+pub fn correct_as(worker: TestClient, entry_id: Int, instead: Str) -> Reply {
+  worker.post("/journal/{entry_id}/corrections", `{"reason":"a slip","instead":` + instead + "}")
+}
+
+pub fn void(entry_id: Int) -> Reply { void_as(manager(), entry_id) }
+
+pub fn void_as(worker: TestClient, entry_id: Int) -> Reply {
+  worker.post("/journal/{entry_id}/corrections", `{"reason":"a slip","void":true}`)
+}
+
+// Returns the id of the last entry that a job made.
+pub fn last_entry() -> Int {
+  id = test_db.rows("select max(id) from entry")[0][0] else panic("the journal is empty")
+  id.to_int() else panic("an id is a number")
+}

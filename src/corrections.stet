@@ -1,0 +1,144 @@
+// Correcting or voiding a job that was recorded wrongly. Nothing is saved, and no id is drawn,
+// until the job and all later work have been through the rules again.
+import error
+import json { Json, RawJson }
+import sql { Row }
+import server/db { Tx }
+import server/http { Created }
+import server/row
+import server/verbs { Verbs }
+import ./access { Badge, Corrector, Worker }
+import ./compost/progress { Day }
+import ./compost/replay { Refused }
+import ./jobs { Job }
+import ./journal { Entry, Reason }
+import ./lots { Lot }
+import ./recount { Change }
+import ./rows
+
+pub fn add_routes(edit router: http.Router<Badge>) {
+  router.with_errors(
+    name_later_work,
+    group => group.change("POST /journal/:id/corrections", record_correction),
+  )
+}
+
+// ## Refusals
+
+// The job's own refusal is the one that its route gives.
+fn error_for(edit tx: Tx, job: Job, refused: Refused) -> error.Error {
+  if refused.entry_id == job.first.id { return refused.refusal.error() }
+  entry_id = jobs.find(edit tx, refused.entry_id).first.id
+  conflict = error.conflict(
+    "The job at entry {entry_id} would have been refused. {refused.refusal.message}",
+    code: "later_work",
+  )
+  error.with_attachment(conflict, "entry_id", copy "{entry_id}".bytes)
+}
+
+data LaterWork is Json { error: Text, code: Literal, entry_id: Int }
+
+// Adds the entry's id to the usual reply.
+fn name_later_work(_: http.Request, e: error.Error) -> http.Response {
+  [(_, id)] = e.attachments() else fail e
+  entry_id = id.to_int() else panic("error_for attaches a number")
+  http.json(409, json.encode(LaterWork { error: e.public_message(), code: "later_work", entry_id }))
+}
+
+// ## Saving
+
+data Stamp is Row { id: Int, at: Moment }
+
+data Amendment is Row {
+  correction_id: Int,
+  job_id: Int,
+  entry_id: Int,
+  sign: Int,
+  day: Day,
+  entry: Entry,
+}
+
+// Adds the correction to the journal, with `entries` in place of those that counted for its job.
+fn amend(edit tx: Tx, worker: Worker, job: Job, wanted: Wanted, entries: [Entry]) -> Stamp {
+  (job_id, day) = (job.first.id, job.day())
+  reversed = journal.counted(edit tx, "entry_id = any({job.entries.keys()})")
+  stamp = row.required(tx.execute_one<Stamp>("""
+    insert into {access.corrections_to_change(worker)} (account_id, job_id, reason, instead)
+    values ({worker.id}, {job_id}, {wanted.reason}, {wanted.body()?.text()}) returning id, at
+    """))
+
+  correction_id = stamp.id
+  amendments = reversed.map(each => {
+    Amendment { correction_id, job_id, entry_id: each.entry_id, sign: -1, day, entry: each.entry }
+  })
+    + entries.map(entry => Amendment {
+      correction_id,
+      job_id,
+      entry_id: job_id,
+      sign: 1,
+      day,
+      entry,
+    })
+
+  _ = tx.insert_all(access.amendments_to_change(worker), amendments)
+  stamp
+}
+
+// Returns the rows that now look different. The stamp lets a row's progress jump.
+fn save_rows(
+  edit tx: Tx,
+  worker: Worker,
+  stamp: Stamp,
+  changes: [Change<rows.Stored>],
+) -> List<rows.View> {
+  today = progress.today()
+  var views = List<rows.View>()
+  for change in changes {
+    Change { before, after } = change
+    if after == before { continue }
+    tx.execute("""
+      update {access.rows_to_change(worker)} set correction_id = {stamp.id}, corrected_at = {stamp.at}
+      where id = {after.id}
+      """)
+    tx.save(access.rows_to_change(worker), before, after)
+    if after.view(today) != before.view(today) { views.push(after.view(today)) }
+  }
+
+  views
+}
+
+// ## The route
+
+data Wanted is Json { reason: Reason, void: Bool? = none, instead: RawJson? = none }
+
+// A null is as good as leaving it out, as it is for any other field.
+fn Wanted.body(self) -> RawJson? {
+  if @instead is some(body) and body.text() != "null" { body } else { none }
+}
+
+data Corrected is Json { id: Int, lots: List<Lot>, rows: List<rows.View> }
+
+fn record_correction(
+  corrector: Corrector,
+  edit tx: Tx,
+  id: Int,
+  wanted: Wanted,
+) -> Created<Corrected> {
+  error.check((wanted.void == true) == (wanted.body() is none), "Send either void or instead.")
+  job = jobs.find(edit tx, id)
+  is_on_one_row =
+    job.first.entry.lot_id is none and job.first.entry.action is not (:merged | :screened)
+  error.check(is_on_one_row, "That kind of job can't be corrected yet.")
+  entries = if wanted.body() is some(body) { job.entries_for(body) } else { [] }
+  row_changes = recount.rows_after(edit tx, job, entries) catch Refused(refused) {
+    fail error_for(edit tx, job, refused)
+  }
+
+  worker = corrector.worker
+  stamp = amend(edit tx, worker, job, wanted, entries)
+  Created(Corrected {
+    id: stamp.id,
+    lots: [],
+    rows: save_rows(edit tx, worker, stamp, row_changes),
+  })
+}

@@ -1,0 +1,151 @@
+import keys
+import time { Date }
+import server/scenarios { Reply }
+import ./scene {
+  balance, build_row, correct, finish, first_day, hire, last_entry, manager, pass_days, refusal,
+  rejection_of, sale_of, screen_row, test_keys, void, weigh, weigh_as, with_server,
+}
+
+with scenarios
+with Keys, keys.KeyChecks = test_keys()
+
+fn date_of(day: Int) -> Text { "{Date.from_day_number(first_day + day)}" }
+
+// Passes each of these days, and tends the rows on it as the ticket's cases do. Returns the
+// readings' entries.
+fn tend(row_ids: [Int], first: Int, last: Int) -> List<Int> {
+  var readings = List<Int>()
+  for day in first..=last {
+    pass_days(1)
+    for id in row_ids {
+      expect manager().post("/rows/{id}/temperatures", `{"celsius":60}`).status() == 200
+      readings.push(last_entry())
+      if day % 3 == 0 {
+        expect manager().post("/rows/{id}/turns", "").status() == 200
+      }
+    }
+  }
+
+  readings
+}
+
+// Returns the entry that the refusal names.
+fn later_work(reply: Reply) -> Int {
+  expect refusal(reply) == "later_work"
+  reply.int_at("entry_id")
+}
+
+// All that a refusal mustn't change.
+fn books() -> List<Text> {
+  paths = [
+    "/lots?include_empty=true", "/rows?include_empty=true", "/rows/1/ingredients", "/journal",
+  ]
+  paths.map(path => manager().get(path).body)
+}
+
+test "a corrected reading is counted afresh, unless the row would have been screened too soon" {
+  with_server(() => {
+    id = build_row()
+    reading = tend([id], 1, 16)[3]
+    pass_days(4)
+    voided = void(reading)
+    expect voided.status() == 201 and voided.json_at("lots") == "[]"
+    expect voided.json_at("rows.0") == manager().get("/rows/{id}").body
+    expect voided.int_at("rows.0.hot_days") == 15
+      and voided.text_at("rows.0.ready_on") == date_of(46)
+    expect correct(reading, `{"celsius":60}`).text_at("rows.0.ready_on") == date_of(45)
+
+    day = each(45, 46)
+    pass_days(day - 20)
+    expect screen_row(id, 600, 0).status() == 200
+    before = books()
+    cooler = correct(reading, `{"celsius":54.9}`)
+    if day == 45 {
+      expect later_work(cooler) == last_entry() and books() == before
+    } else {
+      expect cooler.status() == 201 and cooler.text_at("rows.0.ready_on") == date_of(46)
+    }
+  })
+}
+
+test "a turning only counts if there's still a hot day before it, and can be brought back" {
+  with_server(() => {
+    id = build_row()
+    readings = tend([id], 1, 3)
+    turning = last_entry()
+    expect void(turning).int_at("rows.0.turns") == 0
+    expect void(turning).json_at("rows") == "[]"
+    expect correct(turning, "\{}").int_at("rows.0.turns") == 1
+    expect readings.map(reading => void(reading).int_at("rows.0.turns")) == [1, 1, 0]
+  })
+}
+
+test "a corrected job gets its own refusal, before any of later work" {
+  with_server(() => {
+    id = build_row()
+    _ = manager().post("/rows/{id}/rejections", rejection_of(100))
+    _ = weigh(id, 1_000)
+    _ = manager().post("/rows/{id}/rejections", rejection_of(900))
+    _ = weigh(id, 400)
+
+    before = books()
+    expect refusal(correct(5, rejection_of(1_501))) == "not_on_hand"
+    expect refusal(correct(6, `{"kg":1401}`)) == "heavier_than_its_mix"
+    expect later_work(correct(5, rejection_of(501))) == 6
+    expect later_work(correct(5, rejection_of(500))) == 8
+    expect later_work(correct(6, `{"kg":899}`)) == 7
+    expect books() == before
+    expect correct(5, rejection_of(10)).status() == 201 and balance() == [400, 0, 910, 190]
+  })
+}
+
+test "a corrected weighing is a manager's, and a hand's is held to the corrected journal" {
+  with_server(() => {
+    (id, hand) = (build_row(), hire("hal", "hand"))
+    finish([id])
+    _ = screen_row(id, 600, 0)
+    _ = hand.post("/rows/{id}/rejections", rejection_of(50))
+    rejection = last_entry()
+    _ = weigh_as(hand, id, 550)
+    weighing = last_entry()
+
+    expect later_work(correct(rejection, rejection_of(51))) == weighing
+    expect correct(weighing, `{"kg":700}`).int_at("rows.0.kg") == 700
+    expect correct(rejection, rejection_of(51)).status() == 201
+    expect weigh_as(hand, id, 100).status() == 200
+    expect refusal(weigh_as(hand, id, 550)) == "heavier_than_screened"
+    expect weigh_as(hand, id, 549).status() == 200
+
+    _ = manager().post("/rows/{id}/sales", sale_of(500))
+    expect correct(last_entry(), sale_of(49)).status() == 201 and balance() == [500, 49, 51, 900]
+  })
+}
+
+test "a correction that makes no sense is refused" {
+  with_server(() => {
+    reading = tend([build_row()], 1, 3)[0]
+    turning = last_entry()
+    before = books()
+    for body in [
+      `{"reason":"a slip"}`,
+      `{"reason":"a slip","void":false}`,
+      `{"reason":"a slip","instead":null}`,
+      `{"reason":"a slip","void":true,"instead":{"celsius":60}}`,
+      `{"void":true}`,
+      `{"reason":" ","void":true}`,
+      `{"void":true,"reason":"` + "a".repeat(501) + `"}`,
+    ] {
+      expect manager().post("/journal/{reading}/corrections", body).status() == 400
+    }
+
+    for instead in ["\{}", "[]", "60", `{"kg":5}`, `{"celsius":60,"row_id":1}`] {
+      expect correct(reading, instead).status() == 400
+    }
+
+    expect correct(reading, `{"celsius":100.1}`).text_at("field") == "instead.celsius"
+    expect correct(turning, `{"celsius":60}`).status() == 400
+    expect void(turning + 1).status() == 404 and void(0).status() == 404
+    expect books() == before
+    expect void(reading).int_at("id") == turning + 1 and void(turning + 1).status() == 400
+  })
+}

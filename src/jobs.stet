@@ -1,0 +1,101 @@
+// The jobs in the journal, and the entries that one would have made if it had been recorded in
+// another way.
+import error
+import json { Json, RawJson }
+import sql { Row }
+import time
+import server/db { Tx }
+import ./access
+import ./compost/progress { Day }
+import ./finishing { Sale }
+import ./journal { Counted, Entry }
+import ./lots { Rejection }
+import ./rows { Reading, Weighing }
+
+pub data Recorded { id: Int, at: Moment, account_id: Int, day: Day?, entry: Entry }
+Recorded is Row
+
+// A job goes by its first entry. `entries` are all that it first made, by their ids.
+pub data Job { first: Recorded, entries: Map<Int, Entry> }
+
+// An older entry has no day, and goes by its time.
+pub fn Job.day(self) -> Day { @first.day else time.date(@first.at).day_number() }
+
+// What's turned away at the gate, and a screening's trash, are the rejections with no note.
+fn continues(entry: Entry, first: Entry) -> Bool {
+  match entry.action {
+    :mixed => first.action == :mixed
+    :stocked => true
+    :rejected => entry.note is none
+    else => false
+  }
+}
+
+// Returns the job that made this entry. A job's entries have the time of its transaction, and jobs
+// on one lot or row take turns. Their ids needn't be in a run, as other work goes on meanwhile.
+pub fn find(edit tx: Tx, entry_id: Int) -> Job {
+  named = tx.one<Entry>("select * from {access.journal()} where id = {entry_id}") else {
+    correction = tx.one<Int>("select id from {access.corrections()} where id = {entry_id}")
+    error.check(correction is none, "A correction can't be corrected. Correct its job again.")
+    fail error.not_found()
+  }
+
+  var nearby = access.journal().where("row_id = {named.row_id}")
+  if named.row_id is none {
+    nearby = access.journal().where("lot_id = {named.lot_id} and row_id is null")
+  }
+
+  var jobs = List<Job>()
+  for recorded in tx.all<Recorded>("""
+    select * from {nearby}
+    where (at, account_id) = (select at, account_id from {access.journal()} where id = {entry_id})
+    order by id
+    """) {
+    if jobs.last() is not some(job) or not continues(recorded.entry, job.first.entry) {
+      jobs.push(Job { first: recorded, entries: Map() })
+    }
+
+    jobs[jobs.size - 1].entries[recorded.id] = recorded.entry
+  }
+
+  jobs.first_where(job => job.entries.has(entry_id)) else panic("the entry was just read")
+}
+
+// Returns `counted` with these entries in place of the job's, whichever of its versions those were.
+pub fn Job.replace_in(self, take counted: List<Counted>, entries: [Entry]) -> List<Counted> {
+  counted.retain(each => not @entries.has(each.entry_id))
+  for entry in entries {
+    counted.push(Counted { entry_id: @first.id, day: @day(), is_by_hand: false, entry })
+  }
+
+  counted.sort_by(each => each.entry_id)
+  counted
+}
+
+// This is as strict as the job's own route is.
+fn read<T: Json + Owned>(instead: RawJson) -> T {
+  json.decode_strict<T>(instead.text(), accepts_non_finite: false) catch e {
+    field = if e.path.is_empty() { "instead" } else { "instead.{e.path}" }
+    fail error.with_field(error.bad_request(e.reason_as_sentence()), field)
+  }
+}
+
+data Turning is Json {}
+
+// Returns the entries that the job's own route makes of this body.
+pub fn Job.entries_for(self, instead: RawJson) -> List<Entry> {
+  first = @first.entry
+  entry = match first.action {
+    :probed => read<Reading>(instead).entry()
+    :turned => {
+      _ = read<Turning>(instead)
+      first
+    }
+    :weighed => read<Weighing>(instead).entry()
+    :rejected => read<Rejection>(instead).entry()
+    :sold => read<Sale>(instead).entry()
+    else => fail error.bad_request("That kind of job can't be corrected yet.")
+  }
+
+  [Entry { ..entry, lot_id: first.lot_id, row_id: first.row_id }]
+}

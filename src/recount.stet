@@ -1,0 +1,102 @@
+// What a correction does to the lots and the rows. Only those that it can reach are worked out
+// again.
+//
+// A mix's weights don't depend on what its lots held, so a change never passes from a lot to a row.
+// It only passes between rows, by a merge.
+import server/db { Tx }
+import ./access
+import ./compost/replay { Step, Work }
+import ./compost/windrow { Screening }
+import ./jobs { Job }
+import ./journal { Counted, Entry }
+import ./rows { Stored }
+
+pub data Change<T> { before: T, after: T }
+
+// Returns this row, and every row that it's tied to by merges, whether or not they're void.
+fn family_of(edit tx: Tx, row_id: Int) -> List<Stored> {
+  tx.all<Stored>("""
+    with recursive family (id) as (
+      select {row_id}::bigint
+      union
+      select case when row_id = family.id then from_row_id else row_id end
+      from family join {access.journal()} on row_id = family.id or from_row_id = family.id
+      where action = 'merged')
+    select * from {access.rows()} where id = any(array(select id from family)) order by id
+    """)
+}
+
+// Returns the entry that each of these rows was built by.
+fn first_entries(edit tx: Tx, row_ids: [Int]) -> Set<Int> {
+  Set.of(tx.all<Int>("""
+    select first.id from {access.rows()}, lateral (
+      select id from {access.journal()} where row_id = windrow.id order by id limit 1) first
+    where windrow.id = any({row_ids})
+    """))
+}
+
+// A screening's trash and leftovers are entries that follow its own, before any other on its row.
+fn steps_of(counted: [Counted], take unbuilt: Set<Int>, job_id: Int) -> List<Step> {
+  var steps = List<Step>(), screenings = Map<Int, Int>()
+  for each in counted {
+    Counted { entry_id, day, is_by_hand, entry, .. } = each
+    row_id = entry.row_id else continue
+    if entry.action == :stocked or entry.action == :rejected and entry.note is none {
+      edit step = steps[screenings.get(row_id) else panic("its screening came first")]
+      if edit step.work is :screen(screening) {
+        if entry.action == :stocked {
+          screening.coarse_kg = entry.portion()
+        } else {
+          screening.trash_kg = entry.portion()
+        }
+      }
+
+      continue
+    }
+
+    work: Work = match entry.action {
+      :mixed if unbuilt.has(entry_id) => {
+        _ = unbuilt.swap_remove(entry_id)
+        :build(entry.portion())
+      }
+      :mixed => :feed(entry.portion())
+      :probed => :probe(entry.celsius else panic("a reading has its temperature"))
+      :turned => :turn
+
+      // Earlier weighings stand, though some may be from before hands were held to the screening.
+      :weighed if is_by_hand and entry_id > job_id => :weigh_as_hand(entry.portion())
+      :weighed => :weigh_as_manager(entry.portion())
+      :rejected => :reject(entry.portion())
+      :merged => :merge(entry.from_row_id else panic("a merge names both rows"))
+      :screened => {
+        screenings[row_id] = steps.size
+        :screen(Screening { fine_kg: entry.weight(), coarse_kg: 0 })
+      }
+      :sold => :sell(entry.portion())
+      :received | :stocked => panic("that isn't work on a row")
+    }
+
+    steps.push(Step { entry_id, day, row_id, work })
+  }
+
+  steps
+}
+
+// Returns the job's row and its family, as they'd be if the job had made these entries.
+pub fn rows_after(edit tx: Tx, job: Job, entries: [Entry]) -> List<Change<Stored>> {
+  family = family_of(edit tx, job.first.entry.row_id else return [])
+  ids = family.map(stored => stored.id)
+  counted = job.replace_in(journal.counted(edit tx, "row_id = any({ids})"), entries)
+  outcomes = replay.rows(
+    Map.of(family, stored => (stored.id, stored.row.progress.started_on)),
+    steps_of(counted, first_entries(edit tx, ids), job.first.id),
+  )
+
+  family.map(before => {
+    outcome = outcomes.get(before.id) else panic("each row has an outcome")
+    Change {
+      before,
+      after: Stored { id: before.id, row: outcome.row, merged_into: outcome.merged_into },
+    }
+  })
+}
