@@ -1,7 +1,8 @@
 // Who did what, and when. An entry is saved with the change that it describes, and never edited.
-// The rules in database.stet add up the entries, and refuse a change whose kilograms don't match.
+// A correction is kept beside the entries, with amendments that count in their place. The rules in
+// database.stet add those up, and refuse a change whose kilograms don't match.
 import format { Flat }
-import json { Json }
+import json { Json, RawJson }
 import sql { Row }
 import server/db { Page, Tx }
 import server/http { SignedIn }
@@ -26,6 +27,7 @@ pub type Action =
   | screened
   | stocked
   | sold
+  | corrected
 
 pub Action is Json
 pub Action is Row
@@ -104,15 +106,66 @@ pub fn fine_part(edit tx: Tx, row_id: Int) -> FinePart {
     """))
 }
 
-data Saved is Json, Row { id: Int, at: Moment, account_id: Int, entry: Flat<Entry> }
+// An entry as it was first recorded, or a correction, whose reason is its note.
+data Listed is Json, Row {
+  id: Int,
+  at: Moment,
+  account_id: Int,
+  entry: Flat<Entry>,
+  corrected_by: Int?,
+  corrects: Int?,
+  void: Bool?,
+}
+
+data Saved is Row { listed: Listed, instead: Text? }
+data View is Json { listed: Flat<Listed>, instead: RawJson? }
+
+fn Saved.view(self) -> View {
+  instead = @instead.map(text => RawJson.read_json(text) else panic("it was sent as JSON"))
+  View { listed: Flat(@listed), instead }
+}
+
+fn saved() -> sql.Rows<Saved> {
+  """
+    select listed.*, (
+        select max(id) from {access.corrections()} where job_id = (
+          select job_id from {access.amendments()} where entry_id = listed.id limit 1)
+      ) as corrected_by
+    from (
+      select id, at, account_id, action, lot_id, row_id, from_row_id, kg, celsius, note,
+        null::bigint as corrects, null::boolean as void, null as instead
+      from {access.journal()}
+      union all
+      select id, at, account_id, 'corrected', null, null, null, null, null, reason,
+        job_id, nullif(instead is null, false), instead
+      from {access.corrections()}) listed
+    """
+}
+
+// Picks out each correction whose job had by then named what these amendments do.
+fn is_correction_of(amendments: sql.Rows<access.Amendments>) -> sql.Where<Saved> {
+  """
+    id = any(array(
+      select correction.id from {access.corrections()} join {amendments} using (job_id)
+      where correction.id >= amendment.correction_id))
+    """
+}
+
 data Filter is http.Query { lot_id: Int? = none, row_id: Int? = none }
 
-fn list_entries(_: SignedIn<Badge>, filter: Filter, paging: owned.Wanted<100>) -> Page<Saved> {
-  var entries = access.journal()
-  if filter.lot_id is some(id) { entries = entries.where("lot_id = {id}") }
-  if filter.row_id is some(id) {
-    entries = entries.where_any(["row_id = {id}", "from_row_id = {id}"])
+fn list_entries(_: SignedIn<Badge>, filter: Filter, paging: owned.Wanted<100>) -> Page<View> {
+  var entries = saved()
+  if filter.lot_id is some(id) {
+    amendments = access.amendments().where("lot_id = {id}")
+    entries = entries.where_any(["lot_id = {id}", is_correction_of(amendments)])
   }
 
-  db.page<Saved>(entries, "id", paging.page())
+  if filter.row_id is some(id) {
+    amendments = access.amendments().where("row_id = {id} or from_row_id = {id}")
+    entries =
+      entries.where_any(["row_id = {id}", "from_row_id = {id}", is_correction_of(amendments)])
+  }
+
+  page = db.page<Saved>(entries, "id", paging.page())
+  Page { items: page.items.map(item => item.view()), next: page.next }
 }

@@ -73,7 +73,7 @@ fn steps_of(counted: [Counted], take unbuilt: Set<Int>, job_id: Int) -> List<Ste
         :screen(Screening { fine_kg: entry.weight(), coarse_kg: 0 })
       }
       :sold => :sell(entry.portion())
-      :received | :stocked => panic("that isn't work on a row")
+      :received | :stocked | :corrected => panic("that isn't work on a row")
     }
 
     steps.push(Step { entry_id, day, row_id, work })
