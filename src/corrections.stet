@@ -10,8 +10,8 @@ import server/verbs { Verbs }
 import ./access { Badge, Corrector, Worker }
 import ./compost/progress { Day }
 import ./compost/replay { Refused }
-import ./jobs { Job }
-import ./journal { Entry, Reason }
+import ./jobs { Job, Version }
+import ./journal { Entry, LoadDetails, Reason }
 import ./lots { Lot }
 import ./recount { Change }
 import ./rows
@@ -58,17 +58,20 @@ data Amendment is Row {
   entry: Entry,
 }
 
-// Adds the correction to the journal, with `entries` in place of those that counted for its job.
-fn amend(edit tx: Tx, worker: Worker, job: Job, wanted: Wanted, entries: [Entry]) -> Stamp {
-  (job_id, day) = (job.first.id, job.day())
-  reversed = journal.counted(edit tx, "entry_id = any({job.entries.keys()})")
-  stamp = row.required(tx.execute_one<Stamp>("""
-    insert into {access.corrections_to_change(worker)} (account_id, job_id, reason, instead)
-    values ({worker.id}, {job_id}, {wanted.reason}, {wanted.body()?.text()}) returning id, at
+fn add(edit tx: Tx, worker: Worker, job: Job, wanted: Wanted, was: LoadDetails?) -> Stamp {
+  row.required(tx.execute_one<Stamp>("""
+    insert into {access.corrections_to_change(worker)} (account_id, job_id, reason, instead, was)
+    values (
+      {worker.id}, {job.first.id}, {wanted.reason}, {wanted.body()?.text()},
+      {was.map(details => json.AsText(details))})
+    returning id, at
     """))
+}
 
-  correction_id = stamp.id
-  amendments = reversed.map(each => {
+// Reverses the entries that counted for the job, and adds these in their place.
+fn amend(edit tx: Tx, worker: Worker, stamp: Stamp, job: Job, entries: [Entry]) {
+  (correction_id, job_id, day) = (stamp.id, job.first.id, job.day())
+  amendments = job.counted.map(each => {
     Amendment { correction_id, job_id, entry_id: each.entry_id, sign: -1, day, entry: each.entry }
   })
     + entries.map(entry => Amendment {
@@ -81,7 +84,16 @@ fn amend(edit tx: Tx, worker: Worker, job: Job, wanted: Wanted, entries: [Entry]
     })
 
   _ = tx.insert_all(access.amendments_to_change(worker), amendments)
-  stamp
+}
+
+// Returns the lots that changed.
+fn save_lots(edit tx: Tx, worker: Worker, changes: [Change<Lot>]) -> List<Lot> {
+  changed = changes.filter(change => change.after != change.before)
+  for change in changed {
+    tx.save(access.lots_to_change(worker), change.before, change.after)
+  }
+
+  changed.map(change => change.after).sorted_by(lot => lot.id.value)
 }
 
 // Returns the rows that now look different. The stamp lets a row's progress jump.
@@ -126,19 +138,20 @@ fn record_correction(
 ) -> Created<Corrected> {
   error.check((wanted.void == true) == (wanted.body() is none), "Send either void or instead.")
   job = jobs.find(edit tx, id)
-  is_on_one_row =
-    job.first.entry.lot_id is none and job.first.entry.action is not (:merged | :screened)
-  error.check(is_on_one_row, "That kind of job can't be corrected yet.")
-  entries = if wanted.body() is some(body) { job.entries_for(body) } else { [] }
-  row_changes = recount.rows_after(edit tx, job, entries) catch Refused(refused) {
+  is_supported = job.first.entry.action is not (:mixed | :merged | :screened)
+  error.check(is_supported, "That kind of job can't be corrected yet.")
+  version = if wanted.body() is some(body) { job.version(edit tx, body) } else { Version {} }
+  changes = recount.changes(edit tx, job, version) catch Refused(refused) {
     fail error_for(edit tx, job, refused)
   }
 
   worker = corrector.worker
-  stamp = amend(edit tx, worker, job, wanted, entries)
+  was = if version.load is none { none } else { some(changes.lots[0].before.details()) }
+  stamp = add(edit tx, worker, job, wanted, was)
+  amend(edit tx, worker, stamp, job, version.entries)
   Created(Corrected {
     id: stamp.id,
-    lots: [],
-    rows: save_rows(edit tx, worker, stamp, row_changes),
+    lots: save_lots(edit tx, worker, changes.lots),
+    rows: save_rows(edit tx, worker, stamp, changes.rows),
   })
 }

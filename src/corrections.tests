@@ -2,8 +2,9 @@ import keys
 import time { Date }
 import server/scenarios { Reply }
 import ./scene {
-  balance, build_row, correct, finish, first_day, hire, last_entry, manager, pass_days, refusal,
-  rejection_of, sale_of, screen_row, test_keys, void, weigh, weigh_as, with_server,
+  balance, build_row, chips, correct, deliver, leaves, load_of, mix, scraps, finish, first_day,
+  hire, last_entry, manager, pass_days, refusal, rejection_of, sale_of, screen_row, test_keys, void,
+  weigh, weigh_as, with_server,
 }
 
 with scenarios
@@ -147,5 +148,84 @@ test "a correction that makes no sense is refused" {
     expect void(turning + 1).status() == 404 and void(0).status() == 404
     expect books() == before
     expect void(reading).int_at("id") == turning + 1 and void(turning + 1).status() == 400
+  })
+}
+
+test "a load that was entered too heavy is corrected, but not to less than was mixed" {
+  with_server(() => {
+    _ = mix([(deliver(scraps, 10_000), 1_000), (deliver(chips, 500), 500)])
+    corrected = correct(1, load_of(scraps, 1_000))
+    expect corrected.status() == 201 and corrected.json_at("rows") == "[]"
+    expect corrected.json_at("lots") == "[{manager().get("/lots/1").body}]"
+    expect corrected.int_at("lots.0.arrived_kg") == 1_000 and corrected.int_at("lots.0.kg") == 0
+    expect balance() == [1_500, 0, 0, 0]
+
+    before = books()
+    expect later_work(correct(1, load_of(scraps, 999))) == 3 and later_work(void(1)) == 3
+    expect later_work(void(2)) == 3 and books() == before
+
+    journal = manager().get("/journal?lot_id=1")
+    expect journal.int_at("items.size") == 3 and journal.int_at("items.0.kg") == 10_000
+    expect journal.int_at("items.0.corrected_by") == corrected.int_at("id")
+    expect journal.text_at("items.2.note") == "a slip" and journal.int_at("items.2.corrects") == 1
+  })
+}
+
+test "a corrected load takes its material's present analysis, and what it replaced is shown" {
+  with_server(() => {
+    first = manager()
+      .post("/loads", load_of(scraps, 100).replace("}", `,"rejected_kg":10,"moisture_percent":80}`))
+    _ = manager().patch("/materials/{leaves}", `{"analysis":{"carbon_percent":44}}`)
+    pass_days(1)
+    expect correct(2, load_of(leaves, 100).replace("Rose Hall", "Oak & Sons")).status() == 201
+
+    lot = manager().get("/lots/1")
+    expect lot.text_at("kind") == "woody" and lot.int_at("material_id") == leaves
+    expect lot.text_at("supplier") == "Oak & Sons" and balance() == [100, 0, 0, 0]
+    expect lot.json_at("analysis") == manager().get("/materials").json_at("items.2.analysis")
+    expect lot.text_at("arrived_at") == first.text_at("arrived_at")
+
+    journal = manager().get("/journal")
+    expect [0, 1].all(at => journal.int_at("items.{at}.corrected_by") == 3)
+    expect journal.int_at("items.2.corrects") == 1
+    expect journal.text_at("items.2.was.supplier") == "Rose Hall"
+    expect journal.int_at("items.2.was.material_id") == scraps
+    expect journal.json_at("items.2.was.analysis") == first.json_at("analysis")
+
+    measured =
+      correct(1, load_of(chips, 100).replace("}", `,"rejected_kg":5,"moisture_percent":20}`))
+    expect measured.json_at("lots.0.analysis.moisture_percent") == "20.00"
+    expect balance() == [95, 0, 5, 0]
+  })
+}
+
+test "a corrected load is refused as a new one is" {
+  with_server(() => {
+    _ = deliver(scraps, 100)
+    too_much_rejected = load_of(scraps, 10).replace("}", `,"rejected_kg":11}`)
+    blank = load_of(scraps, 10).replace("Rose Hall", " ")
+    for body in [load_of(scraps, 0), load_of(4, 10), too_much_rejected, blank] {
+      expect correct(1, body).status() == 400
+    }
+
+    expect correct(1, load_of(99, 10)).status() == 404 and balance() == [100, 0, 0, 0]
+  })
+}
+
+test "a lot's rejection is corrected, and a void lot has nothing to reject" {
+  with_server(() => {
+    id = deliver(scraps, 100)
+    for kg in [30, 60] {
+      _ = manager().post("/lots/{id}/rejections", rejection_of(kg))
+    }
+
+    expect refusal(correct(2, rejection_of(101))) == "not_on_hand"
+    expect later_work(correct(2, rejection_of(41))) == 3
+    expect correct(2, rejection_of(40)).int_at("lots.0.kg") == 0
+
+    expect later_work(void(1)) == 2
+    expect [2, 3, 1].all(entry => void(entry).status() == 201) and balance() == [0, 0, 0, 0]
+    expect refusal(correct(3, rejection_of(1))) == "not_on_hand"
+    expect deliver(scraps, 100) == id + 1
   })
 }

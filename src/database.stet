@@ -435,5 +435,8 @@ pub Migrations is db.Schema {
         """,
     ),
     db_rules.drop("progress_is_earned"),
+    // A load's supplier, material and analysis are only kept in its lot, so a correction has to
+    // keep those that it replaces.
+    db.step("add_correction_was", "alter table correction add was text"),
   ]
 }

@@ -9,14 +9,16 @@ import ./access
 import ./compost/progress { Day }
 import ./finishing { Sale }
 import ./journal { Counted, Entry }
-import ./lots { Rejection }
+import ./lots { NewLoad, Rejection }
+import ./materials { Material }
 import ./rows { Reading, Weighing }
 
 pub data Recorded { id: Int, at: Moment, account_id: Int, day: Day?, entry: Entry }
 Recorded is Row
 
-// A job goes by its first entry. `entries` are all that it first made, by their ids.
-pub data Job { first: Recorded, entries: Map<Int, Entry> }
+// A job goes by its first entry. `entries` are all that it first made, by their ids, and `counted`
+// are those that count for it now.
+pub data Job { first: Recorded, entries: Map<Int, Entry>, counted: List<Counted> = [] }
 
 // An older entry has no day, and goes by its time.
 pub fn Job.day(self) -> Day { @first.day else time.date(@first.at).day_number() }
@@ -58,7 +60,8 @@ pub fn find(edit tx: Tx, entry_id: Int) -> Job {
     jobs[jobs.size - 1].entries[recorded.id] = recorded.entry
   }
 
-  jobs.first_where(job => job.entries.has(entry_id)) else panic("the entry was just read")
+  job = jobs.first_where(job => job.entries.has(entry_id)) else panic("the entry was just read")
+  Job { ..job, counted: journal.counted(edit tx, "entry_id = any({job.entries.keys()})") }
 }
 
 // Returns `counted` with these entries in place of the job's, whichever of its versions those were.
@@ -82,10 +85,19 @@ fn read<T: Json + Owned>(instead: RawJson) -> T {
 
 data Turning is Json {}
 
-// Returns the entries that the job's own route makes of this body.
-pub fn Job.entries_for(self, instead: RawJson) -> List<Entry> {
+// What a job would have recorded. A void one has no entries. A load also has its supplier and its
+// material, with the moisture that was measured.
+pub data Version { entries: List<Entry> = [], load: (Text, Material)? = none }
+
+// Reads a body for the job's own route, and makes the checks of it that need no lot or row.
+pub fn Job.version(self, edit tx: Tx, instead: RawJson) -> Version {
   first = @first.entry
   entry = match first.action {
+    :received => {
+      load = read<NewLoad>(instead)
+      (material, _) = load.check(edit tx)
+      return Version { entries: load.entries(first.lot_id), load: (load.supplier, material) }
+    }
     :probed => read<Reading>(instead).entry()
     :turned => {
       _ = read<Turning>(instead)
@@ -97,5 +109,5 @@ pub fn Job.entries_for(self, instead: RawJson) -> List<Entry> {
     else => fail error.bad_request("That kind of job can't be corrected yet.")
   }
 
-  [Entry { ..entry, lot_id: first.lot_id, row_id: first.row_id }]
+  Version { entries: [Entry { ..entry, lot_id: first.lot_id, row_id: first.row_id }] }
 }

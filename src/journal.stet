@@ -10,6 +10,7 @@ import server/owned
 import server/row
 import server/verbs { Verbs }
 import ./access { Badge, Worker }
+import ./compost/blend { Analysis }
 import ./compost/progress { Celsius, Day }
 import ./compost/weights { Portion, Weight }
 import ./compost/windrow { FinePart }
@@ -106,6 +107,10 @@ pub fn fine_part(edit tx: Tx, row_id: Int) -> FinePart {
     """))
 }
 
+// What a load's entries don't say of it.
+pub data LoadDetails { supplier: Text?, material_id: Int, analysis: Analysis }
+pub LoadDetails is Json { is_saved = true }
+
 // An entry as it was first recorded, or a correction, whose reason is its note.
 data Listed is Json, Row {
   id: Int,
@@ -115,6 +120,7 @@ data Listed is Json, Row {
   corrected_by: Int?,
   corrects: Int?,
   void: Bool?,
+  was: json.AsText<LoadDetails>?,
 }
 
 data Saved is Row { listed: Listed, instead: Text? }
@@ -133,11 +139,11 @@ fn saved() -> sql.Rows<Saved> {
       ) as corrected_by
     from (
       select id, at, account_id, action, lot_id, row_id, from_row_id, kg, celsius, note,
-        null::bigint as corrects, null::boolean as void, null as instead
+        null::bigint as corrects, null::boolean as void, null as instead, null as was
       from {access.journal()}
       union all
       select id, at, account_id, 'corrected', null, null, null, null, null, reason,
-        job_id, nullif(instead is null, false), instead
+        job_id, nullif(instead is null, false), instead, was
       from {access.corrections()}) listed
     """
 }

@@ -17,7 +17,7 @@ import ./compost/progress
 import ./compost/refusals { Refusal }
 import ./compost/stock { Stock }
 import ./compost/weights { Portion, Weight }
-import ./journal { Entry, Reason }
+import ./journal { Entry, LoadDetails, Reason }
 import ./materials { Material }
 import ./yard
 
@@ -58,6 +58,10 @@ pub fn Lot.offer(self) -> Offer {
   }
 
   Offer { source, on_hand: Part { analysis: @analysis, kg: @stock.value.kg } }
+}
+
+pub fn Lot.details(self) -> LoadDetails {
+  LoadDetails { supplier: @supplier, material_id: @material_id, analysis: @analysis }
 }
 
 // A lot comes from either a supplier or a row.
@@ -107,7 +111,7 @@ pub fn update(edit tx: Tx, worker: Worker, id: Int, change: fn(edit Stock) fails
 
 // The gross weight is the full truck's, and the tare is the empty one's. The moisture is only given
 // if it was measured.
-data NewLoad is Json {
+pub data NewLoad {
   supplier: Name,
   material_id: Int,
   gross_kg: Portion,
@@ -116,31 +120,34 @@ data NewLoad is Json {
   moisture_percent: Moisture? = none,
 }
 
-fn weigh_load(clerk: Clerk, edit tx: Tx, load: NewLoad) -> Created<Lot> {
-  error.check(load.gross_kg > load.tare_kg, "The gross weight has to be more than the tare.")
-  var stock = Stock(load.gross_kg - load.tare_kg)
-  stock.reject(load.rejected_kg) catch _ { fail error.bad_request("More is rejected than came.") }
+pub NewLoad is Json
 
-  var material = materials.find(edit tx, load.material_id)
+// Returns what the load is made of and its account, or else refuses it.
+pub fn NewLoad.check(self, edit tx: Tx) -> (Material, Stock) {
+  error.check(@gross_kg > @tare_kg, "The gross weight has to be more than the tare.")
+  var stock = Stock(@gross_kg - @tare_kg)
+  stock.reject(@rejected_kg) catch _ { fail error.bad_request("More is rejected than came.") }
+
+  var material = materials.find(edit tx, @material_id)
   error.check(material.kind != :coarse, "Coarse leftovers only come from screening.")
-  if load.moisture_percent is some(measured) { material.analysis.moisture_percent = measured }
+  if @moisture_percent is some(measured) { material.analysis.moisture_percent = measured }
+  (material, stock)
+}
 
-  lot = add(edit tx, clerk.worker, material, stock, supplier: load.supplier)
-  (lot_id, today) = (lot.id.value, progress.today())
-  journal.add(edit tx, clerk.worker, today, Entry {
-    action: :received,
-    lot_id,
-    kg: stock.arrived_kg,
-  })
-
-  if load.rejected_kg > 0 {
-    journal.add(edit tx, clerk.worker, today, Entry {
-      action: :rejected,
-      lot_id,
-      kg: load.rejected_kg,
-    })
+pub fn NewLoad.entries(self, lot_id: Int?) -> List<Entry> {
+  var entries: List<Entry> = [Entry { action: :received, lot_id, kg: @gross_kg - @tare_kg }]
+  if @rejected_kg > 0 {
+    entries.push(Entry { action: :rejected, lot_id, kg: @rejected_kg })
   }
 
+  entries
+}
+
+fn weigh_load(clerk: Clerk, edit tx: Tx, load: NewLoad) -> Created<Lot> {
+  (material, stock) = load.check(edit tx)
+  lot = add(edit tx, clerk.worker, material, stock, supplier: load.supplier)
+  today = progress.today()
+  for entry in load.entries(lot.id.value) { journal.add(edit tx, clerk.worker, today, entry) }
   Created(lot)
 }
 

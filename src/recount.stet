@@ -3,15 +3,77 @@
 //
 // A mix's weights don't depend on what its lots held, so a change never passes from a lot to a row.
 // It only passes between rows, by a merge.
+import error
+import format { Flat }
 import server/db { Tx }
 import ./access
-import ./compost/replay { Step, Work }
+import ./compost/replay { Arrival, Refused, Step, Use, Work }
+import ./compost/stock { Stock }
 import ./compost/windrow { Screening }
-import ./jobs { Job }
+import ./jobs { Job, Version }
 import ./journal { Counted, Entry }
+import ./lots { Lot }
 import ./rows { Stored }
 
 pub data Change<T> { before: T, after: T }
+
+// ## Lots
+
+// A lot that never came about has no entry for its arrival.
+fn stock_of(counted: [Counted]) -> Stock {
+  var arrival = Arrival { entry_id: 0, kg: 0 }, uses = List<Use>()
+  for each in counted {
+    (entry_id, kg, action) = (each.entry_id, each.entry.weight(), each.entry.action)
+    if action is :received | :stocked {
+      arrival = Arrival { entry_id, kg }
+    } else {
+      uses.push(Use { entry_id, kg, is_mixed: action == :mixed })
+    }
+  }
+
+  replay.lot(arrival, uses)
+}
+
+// Returns each lot that the job names or will name, and adds each one's first refusal to the list.
+fn lots_after(
+  edit tx: Tx,
+  job: Job,
+  version: Version,
+  edit refusals: List<Refused>,
+) -> List<Change<Lot>> {
+  named = version.entries + job.counted.map(each => each.entry)
+  ids = Set.of(named.filter_map(entry => entry.lot_id)).keys()
+  if ids.is_empty() { return [] }
+  stored = tx.all<Lot>("select * from {access.lots()} where id = any({ids})")
+  by_id = Map.of(stored, lot => (lot.id.value, lot))
+  histories = job.replace_in(journal.counted(edit tx, "lot_id = any({ids})"), version.entries)
+    .group_by(each => each.entry.lot_id)
+
+  var changes = List<Change<Lot>>()
+  for id in ids {
+    before = error.found(by_id.get(id))
+    stock = stock_of(histories.get(id) else []) catch refused {
+      // A mix is refused for the first of its lots that's short or unknown.
+      if refused.entry_id == job.first.id { fail refused }
+      refusals.push(refused)
+      continue
+    }
+
+    var after = Lot { ..copy before, stock: Flat(stock) }
+    if version.load is some((supplier, material)) {
+      after.supplier = supplier
+      after.material_id = material.id.value
+      after.kind = material.kind
+      after.analysis = material.analysis
+    }
+
+    changes.push(Change { before, after })
+  }
+
+  changes
+}
+
+// ## Rows
 
 // Returns this row, and every row that it's tied to by merges, whether or not they're void.
 fn family_of(edit tx: Tx, row_id: Int) -> List<Stored> {
@@ -83,7 +145,7 @@ fn steps_of(counted: [Counted], take unbuilt: Set<Int>, job_id: Int) -> List<Ste
 }
 
 // Returns the job's row and its family, as they'd be if the job had made these entries.
-pub fn rows_after(edit tx: Tx, job: Job, entries: [Entry]) -> List<Change<Stored>> {
+fn rows_after(edit tx: Tx, job: Job, entries: [Entry]) -> List<Change<Stored>> {
   family = family_of(edit tx, job.first.entry.row_id else return [])
   ids = family.map(stored => stored.id)
   counted = job.replace_in(journal.counted(edit tx, "row_id = any({ids})"), entries)
@@ -99,4 +161,22 @@ pub fn rows_after(edit tx: Tx, job: Job, entries: [Entry]) -> List<Change<Stored
       after: Stored { id: before.id, row: outcome.row, merged_into: outcome.merged_into },
     }
   })
+}
+
+// ## Both
+
+pub data Changes { lots: List<Change<Lot>>, rows: List<Change<Stored>> }
+
+// Returns the lots and the rows as they'd be after this version of the job, or fails with the
+// earliest job that would have been refused. It saves nothing.
+pub fn changes(edit tx: Tx, job: Job, version: Version) -> Changes {
+  var refusals = List<Refused>()
+  lots = lots_after(edit tx, job, version, edit refusals)
+  rows = rows_after(edit tx, job, version.entries) catch Refused(refused) {
+    refusals.push(refused)
+    []
+  }
+
+  if refusals.min_by(refused => refused.entry_id) is some(earliest) { fail earliest }
+  Changes { lots, rows }
 }
