@@ -96,6 +96,15 @@ fn save_lots(edit tx: Tx, worker: Worker, changes: [Change<Lot>]) -> List<Lot> {
   changed.map(change => change.after).sorted_by(lot => lot.id.value)
 }
 
+// Gives a screening's leftovers a lot, if it has never had any.
+fn add_first_leftovers(edit tx: Tx, worker: Worker, job: Job, edit entries: List<Entry>) -> Lot? {
+  edit entry = try entries.first_where(entry => entry.action == :stocked and entry.lot_id is none)
+  row_id = entry.row_id else panic("a screening has its row")
+  lot = lots.add_leftovers(edit tx, worker, row_id, entry.weight(), job.first.at)
+  entry.lot_id = lot.id.value
+  lot
+}
+
 // Returns the rows that now look different. The stamp lets a row's progress jump.
 fn save_rows(
   edit tx: Tx,
@@ -138,9 +147,9 @@ fn record_correction(
 ) -> Created<Corrected> {
   error.check((wanted.void == true) == (wanted.body() is none), "Send either void or instead.")
   job = jobs.find(edit tx, id)
-  is_supported = job.first.entry.action is not (:mixed | :merged | :screened)
+  is_supported = job.first.entry.action is not (:mixed | :merged)
   error.check(is_supported, "That kind of job can't be corrected yet.")
-  version = if wanted.body() is some(body) { job.version(edit tx, body) } else { Version {} }
+  var version = if wanted.body() is some(body) { job.version(edit tx, body) } else { Version {} }
   changes = recount.changes(edit tx, job, version) catch Refused(refused) {
     fail error_for(edit tx, job, refused)
   }
@@ -148,10 +157,15 @@ fn record_correction(
   worker = corrector.worker
   was = if version.load is none { none } else { some(changes.lots[0].before.details()) }
   stamp = add(edit tx, worker, job, wanted, was)
+  var changed_lots = save_lots(edit tx, worker, changes.lots)
+  if add_first_leftovers(edit tx, worker, job, edit version.entries) is some(lot) {
+    changed_lots.push(lot)
+  }
+
   amend(edit tx, worker, stamp, job, version.entries)
   Created(Corrected {
     id: stamp.id,
-    lots: save_lots(edit tx, worker, changes.lots),
+    lots: changed_lots,
     rows: save_rows(edit tx, worker, stamp, changes.rows),
   })
 }

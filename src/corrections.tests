@@ -229,3 +229,70 @@ test "a lot's rejection is corrected, and a void lot has nothing to reject" {
     expect deliver(scraps, 100) == id + 1
   })
 }
+
+fn screening_of(fine_kg: Int, coarse_kg: Int) -> Text {
+  "\{\"fine_kg\":{fine_kg},\"coarse_kg\":{coarse_kg}}"
+}
+
+test "a screening can be corrected to no less than has been sold and mixed" {
+  with_server(() => {
+    (id, clerk, hand) = (build_row(), hire("cal", "clerk"), hire("hal", "hand"))
+    _ = tend([id], 1, 15)
+    pass_days(30)
+    screening = last_entry() + 1
+    leftovers = screen_row(id, 600, 200, 10).int_at("leftovers.id")
+    _ = clerk.post("/rows/{id}/sales", sale_of(500))
+    sale = last_entry()
+    _ = mix([(leftovers, 150)])
+
+    expect later_work(correct(screening, screening_of(499, 200))) == sale
+    expect later_work(correct(screening + 1, screening_of(600, 149))) == sale + 1
+    expect later_work(correct(screening + 2, screening_of(499, 149))) == sale
+    expect refusal(correct(screening, screening_of(1_500, 1))) == "heavier_than_its_mix"
+    expect correct(screening, screening_of(0, 0)).status() == 400
+    expect correct(screening, screening_of(550, 150)).status() == 201
+    expect balance() == [200, 500, 0, 800]
+
+    expect void(sale).status() == 201
+    expect manager().get("/forecast").int_at("for_sale_kg") == 550
+    expect refusal(weigh_as(hand, id, 551)) == "heavier_than_screened"
+  })
+}
+
+test "a screening that first gains leftovers makes a lot, and keeps it from then on" {
+  with_server(() => {
+    id = build_row()
+    finish([id])
+    _ = screen_row(id, 600, 0)
+    screening = last_entry()
+    pass_days(3)
+    expect refusal(correct(screening, screening_of(1_400, 101))) == "heavier_than_its_mix"
+
+    gained = correct(screening, screening_of(600, 100))
+    expect gained.int_at("lots.0.id") == 3 and gained.int_at("lots.0.from_row_id") == id
+    expect gained.text_at("lots.0.arrived_at").starts_with(date_of(45))
+    expect manager().get("/journal?lot_id=3").int_at("items.0.corrects") == screening
+    expect correct(screening, screening_of(600, 0)).int_at("lots.0.arrived_kg") == 0
+    expect correct(screening, screening_of(600, 70)).int_at("lots.0.id") == 3
+    expect mix([(3, 70)]).status() == 201 and balance() == [670, 0, 0, 830]
+  })
+}
+
+test "a row whose screening is void can be screened again, into another lot" {
+  with_server(() => {
+    (id, hand) = (build_row(), hire("hal", "hand"))
+    finish([id])
+    first = last_entry() + 1
+    _ = screen_row(id, 600, 200, 10)
+    expect void(first).text_at("rows.0.stage") == "ready" and balance() == [1_500, 0, 0, 0]
+
+    second = last_entry() + 2
+    expect screen_row(id, 500, 100).int_at("leftovers.id") == 4
+    expect refusal(weigh_as(hand, id, 501)) == "heavier_than_screened"
+    expect later_work(correct(first, screening_of(600, 200))) == second
+    expect void(second).int_at("lots.0.id") == 4
+    expect correct(first, screening_of(600, 200)).int_at("lots.0.id") == 3
+    expect refusal(correct(second, screening_of(500, 100))) == "already_screened"
+    expect balance() == [800, 0, 0, 700]
+  })
+}

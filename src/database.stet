@@ -378,7 +378,8 @@ pub Migrations is db.Schema {
               select id from entry where row_id = windrow.id and action in ('weighed', 'screened')
               union all select entry_id from amendment
                 where row_id = windrow.id and action in ('weighed', 'screened') and sign = 1
-              except all select entry_id from amendment where row_id = windrow.id and sign = -1
+              except all select entry_id from amendment
+                where row_id = windrow.id and action in ('weighed', 'screened') and sign = -1
             ) weighing))
         """,
     ),
@@ -438,5 +439,24 @@ pub Migrations is db.Schema {
     // A load's supplier, material and analysis are only kept in its lot, so a correction has to
     // keep those that it replaces.
     db.step("add_correction_was", "alter table correction add was text"),
+    // A void screening leaves its lot empty, and the row can then be screened again.
+    db_rules.on_insert(
+      "leftovers_are_not_empty",
+      "lot",
+      "new.from_row_id is null or new.arrived_kg > 0",
+    ),
+    db_rules.on_update(
+      "leftovers_keep_their_row",
+      "lot",
+      "new.from_row_id is not distinct from old.from_row_id",
+    ),
+    db.step(
+      "allow_void_leftovers",
+      """
+        create index lot_by_row on lot (from_row_id) where from_row_id is not null;
+        alter table lot drop constraint lot_from_row_id_key;
+        create unique index lot_from_row_id_key on lot (from_row_id) where arrived_kg > 0
+        """,
+    ),
   ]
 }

@@ -4,8 +4,8 @@ import tasks
 import server/scenarios { becomes_true, move_clock }
 import server/test_db
 import ./scene {
-  balance, build_row, chips, deliver, finish, first_day, manager, merge_into, pass_days, tend,
-  rejection_of, sale_of, scraps, screen_row, test_keys, weigh, with_server,
+  balance, build_row, chips, deliver, finish, first_day, last_entry, void, manager, merge_into,
+  pass_days, tend, rejection_of, sale_of, scraps, screen_row, test_keys, weigh, with_server,
 }
 
 with scenarios
@@ -110,6 +110,29 @@ test "a sale can't be saved without its customer, nor a customer without the sal
     expect outcome([sell]) == "sales_match_journal" and outcome([sale]) == "sales_match_journal"
     expect outcome([sell, sale, sale]) == "sales_match_journal"
     expect outcome([sell, sale]) == "saved" and balance() == [795, 5, 15, 685]
+  })
+}
+
+fn leftovers(row_id: Int, kg: Int) -> sql.Statement {
+  """
+    insert into lot (material_id, kind, from_row_id, arrived_kg, kg, rejected_kg,
+      moisture_percent, carbon_percent, nitrogen_percent)
+    values (4, 'coarse', {row_id}, {kg}, {kg}, 0, 40, 45, 1)
+    """
+}
+
+test "a row can't be given a second lot of leftovers" {
+  with_server(() => {
+    row_id = build_row()
+    finish([row_id])
+    _ = screen_row(row_id, 600, 200)
+    screening = last_entry()
+    expect outcome([leftovers(row_id, 5)]) == "lot_from_row_id_key"
+    expect outcome([leftovers(row_id, 0)]) == "leftovers_are_not_empty"
+
+    expect void(screening).status() == 201
+    expect outcome(["update lot set from_row_id = {build_row()} where id = 3"])
+      == "leftovers_keep_their_row"
   })
 }
 

@@ -20,20 +20,42 @@ pub fn add_routes(edit router: http.Router<Badge>) {
 
 data Screened is Json { row: rows.View, leftovers: Lot? }
 
-fn screen(hand: Hand, edit tx: Tx, id: Int, screening: Screening) -> Screened {
+pub fn check_screening(screening: Screening) {
   Screening { fine_kg, coarse_kg, trash_kg } = screening
   error.check(fine_kg + coarse_kg + trash_kg > 0, "Something has to come off the screen.")
-  entry = Entry { action: :screened, kg: fine_kg }
-  row = rows.work_on(edit tx, hand.worker, id, entry, (row, today) => row.screen(screening, today))
+}
+
+// The lot is that of the coarse leftovers.
+pub fn screening_entries(screening: Screening, row_id: Int?, lot_id: Int?) -> List<Entry> {
+  Screening { fine_kg, coarse_kg, trash_kg } = screening
+  var entries: List<Entry> = [Entry { action: :screened, row_id, kg: fine_kg }]
 
   // With a note, the database would take the trash off the fine part's weight.
   if trash_kg > 0 {
-    trash = Entry { action: :rejected, row_id: id, kg: trash_kg }
-    journal.add(edit tx, hand.worker, progress.today(), trash)
+    entries.push(Entry { action: :rejected, row_id, kg: trash_kg })
   }
 
-  if coarse_kg == 0 { return Screened { row, leftovers: none } }
-  Screened { row, leftovers: lots.add_leftovers(edit tx, hand.worker, id, coarse_kg) }
+  if coarse_kg > 0 {
+    entries.push(Entry { action: :stocked, lot_id, row_id, kg: coarse_kg })
+  }
+
+  entries
+}
+
+fn screen(hand: Hand, edit tx: Tx, id: Int, screening: Screening) -> Screened {
+  check_screening(screening)
+  today = progress.today()
+  after = rows.update(edit tx, hand.worker, id, row => row.screen(screening, today))
+  var leftovers: Lot? = none
+  if screening.coarse_kg > 0 {
+    leftovers = lots.add_leftovers(edit tx, hand.worker, id, screening.coarse_kg)
+  }
+
+  for entry in screening_entries(screening, id, leftovers?.id.value) {
+    journal.add(edit tx, hand.worker, today, entry)
+  }
+
+  Screened { row: after.view(today), leftovers }
 }
 
 pub data Sale { customer: Name, kg: Portion }

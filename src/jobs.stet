@@ -7,6 +7,7 @@ import time
 import server/db { Tx }
 import ./access
 import ./compost/progress { Day }
+import ./compost/windrow { Screening }
 import ./finishing { Sale }
 import ./journal { Counted, Entry }
 import ./lots { NewLoad, Rejection }
@@ -85,7 +86,20 @@ fn read<T: Json + Owned>(instead: RawJson) -> T {
 
 data Turning is Json {}
 
-// What a job would have recorded. A void one has no entries. A load also has its supplier and its
+// Returns the lot that a screening has had in any of its versions.
+fn Job.leftovers_id(self, edit tx: Tx) -> Int? {
+  if @entries.values().first_where(entry => entry.action == :stocked) is some(entry) {
+    return entry.lot_id
+  }
+
+  tx.one<Int>("""
+    select distinct lot_id from {access.amendments()}
+    where entry_id = {@first.id} and lot_id is not null
+    """)
+}
+
+// What a job would have recorded. A void one has no entries, and a screening's first leftovers have
+// no lot yet. A load also has its supplier and its
 // material, with the moisture that was measured.
 pub data Version { entries: List<Entry> = [], load: (Text, Material)? = none }
 
@@ -97,6 +111,12 @@ pub fn Job.version(self, edit tx: Tx, instead: RawJson) -> Version {
       load = read<NewLoad>(instead)
       (material, _) = load.check(edit tx)
       return Version { entries: load.entries(first.lot_id), load: (load.supplier, material) }
+    }
+    :screened => {
+      screening = read<Screening>(instead)
+      finishing.check_screening(screening)
+      lot_id = @leftovers_id(edit tx)
+      return Version { entries: finishing.screening_entries(screening, first.row_id, lot_id) }
     }
     :probed => read<Reading>(instead).entry()
     :turned => {

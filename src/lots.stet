@@ -72,31 +72,32 @@ fn add(
   stock: Stock,
   supplier: Str? = none,
   from_row_id: Int? = none,
+  arrived_at: Moment? = none,
 ) -> Lot {
   Analysis { moisture_percent, carbon_percent, nitrogen_percent } = material.analysis
   row.required(tx.execute_one<Lot>("""
     insert into {access.lots_to_change(worker)} (
       material_id, kind, supplier, from_row_id, arrived_kg, kg, rejected_kg,
-      moisture_percent, carbon_percent, nitrogen_percent)
+      moisture_percent, carbon_percent, nitrogen_percent, arrived_at)
     values (
       {material.id}, {material.kind}, {supplier}, {from_row_id}, {stock.arrived_kg}, {stock.kg},
-      {stock.rejected_kg}, {moisture_percent}, {carbon_percent}, {nitrogen_percent})
+      {stock.rejected_kg}, {moisture_percent}, {carbon_percent}, {nitrogen_percent},
+      coalesce({arrived_at}, now()))
     returning *
     """))
 }
 
-pub fn add_leftovers(edit tx: Tx, worker: Worker, row_id: Int, kg: Weight) -> Lot {
+// They arrive now, unless a correction gives the time of their screening.
+pub fn add_leftovers(
+  edit tx: Tx,
+  worker: Worker,
+  row_id: Int,
+  kg: Weight,
+  at: Moment? = none,
+) -> Lot {
   coarse =
     row.required(tx.one<Material>("select * from {access.materials()} where kind = 'coarse'"))
-  lot = add(edit tx, worker, coarse, Stock(kg), from_row_id: row_id)
-  journal.add(edit tx, worker, progress.today(), Entry {
-    action: :stocked,
-    lot_id: lot.id.value,
-    row_id,
-    kg,
-  })
-
-  lot
+  add(edit tx, worker, coarse, Stock(kg), from_row_id: row_id, arrived_at: at)
 }
 
 // Applies a change to a lot's account, and saves it.
