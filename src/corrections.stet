@@ -10,17 +10,22 @@ import server/verbs { Verbs }
 import ./access { Badge, Corrector, Worker }
 import ./compost/progress { Day }
 import ./compost/replay { Refused }
+import ./ingredients
 import ./jobs { Job, Version }
-import ./journal { Entry, LoadDetails, Reason }
+import ./journal { Entry, LoadDetails, Reason, Stamp }
 import ./lots { Lot }
+import ./mixes
 import ./recount { Change }
 import ./rows
 
 pub fn add_routes(edit router: http.Router<Badge>) {
-  router.with_errors(
-    name_later_work,
-    group => group.change("POST /journal/:id/corrections", record_correction),
-  )
+  // There's room for the largest mix, and a reason.
+  router.with(http.Options { max_body: mixes.max_body + 10_000 }, group => {
+    group.with_errors(
+      name_later_work,
+      named => named.change("POST /journal/:id/corrections", record_correction),
+    )
+  })
 }
 
 // ## Refusals
@@ -46,8 +51,6 @@ fn name_later_work(_: http.Request, e: error.Error) -> http.Response {
 }
 
 // ## Saving
-
-data Stamp is Row { id: Int, at: Moment }
 
 data Amendment is Row {
   correction_id: Int,
@@ -105,7 +108,7 @@ fn add_first_leftovers(edit tx: Tx, worker: Worker, job: Job, edit entries: List
   lot
 }
 
-// Returns the rows that now look different. The stamp lets a row's progress jump.
+// Returns the rows that now look different.
 fn save_rows(
   edit tx: Tx,
   worker: Worker,
@@ -147,8 +150,6 @@ fn record_correction(
 ) -> Created<Corrected> {
   error.check((wanted.void == true) == (wanted.body() is none), "Send either void or instead.")
   job = jobs.find(edit tx, id)
-  is_supported = job.first.entry.action is not (:mixed | :merged)
-  error.check(is_supported, "That kind of job can't be corrected yet.")
   var version = if wanted.body() is some(body) { job.version(edit tx, body) } else { Version {} }
   changes = recount.changes(edit tx, job, version) catch Refused(refused) {
     fail error_for(edit tx, job, refused)
@@ -163,6 +164,8 @@ fn record_correction(
   }
 
   amend(edit tx, worker, stamp, job, version.entries)
+  family = changes.rows.map(change => change.after)
+  ingredients.follow(edit tx, worker, stamp, job, version.entries, family)
   Created(Corrected {
     id: stamp.id,
     lots: changed_lots,

@@ -1,10 +1,11 @@
+import json
 import keys
 import time { Date }
 import server/scenarios { Reply }
 import ./scene {
-  balance, build_row, chips, correct, deliver, leaves, load_of, mix, scraps, finish, first_day,
-  hire, last_entry, manager, pass_days, refusal, rejection_of, sale_of, screen_row, test_keys, void,
-  weigh, weigh_as, with_server,
+  balance, build_row, chips, correct, deliver, leaves, load_of, merge_into, mix_of, void_as, mix,
+  scraps, finish, first_day, hire, last_entry, manager, pass_days, refusal, rejection_of, sale_of,
+  screen_row, test_keys, void, weigh, weigh_as, with_server,
 }
 
 with scenarios
@@ -294,5 +295,146 @@ test "a row whose screening is void can be screened again, into another lot" {
     expect correct(first, screening_of(600, 200)).int_at("lots.0.id") == 3
     expect refusal(correct(second, screening_of(500, 100))) == "already_screened"
     expect balance() == [800, 0, 0, 700]
+  })
+}
+
+// Returns the row's start, hot days, turnings, date and weight.
+fn summary(id: Int) -> (Text, Int, Int, Text, Int) {
+  row = manager().get("/rows/{id}")
+  (
+    row.text_at("started_on"),
+    row.int_at("hot_days"),
+    row.int_at("turns"),
+    row.text_at("ready_on"),
+    row.int_at("kg"),
+  )
+}
+
+// Each has its id, its lot and its weight.
+fn ingredients_of(id: Int) -> List<(Int, Int, Int)> {
+  json.parse(manager().get("/rows/{id}/ingredients").body)
+    .at("items")
+    .items()
+    .map(item => (item.at("id").int(), item.at("lot_id").int(), item.at("kg").int()))
+}
+
+test "voiding a mix into the wrong row gives the row its progress back" {
+  with_server(() => {
+    (id, hand) = (build_row(), hire("hal", "hand"))
+    _ = tend([id], 1, 15)
+    pass_days(25)
+    lot_id = deliver(scraps, 200)
+    _ = hand.post("/mixes", mix_of([(lot_id, 200)], id))
+    expect void_as(hand, last_entry()).status() == 403
+
+    pass_days(2)
+    expect void(last_entry()).text_at("rows.0.stage") == "curing"
+    expect summary(id) == (date_of(0), 15, 5, date_of(45), 1_500)
+    expect ingredients_of(id) == [(1, 1, 1_000), (2, 2, 500)]
+    expect manager().get("/lots/{lot_id}").int_at("kg") == 200
+  })
+}
+
+test "a corrected mix keeps its row's later work, if that still fits" {
+  with_server(() => {
+    id = build_row()
+    _ = tend([id], 1, 8)
+    _ = weigh(id, 1_200)
+    weighing = last_entry()
+    _ = tend([id], 9, 10)
+
+    corrected = correct(3, mix_of([(1, 1_000), (2, 400)]))
+    expect corrected.int_at("rows.0.mixed_kg") == 1_400
+      and corrected.int_at("rows.0.lost_kg") == 200
+    expect summary(id) == (date_of(0), 10, 3, date_of(45), 1_200)
+    expect corrected.int_at("lots.size") == 1 and corrected.int_at("lots.0.kg") == 100
+
+    before = books()
+    expect later_work(correct(4, mix_of([(1, 1_000), (2, 199)]))) == weighing
+    expect refusal(correct(3, mix_of([(1, 1_000), (2, 501)]))) == "not_on_hand"
+    expect correct(3, mix_of([(1, 1_000), (2, 400)], id)).status() == 400
+    expect later_work(void(3)) == 5 and books() == before
+  })
+}
+
+test "a mix can only be corrected to lots that were there, in the row that it named" {
+  with_server(() => {
+    (id, other, spare) = (build_row(), build_row(), deliver(leaves, 50))
+    _ = mix([(spare, 10)], id)
+    (feed, late) = (last_entry(), deliver(leaves, 50))
+    _ = mix([(spare, 30)], other)
+
+    for body in [
+      mix_of([(spare, 5)]),
+      mix_of([(spare, 5)], other),
+      mix_of([], id),
+      mix_of([(spare, 1), (spare, 1)], id),
+    ] {
+      expect correct(feed, body).status() == 400
+    }
+
+    expect later_work(correct(feed, mix_of([(spare, 21)], id))) == last_entry()
+    expect refusal(correct(feed, mix_of([(spare, 21), (late, 1)], id))) == "not_on_hand"
+    expect refusal(correct(feed, mix_of([(late, 1), (99, 1)], id))) == "not_on_hand"
+    expect correct(feed, mix_of([(99, 1), (late, 1)], id)).status() == 404
+
+    _ = manager().patch("/yard", `{"max_row_kg":100}`)
+    expect correct(feed, mix_of([(spare, 20)], id)).int_at("rows.0.kg") == 1_520
+  })
+}
+
+test "a corrected mix keeps its place among the ingredients, and they keep their ids" {
+  with_server(() => {
+    for material in [scraps, chips, leaves] { _ = deliver(material, 100) }
+    id = mix([(1, 10), (2, 20)]).int_at("row.id")
+    _ = mix([(2, 5), (1, 6)], id)
+
+    gained = correct(4, mix_of([(3, 30), (2, 21)])).int_at("id")
+    expect ingredients_of(id) == [(5, 3, 30), (2, 2, 21), (3, 2, 5), (4, 1, 6)]
+    _ = correct(4, mix_of([(2, 20), (1, 10)]))
+    expect ingredients_of(id) == [(2, 2, 20), (1, 1, 10), (3, 2, 5), (4, 1, 6)]
+    expect void(7).status() == 201 and ingredients_of(id) == [(2, 2, 20), (1, 1, 10)]
+
+    journal = manager().get("/journal?lot_id=3")
+    expect journal.int_at("items.size") == 3 and journal.int_at("items.1.id") == gained
+
+    expect void(4).text_at("rows.0.stage") == "gone" and ingredients_of(id) == []
+    expect refusal(correct(6, mix_of([(2, 5)], id))) == "row_gone"
+    expect mix([(1, 1)]).int_at("row.id") == id + 1
+    _ = correct(4, mix_of([(1, 10), (3, 30)]))
+    expect ingredients_of(id) == [(1, 1, 10), (5, 3, 30)]
+    expect manager().get("/journal?lot_id=2").int_at("items.size") == 8
+  })
+}
+
+test "voiding a merge parts the rows, and later work stays with the row that it named" {
+  with_server(() => {
+    first = build_row()
+    _ = tend([first], 1, 8)
+    second = build_row()
+    reading = tend([first, second], 9, 10)[1]
+    _ = merge_into(first, second)
+    merge = last_entry()
+    _ = tend([first], 11, 12)
+    merged = books()[..3].join("")
+
+    expect void(merge).int_at("rows.size") == 2
+    expect summary(first) == (date_of(0), 12, 4, date_of(45), 1_500)
+    expect summary(second) == (date_of(8), 2, 1, date_of(54), 1_500)
+    expect not manager().get("/rows/{second}").contains("merged_into")
+    expect ingredients_of(first) == [(1, 1, 1_000), (2, 2, 500)]
+    expect ingredients_of(second) == [(3, 3, 1_000), (4, 4, 500)]
+    expect manager().get("/journal?row_id={second}").int_at("items.6.corrects") == merge
+
+    expect correct(merge, `{"row_id":1}`).status() == 400
+    expect correct(merge, `{"row_id":2}`).status() == 201 and books()[..3].join("") == merged
+
+    // The part's readings count again through the merge.
+    _ = void(reading)
+    expect summary(first) == (date_of(8), 3, 1, date_of(54), 3_000)
+
+    _ = void(merge)
+    _ = merge_into(second, first)
+    expect later_work(correct(merge, `{"row_id":2}`)) == last_entry()
   })
 }

@@ -458,5 +458,31 @@ pub Migrations is db.Schema {
         create unique index lot_from_row_id_key on lot (from_row_id) where arrived_kg > 0
         """,
     ),
+    // A correction deletes each ingredient that it changes, and adds it again with a stamp like a
+    // row's. Those of a corrected mix name one of its entries, and are listed where its first one
+    // was, each in its place. One that it no longer has weighs nothing, and keeps its id in case
+    // it's brought back.
+    db.step(
+      "stamp_corrected_ingredients",
+      """
+        alter table ingredient add correction_id bigint, add corrected_at timestamptz,
+          add foreign key (correction_id, corrected_at) references correction (id, at) match full,
+          add entry_id bigint, add first_id bigint, add place bigint not null default 0,
+          drop constraint ingredient_kg_check,
+          add constraint ingredient_kg_check check (kg > 0 or (kg = 0 and correction_id is not null));
+        create index ingredient_in_order on ingredient (row_id, coalesce(first_id, id), place);
+        drop index ingredient_by_row
+        """,
+    ),
+    db_rules.on_insert(
+      "mixing_restarts_clock_or_corrects",
+      "ingredient",
+      """
+        case when new.correction_id is not null then new.corrected_at = now() else exists (
+          select 1 from windrow where id = new.row_id and hot_days = 0 and turns = 0
+            and started_on >= floor(extract(epoch from now() - interval '1 hour') / 86400)) end
+        """,
+    ),
+    db_rules.drop("mixing_restarts_clock"),
   ]
 }

@@ -245,16 +245,16 @@ test "nothing can be added to a row without restarting its clock" {
   with_server(() => {
     (id, _) = (build_row(), deliver(scraps, 100))
     pass_days(1)
-    expect outcome(feeding()) == "mixing_restarts_clock"
+    expect outcome(feeding()) == "mixing_restarts_clock_or_corrects"
     tend([id], 3)
-    expect outcome(feeding()) == "mixing_restarts_clock"
+    expect outcome(feeding()) == "mixing_restarts_clock_or_corrects"
 
     for partly in [
       Progress { ..fresh(4), hot_days: 1, next_hot_on: 6 },
       Progress { ..fresh(4), turns: 1, next_turn_on: 6 },
       fresh(3),
     ] {
-      expect outcome(feeding() + [set_progress(id, partly)]) == "mixing_restarts_clock"
+      expect outcome(feeding() + [set_progress(id, partly)]) == "mixing_restarts_clock_or_corrects"
     }
 
     expect outcome([set_progress(id, Progress { ..fresh(4), next_hot_on: 4 })])
@@ -267,13 +267,30 @@ test "nothing can be added to a row without restarting its clock" {
   })
 }
 
+test "an earlier correction's stamp doesn't let an ingredient in" {
+  with_server(() => {
+    (id, _) = (build_row(), deliver(scraps, 100))
+    empty: sql.Statement = "insert into ingredient (row_id, lot_id, kg) values (1, 3, 0)"
+    expect outcome([empty]) == "ingredient_kg_check"
+
+    tend([id], 3)
+    var stamped = feeding()
+    stamped[2] = """
+      insert into ingredient (row_id, lot_id, kg, correction_id, corrected_at)
+      select 1, 3, 1, id, at from correction
+      """
+    expect outcome([correction(3)] + stamped) == "saved"
+    expect outcome(stamped) == "mixing_restarts_clock_or_corrects"
+  })
+}
+
 test "a server whose clock is a little behind can still mix just after midnight" {
   with_server(() => {
     (id, _) = (build_row(), deliver(scraps, 100))
     move_clock(15h + 10m)
     expect outcome(feeding() + [set_progress(id, fresh(0))]) == "saved"
     move_clock(1h)
-    expect outcome(feeding() + [set_progress(id, fresh(0))]) == "mixing_restarts_clock"
+    expect outcome(feeding() + [set_progress(id, fresh(0))]) == "mixing_restarts_clock_or_corrects"
   })
 }
 

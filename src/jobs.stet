@@ -7,11 +7,14 @@ import time
 import server/db { Tx }
 import ./access
 import ./compost/progress { Day }
+import ./compost/proposal { Mix }
 import ./compost/windrow { Screening }
 import ./finishing { Sale }
 import ./journal { Counted, Entry }
 import ./lots { NewLoad, Rejection }
 import ./materials { Material }
+import ./merges { Merge }
+import ./mixes
 import ./rows { Reading, Weighing }
 
 pub data Recorded { id: Int, at: Moment, account_id: Int, day: Day?, entry: Entry }
@@ -86,6 +89,16 @@ fn read<T: Json + Owned>(instead: RawJson) -> T {
 
 data Turning is Json {}
 
+fn check_row(sent: Int?, recorded: Int?) {
+  if sent != recorded {
+    fail error.with_field(error.bad_request("has to be as it was"), "instead.row_id")
+  }
+}
+
+fn Job.built_its_row(self, edit tx: Tx) -> Bool {
+  journal.first_entries(edit tx, [@first.entry.row_id else return false]).has(@first.id)
+}
+
 // Returns the lot that a screening has had in any of its versions.
 fn Job.leftovers_id(self, edit tx: Tx) -> Int? {
   if @entries.values().first_where(entry => entry.action == :stocked) is some(entry) {
@@ -112,6 +125,16 @@ pub fn Job.version(self, edit tx: Tx, instead: RawJson) -> Version {
       (material, _) = load.check(edit tx)
       return Version { entries: load.entries(first.lot_id), load: (load.supplier, material) }
     }
+    :mixed => {
+      mix = read<Mix>(instead)
+      mixes.check_mix(mix)
+      check_row(mix.row_id, if @built_its_row(edit tx) { none } else { first.row_id })
+      return Version { entries: mixes.mix_entries(mix, first.row_id) }
+    }
+    :merged => {
+      check_row(read<Merge>(instead).row_id, first.from_row_id)
+      first
+    }
     :screened => {
       screening = read<Screening>(instead)
       finishing.check_screening(screening)
@@ -126,7 +149,7 @@ pub fn Job.version(self, edit tx: Tx, instead: RawJson) -> Version {
     :weighed => read<Weighing>(instead).entry()
     :rejected => read<Rejection>(instead).entry()
     :sold => read<Sale>(instead).entry()
-    else => fail error.bad_request("That kind of job can't be corrected yet.")
+    :stocked | :corrected => panic("no job begins with such an entry")
   }
 
   Version { entries: [Entry { ..entry, lot_id: first.lot_id, row_id: first.row_id }] }

@@ -63,6 +63,11 @@ pub fn add_all(edit tx: Tx, worker: Worker, day: Day, entries: [Entry]) {
   _ = tx.insert_all(access.journal_to_change(worker), signed)
 }
 
+// A correction's id and time. The database lets a row or an ingredient that has them skip the rules
+// about its clock, in that correction's own transaction.
+pub data Stamp { id: Int, at: Moment }
+pub Stamp is Row
+
 // An entry of the journal as it's corrected. One that a correction added has the id of its job's
 // first entry, and so its place in the order. `is_by_hand` is only set for a hand's weighing that
 // hasn't been corrected.
@@ -92,6 +97,15 @@ pub fn counted(edit tx: Tx, condition: sql.Where<Counted>) -> List<Counted> {
   tx.all<Counted>(
     "select * from {counted_entries().where(condition)} order by entry_id, amendment_id"
   )
+}
+
+// Returns the entry that each of these rows was built by.
+pub fn first_entries(edit tx: Tx, row_ids: [Int]) -> Set<Int> {
+  Set.of(tx.all<Int>("""
+    select first.id from {access.rows()}, lateral (
+      select id from {access.journal()} where row_id = windrow.id order by id limit 1) first
+    where windrow.id = any({row_ids})
+    """))
 }
 
 // Both weights are zero until the row is screened. The screening's own trash is the one rejection

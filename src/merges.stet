@@ -43,7 +43,8 @@ fn list_options(_: SignedIn<Badge>, edit tx: Tx, id: Int) -> MergeOptions {
 }
 
 // The row that's named here goes into the one in the path.
-data Merge is Json { row_id: Int }
+pub data Merge { row_id: Int }
+pub Merge is Json
 
 fn merge(hand: Hand, edit tx: Tx, id: Int, wanted: Merge) -> rows.View {
   error.check(wanted.row_id != id, "A row can't be merged with itself.")

@@ -17,14 +17,12 @@ import ./lots
 import ./rows
 import ./yard
 
+// A proposal can draw on thousands of lots.
+pub const max_body = 1_000_000
+
 pub fn add_routes(edit router: http.Router<Badge>) {
   router.read("GET /proposal", propose)
-
-  // A proposal can draw on thousands of lots.
-  router.with(
-    http.Options { max_body: 1_000_000 },
-    group => group.change("POST /mixes", record_mix),
-  )
+  router.with(http.Options { max_body }, group => group.change("POST /mixes", record_mix))
 }
 
 // With no lots named, it's for all of the food that's waiting.
@@ -59,12 +57,19 @@ fn propose(_: SignedIn<Badge>, request: http.Request, wanted: Wanted) -> Proposa
 data Mixed is Json { row: rows.View, blend: Summary }
 data InRow is Row { row_id: Int, ingredient: Ingredient }
 
-// The hands record what they really mixed, so one that's out of range is reported and not refused.
-fn record_mix(hand: Hand, edit tx: Tx, mix: Mix) -> Created<Mixed> {
+pub fn check_mix(mix: Mix) {
   error.check(not mix.ingredients.is_empty(), "A mix needs an ingredient.")
   lot_ids = Set.of(mix.ingredients.map(ingredient => ingredient.lot_id))
   error.check(lot_ids.size == mix.ingredients.size, "A lot is listed twice.")
+}
 
+pub fn mix_entries(mix: Mix, row_id: Int?) -> List<Entry> {
+  mix.ingredients.map(each => Entry { action: :mixed, row_id, lot_id: each.lot_id, kg: each.kg })
+}
+
+// The hands record what they really mixed, so one that's out of range is reported and not refused.
+fn record_mix(hand: Hand, edit tx: Tx, mix: Mix) -> Created<Mixed> {
+  check_mix(mix)
   var parts = List<Part>()
   for ingredient in mix.ingredients {
     lot = lots.update(edit tx, hand.worker, ingredient.lot_id, stock => stock.mix(ingredient.kg))
@@ -82,9 +87,6 @@ fn record_mix(hand: Hand, edit tx: Tx, mix: Mix) -> Created<Mixed> {
 
   in_row = mix.ingredients.map(ingredient => InRow { row_id: row.id, ingredient })
   _ = tx.insert_all(access.ingredients_to_change(hand.worker), in_row)
-  journal.add_all(edit tx, hand.worker, today, mix.ingredients.map(ingredient => {
-    Entry { action: :mixed, row_id: row.id, lot_id: ingredient.lot_id, kg: ingredient.kg }
-  }))
-
+  journal.add_all(edit tx, hand.worker, today, mix_entries(mix, row.id))
   Created(Mixed { row: row.view(today), blend: limits.ranges.summarize(parts) })
 }

@@ -88,15 +88,6 @@ fn family_of(edit tx: Tx, row_id: Int) -> List<Stored> {
     """)
 }
 
-// Returns the entry that each of these rows was built by.
-fn first_entries(edit tx: Tx, row_ids: [Int]) -> Set<Int> {
-  Set.of(tx.all<Int>("""
-    select first.id from {access.rows()}, lateral (
-      select id from {access.journal()} where row_id = windrow.id order by id limit 1) first
-    where windrow.id = any({row_ids})
-    """))
-}
-
 // A screening's trash and leftovers are entries that follow its own, before any other on its row.
 fn steps_of(counted: [Counted], take unbuilt: Set<Int>, job_id: Int) -> List<Step> {
   var steps = List<Step>(), screenings = Map<Int, Int>()
@@ -151,7 +142,7 @@ fn rows_after(edit tx: Tx, job: Job, entries: [Entry]) -> List<Change<Stored>> {
   counted = job.replace_in(journal.counted(edit tx, "row_id = any({ids})"), entries)
   outcomes = replay.rows(
     Map.of(family, stored => (stored.id, stored.row.progress.started_on)),
-    steps_of(counted, first_entries(edit tx, ids), job.first.id),
+    steps_of(counted, journal.first_entries(edit tx, ids), job.first.id),
   )
 
   family.map(before => {

@@ -107,13 +107,21 @@ fn show_row(_: SignedIn<Badge>, edit tx: Tx, id: Int) -> View {
 }
 
 // Coarse leftovers have the row that they were screened from, whose ingredients go further back.
-data Source is Json, Row {
+data Source is Row {
   id: Int,
   lot_id: Int,
   kg: Int,
   material_id: Int,
   supplier: Text?,
   from_row_id: Int?,
+  first_id: Int = 0,
+  place: Int = 0,
+}
+
+// These two only give the order.
+Source is Json {
+  skip first_id
+  skip place
 }
 
 fn list_ingredients(
@@ -124,10 +132,12 @@ fn list_ingredients(
 ) -> Page<Source> {
   stored = find(edit tx, id)
   sources: sql.Rows<Source> = """
-    select ingredient.id, lot_id, ingredient.kg, material_id, supplier, from_row_id
-    from {access.ingredients()} join {access.lots()} on lot.id = lot_id where row_id = {stored.id}
+    select ingredient.id, lot_id, ingredient.kg, material_id, supplier, from_row_id,
+      coalesce(first_id, ingredient.id) as first_id, place
+    from {access.ingredients()} join {access.lots()} on lot.id = lot_id
+    where row_id = {stored.id} and ingredient.kg > 0
     """
-  tx.page<Source>(sources, "id", paging.page())
+  tx.page<Source>(sources, "first_id, place", paging.page())
 }
 
 // Does one job on a row, and puts it in the journal.

@@ -63,9 +63,13 @@ data Ingredient is json.Json { lot_id: Int, kg: Int }
 data Mix is json.Json { row_id: Int?, ingredients: List<Ingredient> }
 
 // Each ingredient is a lot's id and a weight.
-pub fn mix(ingredients: [(Int, Int)], row_id: Int? = none) -> Reply {
+pub fn mix_of(ingredients: [(Int, Int)], row_id: Int? = none) -> Text {
   listed = ingredients.map(((lot_id, kg)) => Ingredient { lot_id, kg })
-  manager().post("/mixes", json.encode(Mix { row_id, ingredients: listed }))
+  json.encode(Mix { row_id, ingredients: listed })
+}
+
+pub fn mix(ingredients: [(Int, Int)], row_id: Int? = none) -> Reply {
+  manager().post("/mixes", mix_of(ingredients, row_id))
 }
 
 // Returns the id of a new row, of 1,000 kg of scraps and 500 kg of chips.
