@@ -10,6 +10,8 @@ import server/http { SignedIn, Staff }
 import server/row_ids { Id }
 import server/tables
 import server/verbs
+import ./compost/progress { Day }
+import ./journal { Action }
 
 // ## Callers
 
@@ -53,8 +55,10 @@ pub check Worker { pub readonly id: Int }
 // A manager may do either job.
 pub check Clerk { pub readonly worker: Worker }
 pub check Hand { pub readonly worker: Worker, pub readonly is_manager: Bool }
-pub check Corrector { pub readonly worker: Worker }
 pub check Manager { staff: Staff<Badge> }
+
+// Anyone may ask to correct a job. They only count as a worker once `may_correct` allows it.
+pub check Corrector { worker: Worker, role: Role }
 
 // A token can be ended after `sign_in` has seen it, so the write's own transaction looks again.
 fn worker_of(by: SignedIn<Badge>, edit tx: Tx) -> Worker {
@@ -96,10 +100,9 @@ pub Hand is verbs.Caller<Badge> {
 }
 
 pub Corrector is verbs.Caller<Badge> {
-  checks = ["manager"]
+  checks = []
   fn admit(take by: SignedIn<Badge>, _given: (), edit tx: Tx) -> Corrector {
-    require_role(by, :manager)
-    Corrector { worker: worker_of(by, edit tx) }
+    Corrector { worker: worker_of(by, edit tx), role: Role.all[by.role] }
   }
 }
 
@@ -117,6 +120,38 @@ pub fn Manager.require_may_let_in(self, role: Role, account_id: Int? = none) {
   if role == :manager and own_id != admin.account_id and account_id != own_id {
     fail error.new(403, "Only account 1 can let another person in as a manager.")
   }
+}
+
+// What decides who may correct a job. Its action is that of its first entry.
+pub data Authorship { action: Action, account_id: Int, day: Day, corrected_by: List<Int> }
+
+// Only a manager can correct another's job, so that's who anyone else that corrected it was.
+fn may_correct(role: Role, account_id: Int, job: Authorship, today: Day) -> Bool {
+  claim if role == :manager { result }
+  claim if role != :manager {
+    result
+      == (job.account_id == account_id
+        and job.day == today
+        and every other in job.corrected_by { other == account_id }
+        and (role == :clerk and job.action is :received | :sold
+          or role == :hand and job.action is :probed | :turned))
+  }
+
+  is_own_kind = match role {
+    :manager => return true
+    :clerk => job.action is :received | :sold
+    :hand => job.action is :probed | :turned
+  }
+
+  is_own_kind
+    and job.account_id == account_id
+    and job.day == today
+    and job.corrected_by.all(other => other == account_id)
+}
+
+pub fn Corrector.admit_to(self, job: Authorship, today: Day) -> Worker {
+  if not may_correct(@role, @worker.id, job, today) { fail error.forbidden() }
+  @worker
 }
 
 // ## Tables

@@ -150,12 +150,12 @@ fn record_correction(
 ) -> Created<Corrected> {
   error.check((wanted.void == true) == (wanted.body() is none), "Send either void or instead.")
   job = jobs.find(edit tx, id)
+  worker = corrector.admit_to(job.authorship(edit tx), progress.today())
   var version = if wanted.body() is some(body) { job.version(edit tx, body) } else { Version {} }
   changes = recount.changes(edit tx, job, version) catch Refused(refused) {
     fail error_for(edit tx, job, refused)
   }
 
-  worker = corrector.worker
   was = if version.load is none { none } else { some(changes.lots[0].before.details()) }
   stamp = add(edit tx, worker, job, wanted, was)
   var changed_lots = save_lots(edit tx, worker, changes.lots)

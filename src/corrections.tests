@@ -1,11 +1,11 @@
 import json
 import keys
 import time { Date }
-import server/scenarios { Reply }
+import server/scenarios { Reply, move_clock }
 import ./scene {
-  balance, build_row, chips, correct, deliver, leaves, load_of, merge_into, mix_of, void_as, mix,
-  scraps, finish, first_day, hire, last_entry, manager, pass_days, refusal, rejection_of, sale_of,
-  screen_row, test_keys, void, weigh, weigh_as, with_server,
+  balance, build_row, chips, correct, correct_as, deliver, leaves, load_of, merge_into, mix_of,
+  void_as, mix, scraps, finish, first_day, hire, last_entry, manager, pass_days, refusal,
+  rejection_of, sale_of, screen_row, test_keys, void, weigh, weigh_as, with_server,
 }
 
 with scenarios
@@ -254,7 +254,7 @@ test "a screening can be corrected to no less than has been sold and mixed" {
     expect correct(screening, screening_of(550, 150)).status() == 201
     expect balance() == [200, 500, 0, 800]
 
-    expect void(sale).status() == 201
+    expect void_as(clerk, sale).status() == 201
     expect manager().get("/forecast").int_at("for_sale_kg") == 550
     expect refusal(weigh_as(hand, id, 551)) == "heavier_than_screened"
   })
@@ -436,5 +436,53 @@ test "voiding a merge parts the rows, and later work stays with the row that it 
     _ = void(merge)
     _ = merge_into(second, first)
     expect later_work(correct(merge, `{"row_id":2}`)) == last_entry()
+  })
+}
+
+test "a clerk corrects their own loads, on the day, until a manager has" {
+  with_server(() => {
+    (clerk, other) = (hire("cal", "clerk"), hire("cat", "clerk"))
+    for _ in 0..3 { _ = clerk.post("/loads", load_of(scraps, 100)) }
+    expect void_as(clerk, 1).status() == 201 and balance() == [200, 0, 0, 0]
+    expect manager().get("/lots").int_at("items.0.id") == 2
+    expect manager().get("/lots?include_empty=true").int_at("items.0.id") == 1
+    expect void_as(clerk, 1).status() == 201
+
+    expect void_as(other, 2).status() == 403
+    expect correct(2, load_of(scraps, 90)).status() == 201 and void_as(clerk, 2).status() == 403
+
+    // The scene begins just after 09:00.
+    move_clock(14h + 50m)
+    expect correct_as(clerk, 3, load_of(scraps, 100)).status() == 201
+    move_clock(10m)
+    expect void_as(clerk, 3).status() == 403
+    expect correct(1, load_of(scraps, 100)).status() == 201 and balance() == [290, 0, 0, 0]
+  })
+}
+
+test "of their own jobs, a clerk only corrects loads and sales, and a hand readings and turnings" {
+  with_server(() => {
+    (clerk, hand) = (hire("cal", "clerk"), hire("hal", "hand"))
+    (id, part) = (build_row(), build_row())
+    finish([id, part])
+    for (worker, path, body, status) in [
+      (clerk, "/loads", load_of(scraps, 100), 201),
+      (clerk, "/lots/5/rejections", rejection_of(1), 403),
+      (hand, "/lots/5/rejections", rejection_of(1), 403),
+      (hand, "/mixes", mix_of([(5, 1)]), 403),
+      (hand, "/rows/1/temperatures", `{"celsius":60}`, 201),
+      (hand, "/rows/1/turns", "\{}", 201),
+      (hand, "/rows/1/weighings", `{"kg":900}`, 403),
+      (hand, "/rows/1/rejections", rejection_of(1), 403),
+      (hand, "/rows/1/merges", `{"row_id":2}`, 403),
+      (hand, "/rows/1/screening", screening_of(600, 200), 403),
+      (clerk, "/rows/1/sales", sale_of(5), 201),
+    ] {
+      expect worker.post(path, body).status() < 300
+      expect void_as(worker, last_entry()).status() == status
+      expect correct_as(worker, last_entry(), body).status() == status
+      expect correct(last_entry(), body).status() == 201
+      expect [clerk, hand].all(anyone => void_as(anyone, last_entry()).status() == 403)
+    }
   })
 }

@@ -5,7 +5,7 @@ import json { Json, RawJson }
 import sql { Row }
 import time
 import server/db { Tx }
-import ./access
+import ./access { Authorship }
 import ./compost/progress { Day }
 import ./compost/proposal { Mix }
 import ./compost/windrow { Screening }
@@ -66,6 +66,17 @@ pub fn find(edit tx: Tx, entry_id: Int) -> Job {
 
   job = jobs.first_where(job => job.entries.has(entry_id)) else panic("the entry was just read")
   Job { ..job, counted: journal.counted(edit tx, "entry_id = any({job.entries.keys()})") }
+}
+
+pub fn Job.authorship(self, edit tx: Tx) -> Authorship {
+  corrected_by =
+    tx.all<Int>("select distinct account_id from {access.corrections()} where job_id = {@first.id}")
+  Authorship {
+    action: @first.entry.action,
+    account_id: @first.account_id,
+    day: @day(),
+    corrected_by,
+  }
 }
 
 // Returns `counted` with these entries in place of the job's, whichever of its versions those were.

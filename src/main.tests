@@ -7,8 +7,8 @@ import server/request_search
 import server/scenarios { Call, anonymous, served_routes, wait }
 import server/test_db
 import ./scene {
-  balance, build_row, chips, deliver, hire, load_of, manager, rejection_of, sale_of, scraps,
-  screen_row, test_keys, with_new_token, with_server, with_token,
+  balance, build_row, chips, correct_as, last_entry, void, deliver, hire, load_of, manager,
+  rejection_of, sale_of, scraps, screen_row, test_keys, with_new_token, with_server, with_token,
 }
 
 with scenarios
@@ -158,7 +158,9 @@ fn set_up_yard(name: Str) -> Customer {
   (kept, part) = (build_row(), build_row())
   _ = hand.post("/rows/{kept}/merges", "\{\"row_id\":{part}}")
   lot = clerk.post("/loads", load_of(scraps, 100)).int_at("id")
+  _ = correct_as(clerk, last_entry(), load_of(scraps, 90))
   _ = clerk.post("/lots/{lot}/rejections", rejection_of(1))
+  _ = void(last_entry())
   _ = hand.post("/mixes", `{"ingredients":[{"kg":1,"lot_id":` + "{deliver(chips, 100)}}]}")
 
   boss = hire(name, "manager")
@@ -173,7 +175,7 @@ fn set_up_yard(name: Str) -> Customer {
     people: [boss, clerk, hand],
     refused: [
       (clerk, "/accounts/*"),
-      (clerk, "POST PATCH DELETE /* except /loads /lots/:id/rejections /rows/:id/sales"),
+      (clerk, "POST PATCH DELETE /* except /loads /lots/:id/rejections /rows/:id/sales /journal/*"),
       (hand, "/accounts/*"),
       (hand, "{manager_only} /loads /rows/:id/sales"),
     ],
