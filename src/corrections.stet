@@ -15,7 +15,7 @@ import ./jobs { Job, Version }
 import ./journal { Entry, LoadDetails, Reason, Stamp }
 import ./lots { Lot }
 import ./mixes
-import ./recount { Change }
+import ./recount { Change, Changes }
 import ./rows
 
 pub fn add_routes(edit router: http.Router<Badge>) {
@@ -71,22 +71,29 @@ fn add(edit tx: Tx, worker: Worker, job: Job, wanted: Wanted, was: LoadDetails?)
     """))
 }
 
-// Reverses the entries that counted for the job, and adds these in their place.
-fn amend(edit tx: Tx, worker: Worker, stamp: Stamp, job: Job, entries: [Entry]) {
-  (correction_id, job_id, day) = (stamp.id, job.first.id, job.day())
-  amendments = job.counted.map(each => {
-    Amendment { correction_id, job_id, entry_id: each.entry_id, sign: -1, day, entry: each.entry }
-  })
-    + entries.map(entry => Amendment {
-      correction_id,
-      job_id,
-      entry_id: job_id,
-      sign: 1,
-      day,
-      entry,
-    })
+// Reverses the entries that counted for the job and for the merges that it changes, and adds the
+// new ones.
+fn amend(edit tx: Tx, worker: Worker, correction_id: Int, job: Job, changes: Changes) {
+  var lines = job.counted.map(reversed => (job.first.id, -1, reversed))
+  lines.extend(job.replace_in([], changes.entries).map(added => (job.first.id, 1, added)))
+  for merge in changes.merges {
+    merge_id = merge.before.entry_id
+    lines.extend([(merge_id, -1, merge.before), (merge_id, 1, merge.after)])
+  }
 
-  _ = tx.insert_all(access.amendments_to_change(worker), amendments)
+  _ = tx.insert_all(
+    access.amendments_to_change(worker),
+    lines.map(((job_id, sign, line)) => {
+      Amendment {
+        correction_id,
+        job_id,
+        entry_id: line.entry_id,
+        sign,
+        day: line.day,
+        entry: line.entry,
+      }
+    }),
+  )
 }
 
 // Returns the lots that changed.
@@ -151,21 +158,21 @@ fn record_correction(
   error.check((wanted.void == true) == (wanted.body() is none), "Send either void or instead.")
   job = jobs.find(edit tx, id)
   worker = corrector.admit_to(job.authorship(edit tx), progress.today())
-  var version = if wanted.body() is some(body) { job.version(edit tx, body) } else { Version {} }
-  changes = recount.changes(edit tx, job, version) catch Refused(refused) {
+  version = if wanted.body() is some(body) { job.version(edit tx, body) } else { Version {} }
+  var changes = recount.changes_for(edit tx, job, version) catch Refused(refused) {
     fail error_for(edit tx, job, refused)
   }
 
   was = if version.load is none { none } else { some(changes.lots[0].before.details()) }
   stamp = add(edit tx, worker, job, wanted, was)
   var changed_lots = save_lots(edit tx, worker, changes.lots)
-  if add_first_leftovers(edit tx, worker, job, edit version.entries) is some(lot) {
+  if add_first_leftovers(edit tx, worker, job, edit changes.entries) is some(lot) {
     changed_lots.push(lot)
   }
 
-  amend(edit tx, worker, stamp, job, version.entries)
+  amend(edit tx, worker, stamp.id, job, changes)
   family = changes.rows.map(change => change.after)
-  ingredients.follow(edit tx, worker, stamp, job, version.entries, family)
+  ingredients.follow(edit tx, worker, stamp, job, changes.entries, family)
   Created(Corrected {
     id: stamp.id,
     lots: changed_lots,

@@ -486,3 +486,23 @@ test "of their own jobs, a clerk only corrects loads and sales, and a hand readi
     }
   })
 }
+
+test "a part's corrected weight is carried through its merges, which aren't marked as corrected" {
+  with_server(() => {
+    (part, middle, last) = (build_row(), build_row(), build_row())
+    _ = weigh(part, 1_000)
+    _ = merge_into(middle, part)
+    _ = merge_into(last, middle)
+    (weighing, first_merge, second_merge) = (13, 14, 15)
+    journal = manager().get("/journal?row_id={middle}").body
+
+    expect correct(weighing, `{"kg":900}`).int_at("rows.0.kg") == 3_900
+    expect void(weighing).int_at("rows.0.kg") == 4_500
+    expect manager().get("/journal?row_id={middle}").body == journal
+
+    expect void(first_merge).int_at("rows.1.kg") == 3_000
+    expect correct(weighing, `{"kg":700}`).int_at("rows.0.kg") == 700
+    expect correct(first_merge, `{"row_id":1}`).int_at("rows.1.kg") == 3_700
+    expect void(second_merge).int_at("rows.0.kg") == 2_200 and balance() == [3_700, 0, 0, 800]
+  })
+}

@@ -292,7 +292,8 @@ pub Migrations is db.Schema {
     //
     // A correction reverses each entry that counted for its job, by a copy with a sign of -1, and
     // adds those that count instead. A copy has the `entry_id` of what it reverses, and a new one
-    // has the job's. An older build would go by the entries that have been reversed.
+    // has the job's. It does the same for a later merge whose part it gives another weight. An
+    // older build would go by the entries that have been reversed.
     db.step(
       "create_correction",
       """
@@ -319,7 +320,7 @@ pub Migrations is db.Schema {
           kg bigint check (kg >= 0),
           celsius numeric(4, 1),
           note text);
-        create index amendment_by_entry on amendment (entry_id);
+        create index amendment_by_entry on amendment (entry_id, correction_id);
         create index amendment_by_lot on amendment (lot_id);
         create index amendment_by_row on amendment (row_id);
         create index amendment_by_merged_row on amendment (from_row_id)

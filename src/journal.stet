@@ -86,9 +86,9 @@ fn counted_entries() -> sql.Rows<Counted> {
     union all
     select entry_id, id, day, false, action, lot_id, row_id, from_row_id, kg, celsius, note
     from {access.amendments()}
-    where sign = 1 and not exists (
-      select 1 from {access.corrections()}
-      where job_id = amendment.job_id and id > amendment.correction_id)
+    where sign = 1 and correction_id = (
+      select max(latest.correction_id) from (select * from {access.amendments()}) latest
+      where latest.entry_id = amendment.entry_id)
     """
 }
 

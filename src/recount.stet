@@ -135,39 +135,55 @@ fn steps_of(counted: [Counted], take unbuilt: Set<Int>, job_id: Int) -> List<Ste
   steps
 }
 
-// Returns the job's row and its family, as they'd be if the job had made these entries.
-fn rows_after(edit tx: Tx, job: Job, entries: [Entry]) -> List<Change<Stored>> {
-  family = family_of(edit tx, job.first.entry.row_id else return [])
+// Adds the job's row and its family to the changes.
+fn Changes.add_rows(edit self, edit tx: Tx, job: Job) {
+  family = family_of(edit tx, job.first.entry.row_id else return)
   ids = family.map(stored => stored.id)
-  counted = job.replace_in(journal.counted(edit tx, "row_id = any({ids})"), entries)
+  counted = job.replace_in(journal.counted(edit tx, "row_id = any({ids})"), @entries)
   outcomes = replay.rows(
     Map.of(family, stored => (stored.id, stored.row.progress.started_on)),
     steps_of(counted, journal.first_entries(edit tx, ids), job.first.id),
   )
 
-  family.map(before => {
+  for before in family {
     outcome = outcomes.get(before.id) else panic("each row has an outcome")
-    Change {
-      before,
-      after: Stored { id: before.id, row: outcome.row, merged_into: outcome.merged_into },
+    after = Stored { id: before.id, row: outcome.row, merged_into: outcome.merged_into }
+    @rows.push(Change { before, after })
+  }
+
+  for before in counted {
+    part_id = before.entry.from_row_id else continue
+    part = outcomes.get(part_id) else panic("each row has an outcome")
+    entry = Entry { ..before.entry, kg: part.merged_kg }
+    if before.entry_id == job.first.id {
+      @entries = [entry]
+    } else if entry != before.entry {
+      @merges.push(Change { before, after: Counted { ..before, entry } })
     }
-  })
+  }
 }
 
 // ## Both
 
-pub data Changes { lots: List<Change<Lot>>, rows: List<Change<Stored>> }
+// `entries` are to count for the job. A merge's entry has the weight that its part then had, which
+// nobody enters, so `merges` are the later ones for which that changes.
+pub data Changes {
+  entries: List<Entry>,
+  merges: List<Change<Counted>> = [],
+  lots: List<Change<Lot>>,
+  rows: List<Change<Stored>> = [],
+}
 
 // Returns the lots and the rows as they'd be after this version of the job, or fails with the
 // earliest job that would have been refused. It saves nothing.
-pub fn changes(edit tx: Tx, job: Job, version: Version) -> Changes {
+pub fn changes_for(edit tx: Tx, job: Job, version: Version) -> Changes {
   var refusals = List<Refused>()
-  lots = lots_after(edit tx, job, version, edit refusals)
-  rows = rows_after(edit tx, job, version.entries) catch Refused(refused) {
-    refusals.push(refused)
-    []
+  var changes = Changes {
+    entries: version.entries,
+    lots: lots_after(edit tx, job, version, edit refusals),
   }
 
+  changes.add_rows(edit tx, job) catch Refused(refused) { refusals.push(refused) }
   if refusals.min_by(refused => refused.entry_id) is some(earliest) { fail earliest }
-  Changes { lots, rows }
+  changes
 }

@@ -69,7 +69,13 @@ pub type Work =
 
 pub data Step { entry_id: Int, day: Day, row_id: Int, work: Work }
 
-pub data Outcome { row: Windrow, merged_into: Int? = none, fine_part: FinePart }
+// `merged_kg` is what the row weighed when it went into another.
+pub data Outcome {
+  row: Windrow,
+  merged_into: Int? = none,
+  merged_kg: Weight = 0,
+  fine_part: FinePart,
+}
 
 // Every weight is zero, so the rules refuse any work on it but the mix that builds it.
 fn unbuilt(day: Day) -> Outcome {
@@ -96,6 +102,7 @@ fn apply(edit outcomes: Map<Int, Outcome>, step: Step) {
     :merge(part_id) => {
       if part_id == step.row_id { panic("a row isn't merged with itself") }
       var part = outcomes.get(part_id) else panic("every row that's named is replayed")
+      part.merged_kg = part.row.kg
       own.row.absorb(edit part.row, max_row_kg)
       part.merged_into = step.row_id
       outcomes[part_id] = part

@@ -45,7 +45,9 @@ test "a row's limit is a thousand tonnes" {
 test "a merge takes the progress that its parts had on the day" {
   outcomes = replayed(heated() + [(15, 2, :build(500)), (16, 2, :probe(60)), (16, 1, :merge(2))])
   expect outcomes[0].row.kg == 2_000 and outcomes[0].row.progress.hot_days == 1
-  expect outcomes[1].row.mixed_kg == 0 and outcomes[1].merged_into == 1
+  expect outcomes[1].row.mixed_kg == 0
+    and outcomes[1].merged_into == 1
+    and outcomes[1].merged_kg == 500
 }
 
 test "a screening waits for the row, and a hand is held to it" {
