@@ -26,6 +26,8 @@ pub data Row {
   merged_into: Int? = none,
 }
 
+pub fn empty_row(day: Int) -> Row { Row { batches: [Batch { started_on: day }] } }
+
 pub fn Row.started_on(self) -> Int { @batches.map(batch => batch.started_on).max() else 0 }
 pub fn Row.hot_days(self) -> Int { @batches.map(batch => Int(batch.hot_on.size)).min() else 0 }
 

@@ -5,10 +5,11 @@ import keys
 import random
 import time { Date }
 import server/scenarios { Reply, TestClient }
+import ./diary { Diary, Load, Work }
 import ./ledger { Ledger, Lot, Row }
 import ./scene {
-  balance, chips, hire, leaves, load_of, manager, merge_into, mix, pass_days, refusal, rejection_of,
-  sale_of, scraps, screen_row, test_keys, weigh, weigh_as, with_server,
+  balance, chips, correct, mix_of, void, hire, leaves, load_of, manager, merge_into, mix, pass_days,
+  refusal, rejection_of, sale_of, scraps, screen_row, test_keys, weigh, weigh_as, with_server,
 }
 
 with scenarios
@@ -135,11 +136,37 @@ fn compare_blend(ledger: Ledger, ingredients: [(Int, Int)], reply: Reply) {
 
 // ## The work
 
-type Season { ledger: Ledger = Ledger {}, rng: random.Rng, hand: TestClient }
+fn body_of(work: Work) -> Text {
+  match work {
+    :receive(load) => load_of(load.material_id, load.kg)
+      .replace("}", ",\"rejected_kg\":{load.turned_away_kg},\"moisture_percent\":{load.moisture}}")
+    :reject_from_lot(_, kg) | :reject_from_row(_, kg) => rejection_of(kg)
+    :mix(ingredients, row_id) => mix_of(ingredients, row_id)
+    :probe(_, is_hot) => if is_hot { `{"celsius":55}` } else { `{"celsius":54.9}` }
+    :turn(_) => "\{}"
+    :weigh(_, kg) | :weigh_by_hand(_, kg) => json.object().put("kg", kg).finish()
+    :merge(_, part_id) => json.object().put("row_id", part_id).finish()
+    :screen(_, fine_kg, coarse_kg, trash_kg) => json.object()
+      .put("fine_kg", fine_kg)
+      .put("coarse_kg", coarse_kg)
+      .put("trash_kg", trash_kg)
+      .finish()
+    :sell(_, kg) => sale_of(kg)
+  }
+}
+
+type Season {
+  ledger: Ledger = Ledger {},
+  diary: Diary = Diary {},
+  rng: random.Rng,
+  hand: TestClient,
+}
 
 fn outcome(reply: Reply) -> Text {
   if reply.status() < 300 { "ok" } else { refusal(reply) }
 }
+
+fn Season.record(edit self, work: Work) -> Text { @diary.record(edit @ledger, work) }
 
 fn Season.one_of<T: Copy>(edit self, choices: [T]) -> T { choices[@rng.below(choices.size)] }
 
@@ -169,14 +196,16 @@ fn Season.pick_row(edit self, stages: [Str]) -> Int {
 // Mostly one of the last few, which are likelier to have something left.
 fn Season.pick_lot(edit self) -> Int { @ledger.lots.size - @rng.below(min(@ledger.lots.size, 5)) }
 
-fn Season.receive(edit self, material_id: Int) {
+fn Season.draw_load(edit self, material_id: Int) -> Load {
   kg = @rng.between(1, 2_000)
   turned_away_kg = if @rng.chance(0.3) { @rng.between(0, kg - 1) } else { 0 }
   moisture = if material_id == scraps { @rng.between(66, 82) } else { @rng.between(15, 45) }
-  load = load_of(material_id, kg)
-    .replace("}", ",\"rejected_kg\":{turned_away_kg},\"moisture_percent\":{moisture}}")
-  expect outcome(manager().post("/loads", load))
-    == @ledger.receive(material_id, moisture, kg, turned_away_kg)
+  Load { material_id, moisture, kg, turned_away_kg }
+}
+
+fn Season.receive(edit self, material_id: Int) {
+  work = Work.receive(@draw_load(material_id))
+  expect outcome(manager().post("/loads", body_of(work))) == @record(work)
 }
 
 fn Season.mix(edit self, row_id: Int?) {
@@ -186,7 +215,7 @@ fn Season.mix(edit self, row_id: Int?) {
   }
 
   reply = mix(ingredients, row_id)
-  expect outcome(reply) == @ledger.mix(ingredients, row_id)
+  expect outcome(reply) == @record(:mix(ingredients, row_id))
   if reply.status() == 201 { compare_blend(@ledger, ingredients, reply) }
 }
 
@@ -226,17 +255,17 @@ fn Season.follow_proposal(edit self, row_id: Int?) {
   compare_blend(@ledger, ingredients, reply)
 
   expect outcome(manager().post("/mixes", reply.json_at("mix"))) == "ok"
-  expect @ledger.mix(ingredients, row_id) == "ok"
+  expect @record(:mix(ingredients, row_id)) == "ok"
 }
 
 fn Season.probe(edit self, id: Int, is_hot: Bool) {
   celsius = if is_hot { @one_of(["55", "71.5"]) } else { @one_of(["54.9", "-3"]) }
   reply = manager().post("/rows/{id}/temperatures", "\{\"celsius\":{celsius}}")
-  expect outcome(reply) == @ledger.probe(id, is_hot)
+  expect outcome(reply) == @record(:probe(id, is_hot))
 }
 
 fn Season.turn(edit self, id: Int) {
-  expect outcome(manager().post("/rows/{id}/turns", "")) == @ledger.turn(id)
+  expect outcome(manager().post("/rows/{id}/turns", "")) == @record(:turn(id))
 }
 
 fn Season.wait(edit self, days: Int) {
@@ -267,7 +296,7 @@ fn Season.merge(edit self) {
   (id, part_id) = (@pick_row(unscreened), @pick_row(unscreened))
   compare_merge_options(@ledger, id)
   if id != part_id {
-    expect outcome(merge_into(id, part_id)) == @ledger.merge(id, part_id)
+    expect outcome(merge_into(id, part_id)) == @record(:merge(id, part_id))
   }
 }
 
@@ -278,16 +307,16 @@ fn Season.screen(edit self) {
   (coarse_kg, trash_kg) = (total / 4 * @one_of([0, 1, 1]), total / 9 * @one_of([0, 1]))
   fine_kg = total - coarse_kg - trash_kg
   expect outcome(screen_row(id, fine_kg, coarse_kg, trash_kg))
-    == @ledger.screen(id, fine_kg, coarse_kg, trash_kg)
+    == @record(:screen(id, fine_kg, coarse_kg, trash_kg))
 }
 
 fn Season.reject_from_row(edit self, id: Int, kg: Int) {
   expect outcome(manager().post("/rows/{id}/rejections", rejection_of(kg)))
-    == @ledger.reject_from_row(id, kg)
+    == @record(:reject_from_row(id, kg))
 }
 
 fn Season.sell(edit self, id: Int, kg: Int) {
-  expect outcome(manager().post("/rows/{id}/sales", sale_of(kg))) == @ledger.sell(id, kg)
+  expect outcome(manager().post("/rows/{id}/sales", sale_of(kg))) == @record(:sell(id, kg))
 }
 
 // A hand mostly tries a weight near the row's own, or near the most that they may give it.
@@ -295,7 +324,7 @@ fn Season.weigh_by_hand(edit self, id: Int) {
   row = @ledger.rows[id - 1]
   near = @one_of([row.kg, row.fine_kg - row.gone_since_screening_kg, row.kg + row.lost_kg])
   kg = if @rng.chance(0.6) { max(near + @rng.between(-1, 1), 1) } else { @share_of(max(near, 0)) }
-  expect outcome(weigh_as(@hand, id, kg)) == @ledger.weigh(id, kg, is_by_hand: true)
+  expect outcome(weigh_as(@hand, id, kg)) == @record(:weigh_by_hand(id, kg))
 }
 
 fn Season.set_limits(edit self) {
@@ -308,6 +337,89 @@ fn Season.set_limits(edit self) {
   limits = json.object().put("max_row_kg", @ledger.max_row_kg).object("ranges", ranges)
   expect manager().patch("/yard", limits.finish()).status() == 200
 }
+
+// ## Corrections
+
+fn Season.near(edit self, kg: Int) -> Int {
+  max(@one_of([kg, kg - 1, kg + 1, kg / 2, kg + kg / 3]), 1)
+}
+
+// Returns the same job with other figures. A corrected weighing is a manager's.
+fn Season.vary(edit self, work: Work) -> Work {
+  match work {
+    :receive(load) => {
+      other = @draw_load(@one_of([scraps, chips, leaves]))
+      if @rng.chance(0.5) { return :receive(other) }
+      :receive(Load { ..other, kg: @near(load.kg), turned_away_kg: 0 })
+    }
+    :reject_from_lot(id, kg) => :reject_from_lot(id, @near(kg))
+    :mix(ingredients, row_id) => {
+      var lots = Map<Int, Int>()
+      if @rng.chance(0.5) {
+        lots[1 + @rng.below(@ledger.lots.size)] = @rng.between(1, 30)
+      }
+
+      for (id, kg) in ingredients {
+        if lots.is_empty() or @rng.chance(0.8) { lots[id] = @near(kg) }
+      }
+
+      :mix(lots.map((id, kg) => (id, kg)), row_id)
+    }
+    :probe(id, _) => :probe(id, @rng.chance(0.5))
+    :turn(_) | :merge(_, _) => work
+    :weigh(id, kg) | :weigh_by_hand(id, kg) => :weigh(id, @near(kg))
+    :reject_from_row(id, kg) => :reject_from_row(id, @near(kg))
+    :screen(id, fine_kg, coarse_kg, trash_kg) =>
+      :screen(id, @near(fine_kg), @near(coarse_kg) * @rng.below(2), @near(trash_kg) * @rng.below(2))
+    :sell(id, kg) => :sell(id, @near(kg))
+  }
+}
+
+// Each kind of job is as likely as another, and the last of its kind likelier, since less rests on
+// it.
+fn Season.pick_job(edit self) -> Int {
+  positions = List.filled_by(@diary.jobs.size, at => at)
+  of_kind = @one_of(positions.group_by(at => Text("{@diary.jobs[at].work}".cut('(').0)).values())
+  if @rng.chance(0.4) { of_kind[of_kind.size - 1] } else { @one_of(of_kind) }
+}
+
+data Named is Json { id: Int }
+data Corrected is Json { id: Int, lots: List<Named>, rows: List<ShownRow> }
+
+fn compare_correction(corrected: Corrected, before: Ledger, after: Ledger) {
+  lot_ids = List.filled_by(after.lots.size, at => at + 1)
+  expect corrected.lots.map(lot => lot.id)
+    == lot_ids.filter(id => id > before.lots.size or before.lots[id - 1] != after.lots[id - 1])
+
+  rows = List.filled_by(after.rows.size, at => shown(at + 1, after.rows[at], after.today))
+  expect corrected.rows
+    == rows.filter(row => row != shown(row.id, before.rows[row.id - 1], after.today))
+}
+
+fn Season.correct(edit self) {
+  at = @pick_job()
+  (job, before) = (copy @diary.jobs[at], copy @ledger)
+  entry_id = job.entry_id + @rng.below(job.entry_count)
+  instead = if not job.is_void and @rng.chance(0.4) { none } else { some(@vary(job.work)) }
+  reply = if instead is some(work) { correct(entry_id, body_of(work)) } else { void(entry_id) }
+
+  (expected, id) = @diary.correct(edit @ledger, at, instead)
+  expect outcome(reply) == expected
+  if expected == "later_work" { expect reply.int_at("entry_id") == id }
+  if expected != "ok" { return }
+  expect reply.int_at("id") == id
+  compare_correction(json.decode<Corrected>(reply.body), before, @ledger)
+  if job.work is :mix(_, _) | :merge(_, _) { @compare_ingredients() }
+}
+
+fn Season.compare_ingredients(self) {
+  for id in 1..=@ledger.rows.size {
+    listed = json.decode<Listed<Ingredient>>(manager().get("/rows/{id}/ingredients").body).items
+    expect listed.map(each => (each.lot_id, each.kg)) == @diary.ingredients_of(@ledger, id)
+  }
+}
+
+// ## The seasons
 
 // Each job is done this often, compared with the others.
 table Job         | weight: F64 {
@@ -337,7 +449,7 @@ fn Season.work(edit self, job: Job) {
       id = @pick_lot()
       kg = @share_of(@ledger.lots[id - 1].kg)
       expect outcome(manager().post("/lots/{id}/rejections", rejection_of(kg)))
-        == @ledger.reject_from_lot(id, kg)
+        == @record(:reject_from_lot(id, kg))
     }
     :start_row => @mix(none)
     :feed_row => @mix(@pick_row(unscreened))
@@ -350,7 +462,7 @@ fn Season.work(edit self, job: Job) {
     :weigh => {
       id = @pick_row(unscreened)
       kg = @share_of(@ledger.rows[id - 1].kg + @ledger.rows[id - 1].lost_kg)
-      expect outcome(weigh(id, kg)) == @ledger.weigh(id, kg)
+      expect outcome(weigh(id, kg)) == @record(:weigh(id, kg))
     }
     :weigh_by_hand => @weigh_by_hand(@pick_row(["curing", "for_sale"]))
     :reject_from_row => {
@@ -379,6 +491,10 @@ fn Season.new(seed: Seed, rows: Int) -> Season {
   season
 }
 
+fn Season.work_at_random(edit self) {
+  @work(Job.all[@rng.weighted(Job.all.map(job => job.weight)) else 0])
+}
+
 // A run goes on until it has sold something, so that none passes without reaching a row's end.
 test "a yard's rows, lots, balance and forecast follow a plain ledger for months" (seed: Seed) {
   set_time_limit(5m)
@@ -386,11 +502,25 @@ test "a yard's rows, lots, balance and forecast follow a plain ledger for months
     var season = Season(seed, rows: 3)
     for done in 0..300 {
       if done >= 70 and season.ledger.sold_kg > 0 { break }
-      season.work(Job.all[season.rng.weighted(Job.all.map(job => job.weight)) else 0])
+      season.work_at_random()
       compare_reports(season.ledger)
     }
 
     expect season.ledger.sold_kg > 0
+  })
+}
+
+test "after any corrections, the yard is as if the right jobs had been recorded" (seed: Seed) {
+  set_time_limit(5m)
+  with_server(() => {
+    var season = Season(seed, rows: 3)
+    while season.ledger.sold_kg == 0 { season.work_at_random() }
+    for _ in 0..80 {
+      if season.rng.chance(0.7) { season.correct() } else { season.work_at_random() }
+      compare_reports(season.ledger)
+    }
+
+    season.compare_ingredients()
   })
 }
 
