@@ -1,7 +1,11 @@
 import json
 import keys
+import tasks
 import time { Date }
-import server/scenarios { Reply, move_clock }
+import server/scenarios { Reply, becomes_true, move_clock }
+import server/test_db
+import ./database
+import ./main
 import ./scene {
   balance, build_row, chips, correct, correct_as, deliver, leaves, load_of, merge_into, mix_of,
   void_as, mix, scraps, finish, first_day, hire, last_entry, manager, pass_days, refusal,
@@ -504,5 +508,130 @@ test "a part's corrected weight is carried through its merges, which aren't mark
     expect correct(weighing, `{"kg":700}`).int_at("rows.0.kg") == 700
     expect correct(first_merge, `{"row_id":1}`).int_at("rows.1.kg") == 3_700
     expect void(second_merge).int_at("rows.0.kg") == 2_200 and balance() == [3_700, 0, 0, 800]
+  })
+}
+
+// ## Races and retries
+
+test "a load isn't both voided and mixed" {
+  with_server(() => {
+    (id, hand) = (deliver(scraps, 500), hire("hal", "hand"))
+    statuses = simulate(only: [], () => tasks.map_index(2, at => {
+      reply = if at == 0 { void(1) } else { hand.post("/mixes", mix_of([(id, 500)])) }
+      reply.status()
+    }))
+
+    expect statuses == [201, 409] and balance() == [0, 0, 0, 0]
+      or statuses == [409, 201] and balance() == [500, 0, 0, 0]
+  })
+}
+
+// A cold reading changes nothing in its row, so the row itself shows no conflict.
+test "a row's mix isn't voided while its temperature is taken" {
+  with_server(() => {
+    id = build_row()
+    statuses = simulate(only: [], () => tasks.map_index(2, at => {
+      if at == 0 { return void(3).status() }
+      manager().post("/rows/{id}/temperatures", `{"celsius":20}`).status()
+    }))
+
+    expect statuses == [201, 409] or statuses == [409, 200]
+  })
+}
+
+test "corrections at the same time each see the others, and the latest counts" {
+  with_server(() => {
+    id = build_row()
+    readings = tend([id], 1, 2)
+    _ = weigh(id, 1_000)
+    weighing = last_entry()
+    replies = simulate(only: [], () => tasks.map_index(4, at => {
+      if at < 2 { void(readings[at]) } else { correct(weighing, "\{\"kg\":{at}}") }
+    }))
+
+    expect replies.all(reply => reply.status() == 201)
+    kg = if replies[2].int_at("id") > replies[3].int_at("id") { 2 } else { 3 }
+    expect summary(id) == (date_of(0), 0, 0, date_of(46), kg)
+  })
+}
+
+test "a correction is saved whole and once, whatever fails" {
+  set_time_limit(120s)
+  with_server(() => {
+    id = build_row()
+    keyed = manager().with_header("idempotency-key", "less chips")
+    instead = mix_of([(1, 1_000), (2, 400)])
+    _ = simulate(() => correct_as(keyed, 3, instead))
+    expect becomes_true(5m, () => correct_as(keyed, 3, instead).end is :status(201))
+    expect correct_as(keyed, 3, instead).int_at("rows.0.kg") == 1_400
+
+    expect manager().get("/journal").int_at("items.size") == 5
+    expect ingredients_of(id) == [(1, 1, 1_000), (2, 2, 400)] and balance() == [1_500, 0, 0, 0]
+  })
+}
+
+// ## Older records
+
+// As the release before corrections left them. Rows 1 and 2 were mixed at once, 50 days before the
+// scene, so their entries alternate. Row 1 was then fed twice, tended and screened, and a hand
+// weighed it above its screening, as hands once could. The rules are off while these go in.
+const old_records: Sql = """
+  alter table lot disable trigger user;
+  alter table windrow disable trigger user;
+  alter table ingredient disable trigger user;
+  alter table entry disable trigger user;
+  insert into account (name, role) values ('hal', 'hand');
+  insert into windrow (started_on, hot_days, next_hot_on, turns, next_turn_on,
+      mixed_kg, kg, lost_kg, rejected_kg, coarse_kg, sold_kg, screened_on)
+    values (20828, 15, 20844, 5, 20834, 630, 350, 280, 0, 0, 0, 20873),
+      (20828, 0, 20829, 0, 20829, 300, 300, 0, 0, 0, 0, null);
+  insert into lot (material_id, kind, supplier, arrived_kg, kg, mixed_kg, rejected_kg,
+      moisture_percent, carbon_percent, nitrogen_percent)
+    values (1, 'food', 'Rose Hall', 1000, 360, 630, 10, 75, 48, 3),
+      (2, 'woody', ' ', 500, 200, 300, 0, 30, 50, 0.5);
+  insert into ingredient (row_id, lot_id, kg)
+    values (1, 1, 400), (2, 2, 100), (1, 2, 200), (2, 1, 200), (1, 1, 10), (1, 1, 20);
+  insert into entry (at, account_id, action, lot_id, row_id, kg) values
+    ('2027-01-10 08:00:01Z', 1, 'received', 1, null, 1000),
+    ('2027-01-10 08:00:02Z', 1, 'received', 2, null, 500),
+    ('2027-01-10 08:00:01Z', 1, 'rejected', 1, null, 10),
+    ('2027-01-10 09:00:00Z', 2, 'mixed', 1, 1, 400),
+    ('2027-01-10 09:00:00Z', 2, 'mixed', 2, 2, 100),
+    ('2027-01-10 09:00:00Z', 2, 'mixed', 2, 1, 200),
+    ('2027-01-10 09:00:00Z', 2, 'mixed', 1, 2, 200),
+    ('2027-01-10 23:59:58Z', 2, 'mixed', 1, 1, 10),
+    ('2027-01-10 23:59:59Z', 2, 'mixed', 1, 1, 20);
+  insert into entry (at, account_id, action, row_id, celsius)
+    select timestamptz '2027-01-10 00:00:01Z' + day * interval '24 hours', 2, action, 1, celsius
+    from generate_series(1, 15) day, (values ('probed', 60), ('turned', null)) job (action, celsius)
+    order by day, action;
+  insert into entry (at, account_id, action, row_id, kg) values
+    ('2027-02-24 10:00:00Z', 2, 'screened', 1, 300),
+    ('2027-02-25 10:00:00Z', 2, 'weighed', 1, 350);
+  alter table lot enable trigger user;
+  alter table windrow enable trigger user;
+  alter table ingredient enable trigger user;
+  alter table entry enable trigger user
+  """
+
+test "jobs that were recorded before there were corrections can be corrected" {
+  test_db.run(main.main, database.Migrations.steps[..25], inserts: [old_records], () => {
+    (reading, screening, weighing) = (10, 40, 41)
+    expect later_work(correct(3, load_of(scraps, 609))) == 8
+    expect later_work(correct(3, load_of(scraps, 599))) == 5
+    expect correct(3, load_of(scraps, 630)).int_at("lots.0.kg") == 0
+    expect later_work(void(2)) == 5
+    expect void(7).int_at("lots.size") == 2 and ingredients_of(2) == []
+
+    // The weighing stands until earlier work is corrected, and then a manager has to confirm it.
+    _ = manager().post("/rows/1/sales", sale_of(5))
+    expect void(last_entry()).int_at("rows.0.kg") == 350
+    expect later_work(void(8)) == weighing
+    expect correct(weighing, `{"kg":350}`).json_at("rows") == "[]"
+
+    expect void(8).int_at("rows.0.mixed_kg") == 620
+    expect summary(1) == (date_of(-50), 15, 5, date_of(-5), 350)
+    expect ingredients_of(1) == [(1, 1, 400), (3, 2, 200), (6, 1, 20)]
+    expect later_work(void(reading)) == screening
   })
 }
