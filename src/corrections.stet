@@ -19,8 +19,8 @@ import ./recount { Change, Changes }
 import ./rows
 
 pub fn add_routes(edit router: http.Router<Badge>) {
-  // There's room for the largest mix, and a reason.
-  router.with(http.Options { max_body: mixes.max_body + 10_000 }, group => {
+  // There's room for the largest mix and a reason, and time for a row that has years of work.
+  router.with(http.Options { max_body: mixes.max_body + 10_000, cpu: 2s }, group => {
     group.with_errors(
       name_later_work,
       named => named.change("POST /journal/:id/corrections", record_correction),

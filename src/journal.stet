@@ -145,6 +145,7 @@ fn Saved.view(self) -> View {
   View { listed: Flat(@listed), instead }
 }
 
+// Unless each half has its own order, Postgres sorts the whole journal for every page.
 fn saved() -> sql.Rows<Saved> {
   """
     select listed.*, (
@@ -152,13 +153,14 @@ fn saved() -> sql.Rows<Saved> {
           select job_id from {access.amendments()} where entry_id = listed.id limit 1)
       ) as corrected_by
     from (
-      select id, at, account_id, action, lot_id, row_id, from_row_id, kg, celsius, note,
+      (select id, at, account_id, action, lot_id, row_id, from_row_id, kg, celsius, note,
         null::bigint as corrects, null::boolean as void, null as instead, null as was
-      from {access.journal()}
+      from {access.journal()} order by id)
       union all
-      select id, at, account_id, 'corrected', null, null, null, null, null, reason,
+      (select id, at, account_id, 'corrected', null::bigint, null::bigint, null::bigint, null::bigint,
+        null::numeric, reason,
         job_id, nullif(instead is null, false), instead, was
-      from {access.corrections()}) listed
+      from {access.corrections()} order by id)) listed
     """
 }
 

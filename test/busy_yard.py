@@ -89,6 +89,11 @@ def mix_a_large_stock(pool):
     timed("POST", "/rows/1/merges", {"row_id": mixed["row"]["id"]})
     assert len(timed("GET", "/forecast")["coming"]) == 5
 
+    entry = ok("GET", f"/journal?row_id={mixed['row']['id']}")["items"][0]["id"]
+    proposal["mix"]["ingredients"].pop()
+    corrected = timed("POST", f"/journal/{entry}/corrections", {"reason": "a slip", "instead": proposal["mix"]})
+    assert len(corrected["lots"]) == 1 and [row["id"] for row in corrected["rows"]] == [1], corrected
+
 
 def mix_the_heaviest_load():
     food, _ = deliver(1, 1_000_000), deliver(2, 1_000_000)
