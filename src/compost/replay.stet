@@ -83,7 +83,48 @@ fn unbuilt(day: Day) -> Outcome {
   Outcome { row, fine_part: FinePart { fine_kg: 0, rejected_kg: 0 } }
 }
 
+spec fn mixed_by(step: Step) -> Int {
+  if step.work is :build(kg) | :feed(kg) { kg } else { 0 }
+}
+
+spec fn sold_by(step: Step) -> Int {
+  if step.work is :sell(kg) { kg } else { 0 }
+}
+
+spec fn accounted_for(outcomes: Map<Int, Outcome>) -> Int {
+  outcomes.values().sum(
+    each => each.row.kg
+      + each.row.lost_kg
+      + each.row.rejected_kg
+      + each.row.coarse_kg
+      + each.row.sold_kg
+  )
+}
+
+spec fn sold_from(outcomes: Map<Int, Outcome>) -> Int {
+  outcomes.values().sum(each => each.row.sold_kg)
+}
+
 fn apply(edit outcomes: Map<Int, Outcome>, step: Step) {
+  claim if succeeds {
+    accounted_for(outcomes) == accounted_for(old outcomes) + mixed_by(step)
+  }
+
+  claim if succeeds {
+    sold_from(outcomes) == sold_from(old outcomes) + sold_by(step)
+  }
+
+  // Nothing is screened before it's ready, or sold before it's screened.
+  claim if succeeds and step.work is :screen(_) {
+    (old outcomes).get(step.row_id) is some(own) and own.row.progress.is_ready(step.day)
+  }
+
+  claim if succeeds and step.work is :sell(_) {
+    (old outcomes).get(step.row_id) is some(own)
+      and own.row.screened_on is some(day)
+      and own.row.progress.is_ready(day)
+  }
+
   var own = outcomes.get(step.row_id) else panic("every row that's named is replayed")
   match step.work {
     :build(kg) => {
@@ -119,6 +160,10 @@ fn apply(edit outcomes: Map<Int, Outcome>, step: Step) {
 
 // `days` has each row that the steps name, with the day to show if none of them builds it.
 pub fn rows(days: Map<Int, Day>, steps: [Step]) -> Map<Int, Outcome> {
+  // Every kilogram that was mixed is in just one row's account, and every sale is booked once.
+  claim if succeeds { accounted_for(result) == steps.sum(step => mixed_by(step)) }
+  claim if succeeds { sold_from(result) == steps.sum(step => sold_by(step)) }
+
   var outcomes = Map<Int, Outcome>()
   for id, day in days { outcomes[id] = unbuilt(day) }
   for step in steps {
