@@ -127,6 +127,17 @@ test "a corrected weighing is a manager's, and a hand's is held to the corrected
   })
 }
 
+test "a weight may be written as 3.0, as on its own route" {
+  with_server(() => {
+    id = build_row()
+    expect manager().post("/rows/{id}/weighings", `{"kg":4.0}`).int_at("kg") == 4
+    expect correct(last_entry(), `{"kg":3.0}`).int_at("rows.0.kg") == 3
+    expect correct(last_entry(), `{"kg":3.5}`).status() == 400
+    expect correct(last_entry(), `{"kg":"3"}`).status() == 400
+    expect manager().post("/rows/{id}/weighings", `{"kg":"3"}`).status() == 400
+  })
+}
+
 test "a correction that makes no sense is refused" {
   with_server(() => {
     reading = tend([build_row()], 1, 3)[0]

@@ -90,9 +90,15 @@ pub fn Job.replace_in(self, take counted: List<Counted>, entries: [Entry]) -> Li
   counted
 }
 
-// This is as strict as the job's own route is.
+// This is how the job's own route reads its body. `decode_strict` would also refuse 3.0 for 3.
 fn read<T: Json + Owned>(instead: RawJson) -> T {
-  json.decode_strict<T>(instead.text(), accepts_non_finite: false) catch e {
+  json.decode_known<T>(
+    instead.text(),
+    :known,
+    accepts_quoted_numbers: false,
+    accepts_null_as_empty: false,
+  ) catch stop {
+    e = stop.error
     field = if e.path.is_empty() { "instead" } else { "instead.{e.path}" }
     fail error.with_field(error.bad_request(e.reason_as_sentence()), field)
   }
