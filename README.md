@@ -48,6 +48,7 @@ Everyone with a token may read, except for the accounts, and a manager may do ev
 | `GET /forecast` | | What's for sale, and when each other row will be ready |
 | `GET /balance` | | Kilograms received, held, sold, rejected and lost |
 | `GET /journal` | | Who did what and when, by `[lot_id]` or `[row_id]` |
+| `POST /journal/:id/corrections` | see below | `reason`, and either `"void": true` or `instead` |
 | `GET`, `PATCH /yard` | manager | `ranges` (at first 50 to 60% moisture, and 25 to 35 of carbon to 1 of nitrogen), `max_row_kg, capacity_kg` |
 | `GET`, `POST /materials` | manager | `name, kind` (`food` or `woody`), and `analysis` with `moisture_percent, carbon_percent, nitrogen_percent`. The last two are of the dry weight |
 | `PATCH /materials/:id` | manager | `analysis`. The four that a yard starts with are typical figures, so put in your lab's |
@@ -55,6 +56,22 @@ Everyone with a token may read, except for the accounts, and a manager may do ev
 | `POST`, `DELETE /accounts/:id/token` | manager | Gives out a new token, or ends the current one. Only account 1 may give out another manager's |
 
 Lots, rows, ingredients, materials, accounts and the journal come in pages: pass a reply's `next` as `after`. A refusal by the yard's rules is a 409 with a `code`, such as `not_on_hand` or `no_mix`. Send an `Idempotency-Key` header with a write, and a retry within a day won't do it twice. NOTES.md has the finer rules.
+
+### Correcting a job
+Name any of the job's entries in the journal, and either void it, or send the whole body that its own route should have had. That's `{}` for a turning, and a `row_id` has to be as it was.
+
+    yard /journal/2/corrections --json '{"reason": "misread the scale", "instead":
+      {"supplier": "Oak & Sons", "material_id": 2, "gross_kg": 3700, "tare_kg": 3000}}'
+    yard /journal/5/corrections --json '{"reason": "wrong row", "void": true}'
+
+The yard becomes what it would be if the job had been recorded that way, with all later work on its own dates. The reply has the correction's `id`, and the `lots` and `rows` that now look different. A job can be corrected again, even a void one, and the latest correction counts.
+- **What differs.** Ids stay, so a lot or a row that now never came about is left with every weight zero, and a screening that first gains leftovers makes a new lot. A corrected load takes its material's present analysis. `max_row_kg` is taken as 1,000,000. A corrected weighing counts as a manager's.
+- **Refusals.** A job that would have been refused at the time gets that refusal. If a later one would have been, it's 409 `later_work`, whose `entry_id` is the first entry of the earliest such job. Correct that one first.
+- **Who.** A manager may correct any job. A clerk may correct their own loads and sales, and a hand their own temperatures and turnings, on the day that they recorded them, unless a manager has corrected them.
+- **The journal** keeps each entry as it was first recorded, and adds `corrected_by`. A correction is listed as `corrected`, under each lot and row that its job has named, with its reason as the `note`, `corrects`, and `void` or `instead`. For a load, `was` has the supplier, material and analysis that it replaced.
+- **Time.** With five years of journal, most corrections take under 0.1 s. One of a mix of thousands of lots takes about as long as recording it did, which is a second or more for 4,000.
+
+If you're upgrading, stop the older copies of the server before the first correction, since they'd go by the entries that it replaces. They won't start on the database again.
 
 ### When a manager leaves
 End their token, and **replace the clerks' and hands' tokens,** since the manager could have kept any that they gave out. Earlier versions let any manager take any account's token. So if you're upgrading, check the list of managers once, and replace or end each one's token, including account 1's.
@@ -77,6 +94,8 @@ Proved, of the rules in src/compost/. These proofs stop at the routes, so they d
 - Only a screened row is sold from, and only a ready one is screened. A ready row has 15 hot days and 5 turnings counted, is at least 45 days from the start of its clock, and has cured for 30.
 - A weighing or a screening can't add more to a row than it had lost.
 - Only a weighing can raise a screened row. A hand's can't raise it above the fine weight, less what has been sold or rejected since, and one that doesn't raise it is always taken. Telling a hand from a manager, and reading the fine weight and those rejections from the journal, are only tested.
+- When a correction works a lot out again, it's refused just if some was used before it came, or more was used than came. Otherwise the lot holds what came, less what was used.
+- When it works rows out again, their accounts together have every kilogram of the mixes, and what they've sold is the sum of the sales. A screening is only taken if its row was ready on the day, and a sale only after a screening. Finding a job's entries, and the lots, rows and later jobs that it reaches, is only tested, as is that the result is as if the right jobs had been recorded.
 - The dry weight that a load is told it needs is the least that brings it into range, and it's only told that none would when that's so. That's for the dry material's usual analysis, which a lot on hand may not have.
 
 Checked on every call. The search's answer has to pass an exact check, and it's proved that the check is right and can't be skipped. These are proved from there, for the lots and limits that the route loaded. They don't say that any mix is found.
@@ -85,15 +104,16 @@ Checked on every call. The search's answer has to pass an exact check, and it's 
 
 Checked by Postgres at every commit, whichever route or program makes it:
 - The lots and the rows balance.
-- A row that gets an ingredient starts again from today, or from yesterday in the first hour after midnight. A merged row isn't ahead of either part. Otherwise a row's date never comes sooner, and its counts go up by one at a time.
+- Outside a correction, a row that gets an ingredient starts again from today, or from yesterday in the first hour after midnight. A merged row isn't ahead of either part. Otherwise a row's date never comes sooner, and its counts go up by one at a time. A correction is only let off these for the rows and ingredients that it marks, in its own transaction.
 - A screened row has all of its hot days and turnings, and is dated after its curing. Postgres doesn't check that a counted day had a hot reading or a turning, or that those dates have come yet.
-- No journal entry is edited or deleted, and each sale's names a customer.
-- The journal's kilograms equal what each lot received, mixed and rejected, and what each row holds, sold and rejected. For a row that has taken in another, it only checks that the rejections are at least its own.
+- No journal entry or correction is edited or deleted, only a correction changes what counts, and each sale's entry names a customer.
+- The journal's kilograms, as corrected, equal what each lot received, mixed and rejected, and what each row holds, sold and rejected. For a row that has taken in another, it only checks that the rejections are at least its own.
 
 Only tested:
 - That following the proposals mixes as much as one mix could, within the limits above, and takes the oldest of like lots first. That's tried on drawn stocks of up to 200 loads, in rows of 500 to 8,000 kg.
 - That the search finds the mix with the most food and then the least wood, when one row will do, and that the capacity is the most possible. With generated materials and ranges, both are compared with every possible mix of a few kilograms. For tonnes, they have to do as well as a mix that's known to exist, and thousands of lots as well in one order as in another. NOTES.md says when the search can miss.
 - The routes and the reports. In 32 runs of random work over some months, the refusals, rows, lots, proposals, merge options, balance and forecast are compared with a plain ledger. The capacity's route has only fixed cases.
+- Corrections. In 32 more runs, jobs of every kind are corrected and voided at random among other work, and the refusals, replies, rows, lots, ingredients, balance and forecast are compared with a ledger that does every job again. What the journal shows, who may correct, and records from before there were corrections have fixed cases. A script times corrections on 290,000 entries.
 - Who may call what, that only account 1 can let another manager in, and that no route writes for a token that was ended while its request was on the way.
 - That generated requests get no 500 and leave a balance that adds up.
 - That each of the checks in Postgres refuses a bad write.

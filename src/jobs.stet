@@ -129,8 +129,7 @@ fn Job.leftovers_id(self, edit tx: Tx) -> Int? {
 }
 
 // What a job would have recorded. A void one has no entries, and a screening's first leftovers have
-// no lot yet. A load also has its supplier and its
-// material, with the moisture that was measured.
+// no lot yet. A load also has its supplier and its material, with the moisture that was measured.
 pub data Version { entries: List<Entry> = [], load: (Text, Material)? = none }
 
 // Reads a body for the job's own route, and makes the checks of it that need no lot or row.
