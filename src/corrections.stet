@@ -98,12 +98,14 @@ fn amend(edit tx: Tx, worker: Worker, correction_id: Int, job: Job, changes: Cha
 
 // Returns the lots that changed.
 fn save_lots(edit tx: Tx, worker: Worker, changes: [Change<Lot>]) -> List<Lot> {
-  changed = changes.filter(change => change.after != change.before)
+  changed = changes
+    .filter(change => change.after != change.before)
+    .sorted_by(change => change.after.id.value)
   for change in changed {
     tx.save(access.lots_to_change(worker), change.before, change.after)
   }
 
-  changed.map(change => change.after).sorted_by(lot => lot.id.value)
+  changed.map(change => change.after)
 }
 
 // Gives a screening's leftovers a lot, if it has never had any.
@@ -165,17 +167,16 @@ fn record_correction(
 
   was = if version.load is none { none } else { some(changes.lots[0].before.details()) }
   stamp = add(edit tx, worker, job, wanted, was)
+
+  // Mixes and merges also go from lots to rows to ingredients, so another order could deadlock.
   var changed_lots = save_lots(edit tx, worker, changes.lots)
+  changed_rows = save_rows(edit tx, worker, stamp, changes.rows)
+  family = changes.rows.map(change => change.after)
+  ingredients.follow(edit tx, worker, stamp, job, changes.entries, family)
   if add_first_leftovers(edit tx, worker, job, edit changes.entries) is some(lot) {
     changed_lots.push(lot)
   }
 
   amend(edit tx, worker, stamp.id, job, changes)
-  family = changes.rows.map(change => change.after)
-  ingredients.follow(edit tx, worker, stamp, job, changes.entries, family)
-  Created(Corrected {
-    id: stamp.id,
-    lots: changed_lots,
-    rows: save_rows(edit tx, worker, stamp, changes.rows),
-  })
+  Created(Corrected { id: stamp.id, lots: changed_lots, rows: changed_rows })
 }
