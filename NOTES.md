@@ -1,11 +1,9 @@
 # Notes
 
 ## Open questions
-1. The journal has never had a load's supplier, material or analysis, so a correction would have hidden
-   what was first recorded. It therefore also shows the ones that it replaced, as `was`. Is that the
-   right place for them?
-2. A correction is listed under each lot that its job had named by then. Should it also turn up under a
-   lot that only a later correction of the same mix names? For now it doesn't.
+1. Should a late reading count for a part that was merged in after the day that it was taken? It says
+   nothing of that part's heat, so counting it would break rules 4 and 6. For now it only counts while
+   each such part has more hot days than the merged row. So type the sheets before merging.
 
 ## What must always hold
 1. Every kilogram that was received is held, sold, rejected or lost in composting.
@@ -25,14 +23,24 @@
 13. No correction leaves a kilogram unaccounted for or used twice, or compost screened or sold before it
     was ready.
 14. A correction hides nothing. The journal shows what was first recorded, and who changed it and why.
+15. No day counts twice for a row, and no day counts before it has come.
+16. The journal shows both when a reading was taken and when it was entered.
 
 ## Other rules
 - Days are counted in UTC. If its midnight falls in working hours, two readings in one afternoon count
   as two hot days.
 - A hot day or a turning counts at most once a day, and not on the day that the clock starts. A
-  turning only counts once the row has had a hot day. A cold day doesn't undo the hot ones.
-- Work is dated when it's recorded, and keeps that date and its place in the order if it's corrected. A
-  job that was never recorded can't be backdated.
+  turning only counts if a hot day had been entered before it. A cold day doesn't undo the hot ones.
+- Work is dated when it's recorded, and keeps that date and its place in the order if it's corrected.
+  Only a reading can be backdated, by a `taken_on` of up to 7 days before it was first entered. It's
+  then a hot day only if that's after the start of the clock, and after the last hot day that counted.
+- A bad `taken_on` gets 400 before the row is looked at. A row that's gone takes no reading, even for a
+  day when it was there.
+- In a merge, the part with more hot days is wound back by a day for each that it loses. The merged
+  row's last hot day is then the later of the two parts'. A reading for the day of the merge is taken
+  to be of the whole row.
+- A correction is listed under each lot that its job had named by then, and not under one that only a
+  later correction names.
 - A correction can't move a job to another row, nor a rejection to another lot. Void the job, and record
   it again.
 - A correction is checked in this order: its own fields (400), the entry (404, or 400 for a correction's),
