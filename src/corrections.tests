@@ -1,21 +1,18 @@
 import json
 import keys
 import tasks
-import time { Date }
 import server/scenarios { Reply, becomes_true, move_clock }
 import server/test_db
 import ./database
 import ./main
 import ./scene {
   balance, build_row, chips, correct, correct_as, deliver, leaves, load_of, merge_into, mix_of,
-  void_as, mix, scraps, finish, first_day, hire, last_entry, manager, pass_days, refusal,
+  void_as, mix, scraps, finish, date_of, hire, last_entry, manager, pass_days, refusal,
   rejection_of, sale_of, screen_row, test_keys, void, weigh, weigh_as, with_server,
 }
 
 with scenarios
 with Keys, keys.KeyChecks = test_keys()
-
-fn date_of(day: Int) -> Text { "{Date.from_day_number(first_day + day)}" }
 
 // Passes each of these days, and tends the rows on it as the ticket's cases do. Returns the
 // readings' entries.

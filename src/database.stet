@@ -485,5 +485,18 @@ pub Migrations is db.Schema {
         """,
     ),
     db_rules.drop("mixing_restarts_clock"),
+    // A reading has a `taken_on` if one was sent, and `day` is still when it was first entered. An
+    // older build's corrections would count it for that day.
+    db.step(
+      "add_taken_on",
+      """
+        alter table entry add taken_on date, add constraint entry_is_in_time check (
+          taken_on is null or (action = 'probed' and day is not null
+            and day - (taken_on - date '1970-01-01') between 0 and 7));
+        alter table amendment add taken_on date, add constraint amendment_is_in_time check (
+          taken_on is null or (action = 'probed'
+            and day - (taken_on - date '1970-01-01') between 0 and 7))
+        """,
+    ).block_rollback(),
   ]
 }

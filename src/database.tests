@@ -359,6 +359,38 @@ test "a row's progress can only jump in the correction that it's stamped with" {
   })
 }
 
+fn dated_entry(action: Str, day: Int?, taken_on: Str) -> sql.Statement {
+  """
+    insert into entry (account_id, action, row_id, day, taken_on)
+    values (1, {action}, 1, {day}, {taken_on}::text::date)
+    """
+}
+
+fn dated_amendment(taken_on: Str) -> sql.Statement {
+  """
+    insert into amendment (correction_id, job_id, entry_id, sign, day, action, row_id, taken_on)
+    select max(id), 5, 5, 1, {first_day}, 'probed', 1, {taken_on}::text::date from correction
+    """
+}
+
+test "only a reading has a date of its own, which is in the week up to its entry" {
+  with_server(() => {
+    _ = build_row()
+    for taken_on in ["2027-02-22", "2027-03-01"] {
+      expect outcome([dated_entry("probed", first_day, taken_on)]) == "saved"
+      expect outcome([correction(5), dated_amendment(taken_on)]) == "saved"
+    }
+
+    for taken_on in ["2027-02-21", "2027-03-02"] {
+      expect outcome([dated_entry("probed", first_day, taken_on)]) == "entry_is_in_time"
+      expect outcome([correction(5), dated_amendment(taken_on)]) == "amendment_is_in_time"
+    }
+
+    expect outcome([dated_entry("turned", first_day, "2027-03-01")]) == "entry_is_in_time"
+    expect outcome([dated_entry("probed", none, "2027-03-01")]) == "entry_is_in_time"
+  })
+}
+
 // A weighing that finds no change writes only to the journal, so the row itself shows no conflict.
 test "jobs that are done on one row at once are all saved, in the order of the journal" {
   with_server(() => {

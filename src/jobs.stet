@@ -157,7 +157,11 @@ pub fn Job.version(self, edit tx: Tx, instead: RawJson) -> Version {
       lot_id = @leftovers_id(edit tx)
       return Version { entries: finishing.screening_entries(screening, first.row_id, lot_id) }
     }
-    :probed => read<Reading>(instead).entry()
+    :probed => {
+      reading = read<Reading>(instead)
+      _ = reading.day(@day(), "instead.taken_on")
+      reading.entry()
+    }
     :turned => {
       _ = read<Turning>(instead)
       first

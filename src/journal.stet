@@ -4,6 +4,7 @@
 import format { Flat }
 import json { Json, RawJson }
 import sql { Row }
+import time { Date }
 import server/db { Page, Tx }
 import server/http { SignedIn }
 import server/owned
@@ -42,6 +43,7 @@ pub data Entry {
   from_row_id: Int? = none,
   kg: Int? = none,
   celsius: Celsius? = none,
+  taken_on: Date? = none,
   note: Text? = none,
 }
 
@@ -80,11 +82,11 @@ fn counted_entries() -> sql.Rows<Counted> {
     select id as entry_id, 0::bigint as amendment_id,
       coalesce(day, floor(extract(epoch from at) / 86400)::bigint) as day,
       action = 'weighed' and account_id in (select id from {access.hands()}) as is_by_hand,
-      action, lot_id, row_id, from_row_id, kg, celsius, note
+      action, lot_id, row_id, from_row_id, kg, celsius, taken_on, note
     from {access.journal()}
     where not exists (select 1 from {access.amendments()} where entry_id = entry.id)
     union all
-    select entry_id, id, day, false, action, lot_id, row_id, from_row_id, kg, celsius, note
+    select entry_id, id, day, false, action, lot_id, row_id, from_row_id, kg, celsius, taken_on, note
     from {access.amendments()}
     where sign = 1 and correction_id = (
       select max(latest.correction_id) from (select * from {access.amendments()}) latest
@@ -153,12 +155,12 @@ fn saved() -> sql.Rows<Saved> {
           select job_id from {access.amendments()} where entry_id = listed.id limit 1)
       ) as corrected_by
     from (
-      (select id, at, account_id, action, lot_id, row_id, from_row_id, kg, celsius, note,
+      (select id, at, account_id, action, lot_id, row_id, from_row_id, kg, celsius, taken_on, note,
         null::bigint as corrects, null::boolean as void, null as instead, null as was
       from {access.journal()} order by id)
       union all
       (select id, at, account_id, 'corrected', null::bigint, null::bigint, null::bigint, null::bigint,
-        null::numeric, reason,
+        null::numeric, null::date, reason,
         job_id, nullif(instead is null, false), instead, was
       from {access.corrections()} order by id)) listed
     """

@@ -113,7 +113,10 @@ fn steps_of(counted: [Counted], take unbuilt: Set<Int>, job_id: Int) -> List<Ste
         :build(entry.portion())
       }
       :mixed => :feed(entry.portion())
-      :probed => :probe(entry.celsius else panic("a reading has its temperature"))
+      :probed => {
+        celsius = entry.celsius else panic("a reading has its temperature")
+        :probe(celsius, entry.taken_on?.day_number() else day)
+      }
       :turned => :turn
 
       // Earlier weighings stand, though some may be from before hands were held to the screening.

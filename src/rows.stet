@@ -156,15 +156,30 @@ pub fn work_on(
 
 // This also catches most readings of a hot row that are in Fahrenheit.
 pub type Temperature = Celsius where -60 <= it <= 100
-pub data Reading { celsius: Temperature }
+pub data Reading { celsius: Temperature, taken_on: Date? = none }
 pub Reading is Json
 
-pub fn Reading.entry(self) -> Entry { Entry { action: :probed, celsius: @celsius } }
+pub fn Reading.entry(self) -> Entry {
+  Entry { action: :probed, celsius: @celsius, taken_on: @taken_on }
+}
+
+// Returns the day that the reading counts for, or refuses its date as this field of the request.
+pub fn Reading.day(self, entered_on: Day, field: Str) -> Day {
+  day = @taken_on?.day_number() else entered_on
+  if not progress.may_enter(day, entered_on) {
+    why = error.bad_request("has to be the day that the reading is entered, or up to 7 days before")
+    fail error.with_field(why, field)
+  }
+
+  day
+}
 
 fn record_temperature(hand: Hand, edit tx: Tx, id: Int, reading: Reading) -> View {
-  work_on(edit tx, hand.worker, id, reading.entry(), (row, today) => {
-    row.record_temperature(reading.celsius, today)
-  })
+  today = progress.today()
+  taken_on = reading.day(today, "taken_on")
+  after = update(edit tx, hand.worker, id, row => row.record_temperature(reading.celsius, taken_on))
+  journal.add(edit tx, hand.worker, today, Entry { ..reading.entry(), row_id: id })
+  after.view(today)
 }
 
 fn record_turn(hand: Hand, edit tx: Tx, id: Int) -> View {

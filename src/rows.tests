@@ -1,7 +1,8 @@
 import keys
-import server/scenarios
+import server/scenarios { Reply, move_clock }
 import ./scene {
-  balance, build_row, deliver, leaves, manager, mix, pass_days, refusal, rejection_of, scraps, tend,
+  correct, correct_as, date_of, hire, last_entry, probe, reading_of, screen_row, void, balance,
+  build_row, deliver, leaves, manager, mix, pass_days, refusal, rejection_of, scraps, tend,
   test_keys, weigh, with_server,
 }
 
@@ -66,5 +67,188 @@ test "a row that's thrown out can't be worked on" {
     expect refusal(manager().post("/rows/{id}/turns", "")) == "row_gone"
     expect manager().get("/rows").int_at("items.size") == 0
     expect manager().get("/rows?include_empty=true").int_at("items.size") == 1
+  })
+}
+
+// ## Readings that are entered late
+
+// Each of the next days has a hot reading, with no date.
+fn heat(row_ids: [Int], days: Int) {
+  for _ in 0..days {
+    pass_days(1)
+    for id in row_ids { expect probe(id, none).status() == 200 }
+  }
+}
+
+// Says whether the reply is a row that has this many hot days, and is to be ready on this day.
+fn shows(reply: Reply, hot_days: Int, ready_on: Int) -> Bool {
+  reply.status() == 200
+    and reply.int_at("hot_days") == hot_days
+    and reply.text_at("ready_on") == date_of(ready_on)
+}
+
+test "a weekend's readings count for their own days, and the journal has both dates" {
+  with_server(() => {
+    id = build_row()
+    heat([id], 4)
+    pass_days(3)
+    expect shows(manager().get("/rows/{id}"), 4, 47)
+    expect shows(probe(id, 5), 5, 46) and shows(probe(id, 6), 6, 45)
+    expect shows(probe(id, none), 7, 45)
+
+    journal = manager().get("/journal?row_id={id}")
+    expect [6, 7, 8].all(at => journal.text_at("items.{at}.at").starts_with(date_of(7)))
+    expect [6, 7].map(at => journal.text_at("items.{at}.taken_on")) == [date_of(5), date_of(6)]
+    expect journal.body.count("taken_on") == 2
+  })
+}
+
+test "a sheet that was typed out of order is put right by a void" {
+  with_server(() => {
+    id = build_row()
+    heat([id], 4)
+    pass_days(3)
+    expect shows(probe(id, none), 5, 47)
+    too_soon = last_entry()
+    expect shows(probe(id, 5), 5, 47)
+    expect void(too_soon).status() == 201 and shows(manager().get("/rows/{id}"), 5, 46)
+    expect shows(probe(id, 6), 6, 45) and shows(probe(id, 7), 7, 45)
+    expect manager().get("/journal").body.contains("\"taken_on\":\"{date_of(7)}\"")
+  })
+}
+
+test "a sheet is put right weeks later by giving its entries the readings in order" {
+  with_server(() => {
+    id = build_row()
+    pass_days(3)
+    for day in [3, 1, 2] { expect probe(id, day).int_at("hot_days") == 1 }
+    expect manager().post("/rows/{id}/turns", "").int_at("turns") == 1
+    pass_days(20)
+    for day in 1..=3 { expect correct(4 + day, reading_of(day)).status() == 201 }
+    row = manager().get("/rows/{id}")
+    expect row.int_at("hot_days") == 3 and row.int_at("turns") == 1
+  })
+}
+
+test "a row has been curing since its fifteenth hot day, whenever that was entered" {
+  with_server(() => {
+    id = build_row()
+    tend([id], 5)
+    heat([id], 9)
+    pass_days(4)
+    row = manager().get("/rows/{id}")
+    expect shows(row, 14, 48) and row.text_at("stage") == "heating"
+    cured = probe(id, 15)
+    expect shows(cured, 15, 45) and cured.text_at("stage") == "curing"
+
+    pass_days(26)
+    expect refusal(screen_row(id, 600, 0)) == "not_ready"
+    pass_days(1)
+    expect screen_row(id, 600, 0).status() == 200
+  })
+}
+
+test "a reading's date is today or in the week before, and counts once" {
+  with_server(() => {
+    id = build_row()
+    pass_days(10)
+    before = manager().get("/journal").body
+    for date in [
+      `"2027-03-12"`,
+      `"2027-03-03"`,
+      `"2027-02-30"`,
+      `"Sunday"`,
+      `""`,
+      `"2027-3-10"`,
+      "20887",
+      `"2027-03-10T09:00:00Z"`,
+      `"9999-12-31"`,
+      `"0001-01-01"`,
+      "true",
+    ] {
+      reply = manager().post("/rows/{id}/temperatures", `{"celsius":60,"taken_on":` + date + "}")
+      expect reply.status() == 400 and reply.text_at("field") == "taken_on"
+    }
+
+    expect probe(id, 11).status() == 400 and probe(id, 2).status() == 400
+    expect probe(id + 1, 11).status() == 400 and probe(id + 1, 10).status() == 404
+    expect manager().get("/journal").body == before
+
+    expect shows(probe(id, 3), 1, 53) and shows(probe(id, 3), 1, 53)
+    expect shows(probe(id, 4, "54.9"), 1, 53)
+    undated = manager().post("/rows/{id}/temperatures", `{"celsius":60,"taken_on":null}`)
+    expect shows(undated, 2, 53) and shows(probe(id, 10), 2, 53)
+    expect manager().get("/journal").body.count("taken_on") == 4
+  })
+}
+
+test "the week moves on at midnight" {
+  with_server(() => {
+    id = build_row()
+    pass_days(8)
+
+    // The scene begins just after 09:00.
+    move_clock(14h + 50m)
+    expect probe(id, 9).status() == 400 and probe(id, 1).status() == 200
+    move_clock(10m)
+    expect probe(id, 1).status() == 400 and probe(id, 9).status() == 200
+  })
+}
+
+test "a late reading doesn't count for the clock's first day, or bring in an earlier turning" {
+  with_server(() => {
+    id = build_row()
+    pass_days(2)
+    _ = manager().post("/rows/{id}/turns", "")
+    pass_days(1)
+    expect probe(id, 0).int_at("hot_days") == 0
+    late = probe(id, 1)
+    expect late.int_at("hot_days") == 1 and late.int_at("turns") == 0
+
+    // Nor does working the row out again.
+    expect correct(last_entry(), reading_of(1)).json_at("rows") == "[]"
+  })
+}
+
+test "a reading from before fresh waste went in doesn't count" {
+  with_server(() => {
+    id = build_row()
+    pass_days(3)
+    _ = mix([(deliver(scraps, 1), 1)], id)
+    pass_days(2)
+    expect [2, 3, 4].map(day => probe(id, day).int_at("hot_days")) == [0, 0, 1]
+  })
+}
+
+test "a correction's date goes by the day that the reading was first entered" {
+  with_server(() => {
+    (id, hand) = (build_row(), hire("hal", "hand"))
+    heat([id], 4)
+    pass_days(3)
+    _ = hand.post("/rows/{id}/temperatures", reading_of(6))
+    first = last_entry()
+    expect correct_as(hand, first, reading_of(5)).status() == 201
+    expect hand.post("/rows/{id}/temperatures", reading_of(6)).int_at("hot_days") == 6
+    second = last_entry()
+
+    pass_days(1)
+    expect [first, second].all(entry => correct_as(hand, entry, reading_of(6)).status() == 403)
+
+    pass_days(12)
+    for day in [8, -1, 20] {
+      reply = correct(first, reading_of(day))
+      expect reply.status() == 400 and reply.text_at("field") == "instead.taken_on"
+    }
+
+    expect correct(first, reading_of(5, "54.9")).int_at("rows.0.hot_days") == 5
+    journal = manager().get("/journal?row_id={id}")
+    expect journal.int_at("items.6.id") == first
+    expect journal.text_at("items.6.taken_on") == date_of(6)
+    expect journal.text_at("items.9.instead.taken_on") == date_of(5)
+
+    // With no date it's for day 7, and so the one for day 6 comes too late.
+    expect correct(first, reading_of(5)).int_at("rows.0.hot_days") == 6
+    expect correct(first, reading_of(none)).int_at("rows.0.hot_days") == 5
+    expect correct(first, reading_of(0)).status() == 201
   })
 }

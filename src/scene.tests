@@ -2,6 +2,7 @@
 // and a clock that starts on 2027-03-01.
 import json
 import keys { FakeKeys }
+import time { Date }
 import server/db { Schema }
 import server/scenarios { Reply, TestClient, as_user, day, move_clock }
 import server/test_db
@@ -80,6 +81,8 @@ pub fn build_row() -> Int {
 // The number of 2027-03-01, counting from 1970-01-01.
 pub const first_day = 20_878
 
+pub fn date_of(days: Int) -> Text { "{Date.from_day_number(first_day + days)}" }
+
 pub fn pass_days(days: Int) { move_clock(day * days) }
 
 // Each of the next days has a hot reading and a turning.
@@ -91,6 +94,16 @@ pub fn tend(row_ids: [Int], days: Int) {
       expect manager().post("/rows/{id}/turns", "").status() == 200
     }
   }
+}
+
+// The body of a reading that was taken on this day of the scene, or that has no date.
+pub fn reading_of(taken_on: Int?, celsius: Str = "60") -> Text {
+  date = if taken_on is some(n) { ",\"taken_on\":\"{date_of(n)}\"" } else { "" }
+  "\{\"celsius\":{celsius}{date}}"
+}
+
+pub fn probe(row_id: Int, taken_on: Int?, celsius: Str = "60") -> Reply {
+  manager().post("/rows/{row_id}/temperatures", reading_of(taken_on, celsius))
 }
 
 pub fn weigh(row_id: Int, kg: Int) -> Reply { weigh_as(manager(), row_id, kg) }

@@ -47,9 +47,14 @@ pub fn Progress.new(today: Day) -> Progress {
   }
 }
 
-pub fn Progress.record_temperature(edit self, celsius: Celsius, today: Day) {
-  claim if celsius >= 55 and today >= old @next_hot_on and old @hot_days < 15 {
-    @hot_days == old @hot_days + 1 and @next_hot_on == today + 1
+// A reading may wait on a clipboard for this long. database.stet has the same number.
+const max_days_late = 7
+
+pub fn may_enter(taken_on: Day, today: Day) -> Bool { today - max_days_late <= taken_on <= today }
+
+pub fn Progress.record_temperature(edit self, celsius: Celsius, taken_on: Day) {
+  claim if celsius >= 55 and taken_on >= old @next_hot_on and old @hot_days < 15 {
+    @hot_days == old @hot_days + 1 and @next_hot_on == taken_on + 1
   } else {
     self == old self
   }
@@ -57,12 +62,12 @@ pub fn Progress.record_temperature(edit self, celsius: Celsius, today: Day) {
   claim @started_on == old @started_on and @turns == old @turns
   claim @next_turn_on == old @next_turn_on
 
-  // No number of readings gets a row ready before its forecast, or puts that off.
-  claim @ready_on(today) == (old self).ready_on(today)
+  // No number of readings gets a row ready before that day's forecast, or puts that off.
+  claim @ready_on(taken_on) == (old self).ready_on(taken_on)
 
-  if celsius < hot or today < @next_hot_on or @hot_days == hot_days_needed { return }
+  if celsius < hot or taken_on < @next_hot_on or @hot_days == hot_days_needed { return }
   @hot_days += 1
-  @next_hot_on = today + 1
+  @next_hot_on = taken_on + 1
 }
 
 // Turning is to bring the outside into the heat, so it only counts once there has been some.
@@ -83,9 +88,9 @@ pub fn Progress.record_turn(edit self, today: Day) {
 }
 
 // A claim can't call a method that edits, so these are the two above for claims to name.
-pub spec fn Progress.with_temperature(self, celsius: Celsius, today: Day) -> Progress {
+pub spec fn Progress.with_temperature(self, celsius: Celsius, taken_on: Day) -> Progress {
   var after = self
-  after.record_temperature(celsius, today)
+  after.record_temperature(celsius, taken_on)
   after
 }
 

@@ -53,12 +53,12 @@ pub fn lot(arrival: Arrival, uses: [Use]) -> Stock {
 // The yard's own limit may have changed since the work was done.
 const max_row_kg = 1_000_000
 
-// A mix may be given in several steps, of which only a new row's first is a `build`. A merge names
-// the row that goes into this one.
+// A mix may be given in several steps, of which only a new row's first is a `build`. A reading has
+// the day that it was taken, and a merge names the row that goes into this one.
 pub type Work =
   | build(Portion)
   | feed(Portion)
-  | probe(Celsius)
+  | probe(Celsius, Day)
   | turn
   | weigh_as_manager(Portion)
   | weigh_as_hand(Portion)
@@ -132,7 +132,7 @@ fn apply(edit outcomes: Map<Int, Outcome>, step: Step) {
       own.row = Windrow(kg, max_row_kg, step.day)
     }
     :feed(kg) => own.row.feed(kg, max_row_kg, step.day)
-    :probe(celsius) => own.row.record_temperature(celsius, step.day)
+    :probe(celsius, taken_on) => own.row.record_temperature(celsius, taken_on)
     :turn => own.row.record_turn(step.day)
     :weigh_as_manager(kg) => own.row.weigh(kg, :manager)
     :weigh_as_hand(kg) => own.row.weigh(kg, Weigher.hand(own.fine_part))

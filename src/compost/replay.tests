@@ -23,14 +23,21 @@ fn replayed(jobs: [(Day, Int, Work)]) -> List<Outcome> {
 // Row 1 is ready on day 45, after these 31 jobs.
 fn heated() -> List<(Day, Int, Work)> {
   var jobs: List<(Day, Int, Work)> = [(0, 1, :build(1_500))]
-  for day in 1..=15 { jobs.extend([(day, 1, :probe(60)), (day, 1, :turn)]) }
+  for day in 1..=15 { jobs.extend([(day, 1, :probe(60, day)), (day, 1, :turn)]) }
   jobs
 }
 
 test "a row that isn't built has nothing, and takes no work" {
   expect replayed([])[0].row.stage(0) == :gone
-  work =
-    each<Work>(:feed(5), :probe(60), :turn, :weigh_as_manager(5), :reject(5), :merge(1), :sell(5))
+  work = each<Work>(
+    :feed(5),
+    :probe(60, 0),
+    :turn,
+    :weigh_as_manager(5),
+    :reject(5),
+    :merge(1),
+    :sell(5),
+  )
   expect replayed([(0, 1, :build(5)), (0, 2, work)]) fails Refused { entry_id: 2, .. }
 }
 
@@ -43,7 +50,8 @@ test "a row's limit is a thousand tonnes" {
 }
 
 test "a merge takes the progress that its parts had on the day" {
-  outcomes = replayed(heated() + [(15, 2, :build(500)), (16, 2, :probe(60)), (16, 1, :merge(2))])
+  outcomes =
+    replayed(heated() + [(15, 2, :build(500)), (16, 2, :probe(60, 16)), (16, 1, :merge(2))])
   expect outcomes[0].row.kg == 2_000 and outcomes[0].row.progress.hot_days == 1
   expect outcomes[1].row.mixed_kg == 0
     and outcomes[1].merged_into == 1

@@ -113,16 +113,16 @@ pub fn Windrow.feed(edit self, kg: Kg, max_kg: Portion, today: Day) {
   @progress = Progress(today)
 }
 
-pub fn Windrow.record_temperature(edit self, celsius: Celsius, today: Day) {
+pub fn Windrow.record_temperature(edit self, celsius: Celsius, taken_on: Day) {
   claim fails == (old @kg == 0)
   claim if succeeds {
-    @progress == (old @progress).with_temperature(celsius, today)
+    @progress == (old @progress).with_temperature(celsius, taken_on)
   }
 
   claim same_but_progress(self, old self)
 
   @must_be_there()
-  @progress.record_temperature(celsius, today)
+  @progress.record_temperature(celsius, taken_on)
 }
 
 pub fn Windrow.record_turn(edit self, today: Day) {
