@@ -14,7 +14,7 @@ import ./access { Badge, Worker }
 import ./compost/blend { Analysis }
 import ./compost/progress { Celsius, Day }
 import ./compost/weights { Portion, Weight }
-import ./compost/windrow { FinePart }
+import ./compost/windrow { FinePart, Part }
 
 pub fn add_routes(edit router: http.Router<Badge>) { router.read("GET /journal", list_entries) }
 
@@ -121,6 +121,15 @@ pub fn fine_part(edit tx: Tx, row_id: Int) -> FinePart {
     from {counted_entries()} where row_id = {row_id} and entry_id >= (
       select entry_id from {counted_entries()} where row_id = {row_id} and action = 'screened')
     """))
+}
+
+// A row keeps the progress that it had when it went into another.
+pub fn parts_merged_after(edit tx: Tx, row_id: Int, day: Day) -> List<Part> {
+  tx.all<Part>("""
+    select day as merged_on, hot_days
+    from {counted_entries()} join {access.rows()} on windrow.id = from_row_id
+    where row_id = {row_id} and action = 'merged' and day > {day}
+    """)
 }
 
 // What a load's entries don't say of it.

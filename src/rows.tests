@@ -1,8 +1,9 @@
 import keys
+import tasks
 import server/scenarios { Reply, move_clock }
 import ./scene {
-  correct, correct_as, date_of, hire, last_entry, probe, reading_of, screen_row, void, balance,
-  build_row, deliver, leaves, manager, mix, pass_days, refusal, rejection_of, scraps, tend,
+  correct, correct_as, date_of, hire, last_entry, merge_into, probe, reading_of, screen_row, void,
+  balance, build_row, deliver, leaves, manager, mix, pass_days, refusal, rejection_of, scraps, tend,
   test_keys, weigh, with_server,
 }
 
@@ -250,5 +251,70 @@ test "a correction's date goes by the day that the reading was first entered" {
     expect correct(first, reading_of(5)).int_at("rows.0.hot_days") == 6
     expect correct(first, reading_of(none)).int_at("rows.0.hot_days") == 5
     expect correct(first, reading_of(0)).status() == 201
+  })
+}
+
+// Has the row worked out again from the journal, and says whether that left it as it was.
+fn recounts_the_same(row_id: Int) -> Bool {
+  reading = probe(row_id, none, "20")
+  void(last_entry()).status() == 201 and manager().get("/rows/{row_id}").body == reading.body
+}
+
+test "a reading from before a merge doesn't count for the part that came in" {
+  with_server(() => {
+    (id, part) = (build_row(), build_row())
+    heat([id, part], 4)
+
+    // If the row had already counted days 5 and 6, they mustn't count again.
+    if each(false, true) { heat([id], 2) } else { pass_days(2) }
+    pass_days(1)
+    expect shows(merge_into(id, part), 4, 47)
+    expect shows(probe(id, 5), 4, 47) and shows(probe(id, 6), 4, 47)
+    expect refusal(probe(part, 5)) == "row_gone" and recounts_the_same(id)
+
+    pass_days(2)
+    expect shows(probe(id, 7), 5, 48) and shows(probe(id, 8), 6, 47) and recounts_the_same(id)
+  })
+}
+
+test "a reading from before a merge counts until the row has caught up with each later part" {
+  with_server(() => {
+    (id, early, first, second) = (build_row(), build_row(), build_row(), build_row())
+    heat([id, early, first, second], 1)
+    _ = merge_into(id, early)
+    heat([first, second], 2)
+    heat([first], 1)
+    pass_days(1)
+    expect [first, second].map(part => merge_into(id, part).int_at("hot_days")) == [1, 1]
+    expect [2, 3, 4, 5].map(day => probe(id, day).int_at("hot_days")) == [2, 3, 3, 4]
+    expect recounts_the_same(id)
+  })
+}
+
+test "a merge that came before the sheets is voided, and recorded again after them" {
+  with_server(() => {
+    (id, part) = (build_row(), build_row())
+    pass_days(3)
+    _ = merge_into(id, part)
+    merge = last_entry()
+    expect probe(id, 1).int_at("hot_days") == 0
+    expect void(merge).int_at("rows.0.hot_days") == 1
+    for (row, day) in [(id, 2), (part, 1), (part, 2)] { expect probe(row, day).status() == 200 }
+    expect shows(merge_into(id, part), 2, 45) and recounts_the_same(id)
+  })
+}
+
+test "late readings and a merge at the same time count as the journal has them" {
+  with_server(() => {
+    (id, part) = (build_row(), build_row())
+    heat([part], 1)
+    pass_days(3)
+    statuses = simulate(only: [], () => tasks.map_index(4, at => {
+      reply = if at == 3 { merge_into(id, part) } else { probe(id, [1, 1, 2][at]) }
+      reply.status()
+    }))
+
+    expect statuses == [200, 200, 200, 200]
+    expect manager().get("/rows/{id}").int_at("hot_days") == 1 and recounts_the_same(id)
   })
 }

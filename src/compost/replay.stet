@@ -4,7 +4,7 @@ import ./progress { Celsius, Day }
 import ./refusals { Refusal }
 import ./stock { Stock }
 import ./weights { Portion, Weight }
-import ./windrow { FinePart, Screening, Weigher, Windrow }
+import ./windrow { FinePart, Part, Screening, Weigher, Windrow }
 
 // The first job that the rules wouldn't have taken.
 pub data Refused { entry_id: Int, refusal: Refusal }
@@ -105,7 +105,8 @@ spec fn sold_from(outcomes: Map<Int, Outcome>) -> Int {
   outcomes.values().sum(each => each.row.sold_kg)
 }
 
-fn apply(edit outcomes: Map<Int, Outcome>, step: Step) {
+// `parts` has those that have gone into each row.
+fn apply(edit outcomes: Map<Int, Outcome>, edit parts: Map<Int, List<Part>>, step: Step) {
   claim if succeeds {
     accounted_for(outcomes) == accounted_for(old outcomes) + mixed_by(step)
   }
@@ -132,7 +133,9 @@ fn apply(edit outcomes: Map<Int, Outcome>, step: Step) {
       own.row = Windrow(kg, max_row_kg, step.day)
     }
     :feed(kg) => own.row.feed(kg, max_row_kg, step.day)
-    :probe(celsius, taken_on) => own.row.record_temperature(celsius, taken_on)
+    :probe(celsius, taken_on) if taken_on < step.day =>
+      own.row.record_temperature(celsius, taken_on, parts.get_or_insert(step.row_id, []))
+    :probe(celsius, taken_on) => own.row.record_temperature(celsius, taken_on, [])
     :turn => own.row.record_turn(step.day)
     :weigh_as_manager(kg) => own.row.weigh(kg, :manager)
     :weigh_as_hand(kg) => own.row.weigh(kg, Weigher.hand(own.fine_part))
@@ -145,6 +148,8 @@ fn apply(edit outcomes: Map<Int, Outcome>, step: Step) {
       var part = outcomes.get(part_id) else panic("every row that's named is replayed")
       part.merged_kg = part.row.kg
       own.row.absorb(edit part.row, max_row_kg)
+      merged = Part { merged_on: step.day, hot_days: part.row.progress.hot_days }
+      parts.get_or_insert(step.row_id, []).push(merged)
       part.merged_into = step.row_id
       outcomes[part_id] = part
     }
@@ -164,10 +169,12 @@ pub fn rows(days: Map<Int, Day>, steps: [Step]) -> Map<Int, Outcome> {
   claim if succeeds { accounted_for(result) == steps.sum(step => mixed_by(step)) }
   claim if succeeds { sold_from(result) == steps.sum(step => sold_by(step)) }
 
-  var outcomes = Map<Int, Outcome>()
+  var outcomes = Map<Int, Outcome>(), parts = Map<Int, List<Part>>()
   for id, day in days { outcomes[id] = unbuilt(day) }
   for step in steps {
-    apply(edit outcomes, step) catch refusal { fail Refused { entry_id: step.entry_id, refusal } }
+    apply(edit outcomes, edit parts, step) catch refusal {
+      fail Refused { entry_id: step.entry_id, refusal }
+    }
   }
 
   outcomes

@@ -113,15 +113,28 @@ pub fn Windrow.feed(edit self, kg: Kg, max_kg: Portion, today: Day) {
   @progress = Progress(today)
 }
 
-pub fn Windrow.record_temperature(edit self, celsius: Celsius, taken_on: Day) {
+// A row that went into another, and the hot days that it had by then.
+pub data Part { merged_on: Day, hot_days: Int }
+pub Part is Row
+
+// A late reading says nothing of a part that has come in since it was taken, so it can't take the
+// row past that part. Pass no parts for one that's entered on its day, which is of the whole row.
+pub fn Windrow.record_temperature(edit self, celsius: Celsius, taken_on: Day, parts: [Part]) {
+  spec is_held_back = not every part in parts {
+    part.merged_on <= taken_on or part.hot_days > old @progress.hot_days
+  }
+
   claim fails == (old @kg == 0)
-  claim if succeeds {
+  claim if is_held_back {
+    @progress == old @progress
+  } else if succeeds {
     @progress == (old @progress).with_temperature(celsius, taken_on)
   }
 
   claim same_but_progress(self, old self)
 
   @must_be_there()
+  if parts.any(part => part.merged_on > taken_on and part.hot_days <= @progress.hot_days) { return }
   @progress.record_temperature(celsius, taken_on)
 }
 
