@@ -9,7 +9,7 @@ pub type Work =
   | receive(Load)
   | reject_from_lot(Int, Int)
   | mix(List<(Int, Int)>, Int?)
-  | probe(Int, Bool)
+  | probe(Int, Bool, Int?)
   | turn(Int)
   | weigh(Int, Int)
   | weigh_by_hand(Int, Int)
@@ -23,7 +23,7 @@ fn Work.apply(self, edit ledger: Ledger) -> Text {
     :receive(load) => ledger.receive(load.material_id, load.moisture, load.kg, load.turned_away_kg)
     :reject_from_lot(id, kg) => ledger.reject_from_lot(id, kg)
     :mix(ingredients, row_id) => ledger.mix(ingredients, row_id)
-    :probe(id, is_hot) => ledger.probe(id, is_hot)
+    :probe(id, is_hot, taken_on) => ledger.probe(id, is_hot, taken_on)
     :turn(id) => ledger.turn(id)
     :weigh(id, kg) => ledger.weigh(id, kg)
     :weigh_by_hand(id, kg) => ledger.weigh(id, kg, is_by_hand: true)

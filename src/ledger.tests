@@ -4,8 +4,17 @@
 // Each job returns "ok", or else the code that the server has to refuse it with.
 import ./scene { scraps }
 
-// What was mixed together on one day. A merged row keeps each of its batches' diaries.
-data Batch { started_on: Int, hot_on: List<Int> = [], turned_on: List<Int> = [] }
+// What was mixed together on one day. A merged row keeps each of its batches' diaries, and
+// `moved_on` is when this one last went into another row.
+data Batch {
+  started_on: Int,
+  moved_on: Int? = none,
+  hot_on: List<Int> = [],
+  turned_on: List<Int> = [],
+}
+
+fn Batch.last_hot_on(self) -> Int { @hot_on.max() else @started_on }
+fn Batch.came_after(self, day: Int) -> Bool { @moved_on is some(moved_on) and moved_on > day }
 
 // A day is noted once, unless it's the batch's first or there are enough already.
 fn note(edit days: List<Int>, day: Int, started_on: Int, needed: Int) {
@@ -39,6 +48,22 @@ fn Row.is_heating(self) -> Bool { @hot_days() < 15 or @turns() < 5 }
 
 fn Row.heat(edit self, day: Int) {
   for edit batch in @batches { note(edit batch.hot_on, day, batch.started_on, 15) }
+}
+
+// A batch that's ahead of the row is wound back by a day for each that it loses.
+fn Row.last_hot_on(self) -> Int {
+  @batches.map(batch => batch.last_hot_on() - (batch.hot_on.size - @hot_days())).max() else 0
+}
+
+// A late reading is only of the batches that were in the row on its day.
+fn Row.heat_late(edit self, day: Int) {
+  if day <= @last_hot_on() { return }
+  if @batches.any(batch => batch.came_after(day) and batch.hot_on.size == @hot_days()) { return }
+  for edit batch in @batches {
+    if not batch.came_after(day) and day > batch.last_hot_on() {
+      note(edit batch.hot_on, day, batch.started_on, 15)
+    }
+  }
 }
 
 fn Row.turn(edit self, day: Int) {
@@ -179,9 +204,12 @@ pub fn Ledger.mix(edit self, ingredients: [(Int, Int)], row_id: Int?) -> Text {
   "ok"
 }
 
-pub fn Ledger.probe(edit self, id: Int, is_hot: Bool) -> Text {
+pub fn Ledger.probe(edit self, id: Int, is_hot: Bool, taken_on: Int?) -> Text {
+  day = taken_on else @today
+  if day > @today or day < @today - 7 { return "bad_request" }
   if @rows[id - 1].kg == 0 { return "row_gone" }
-  if is_hot { @rows[id - 1].heat(@today) }
+  if is_hot and day == @today { @rows[id - 1].heat(day) }
+  if is_hot and day < @today { @rows[id - 1].heat_late(day) }
   "ok"
 }
 
@@ -225,7 +253,7 @@ pub fn Ledger.merge(edit self, id: Int, part_id: Int) -> Text {
   if row.kg == 0 or part.kg == 0 { return "row_gone" }
   if row.is_screened or part.is_screened { return "already_screened" }
   if row.kg + part.kg > @max_row_kg { return "row_too_large" }
-  row.batches.extend(part.batches)
+  row.batches.extend(part.batches.map(batch => Batch { ..batch, moved_on: @today }))
   row.kg += part.kg
   row.mixed_kg += part.mixed_kg
   row.lost_kg += part.lost_kg

@@ -9,7 +9,8 @@ import ./diary { Diary, Load, Work }
 import ./ledger { Ledger, Lot, Row }
 import ./scene {
   balance, chips, correct, mix_of, void, hire, leaves, load_of, manager, merge_into, mix, pass_days,
-  refusal, rejection_of, sale_of, scraps, screen_row, test_keys, weigh, weigh_as, with_server,
+  probe, reading_of, refusal, rejection_of, sale_of, scraps, screen_row, test_keys, weigh, weigh_as,
+  with_server,
 }
 
 with scenarios
@@ -142,7 +143,7 @@ fn body_of(work: Work) -> Text {
       .replace("}", ",\"rejected_kg\":{load.turned_away_kg},\"moisture_percent\":{load.moisture}}")
     :reject_from_lot(_, kg) | :reject_from_row(_, kg) => rejection_of(kg)
     :mix(ingredients, row_id) => mix_of(ingredients, row_id)
-    :probe(_, is_hot) => if is_hot { `{"celsius":55}` } else { `{"celsius":54.9}` }
+    :probe(_, is_hot, taken_on) => reading_of(taken_on, if is_hot { "55" } else { "54.9" })
     :turn(_) => "\{}"
     :weigh(_, kg) | :weigh_by_hand(_, kg) => json.object().put("kg", kg).finish()
     :merge(_, part_id) => json.object().put("row_id", part_id).finish()
@@ -163,6 +164,7 @@ type Season {
 }
 
 fn outcome(reply: Reply) -> Text {
+  if reply.status() == 400 { return "bad_request" }
   if reply.status() < 300 { "ok" } else { refusal(reply) }
 }
 
@@ -258,10 +260,14 @@ fn Season.follow_proposal(edit self, row_id: Int?) {
   expect @record(:mix(ingredients, row_id)) == "ok"
 }
 
-fn Season.probe(edit self, id: Int, is_hot: Bool) {
+fn Season.probe(edit self, id: Int, is_hot: Bool, taken_on: Int? = none) {
   celsius = if is_hot { @one_of(["55", "71.5"]) } else { @one_of(["54.9", "-3"]) }
-  reply = manager().post("/rows/{id}/temperatures", "\{\"celsius\":{celsius}}")
-  expect outcome(reply) == @record(:probe(id, is_hot))
+  expect outcome(probe(id, taken_on, celsius)) == @record(:probe(id, is_hot, taken_on))
+}
+
+// Mostly a day that a reading may have, but sometimes one just outside those, or none.
+fn Season.draw_date(edit self, entered_on: Int) -> Int? {
+  if @rng.chance(0.2) { none } else { some(entered_on - @rng.between(-1, 8)) }
 }
 
 fn Season.turn(edit self, id: Int) {
@@ -286,14 +292,27 @@ fn Season.tend(edit self) {
   }
 }
 
+// Some days go on a clipboard. The sheet is mostly typed in order, and sometimes after a merge.
+fn Season.type_sheet(edit self) {
+  (id, count) = (@pick_row(["heating"]), @one_of([2, 3, 7]))
+  @wait(count)
+  if @rng.chance(0.4) { @merge(id) }
+  var days = List.filled_by(count + 1, at => @ledger.today - count + at)
+  if @rng.chance(0.2) { @rng.shuffle(edit days) }
+  for day in days {
+    @probe(id, @rng.chance(0.9), day)
+    compare_reports(@ledger)
+  }
+}
+
 // Waits until a row is ready, or until the day before.
 fn Season.cure(edit self) {
   row = @ledger.rows[@pick_row(["curing"]) - 1]
   @wait(max(row.ready_on(@ledger.today) - @ledger.today - @one_of([0, 0, 1]), 1))
 }
 
-fn Season.merge(edit self) {
-  (id, part_id) = (@pick_row(unscreened), @pick_row(unscreened))
+fn Season.merge(edit self, id: Int) {
+  part_id = @pick_row(unscreened)
   compare_merge_options(@ledger, id)
   if id != part_id {
     expect outcome(merge_into(id, part_id)) == @record(:merge(id, part_id))
@@ -345,7 +364,7 @@ fn Season.near(edit self, kg: Int) -> Int {
 }
 
 // Returns the same job with other figures. A corrected weighing is a manager's.
-fn Season.vary(edit self, work: Work) -> Work {
+fn Season.vary(edit self, work: Work, day: Int) -> Work {
   match work {
     :receive(load) => {
       other = @draw_load(@one_of([scraps, chips, leaves]))
@@ -365,7 +384,7 @@ fn Season.vary(edit self, work: Work) -> Work {
 
       :mix(lots.map((id, kg) => (id, kg)), row_id)
     }
-    :probe(id, _) => :probe(id, @rng.chance(0.5))
+    :probe(id, _, _) => :probe(id, @rng.chance(0.5), @draw_date(day))
     :turn(_) | :merge(_, _) => work
     :weigh(id, kg) | :weigh_by_hand(id, kg) => :weigh(id, @near(kg))
     :reject_from_row(id, kg) => :reject_from_row(id, @near(kg))
@@ -400,7 +419,7 @@ fn Season.correct(edit self) {
   at = @pick_job()
   (job, before) = (copy @diary.jobs[at], copy @ledger)
   entry_id = job.entry_id + @rng.below(job.entry_count)
-  instead = if not job.is_void and @rng.chance(0.4) { none } else { some(@vary(job.work)) }
+  instead = if not job.is_void and @rng.chance(0.4) { none } else { some(@vary(job.work, job.day)) }
   reply = if instead is some(work) { correct(entry_id, body_of(work)) } else { void(entry_id) }
 
   (expected, id) = @diary.correct(edit @ledger, at, instead)
@@ -432,6 +451,7 @@ table Job         | weight: F64 {
   probe           | 1.0
   turn            | 1.0
   tend            | 4.0
+  type_sheet      | 1.5
   cure            | 2.0
   weigh           | 2.0
   weigh_by_hand   | 1.5
@@ -455,9 +475,10 @@ fn Season.work(edit self, job: Job) {
     :feed_row => @mix(@pick_row(unscreened))
     :propose_row => @follow_proposal(none)
     :propose_feed => if @rng.choice(@row_ids(unscreened)) is some(id) { @follow_proposal(id) }
-    :probe => @probe(@pick_row(["heating"]), @rng.chance(0.7))
+    :probe => @probe(@pick_row(["heating"]), @rng.chance(0.7), @draw_date(@ledger.today))
     :turn => @turn(@pick_row(["heating"]))
     :tend => @tend()
+    :type_sheet => @type_sheet()
     :cure => @cure()
     :weigh => {
       id = @pick_row(unscreened)
@@ -469,7 +490,7 @@ fn Season.work(edit self, job: Job) {
       id = @pick_row(unscreened)
       @reject_from_row(id, @share_of(@ledger.rows[id - 1].kg))
     }
-    :merge => @merge()
+    :merge => @merge(@pick_row(unscreened))
     :screen => @screen()
     :sell => {
       id = @pick_row(["for_sale"])

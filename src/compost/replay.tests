@@ -76,3 +76,54 @@ test "a screening waits for the row, and a hand is held to it" {
     refusal: :heavier_than_screened,
   }
 }
+
+// The days on which one batch of waste was really read as hot, and when it came into its row.
+data Batch { came_on: Day, started_on: Day, hot_on: Set<Day> = Set() }
+
+type DaysLate = Int where 0 <= it <= 7
+type Event = wait(DaysLate) | sheet(DaysLate, DaysLate) | merge_other_in | feed
+
+// A sheet runs from so many days ago to so many, and each reading has a turning after it.
+test "however late readings come, a row has no hot day that one of its batches didn't" (
+  events: List<(Bool, Event)>,
+) {
+  var today: Day = 0, ids = [1, 2], days = Map.of_pairs([(1, today), (2, today)])
+  var batches = List.filled(2, List.filled(1, Batch { came_on: 0, started_on: 0 }))
+  var jobs: List<(Day, Int, Work)> = [(0, 1, :build(1)), (0, 2, :build(1))]
+  for (is_first, event) in events {
+    (at, other) = if is_first { (0, 1) } else { (1, 0) }
+    fresh = Batch { came_on: today, started_on: today }
+    match event {
+      :wait(count) => today += count
+      :sheet(a, b) => for taken_on in today - max(a, b)..=today - min(a, b) {
+        jobs.extend([(today, ids[at], :probe(60, taken_on)), (today, ids[at], :turn)])
+        for edit batch in batches[at] {
+          if taken_on >= batch.came_on and taken_on > batch.started_on {
+            batch.hot_on.add(taken_on)
+          }
+        }
+      }
+      :merge_other_in => {
+        jobs.extend([(today, ids[at], :merge(ids[other])), (today, days.size + 1, :build(1))])
+        batches[at].extend(batches[other].map(batch => Batch { ..batch, came_on: today }))
+        batches[other] = [fresh]
+        ids[other] = days.size + 1
+        days[ids[other]] = today
+      }
+      :feed => {
+        jobs.push((today, ids[at], :feed(1)))
+        batches[at] = [fresh]
+      }
+    }
+
+    outcomes =
+      rows(days, jobs.map(((day, row_id, work)) => Step { entry_id: 0, day, row_id, work }))
+    row = (outcomes.get(ids[at]) else panic("it was replayed")).row.progress
+    for batch in batches[at] {
+      expect row.hot_days <= batch.hot_on.size
+      if row.is_curing() {
+        expect batch.hot_on.count(day => day <= row.ready_on(today) - 30) >= 15
+      }
+    }
+  }
+}
