@@ -165,6 +165,9 @@ pub fn Reading.entry(self) -> Entry {
 
 // Returns the day that the reading counts for, or refuses its date as this field of the request.
 pub fn Reading.day(self, entered_on: Day, field: Str) -> Day {
+  // No day counts before it has come.
+  claim if succeeds { entered_on - 7 <= result <= entered_on }
+
   day = @taken_on?.day_number() else entered_on
   if not progress.may_enter(day, entered_on) {
     why = error.bad_request("has to be the day that the reading is entered, or up to 7 days before")

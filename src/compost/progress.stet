@@ -50,7 +50,11 @@ pub fn Progress.new(today: Day) -> Progress {
 // A reading may wait on a clipboard for this long. database.stet has the same number.
 const max_days_late = 7
 
-pub fn may_enter(taken_on: Day, today: Day) -> Bool { today - max_days_late <= taken_on <= today }
+pub fn may_enter(taken_on: Day, today: Day) -> Bool {
+  claim result == (0 <= today - taken_on <= 7)
+
+  today - max_days_late <= taken_on <= today
+}
 
 pub fn Progress.record_temperature(edit self, celsius: Celsius, taken_on: Day) {
   claim if celsius >= 55 and taken_on >= old @next_hot_on and old @hot_days < 15 {
@@ -64,6 +68,17 @@ pub fn Progress.record_temperature(edit self, celsius: Celsius, taken_on: Day) {
 
   // No number of readings gets a row ready before that day's forecast, or puts that off.
   claim @ready_on(taken_on) == (old self).ready_on(taken_on)
+
+  // So one that's entered late can only win back what the forecast has slipped since.
+  claim every today: Day {
+    if today >= taken_on {
+      (old self).ready_on(taken_on) <= @ready_on(today) <= (old self).ready_on(today)
+    }
+  }
+
+  // No day counts twice. One that counts is closed from then on, with all that came before it.
+  claim if @hot_days != old @hot_days { old @next_hot_on <= taken_on < @next_hot_on }
+  claim @next_hot_on >= old @next_hot_on
 
   if celsius < hot or taken_on < @next_hot_on or @hot_days == hot_days_needed { return }
   @hot_days += 1

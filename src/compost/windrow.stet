@@ -133,6 +133,13 @@ pub fn Windrow.record_temperature(edit self, celsius: Celsius, taken_on: Day, pa
 
   claim same_but_progress(self, old self)
 
+  // Typing a sheet after a merge is no way to get a part a hot day that it didn't have.
+  claim every part in parts {
+    if taken_on < part.merged_on and old @progress.hot_days <= part.hot_days {
+      @progress.hot_days <= part.hot_days
+    }
+  }
+
   @must_be_there()
   if parts.any(part => part.merged_on > taken_on and part.hot_days <= @progress.hot_days) { return }
   @progress.record_temperature(celsius, taken_on)
