@@ -1,5 +1,6 @@
 #!/usr/bin/env python3
-"""Times corrections in a yard that has five years of journal."""
+"""Times corrections and late readings in a yard that has five years of journal."""
+import datetime
 import json
 import os
 import shutil
@@ -138,6 +139,19 @@ def correct_the_heap():
     ]
 
 
+def type_a_sheet():
+    """Gives the heap a week of readings, and returns the seconds that the slowest took."""
+    today, times = datetime.datetime.now(datetime.timezone.utc).date(), []
+    for hot_days, days_ago in enumerate(range(6, -1, -1), 1):
+        reading = {"celsius": 60, "taken_on": str(today - datetime.timedelta(days_ago))}
+        started = time.monotonic()
+        status, row = call("POST", f"/rows/{ROWS + DAYS}/temperatures", reading)
+        times.append(time.monotonic() - started)
+        assert status == 200 and row["hot_days"] == hot_days, row
+    print(f"late readings: up to {max(times):.3f} s")
+    return max(times)
+
+
 def time_a_page():
     started = time.monotonic()
     assert call("GET", "/journal")[0] == 200
@@ -159,6 +173,7 @@ try:
     sql(YEARS)
     print(int(sql("select count(*) from entry")), "entries")
     assert max(correct_the_oldest_jobs()) < 1
+    assert type_a_sheet() < 1
     correct_the_heap()
 
     # A page takes about 1 ms, and 60 if the whole journal is sorted for it.
@@ -168,7 +183,8 @@ try:
     assert balance["received_kg"] == 900_000 + 1_000 * ROWS, balance
     assert balance["sold_kg"] == 500 * ROWS - 100 and balance["lost_kg"] == 600 * (ROWS - 1), balance
     assert balance["received_kg"] == balance["held_kg"] + balance["sold_kg"] + balance["lost_kg"]
-    assert call("GET", f"/rows/{ROWS + DAYS}")[1]["kg"] == 100 * DAYS - 10
+    _, heap = call("GET", f"/rows/{ROWS + DAYS}")
+    assert heap["kg"] == 100 * DAYS - 10 and heap["hot_days"] == 7, heap
 finally:
     server.terminate()
     server.wait()
