@@ -36,7 +36,7 @@ Everyone with a token may read, except for the accounts, and a manager may do ev
 | `POST /mixes` | hand | `ingredients`, each with `lot_id, kg`, and `[row_id]` |
 | `GET /rows`, `/rows/:id` | | Each row's stage, progress, date and weights, by `[include_empty]` |
 | `GET /rows/:id/ingredients` | | Its lots, each with its supplier or the row that it was screened from |
-| `POST /rows/:id/temperatures` | hand | `celsius` |
+| `POST /rows/:id/temperatures` | hand | `celsius, [taken_on]` |
 | `POST /rows/:id/turns` | hand | No body |
 | `POST /rows/:id/weighings` | hand | `kg`. What the row has lost is booked as lost in composting. A hand can't raise a screened row above its `fine_kg`, less what has been sold or rejected since, and gets `heavier_than_screened`. A manager can, for rain or a mistyped screening |
 | `POST /rows/:id/rejections` | hand | `kg, reason` |
@@ -57,8 +57,21 @@ Everyone with a token may read, except for the accounts, and a manager may do ev
 
 Lots, rows, ingredients, materials, accounts and the journal come in pages: pass a reply's `next` as `after`. A refusal by the yard's rules is a 409 with a `code`, such as `not_on_hand` or `no_mix`. Send an `Idempotency-Key` header with a write, and a retry within a day won't do it twice. NOTES.md has the finer rules.
 
+### Typing in a sheet of temperatures
+Give each reading its `taken_on`, which may be today or up to 7 days before. Anything else gets 400, and with none it's today.
+
+    yard /rows/1/temperatures --json '{"celsius": 58.5, "taken_on": "2027-03-06"}'
+
+At 55 °C or more it's a hot day, if that date is after the day that the row's clock started and after the last hot day that counted. So **type each sheet in date order, and before today's readings.** A forecast that had slipped can then come back. A reading that doesn't count is still taken, and turnings that are already recorded aren't counted afresh. In the journal, `at` is when a reading was entered, and `taken_on` is there if it was sent. Without it, the reading is for the day of `at`.
+
+**To put right a sheet that was typed out of order,** find the row's readings in `GET /journal?row_id=1`, and do either of these. A hand can on the day that they typed it, and a manager at any time.
+- **Void each reading that went in ahead of an earlier date, and send those again in date order,** each with its `taken_on`. If Monday's went in before Saturday's and Sunday's, void Monday's. The other two then count, and you send Monday's again.
+- **Or correct the entries so that they're in date order,** with the earliest reading as the first entry's `instead`, and so on. Do this if a date is now more than 7 days ago, or if the row has since been turned, merged or screened, because it keeps each entry's place among that work.
+
+**Type the sheets before you merge rows.** The row that goes takes no more readings. And a reading from before the merge says nothing of that part, so it only counts while the part has more hot days than the merged row. If the merge came first, have a manager void it, type both sheets, and record it again.
+
 ### Correcting a job
-Name any of the job's entries in the journal, and either void it, or send the whole body that its own route should have had. That's `{}` for a turning, and a `row_id` has to be as it was.
+Name any of the job's entries in the journal, and either void it, or send the whole body that its own route should have had. That's `{}` for a turning, and a `row_id` has to be as it was. For a reading's `taken_on`, "today" is the day that it was first entered, so leaving that out makes it count for that day.
 
     yard /journal/2/corrections --json '{"reason": "misread the scale", "instead":
       {"supplier": "Oak & Sons", "material_id": 2, "gross_kg": 3700, "tare_kg": 3000}}'
@@ -67,11 +80,11 @@ Name any of the job's entries in the journal, and either void it, or send the wh
 The yard becomes what it would be if the job had been recorded that way, with all later work on its own dates. The reply has the correction's `id`, and the `lots` and `rows` that now look different. A job can be corrected again, even a void one, and the latest correction counts.
 - **What differs.** Ids stay, so a lot or a row that now never came about is left with every weight zero, and a screening that first gains leftovers makes a new lot. A corrected load takes its material's present analysis. `max_row_kg` is taken as 1,000,000. A corrected weighing counts as a manager's.
 - **Refusals.** A job that would have been refused at the time gets that refusal. If a later one would have been, it's 409 `later_work`, whose `entry_id` is the first entry of the earliest such job. Correct that one first.
-- **Who.** A manager may correct any job. A clerk may correct their own loads and sales, and a hand their own temperatures and turnings, on the day that they recorded them, unless a manager has corrected them.
+- **Who.** A manager may correct any job. A clerk may correct their own loads and sales, and a hand their own temperatures and turnings, on the day that they recorded them, whatever a reading's `taken_on`, unless a manager has corrected them.
 - **The journal** keeps each entry as it was first recorded, and adds `corrected_by`. A correction is listed as `corrected`, under each lot and row that its job has named, with its reason as the `note`, `corrects`, and `void` or `instead`. For a load, `was` has the supplier, material and analysis that it replaced.
 - **Time.** With five years of journal, most corrections take under 0.1 s. One of a mix of thousands of lots takes about as long as recording it did, which is a second or more for 4,000.
 
-If you're upgrading, stop the older copies of the server before the first correction, since they'd go by the entries that it replaces. They won't start on the database again.
+If you're upgrading, stop the older copies of the server before the first correction or `taken_on`, since they'd go by the entries that a correction replaces, and by the day that a reading was entered. They won't start on the database again.
 
 ### When a manager leaves
 End their token, and **replace the clerks' and hands' tokens,** since the manager could have kept any that they gave out. Earlier versions let any manager take any account's token. So if you're upgrading, check the list of managers once, and replace or end each one's token, including account 1's.
@@ -86,8 +99,10 @@ Whole kilograms can leave some food over. **The limit is 3 kg for each proposal 
 ## What's proved, checked and tested
 Proved, of the rules in src/compost/. These proofs stop at the routes, so they don't say that a route loads the right rows, passes today's date or saves the result. Moisture and carbon go by the analyses that were entered.
 - Each lot's and each row's kilograms add up after any change, and no more can be mixed, rejected or sold than it holds. A job that's refused changes nothing.
-- Only a reading of 55 °C or more counts as a hot day. It counts once a day until there are 15, but not on the day that the clock starts. Turnings count in the same way up to 5, once the row has had a hot day. Neither changes the other's count or any weight.
-- Neither tending a row nor waiting brings its forecast date forward.
+- Only a reading of 55 °C or more counts as a hot day. It counts for the day that it was taken, until there are 15, if that's after the day that the clock starts and after the last hot day that counted. So no day counts twice, though a merge can take back some of a part's days. Turnings count in the same way up to 5, once the row has had a hot day. Neither changes the other's count or any weight.
+- A reading's date is refused unless it's the day of its entry or one of the 7 before. That the routes ask for this check is only tested.
+- Neither waiting, a turning nor a reading for today brings a row's forecast date forward. A late reading never puts it off, and brings it no sooner than the row's forecast for the day that the reading was taken.
+- A late reading can't give a row more hot days than a part that was merged in after the day that it was taken. Finding those parts is only tested.
 - Weighing, rejecting, screening and selling leave a row's progress as it was.
 - A merged row has the fewer of its parts' hot days and the fewer of their turnings, and is ready on the later of its parts' dates.
 - Adding to a row restarts its clock.
@@ -104,16 +119,18 @@ Checked on every call. The search's answer has to pass an exact check, and it's 
 
 Checked by Postgres at every commit, whichever route or program makes it:
 - The lots and the rows balance.
-- Outside a correction, a row that gets an ingredient starts again from today, or from yesterday in the first hour after midnight. A merged row isn't ahead of either part. Otherwise a row's date never comes sooner, and its counts go up by one at a time. A correction is only let off these for the rows and ingredients that it marks, in its own transaction.
+- Outside a correction, a row that gets an ingredient starts again from today, or from yesterday in the first hour after midnight. A merged row isn't ahead of either part. Otherwise a row's date never comes sooner than if no more days were missed after those that have counted, and its counts go up by one at a time. A correction is only let off these for the rows and ingredients that it marks, in its own transaction.
 - A screened row has all of its hot days and turnings, and is dated after its curing. Postgres doesn't check that a counted day had a hot reading or a turning, or that those dates have come yet.
+- Only a reading has a `taken_on`, which is the day that it was first entered or one of the 7 before.
 - No journal entry or correction is edited or deleted, only a correction changes what counts, and each sale's entry names a customer.
 - The journal's kilograms, as corrected, equal what each lot received, mixed and rejected, and what each row holds, sold and rejected. For a row that has taken in another, it only checks that the rejections are at least its own.
 
 Only tested:
 - That following the proposals mixes as much as one mix could, within the limits above, and takes the oldest of like lots first. That's tried on drawn stocks of up to 200 loads, in rows of 500 to 8,000 kg.
 - That the search finds the mix with the most food and then the least wood, when one row will do, and that the capacity is the most possible. With generated materials and ranges, both are compared with every possible mix of a few kilograms. For tonnes, they have to do as well as a mix that's known to exist, and thousands of lots as well in one order as in another. NOTES.md says when the search can miss.
-- The routes and the reports. In 32 runs of random work over some months, the refusals, rows, lots, proposals, merge options, balance and forecast are compared with a plain ledger. The capacity's route has only fixed cases.
-- Corrections. In 32 more runs, jobs of every kind are corrected and voided at random among other work, and the refusals, replies, rows, lots, ingredients, balance and forecast are compared with a ledger that does every job again. What the journal shows, who may correct, and records from before there were corrections have fixed cases. A script times corrections on 290,000 entries.
+- That however late readings, merges and fresh waste are ordered, a row has no more hot days than any batch in it really had.
+- The routes and the reports. In 32 runs of random work over some months, with sheets that are typed late and out of order, the refusals, rows, lots, proposals, merge options, balance and forecast are compared with a plain ledger. The capacity's route has only fixed cases.
+- Corrections. In 32 more runs, jobs of every kind are corrected and voided at random among other work, and the refusals, replies, rows, lots, ingredients, balance and forecast are compared with a ledger that does every job again. What the journal shows, who may correct, and records from before there were corrections have fixed cases. A script times corrections and late readings on 290,000 entries.
 - Who may call what, that only account 1 can let another manager in, and that no route writes for a token that was ended while its request was on the way.
 - That generated requests get no 500 and leave a balance that adds up.
 - That each of the checks in Postgres refuses a bad write.
