@@ -47,3 +47,46 @@ falls in working hours, two readings in one afternoon count as two hot days.
 - Two mixes that list the same lots in opposite orders can deadlock, which costs a second. With 16
   writers on five lots, 1 request in 1,000 got a 503.
 - A supplier or a customer may be just a space, and "Leaves" may be a material beside "leaves".
+
+## 2027-01-09, after corrections and late readings
+I read the code and the claims, and ran the server on Postgres, passing days by moving the stored dates
+back. I compared 26,000 random requests, 9,500 of them corrections, with a model of my own, and followed
+6,300 proposals on some 500 stocks. I tried odd dates and text, strangers and wrong roles, repeats, 12
+writers on two servers with kills and retries, and corrections of a mix of 20,000 lots (about 10 s). The
+server kept to its rules in all of that, gave no 500, and the books balanced. I didn't try records from
+before there were corrections, or an upgrade.
+
+### Bugs
+Both are in README.md's steps for putting a sheet right. Each request gets the answer that its own rule
+gives, but the steps end in wrong records, with no warning. Each case starts with usual rows (1,000 kg
+of scraps and 500 of chips, on day 0) that have a reading of 60 °C on each of days 1 to 4.
+
+1. **Voiding a merge, typing the sheets and merging again can add compost that isn't there.** On day 7,
+   weigh two rows at 700 kg each, merge them, and weigh the merged row at 1,380. Then do as README.md
+   says for a merge that came first: void it, type days 5 and 6 for both rows, and record it again. The
+   row should still hold 1,380 kg, with 1,620 lost, since nothing on the ground has changed. Every step
+   was taken, and the row, the forecast and the balance had **2,080 kg held,** with 920 lost.
+
+   The same steps lose work that was done since the merge. Merge on day 7, give the merged row a hot
+   reading and a turning on each of days 7 to 9, and then follow them. Both parts have had 9 hot days
+   and 3 turnings. The row went from 7 and 3 to **6 and 0,** so it was worse off than if left alone.
+2. **The first way to put right an out-of-order sheet can leave a hot day out.** On day 7, type the
+   readings for days 6, 5 and 7, in that order, which is just two lines swapped. README.md says to void
+   each that went in ahead of an earlier date, which is day 6's alone, and to send it again. The row
+   should then have 7 hot days and be ready on day 45. It still had **6, and day 46.** The other five
+   orders of three readings come right, and so do all six by README.md's second way.
+
+### For the owner to decide
+1. **A reading for the day of a merge counts for both parts, even if it was taken before the merge.**
+   Two rows had 14 hot days. On day 15 one read 30 °C, and was merged into the other. On day 17 the
+   other's 60 °C for day 15 was typed in. The merged row began curing and was sold on day 45, though half
+   of it had been recorded hot on only 14 days. A reading has no time of day, so leaving out a late one
+   for that date would cost some merged rows a real hot day.
+2. **A merge that's entered before the sheets costs the weekend.** Both rows were hot on days 5 and 6,
+   and were merged on day 7. The part's sheet got `row_gone`, and the other's didn't count. That's the
+   open question in NOTES.md, and bug 1 is in the way around it.
+3. **A correction drops whatever its `instead` leaves out.** Changing day 5's reading from 60 to 61 °C,
+   with no `taken_on`, moved it to day 7 and took the row from 7 hot days to 5. A load that was measured
+   at 88% moisture went back to 75% in the same way. Both are as documented, but easy to do by mistake.
+4. **A turning that's sent with a `taken_on` is taken, and the date is ignored.** Saturday's and Sunday's,
+   typed on Monday, each got 200, and made one turning on Monday. The same body in a correction gets 400.
