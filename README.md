@@ -97,23 +97,31 @@ Whole kilograms can leave some food over. **The limit is 3 kg for each proposal 
 - **Tiny rows.** A row may fall a kilogram or two short, so a hundred or more rows of a few hundred kilograms can need more than one extra. In a row of 100 kg or so, whole kilograms may make no mix at all.
 
 ## What's proved, checked and tested
-Proved, of the rules in src/compost/. These proofs stop at the routes, so they don't say that a route loads the right rows, passes today's date or saves the result. Moisture and carbon go by the analyses that were entered.
-- Each lot's and each row's kilograms add up after any change, and no more can be mixed, rejected or sold than it holds. A job that's refused changes nothing.
-- Only a reading of 55 °C or more counts as a hot day. It counts for the day that it was taken, until there are 15, if that's after the day that the clock starts and after the last hot day that counted. So no day counts twice, though a merge can take back some of a part's days. Turnings count in the same way up to 5, once the row has had a hot day. Neither changes the other's count or any weight.
-- A reading's date is refused unless it's the day of its entry or one of the 7 before. That the routes ask for this check is only tested.
-- Neither waiting, a turning nor a reading for today brings a row's forecast date forward. A late reading never puts it off, and brings it no sooner than the row's forecast for the day that the reading was taken.
-- A late reading can't give a row more hot days than a part that was merged in after the day that it was taken. Finding those parts is only tested.
-- Weighing, rejecting, screening and selling leave a row's progress as it was.
-- A merged row has the fewer of its parts' hot days and the fewer of their turnings, and is ready on the later of its parts' dates.
-- Adding to a row restarts its clock.
+The proofs are of the rules in src/compost/. It's only tested that a route loads the right records, gives the rules the right dates, and saves all of a job or none of it. Moisture and carbon go by the analyses that were entered.
+
+Proved, of each job as it's recorded. A correction can undo any of them, and so can move a row's weights or its date either way.
+- Each lot's and each row's kilograms add up, and no more can be mixed, rejected or sold than it holds. A lot or a row that refuses a job is left as it was.
+- A row gains a hot day only from a reading of 55 °C or more, up to 15. The reading has to be for a day after the clock started, and after the last hot day that counted, so no day counts twice.
+- A reading can only be for the day that it's entered, or one of the 7 before.
+- A turning counts at most once a day, up to 5. It doesn't count on the day that the clock starts, or before the row has a hot day.
+- A reading or a turning changes no weight, and neither changes the other's count.
+- Waiting, a turning or a reading for today never makes a row's forecast sooner. A late reading never makes it later, and can only win back days that were lost while it waited to be entered.
+- Mixing anything into a row restarts its clock. Weighing, rejecting, screening and selling leave its progress as it was.
+- A merged row has the fewer of its parts' hot days and the fewer of their turnings, and is ready on the later of their dates. That no day counts twice across a merge is only tested.
+- A reading for a day before a merge can't give the row more hot days than the part that came in. Finding such parts is only tested. A reading for the day of the merge counts for both parts, even if it was taken before they were merged.
 - Only a screened row is sold from, and only a ready one is screened. A ready row has 15 hot days and 5 turnings counted, is at least 45 days from the start of its clock, and has cured for 30.
 - A weighing or a screening can't add more to a row than it had lost.
 - Only a weighing can raise a screened row. A hand's can't raise it above the fine weight, less what has been sold or rejected since, and one that doesn't raise it is always taken. Telling a hand from a manager, and reading the fine weight and those rejections from the journal, are only tested.
-- When a correction works a lot out again, it's refused just if some was used before it came, or more was used than came. Otherwise the lot holds what came, less what was used.
-- When it works rows out again, their accounts together have every kilogram of the mixes, and what they've sold is the sum of the sales. A screening is only taken if its row was ready on the day, and a sale only after a screening. Finding a job's entries, and the lots, rows and later jobs that it reaches, is only tested, as is that the result is as if the right jobs had been recorded.
-- The dry weight that a load is told it needs is the least that brings it into range, and it's only told that none would when that's so. That's for the dry material's usual analysis, which a lot on hand may not have.
+- A load is told the least weight of a dry material that brings it into range, and is only told that none would when that's so. That's for the material's usual analysis, which a lot on hand may not have.
 
-Checked on every call. The search's answer has to pass an exact check, and it's proved that the check is right and can't be skipped. These are proved from there, for the lots and limits that the route loaded. They don't say that any mix is found.
+Proved, of a correction, which works lots and rows out again from their jobs:
+- A lot refuses it if some would have been used before it came, or more used than came, and for no other reason. Otherwise the lot holds what came, less what was used.
+- Between them, the rows account for every kilogram that was mixed, and what they've sold is the sum of the sales.
+- No row is screened before it's ready, or sold from before it's screened.
+
+The rest of a correction is only tested. That includes finding the jobs that it affects, counting the hot days and turnings again, holding a hand's later weighing to the screening, and that the rows take every correction that they should.
+
+Checked on every call, by an exact check of the mix that the search finds. It's proved that the check is right, that it can't be skipped, and that these follow from it. It isn't proved that any mix is found.
 - A proposal's lot ids and weights are within the ranges, the stock and the row's limit. It names no lot twice, and has some of the food that was asked for and no other. `food_left_kg` is the rest of that food. For an existing row, it's what is added that's in range, and not the whole row.
 - If the yard is told that it can accept some food, then there's a mix in range of that food, all the food that's waiting, and dry material that's on hand. That mix may need several rows.
 
