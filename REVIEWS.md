@@ -90,3 +90,46 @@ of scraps and 500 of chips, on day 0) that have a reading of 60 °C on each of d
    at 88% moisture went back to 75% in the same way. Both are as documented, but easy to do by mistake.
 4. **A turning that's sent with a `taken_on` is taken, and the date is ignored.** Saturday's and Sunday's,
    typed on Monday, each got 200, and made one turning on Monday. The same body in a correction gets 400.
+
+## 2027-01-09, upgrades, the database and the capacity
+I read the code and the claims, and tried what the last review didn't, on the built server and Postgres.
+- **Upgrades.** Three earlier builds each recorded four yards of random work, and this build read them
+  all the same. I then corrected each of the 3,100 old jobs to itself, and voided and restored those that
+  I could. Nothing moved, and the only refusal of an unchanged job was the one that NOTES.md gives, for a
+  hand's old weighing. With five years of journal, an upgrade took under 3 s while the old copy served.
+- **The database.** I ended 145 of its connections during keyed writes, restarted it under a server,
+  restored a dump, and changed its time zone and date style. Nothing was lost or doubled.
+- **Races.** After 400 races of readings, turnings, weighings, rejections and merges on two servers, each
+  row was as its journal makes it.
+- **Size.** A mix of 39,000 lots, which nearly fills a body, took 13 s, and so did voiding it. Reads were
+  as quick after 3,200 corrections on five years of journal as before.
+- **The capacity, against what happens next,** on 1,500 drawn stocks. Each of the 400 times that just the
+  capacity arrived before any mixing, the proposals mixed it, within README.md's limit for rounding.
+- I also tried misspelled fields, page cursors, keys across accounts, and corrections padded to 1 MB.
+
+### Bugs
+I found no new one. The last review's two are still in README.md's steps.
+
+### For the owner to decide
+1. **Building the proposal can use up the capacity, though no food has come.** Take in 2,000 kg of scraps,
+   2,500 kg of chips at 40% moisture and 500 kg of leaves. The capacity is 2,166 kg. The proposal takes 875
+   of chips and all of the leaves, since that weighs least, and once it's built the capacity is **0.** If
+   the 2,166 kg were promised and then come, they get `no_mix`, beside 1,625 kg of chips. A mix with 1,200
+   of chips and 240 of leaves is in range too, and leaves the capacity at 2,166. Of 480 drawn stocks whose
+   food was all proposed, 76 lost over a tenth of their capacity. NOTES.md has both rules, but doesn't say
+   that one undoes the other. A proposal that kept the capacity would put more wood in today's row.
+2. **The capacity can look healthy while the waiting food has no mix.** With 1,000 kg of scraps at 85%
+   and 3,000 kg of chips, it's 4,333 kg, and the proposal is `no_mix`. The figure counts on new scraps to
+   make up the wet load's nitrogen, so it isn't "up to". When only 1,000 kg came, 724 kg of the wet load
+   was left with no mix. That happened in 10 of 398 stocks where a half or a tenth of the capacity came.
+3. **`limited_by` says `dry_material` when more of what's there wouldn't help.** With 100 tonnes of chips
+   and nothing else, the capacity for bread at 35% moisture is 0, "limited by" dry material. What it
+   lacks is wet food. A manager who goes by that would order more chips.
+4. **A row can't be weighed at nothing.** Screen 600 kg and sell 560, and suppose that the rest has dried
+   away. A weighing of 0 gets 400, and 40 kg stays on sale. To clear it, at least 1 kg of the loss has to
+   be booked as rejected or sold.
+5. **Some things leave no record.** A load of 4,321 kg gross and 3,210 tare is kept only as 1,111, so the
+   scale's readings can't be checked later. Changing the ranges or a material's analysis adds nothing to
+   the journal, though they decide what's called in range.
+6. **`/healthz` says `ok` while the database is down,** when the balance gets 503. So it won't do for an
+   alarm.
