@@ -291,6 +291,44 @@ test "a reading from before a merge counts until the row has caught up with each
   })
 }
 
+// Returns a row that has 14 hot days and its turnings. On day 15, another like it has had this
+// reading, and then gone into it.
+fn merged_on_day_15(part_celsius: Str) -> Int {
+  (id, part) = (build_row(), build_row())
+  tend([id, part], 5)
+  heat([id, part], 9)
+  pass_days(1)
+  _ = probe(part, none, part_celsius)
+  expect merge_into(id, part).int_at("hot_days") == 14
+  id
+}
+
+test "a reading for the day of a merge that's entered on a later day is from before it" {
+  with_server(() => {
+    id = merged_on_day_15("30")
+    pass_days(2)
+    held_back = probe(id, 15)
+    expect shows(held_back, 14, 47) and held_back.text_at("stage") == "heating"
+    expect correct(last_entry(), reading_of(15, "61")).json_at("rows") == "[]"
+    expect recounts_the_same(id)
+
+    cured = probe(id, 16)
+    expect shows(cured, 15, 46) and cured.text_at("stage") == "curing"
+    pass_days(28)
+    expect refusal(screen_row(id, 600, 0)) == "not_ready"
+  })
+}
+
+test "a reading for the day of a merge counts if the part was ahead, or it's entered that day" {
+  (part_celsius, days_late) = each(("60", 2), ("30", 0))
+  with_server(() => {
+    id = merged_on_day_15(part_celsius)
+    pass_days(days_late)
+    cured = probe(id, 15)
+    expect shows(cured, 15, 45) and cured.text_at("stage") == "curing" and recounts_the_same(id)
+  })
+}
+
 test "a merge that came before the sheets is voided, and recorded again after them" {
   with_server(() => {
     (id, part) = (build_row(), build_row())
