@@ -14,7 +14,7 @@ data Batch {
 }
 
 fn Batch.last_hot_on(self) -> Int { @hot_on.max() else @started_on }
-fn Batch.came_after(self, day: Int) -> Bool { @moved_on is some(moved_on) and moved_on > day }
+fn Batch.came_since(self, day: Int) -> Bool { @moved_on is some(moved_on) and moved_on >= day }
 
 // A day is noted once, unless it's the batch's first or there are enough already.
 fn note(edit days: List<Int>, day: Int, started_on: Int, needed: Int) {
@@ -55,12 +55,12 @@ fn Row.last_hot_on(self) -> Int {
   @batches.map(batch => batch.last_hot_on() - (batch.hot_on.size - @hot_days())).max() else 0
 }
 
-// A late reading is only of the batches that were in the row on its day.
+// A late reading is only of the batches that were in the row before its day began.
 fn Row.heat_late(edit self, day: Int) {
   if day <= @last_hot_on() { return }
-  if @batches.any(batch => batch.came_after(day) and batch.hot_on.size == @hot_days()) { return }
+  if @batches.any(batch => batch.came_since(day) and batch.hot_on.size == @hot_days()) { return }
   for edit batch in @batches {
-    if not batch.came_after(day) and day > batch.last_hot_on() {
+    if not batch.came_since(day) and day > batch.last_hot_on() {
       note(edit batch.hot_on, day, batch.started_on, 15)
     }
   }

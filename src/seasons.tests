@@ -292,11 +292,13 @@ fn Season.tend(edit self) {
   }
 }
 
-// Some days go on a clipboard. The sheet is mostly typed in order, and sometimes after a merge.
+// Some days go on a clipboard, and one of them may have a merge. The sheet is mostly typed in order.
 fn Season.type_sheet(edit self) {
   (id, count) = (@pick_row(["heating"]), @one_of([2, 3, 7]))
-  @wait(count)
-  if @rng.chance(0.4) { @merge(id) }
+  days_since_merge = @one_of([0, 1, count])
+  @wait(count - days_since_merge)
+  if @rng.chance(0.5) { @merge(id) }
+  @wait(days_since_merge)
   var days = List.filled_by(count + 1, at => @ledger.today - count + at)
   if @rng.chance(0.2) { @rng.shuffle(edit days) }
   for day in days {

@@ -77,7 +77,7 @@ test "a screening waits for the row, and a hand is held to it" {
   }
 }
 
-// The days on which one batch of waste was really read as hot, and when it came into its row.
+// The days on which one batch of waste was surely read as hot, and when it came into its row.
 data Batch { came_on: Day, started_on: Day, hot_on: Set<Day> = Set() }
 
 type DaysLate = Int where 0 <= it <= 7
@@ -98,9 +98,8 @@ test "however late readings come, a row has no hot day that one of its batches d
       :sheet(a, b) => for taken_on in today - max(a, b)..=today - min(a, b) {
         jobs.extend([(today, ids[at], :probe(60, taken_on)), (today, ids[at], :turn)])
         for edit batch in batches[at] {
-          if taken_on >= batch.came_on and taken_on > batch.started_on {
-            batch.hot_on.add(taken_on)
-          }
+          was_surely_there = taken_on > batch.came_on or taken_on == today
+          if was_surely_there and taken_on > batch.started_on { batch.hot_on.add(taken_on) }
         }
       }
       :merge_other_in => {

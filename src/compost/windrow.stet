@@ -133,9 +133,9 @@ pub fn Windrow.record_temperature(edit self, celsius: Celsius, taken_on: Day, pa
 
   claim same_but_progress(self, old self)
 
-  // Typing a sheet after a merge is no way to get a part a hot day that it didn't have.
+  // Typing a sheet after a merge is no way to get a part a hot day that it may not have had.
   claim every part in parts {
-    if taken_on < part.merged_on and old @progress.hot_days <= part.hot_days {
+    if taken_on <= part.merged_on and old @progress.hot_days <= part.hot_days {
       @progress.hot_days <= part.hot_days
     }
   }
