@@ -1,9 +1,7 @@
 # Notes
 
 ## Open questions
-1. Should a late reading count for a part that was merged in after the day that it was taken? It says
-   nothing of that part's heat, so counting it would break rules 4 and 6. For now it only counts while
-   each such part has more hot days than the merged row. So type the sheets before merging.
+None.
 
 ## What must always hold
 1. Every kilogram that was received is held, sold, rejected or lost in composting.
@@ -25,6 +23,8 @@
 14. A correction hides nothing. The journal shows what was first recorded, and who changed it and why.
 15. No day counts twice for a row, and no day counts before it has come.
 16. The journal shows both when a reading was taken and when it was entered.
+17. A late reading never gives a hot day to a part that may have been merged in after it was taken.
+    Readings from before this rule keep the one that they had.
 
 ## Other rules
 - Days are counted in UTC. If its midnight falls in working hours, two readings in one afternoon count
@@ -37,8 +37,9 @@
 - A bad `taken_on` gets 400 before the row is looked at. A row that's gone takes no reading, even for a
   day when it was there.
 - In a merge, the part with more hot days is wound back by a day for each that it loses. The merged
-  row's last hot day is then the later of the two parts'. A reading for the day of the merge is taken
-  to be of the whole row.
+  row's last hot day is then the later of the two parts'.
+- Which rule for merges a reading has goes by when it was first recorded, even if a correction later
+  gives it another date.
 - A correction is listed under each lot that its job had named by then, and not under one that only a
   later correction names.
 - A correction can't move a job to another row, nor a rejection to another lot. Void the job, and record

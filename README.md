@@ -68,7 +68,11 @@ At 55 °C or more it's a hot day, if that date is after the day that the row's c
 - **Void each reading that went in ahead of an earlier date, and send those again in date order,** each with its `taken_on`. If Monday's went in before Saturday's and Sunday's, void Monday's. The other two then count, and you send Monday's again.
 - **Or correct the entries so that they're in date order,** with the earliest reading as the first entry's `instead`, and so on. Do this if a date is now more than 7 days ago, or if the row has since been turned, merged or screened, because it keeps each entry's place among that work.
 
-**Type the sheets before you merge rows.** The row that goes takes no more readings. And a reading from before the merge says nothing of that part, so it only counts while the part has more hot days than the merged row. If the merge came first, have a manager void it, type both sheets, and record it again.
+**Type the sheets before you merge rows.** The row that goes takes no more readings. And a reading from before a merge says nothing of that part, so it only counts while each part that has come in since has more hot days than the merged row.
+
+A reading has no time of day. So one that's dated a merge's day, but first entered on a later day, is from before the merge, which may cost a real hot day. **One that's entered after the merge on the same day counts for the whole row, even if it was taken before,** so enter that day's readings first. Readings that were recorded before the upgrade to this rule keep the old one, also in corrections: any for a merge's day is of the whole row.
+
+If the merge came first, have a manager void it, type both sheets, and record it again.
 
 ### Correcting a job
 Name any of the job's entries in the journal, and either void it, or send the whole body that its own route should have had. That's `{}` for a turning, and a `row_id` has to be as it was. For a reading's `taken_on`, "today" is the day that it was first entered, so leaving that out makes it count for that day.
@@ -84,7 +88,7 @@ The yard becomes what it would be if the job had been recorded that way, with al
 - **The journal** keeps each entry as it was first recorded, and adds `corrected_by`. A correction is listed as `corrected`, under each lot and row that its job has named, with its reason as the `note`, `corrects`, and `void` or `instead`. For a load, `was` has the supplier, material and analysis that it replaced.
 - **Time.** With five years of journal, most corrections take under 0.1 s. One of a mix of thousands of lots takes about as long as recording it did, which is a second or more for 4,000.
 
-If you're upgrading, stop the older copies of the server before the first correction or `taken_on`, since they'd go by the entries that a correction replaces, and by the day that a reading was entered. They won't start on the database again.
+If you're upgrading, stop the older copies of the server before the first correction or `taken_on`, since they may go by the entries that a correction replaces, by the day that a reading was entered, or by the old rule for a merge's day. They won't start on the database again.
 
 ### When a manager leaves
 End their token, and **replace the clerks' and hands' tokens,** since the manager could have kept any that they gave out. Earlier versions let any manager take any account's token. So if you're upgrading, check the list of managers once, and replace or end each one's token, including account 1's.
@@ -108,7 +112,7 @@ Proved, of each job as it's recorded. A correction can undo any of them, and so 
 - Waiting, a turning or a reading for today never makes a row's forecast sooner. A late reading never makes it later, and can only win back days that were lost while it waited to be entered.
 - Mixing anything into a row restarts its clock. Weighing, rejecting, screening and selling leave its progress as it was.
 - A merged row has the fewer of its parts' hot days and the fewer of their turnings, and is ready on the later of their dates. That no day counts twice across a merge is only tested.
-- A reading for a day before a merge can't give the row more hot days than the part that came in. Finding such parts is only tested. A reading for the day of the merge counts for both parts, even if it was taken before they were merged.
+- A late reading for the day of a merge, or an earlier one, can't give the row more hot days than the part that came in. Finding such parts is only tested, and so is telling a late reading from one that's entered on its day or has the old rule.
 - Only a screened row is sold from, and only a ready one is screened. A ready row has 15 hot days and 5 turnings counted, is at least 45 days from the start of its clock, and has cured for 30.
 - A weighing or a screening can't add more to a row than it had lost.
 - Only a weighing can raise a screened row. A hand's can't raise it above the fine weight, less what has been sold or rejected since, and one that doesn't raise it is always taken. Telling a hand from a manager, and reading the fine weight and those rejections from the journal, are only tested.

@@ -7,7 +7,7 @@ import ./database
 import ./main
 import ./scene {
   balance, build_row, chips, correct, correct_as, deliver, leaves, load_of, merge_into, mix_of,
-  void_as, mix, scraps, finish, date_of, hire, last_entry, manager, pass_days, refusal,
+  void_as, mix, scraps, finish, date_of, hire, last_entry, manager, pass_days, refusal, reading_of,
   rejection_of, sale_of, screen_row, test_keys, void, weigh, weigh_as, with_server,
 }
 
@@ -641,5 +641,56 @@ test "jobs that were recorded before there were corrections can be corrected" {
     expect summary(1) == (date_of(-50), 15, 5, date_of(-5), 350)
     expect ingredients_of(1) == [(1, 1, 400), (3, 2, 200), (6, 1, 20)]
     expect later_work(void(reading)) == screening
+  })
+}
+
+// As the release before the present rule for merges left them, on day 45 of two usual rows. On day
+// 15, row 2 read 30 °C and went into row 1, whose reading for that day was entered on day 17.
+const old_merge: Sql = """
+  alter table lot disable trigger user;
+  alter table windrow disable trigger user;
+  alter table ingredient disable trigger user;
+  alter table entry disable trigger user;
+  insert into windrow (started_on, hot_days, next_hot_on, turns, next_turn_on,
+      mixed_kg, kg, lost_kg, rejected_kg, coarse_kg, sold_kg, merged_into)
+    values (20833, 15, 20849, 5, 20839, 3000, 3000, 0, 0, 0, 0, null),
+      (20833, 14, 20848, 5, 20839, 0, 0, 0, 0, 0, 0, 1);
+  insert into lot (material_id, kind, supplier, arrived_kg, kg, mixed_kg, rejected_kg,
+      moisture_percent, carbon_percent, nitrogen_percent)
+    values (1, 'food', 'Rose Hall', 2000, 0, 2000, 0, 75, 48, 3),
+      (2, 'woody', 'Oak & Sons', 1000, 0, 1000, 0, 30, 50, 0.5);
+  insert into ingredient (row_id, lot_id, kg)
+    values (1, 1, 1000), (1, 2, 500), (1, 1, 1000), (1, 2, 500);
+  insert into entry (account_id, day, action, lot_id, row_id, kg) values
+    (1, 20833, 'received', 1, null, 2000), (1, 20833, 'received', 2, null, 1000),
+    (1, 20833, 'mixed', 1, 1, 1000), (1, 20833, 'mixed', 2, 1, 500),
+    (1, 20833, 'mixed', 1, 2, 1000), (1, 20833, 'mixed', 2, 2, 500);
+  insert into entry (account_id, day, action, row_id, celsius)
+    select 1, 20833 + day, action, row_id, celsius
+    from generate_series(1, 14) day, generate_series(1, 2) row_id,
+      (values ('probed', 60), ('turned', null)) job (action, celsius)
+    where action = 'probed' or day <= 5 order by day, action;
+  insert into entry (account_id, day, action, row_id, from_row_id, kg, celsius, taken_on) values
+    (1, 20848, 'probed', 2, null, null, 30, null),
+    (1, 20848, 'merged', 1, 2, 1500, null, null),
+    (1, 20850, 'probed', 1, null, null, 60, '2027-01-30');
+  alter table lot enable trigger user;
+  alter table windrow enable trigger user;
+  alter table ingredient enable trigger user;
+  alter table entry enable trigger user
+  """
+
+test "a reading that was recorded under the old rule for merges keeps it in corrections" {
+  test_db.run(main.main, database.Migrations.steps[..53], inserts: [old_merge], () => {
+    reading = last_entry()
+    expect screen_row(1, 600, 0).status() == 200
+    expect manager().post("/rows/1/sales", sale_of(5)).status() == 200
+    sale = last_entry()
+    expect correct(sale, `{"customer":"Ash Farm","kg":5}`).json_at("rows") == "[]"
+
+    // That's so even once the reading itself has been corrected.
+    expect correct(reading, reading_of(-30, "61")).json_at("rows") == "[]"
+    expect correct(sale, sale_of(5)).json_at("rows") == "[]"
+    expect summary(1) == (date_of(-45), 15, 5, date_of(0), 595)
   })
 }

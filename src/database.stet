@@ -498,5 +498,12 @@ pub Migrations is db.Schema {
             and day - (taken_on - date '1970-01-01') between 0 and 7))
         """,
     ).block_rollback(),
+    // Any reading for the day of a merge used to be of the whole row, and rows may have been sold
+    // on that. The default marks what older builds record. Their corrections would put every
+    // reading under that rule.
+    db.step(
+      "add_old_merge_rule",
+      "alter table entry add has_old_merge_rule boolean not null default true",
+    ).block_rollback(),
   ]
 }

@@ -17,7 +17,15 @@ import ./merges { Merge }
 import ./mixes
 import ./rows { Reading, Weighing }
 
-pub data Recorded { id: Int, at: Moment, account_id: Int, day: Day?, entry: Entry }
+pub data Recorded {
+  id: Int,
+  at: Moment,
+  account_id: Int,
+  day: Day?,
+  has_old_merge_rule: Bool,
+  entry: Entry,
+}
+
 Recorded is Row
 
 // A job goes by its first entry. `entries` are all that it first made, by their ids, and `counted`
@@ -83,7 +91,13 @@ pub fn Job.authorship(self, edit tx: Tx) -> Authorship {
 pub fn Job.replace_in(self, take counted: List<Counted>, entries: [Entry]) -> List<Counted> {
   counted.retain(each => not @entries.has(each.entry_id))
   for entry in entries {
-    counted.push(Counted { entry_id: @first.id, day: @day(), is_by_hand: false, entry })
+    counted.push(Counted {
+      entry_id: @first.id,
+      day: @day(),
+      is_by_hand: false,
+      has_old_merge_rule: @first.has_old_merge_rule,
+      entry,
+    })
   }
 
   counted.sort_by(each => each.entry_id)

@@ -53,7 +53,7 @@ pub Entry is Row
 pub fn Entry.weight(self) -> Weight { Weight(@kg else panic("this kind of entry has a weight")) }
 pub fn Entry.portion(self) -> Portion { Portion(@weight()) }
 
-data Signed is Row { account_id: Int, day: Day, entry: Entry }
+data Signed is Row { account_id: Int, day: Day, has_old_merge_rule: Bool = false, entry: Entry }
 
 // Pass the same day that the job's rules were given, since a correction will give them this one.
 pub fn add(edit tx: Tx, worker: Worker, day: Day, take entry: Entry) {
@@ -72,8 +72,16 @@ pub Stamp is Row
 
 // An entry of the journal as it's corrected. One that a correction added has the id of its job's
 // first entry, and so its place in the order. `is_by_hand` is only set for a hand's weighing that
-// hasn't been corrected.
-pub data Counted { entry_id: Int, amendment_id: Int = 0, day: Day, is_by_hand: Bool, entry: Entry }
+// hasn't been corrected. A job keeps the rule for merges that it was first recorded under.
+pub data Counted {
+  entry_id: Int,
+  amendment_id: Int = 0,
+  day: Day,
+  is_by_hand: Bool,
+  has_old_merge_rule: Bool,
+  entry: Entry,
+}
+
 pub Counted is Row
 
 // Older entries have no day, and go by their time.
@@ -82,11 +90,14 @@ fn counted_entries() -> sql.Rows<Counted> {
     select id as entry_id, 0::bigint as amendment_id,
       coalesce(day, floor(extract(epoch from at) / 86400)::bigint) as day,
       action = 'weighed' and account_id in (select id from {access.hands()}) as is_by_hand,
+      has_old_merge_rule,
       action, lot_id, row_id, from_row_id, kg, celsius, taken_on, note
     from {access.journal()}
     where not exists (select 1 from {access.amendments()} where entry_id = entry.id)
     union all
-    select entry_id, id, day, false, action, lot_id, row_id, from_row_id, kg, celsius, taken_on, note
+    select entry_id, id, day, false,
+      (select has_old_merge_rule from {access.journal()} where entry.id = amendment.entry_id),
+      action, lot_id, row_id, from_row_id, kg, celsius, taken_on, note
     from {access.amendments()}
     where sign = 1 and correction_id = (
       select max(latest.correction_id) from (select * from {access.amendments()}) latest
@@ -124,11 +135,11 @@ pub fn fine_part(edit tx: Tx, row_id: Int) -> FinePart {
 }
 
 // A row keeps the progress that it had when it went into another.
-pub fn parts_merged_after(edit tx: Tx, row_id: Int, day: Day) -> List<Part> {
+pub fn parts_merged_since(edit tx: Tx, row_id: Int, day: Day) -> List<Part> {
   tx.all<Part>("""
     select day as merged_on, hot_days
     from {counted_entries()} join {access.rows()} on windrow.id = from_row_id
-    where row_id = {row_id} and action = 'merged' and day > {day}
+    where row_id = {row_id} and action = 'merged' and day >= {day}
     """)
 }
 

@@ -92,7 +92,7 @@ fn family_of(edit tx: Tx, row_id: Int) -> List<Stored> {
 fn steps_of(counted: [Counted], take unbuilt: Set<Int>, job_id: Int) -> List<Step> {
   var steps = List<Step>(), screenings = Map<Int, Int>()
   for each in counted {
-    Counted { entry_id, day, is_by_hand, entry, .. } = each
+    Counted { entry_id, day, is_by_hand, has_old_merge_rule, entry, .. } = each
     row_id = entry.row_id else continue
     if entry.action == :stocked or entry.action == :rejected and entry.note is none {
       edit step = steps[screenings.get(row_id) else panic("its screening came first")]
@@ -115,7 +115,8 @@ fn steps_of(counted: [Counted], take unbuilt: Set<Int>, job_id: Int) -> List<Ste
       :mixed => :feed(entry.portion())
       :probed => {
         celsius = entry.celsius else panic("a reading has its temperature")
-        :probe(celsius, entry.taken_on?.day_number() else day)
+        taken_on = entry.taken_on?.day_number() else day
+        if has_old_merge_rule { :old_probe(celsius, taken_on) } else { :probe(celsius, taken_on) }
       }
       :turned => :turn
 

@@ -180,7 +180,7 @@ pub fn Reading.day(self, entered_on: Day, field: Str) -> Day {
 fn record_temperature(hand: Hand, edit tx: Tx, id: Int, reading: Reading) -> View {
   today = progress.today()
   taken_on = reading.day(today, "taken_on")
-  parts = if taken_on < today { journal.parts_merged_after(edit tx, id, taken_on) } else { [] }
+  parts = if taken_on < today { journal.parts_merged_since(edit tx, id, taken_on) } else { [] }
   after = update(edit tx, hand.worker, id, row => {
     row.record_temperature(reading.celsius, taken_on, parts)
   })

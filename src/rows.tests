@@ -273,7 +273,7 @@ test "a reading from before a merge doesn't count for the part that came in" {
     expect refusal(probe(part, 5)) == "row_gone" and recounts_the_same(id)
 
     pass_days(2)
-    expect shows(probe(id, 7), 5, 48) and shows(probe(id, 8), 6, 47) and recounts_the_same(id)
+    expect shows(probe(id, 7), 4, 49) and shows(probe(id, 8), 5, 48) and recounts_the_same(id)
   })
 }
 

@@ -292,7 +292,7 @@ fn Season.tend(edit self) {
   }
 }
 
-// Some days go on a clipboard, and one of them may have a merge. The sheet is mostly typed in order.
+// Some days go on a clipboard, and one may have a merge. The sheet is mostly typed in order.
 fn Season.type_sheet(edit self) {
   (id, count) = (@pick_row(["heating"]), @one_of([2, 3, 7]))
   days_since_merge = @one_of([0, 1, count])

@@ -54,11 +54,13 @@ pub fn lot(arrival: Arrival, uses: [Use]) -> Stock {
 const max_row_kg = 1_000_000
 
 // A mix may be given in several steps, of which only a new row's first is a `build`. A reading has
-// the day that it was taken, and a merge names the row that goes into this one.
+// the day that it was taken, and a merge names the row that goes into this one. An `old_probe` was
+// recorded when any reading for the day of a merge was of the whole row, and it still is.
 pub type Work =
   | build(Portion)
   | feed(Portion)
   | probe(Celsius, Day)
+  | old_probe(Celsius, Day)
   | turn
   | weigh_as_manager(Portion)
   | weigh_as_hand(Portion)
@@ -135,7 +137,12 @@ fn apply(edit outcomes: Map<Int, Outcome>, edit parts: Map<Int, List<Part>>, ste
     :feed(kg) => own.row.feed(kg, max_row_kg, step.day)
     :probe(celsius, taken_on) if taken_on < step.day =>
       own.row.record_temperature(celsius, taken_on, parts.get_or_insert(step.row_id, []))
-    :probe(celsius, taken_on) => own.row.record_temperature(celsius, taken_on, [])
+    :old_probe(celsius, taken_on) if taken_on < step.day => {
+      later = parts.get_or_insert(step.row_id, []).filter(part => part.merged_on > taken_on)
+      own.row.record_temperature(celsius, taken_on, later)
+    }
+    :probe(celsius, taken_on) | :old_probe(celsius, taken_on) =>
+      own.row.record_temperature(celsius, taken_on, [])
     :turn => own.row.record_turn(step.day)
     :weigh_as_manager(kg) => own.row.weigh(kg, :manager)
     :weigh_as_hand(kg) => own.row.weigh(kg, Weigher.hand(own.fine_part))

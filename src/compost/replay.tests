@@ -58,6 +58,13 @@ test "a merge takes the progress that its parts had on the day" {
     and outcomes[1].merged_kg == 500
 }
 
+test "an old reading is of the whole row on the day of a merge, but not before it" {
+  merged: List<(Day, Int, Work)> = [(0, 1, :build(5)), (0, 2, :build(5)), (2, 1, :merge(2))]
+  readings: List<Work> = [:old_probe(60, 1), :old_probe(60, 2), :probe(60, 2)]
+  expect readings.map(work => replayed(merged + [(3, 1, work)])[0].row.progress.hot_days)
+    == [0, 1, 0]
+}
+
 test "a screening waits for the row, and a hand is held to it" {
   screen = Work.screen(Screening { fine_kg: 600, coarse_kg: 200, trash_kg: 10 })
   expect replayed(heated() + [(44, 1, screen)]) fails Refused { entry_id: 32, refusal: :not_ready }

@@ -118,10 +118,11 @@ pub data Part { merged_on: Day, hot_days: Int }
 pub Part is Row
 
 // A late reading says nothing of a part that has come in since it was taken, so it can't take the
-// row past that part. Pass no parts for one that's entered on its day, which is of the whole row.
+// row past that part. It has no time of day, so that includes one that came in on the same day.
+// Pass no parts for a reading that's entered on its day, which is of the whole row.
 pub fn Windrow.record_temperature(edit self, celsius: Celsius, taken_on: Day, parts: [Part]) {
   spec is_held_back = not every part in parts {
-    part.merged_on <= taken_on or part.hot_days > old @progress.hot_days
+    part.merged_on < taken_on or part.hot_days > old @progress.hot_days
   }
 
   claim fails == (old @kg == 0)
@@ -141,7 +142,10 @@ pub fn Windrow.record_temperature(edit self, celsius: Celsius, taken_on: Day, pa
   }
 
   @must_be_there()
-  if parts.any(part => part.merged_on > taken_on and part.hot_days <= @progress.hot_days) { return }
+  if parts.any(part => part.merged_on >= taken_on and part.hot_days <= @progress.hot_days) {
+    return
+  }
+
   @progress.record_temperature(celsius, taken_on)
 }
 
