@@ -2,9 +2,9 @@ import keys
 import tasks
 import server/scenarios { Reply, move_clock }
 import ./scene {
-  correct, correct_as, date_of, hire, last_entry, merge_into, probe, reading_of, screen_row, void,
-  balance, build_row, deliver, leaves, manager, mix, pass_days, refusal, rejection_of, scraps, tend,
-  test_keys, weigh, with_server,
+  correct, correct_as, date_of, heat, shows, hire, last_entry, merge_into, probe, reading_of,
+  screen_row, void, balance, build_row, deliver, leaves, manager, mix, pass_days, refusal,
+  rejection_of, scraps, tend, test_keys, weigh, with_server,
 }
 
 with scenarios
@@ -72,21 +72,6 @@ test "a row that's thrown out can't be worked on" {
 }
 
 // ## Readings that are entered late
-
-// Each of the next days has a hot reading, with no date.
-fn heat(row_ids: [Int], days: Int) {
-  for _ in 0..days {
-    pass_days(1)
-    for id in row_ids { expect probe(id, none).status() == 200 }
-  }
-}
-
-// Says whether the reply is a row that has this many hot days, and is to be ready on this day.
-fn shows(reply: Reply, hot_days: Int, ready_on: Int) -> Bool {
-  reply.status() == 200
-    and reply.int_at("hot_days") == hot_days
-    and reply.text_at("ready_on") == date_of(ready_on)
-}
 
 test "a weekend's readings count for their own days, and the journal has both dates" {
   with_server(() => {

@@ -106,6 +106,21 @@ pub fn probe(row_id: Int, taken_on: Int?, celsius: Str = "60") -> Reply {
   manager().post("/rows/{row_id}/temperatures", reading_of(taken_on, celsius))
 }
 
+// Each of the next days has a hot reading, with no date.
+pub fn heat(row_ids: [Int], days: Int) {
+  for _ in 0..days {
+    pass_days(1)
+    for id in row_ids { expect probe(id, none).status() == 200 }
+  }
+}
+
+// Says whether the reply is a row that has this many hot days, and is to be ready on this day.
+pub fn shows(reply: Reply, hot_days: Int, ready_on: Int) -> Bool {
+  reply.status() == 200
+    and reply.int_at("hot_days") == hot_days
+    and reply.text_at("ready_on") == date_of(ready_on)
+}
+
 pub fn weigh(row_id: Int, kg: Int) -> Reply { weigh_as(manager(), row_id, kg) }
 
 pub fn weigh_as(worker: TestClient, row_id: Int, kg: Int) -> Reply {
