@@ -1,10 +1,12 @@
 // Follows README.md's steps for putting readings right, as a manager would. Keep the two in step.
 import json { Json }
 import keys
+import random
+import time { Date }
 import server/scenarios
 import ./scene {
-  balance, build_row, heat, manager, merge_into, pass_days, probe, shows, tend, test_keys, void,
-  weigh, with_server,
+  balance, build_row, deliver, mix, rejection_of, scraps, heat, manager, merge_into, pass_days,
+  probe, shows, tend, test_keys, void, weigh, with_server,
 }
 
 with scenarios
@@ -15,6 +17,73 @@ data Journal is Json { items: List<Entry> }
 
 fn journal_of(row_id: Int) -> List<Entry> {
   json.decode<Journal>(manager().get("/journal?row_id={row_id}").body).items
+}
+
+// ## What no steps may do
+
+data Row { id: Int, kg: Int, lost_kg: Int, hot_days: Int, turns: Int, ready_on: Date }
+data Rows is Json { items: List<Row> }
+
+fn rows_on_hand() -> List<Row> { json.decode<Rows>(manager().get("/rows").body).items }
+
+fn expect_no_harm(steps: fn()) {
+  (before, books) = (rows_on_hand(), balance())
+  steps()
+  after = rows_on_hand()
+  expect after.map(row => (row.id, row.kg, row.lost_kg))
+    == before.map(row => (row.id, row.kg, row.lost_kg))
+  expect balance() == books
+  for at, row in after {
+    expect row.hot_days >= before[at].hot_days and row.turns >= before[at].turns
+    expect row.ready_on <= before[at].ready_on
+  }
+}
+
+// Each job is done this often, compared with the others.
+table Job    | weight: F64 {
+  wait       | 3.0
+  probe      | 6.0
+  turn       | 2.0
+  weigh      | 0.5
+  reject     | 0.5
+  feed       | 0.3
+  merge_in   | 1.0
+  limit_rows | 0.3
+}
+
+data Yard { rng: random.Rng, today: Int }
+
+// A job that the row refuses is just left undone.
+fn Yard.work_on(edit self, id: Int, job_count: Int) {
+  for _ in 0..job_count {
+    match Job.all[@rng.weighted(Job.all.map(job => job.weight)) else 0] {
+      :wait => {
+        pass_days(1)
+        @today += 1
+      }
+      :probe => {
+        taken_on = if @rng.chance(0.2) { none } else { some(@today - @rng.below(5)) }
+        _ = probe(id, taken_on, if @rng.chance(0.8) { "60" } else { "40" })
+      }
+      :turn => _ = manager().post("/rows/{id}/turns", "")
+      :weigh => _ = weigh(id, @rng.between(700, 1_400))
+      :reject => _ = manager().post("/rows/{id}/rejections", rejection_of(10))
+      :feed => _ = mix([(deliver(scraps, 10), 10)], id)
+      :merge_in => _ = merge_into(id, @rng.between(1, 4))
+      :limit_rows => _ = manager().patch("/yard", `{"max_row_kg":2000}`)
+    }
+  }
+}
+
+type Seed = u8
+
+// There are four rows, each with its own number of hot days.
+fn Yard.new(seed: Seed) -> Yard {
+  var yard = Yard { rng: random.new(seed), today: 5 }
+  ids = List.filled_by(4, _ => build_row())
+  for _ in 0..3 { heat(ids.filter(_ => yard.rng.chance(0.6)), 1) }
+  pass_days(2)
+  yard
 }
 
 // ## A merge that came before the sheets
@@ -72,5 +141,20 @@ test "a merged row that has been tended keeps its hot days and turnings" {
 
     row = manager().get("/rows/{id}")
     expect row.int_at("hot_days") == 7 and row.int_at("turns") == 3
+  })
+}
+
+test "whatever was done around a merge, the steps change no weight and set no row back" (
+  seed: Seed,
+) {
+  set_time_limit(5m)
+  with_server(() => {
+    var yard = Yard(seed)
+    for id in [1, 2] { yard.work_on(id, yard.rng.below(5)) }
+    merged_on = yard.today
+    if merge_into(1, 2).status() != 200 { return }
+    yard.work_on(1, yard.rng.below(4))
+    if yard.rng.chance(0.1) { _ = merge_into(3, 1) }
+    expect_no_harm(() => type_sheets_after_merge(1, 2, [merged_on - 2, merged_on - 1]))
   })
 }
