@@ -25,6 +25,7 @@ None.
 16. The journal shows both when a reading was taken and when it was entered.
 17. A late reading never gives a hot day to a part that may have been merged in after it was taken.
     Readings from before this rule keep the one that they had.
+18. README.md's steps for putting readings right never change a weight, or leave a row further behind.
 
 ## Other rules
 - Days are counted in UTC. If its midnight falls in working hours, two readings in one afternoon count

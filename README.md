@@ -72,7 +72,12 @@ At 55 °C or more it's a hot day, if that date is after the day that the row's c
 
 A reading has no time of day. So one that's dated a merge's day, but first entered on a later day, is from before the merge, which may cost a real hot day. **One that's entered after the merge on the same day counts for the whole row, even if it was taken before,** so enter that day's readings first. Readings that were recorded before the upgrade to this rule keep the old one, also in corrections: any for a merge's day is of the whole row.
 
-If the merge came first, have a manager void it, type both sheets, and record it again.
+**If the merge came before the sheets,** look in `GET /journal?row_id=1` for what the merged row has had since. If that's nothing, or only readings for days before the merge, and the row is within `max_row_kg`:
+1. Have a manager void the merge.
+2. Type each row's sheet. If the merged row's own readings for later days are waiting too, give those to both rows.
+3. Record the merge again.
+
+**Otherwise leave the merge alone, and lose those readings.** Voiding it would give any later weighing, turning or reading to just one part, which makes the weight wrong or loses days that had counted.
 
 ### Correcting a job
 Name any of the job's entries in the journal, and either void it, or send the whole body that its own route should have had. That's `{}` for a turning, and a `row_id` has to be as it was. For a reading's `taken_on`, "today" is the day that it was first entered, so leaving that out makes it count for that day.

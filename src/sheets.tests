@@ -12,8 +12,13 @@ import ./scene {
 with scenarios
 with Keys, keys.KeyChecks = test_keys()
 
-data Entry { id: Int, action: Text, from_row_id: Int? }
+data Entry { id: Int, at: Moment, action: Text, from_row_id: Int?, taken_on: Date? }
 data Journal is Json { items: List<Entry> }
+
+// Returns the day of the scene that it's for.
+fn Entry.day(self) -> Int {
+  (@taken_on else time.date(@at)).day_number() - scene.first_day
+}
 
 fn journal_of(row_id: Int) -> List<Entry> {
   json.decode<Journal>(manager().get("/journal?row_id={row_id}").body).items
@@ -88,9 +93,16 @@ fn Yard.new(seed: Seed) -> Yard {
 
 // ## A merge that came before the sheets
 
-// Both rows were hot on these days.
+// Both rows were hot on these days, whether apart or merged.
 fn type_sheets_after_merge(id: Int, part: Int, days: [Int]) {
-  merge = journal_of(id).first_where(entry => entry.from_row_id == part) else panic("it's merged")
+  entries = journal_of(id)
+  at = entries.find_where(entry => entry.from_row_id == part) else panic("it was merged")
+  merge = entries[at]
+  if not entries[at + 1..].all(entry => entry.action == "probed" and entry.day() < merge.day())
+      or manager().get("/rows/{id}").int_at("kg") > manager().get("/yard").int_at("max_row_kg") {
+    return
+  }
+
   expect void(merge.id).status() == 201
   for row in [id, part] {
     for day in days { expect probe(row, day).status() == 200 }
@@ -113,6 +125,17 @@ test "with nothing recorded since the merge, both sheets count" {
     _ = merge_into(id, part)
     type_sheets_after_merge(id, part, [5, 6])
     expect shows(manager().get("/rows/{id}"), 6, 45)
+  })
+}
+
+test "both sheets count though one was typed after the merge, and days have passed" {
+  with_server(() => {
+    (id, part) = rows_after_weekend()
+    _ = merge_into(id, part)
+    expect probe(id, 5).int_at("hot_days") == 4
+    pass_days(2)
+    type_sheets_after_merge(id, part, [5, 6, 8])
+    expect shows(manager().get("/rows/{id}"), 7, 46)
   })
 }
 
