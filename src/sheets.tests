@@ -4,15 +4,24 @@ import keys
 import random
 import time { Date }
 import server/scenarios
+import ./compost/progress { Celsius }
 import ./scene {
-  balance, build_row, deliver, mix, rejection_of, scraps, heat, manager, merge_into, pass_days,
-  probe, shows, tend, test_keys, void, weigh, with_server,
+  correct, reading_of, balance, build_row, deliver, mix, rejection_of, scraps, heat, manager,
+  merge_into, pass_days, probe, shows, tend, test_keys, void, weigh, with_server,
 }
 
 with scenarios
 with Keys, keys.KeyChecks = test_keys()
 
-data Entry { id: Int, at: Moment, action: Text, from_row_id: Int?, taken_on: Date? }
+data Entry {
+  id: Int,
+  at: Moment,
+  action: Text,
+  from_row_id: Int?,
+  celsius: Celsius?,
+  taken_on: Date?,
+}
+
 data Journal is Json { items: List<Entry> }
 
 // Returns the day of the scene that it's for.
@@ -179,5 +188,45 @@ test "whatever was done around a merge, the steps change no weight and set no ro
     yard.work_on(1, yard.rng.below(4))
     if yard.rng.chance(0.1) { _ = merge_into(3, 1) }
     expect_no_harm(() => type_sheets_after_merge(1, 2, [merged_on - 2, merged_on - 1]))
+  })
+}
+
+// ## A sheet that was typed out of order
+
+fn Entry.reading(self) -> Text {
+  reading_of(@day(), "{@celsius else panic("it's a reading")}")
+}
+
+fn readings_of(id: Int) -> List<Entry> { journal_of(id).filter(entry => entry.action == "probed") }
+
+fn void_and_send_again(id: Int) {
+  readings = readings_of(id)
+  early = readings.filter(entry => {
+    readings.any(other => other.id > entry.id and other.day() < entry.day())
+  })
+
+  for entry in early { expect void(entry.id).status() == 201 }
+  for entry in early.sorted_by(entry => entry.day()) {
+    _ = manager().post("/rows/{id}/temperatures", entry.reading())
+  }
+}
+
+fn correct_into_order(id: Int) {
+  readings = readings_of(id)
+  for at, wanted in readings.sorted_by(entry => entry.day()) {
+    if wanted != readings[at] {
+      expect correct(readings[at].id, wanted.reading()).status() == 201
+    }
+  }
+}
+
+test "a sheet is put right, whichever order it was typed in" {
+  days = each([5, 6, 7], [5, 7, 6], [6, 5, 7], [6, 7, 5], [7, 5, 6], [7, 6, 5])
+  is_by_voiding = each(true, false)
+  with_server(() => {
+    (id, _) = rows_after_weekend()
+    for day in days { _ = probe(id, day) }
+    if is_by_voiding { void_and_send_again(id) } else { correct_into_order(id) }
+    expect shows(manager().get("/rows/{id}"), 7, 45)
   })
 }
