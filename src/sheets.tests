@@ -24,10 +24,9 @@ data Entry {
 
 data Journal is Json { items: List<Entry> }
 
-// Returns the day of the scene that it's for.
-fn Entry.day(self) -> Int {
-  (@taken_on else time.date(@at)).day_number() - scene.first_day
-}
+fn day_of(date: Date) -> Int { date.day_number() - scene.first_day }
+fn Entry.day(self) -> Int { day_of(@taken_on else time.date(@at)) }
+fn Entry.is_hot(self) -> Bool { @celsius is some(celsius) and celsius >= 55 }
 
 fn journal_of(row_id: Int) -> List<Entry> {
   json.decode<Journal>(manager().get("/journal?row_id={row_id}").body).items
@@ -228,5 +227,49 @@ test "a sheet is put right, whichever order it was typed in" {
     for day in days { _ = probe(id, day) }
     if is_by_voiding { void_and_send_again(id) } else { correct_into_order(id) }
     expect shows(manager().get("/rows/{id}"), 7, 45)
+  })
+}
+
+// The most hot days that the readings, as first recorded, show for every part of a row.
+fn hot_days_shown(id: Int) -> Int {
+  started_on = json.decode<Date>(manager().get("/rows/{id}").json_at("started_on"))
+  entries = journal_of(id)
+  hot = entries.filter(entry => entry.is_hot())
+  var days = Set.of(hot.map(entry => entry.day())).count(day => day > day_of(started_on))
+  for merge in entries {
+    part = manager().get("/rows/{merge.from_row_id else continue}")
+    since = hot.filter(entry => {
+      entry.id > merge.id
+        and (entry.day() > merge.day() or entry.day() == day_of(time.date(entry.at)))
+    })
+
+    days = min(days, part.int_at("hot_days") + Set.of(since.map(entry => entry.day())).size)
+  }
+
+  min(days, 15)
+}
+
+test "however readings were typed among other work, the steps count each day and do no harm" (
+  seed: Seed,
+) {
+  set_time_limit(5m)
+  is_by_voiding = each(true, false)
+  with_server(() => {
+    var yard = Yard(seed)
+    id = if yard.rng.chance(0.5) { 1 } else { build_row() }
+    yard.work_on(id, 14)
+    expect_no_harm(() => if is_by_voiding {
+      void_and_send_again(id)
+    } else {
+      correct_into_order(id)
+    })
+
+    // A merge can cost a day, but mustn't give one.
+    hot_days = manager().get("/rows/{id}").int_at("hot_days")
+    if journal_of(id).any(entry => entry.action == "merged") {
+      expect hot_days <= hot_days_shown(id)
+    } else {
+      expect hot_days == hot_days_shown(id)
+    }
   })
 }
