@@ -64,9 +64,10 @@ Give each reading its `taken_on`, which may be today or up to 7 days before. Any
 
 At 55 °C or more it's a hot day, if that date is after the day that the row's clock started and after the last hot day that counted. So **type each sheet in date order, and before today's readings.** A forecast that had slipped can then come back. A reading that doesn't count is still taken, and turnings that are already recorded aren't counted afresh. In the journal, `at` is when a reading was entered, and `taken_on` is there if it was sent. Without it, the reading is for the day of `at`.
 
-**To put right a sheet that was typed out of order,** find the row's readings in `GET /journal?row_id=1`, and do either of these. A hand can on the day that they typed it, and a manager at any time.
-- **Void each reading that went in ahead of an earlier date, and send those again in date order,** each with its `taken_on`. If Monday's went in before Saturday's and Sunday's, void Monday's. The other two then count, and you send Monday's again.
-- **Or correct the entries so that they're in date order,** with the earliest reading as the first entry's `instead`, and so on. Do this if a date is now more than 7 days ago, or if the row has since been turned, merged or screened, because it keeps each entry's place among that work.
+**To put right a sheet that was typed out of order,** correct its entries into date order. A hand can if they typed them all today, and a manager at any time. Don't once the compost has been screened, since there's nothing left to gain.
+1. List the row's readings of 55 °C or more in the order of `GET /journal?row_id=1`, as they now stand. Include those that were sent with no `taken_on`.
+2. Leave out any that's dated on or before the day of a mix or a merge that's listed before it.
+3. Give the first entry the earliest of those readings as its `instead`, with both `celsius` and `taken_on`. Give the second the next, and so on to the end, skipping any that's already right.
 
 **Type the sheets before you merge rows.** The row that goes takes no more readings. And a reading from before a merge says nothing of that part, so it only counts while each part that has come in since has more hot days than the merged row.
 

@@ -192,40 +192,25 @@ test "whatever was done around a merge, the steps change no weight and set no ro
 
 // ## A sheet that was typed out of order
 
-fn Entry.reading(self) -> Text {
-  reading_of(@day(), "{@celsius else panic("it's a reading")}")
-}
-
-fn readings_of(id: Int) -> List<Entry> { journal_of(id).filter(entry => entry.action == "probed") }
-
-fn void_and_send_again(id: Int) {
-  readings = readings_of(id)
-  early = readings.filter(entry => {
-    readings.any(other => other.id > entry.id and other.day() < entry.day())
+fn correct_into_order(id: Int) {
+  entries = journal_of(id)
+  joins = entries.filter(entry => entry.action == "mixed" or entry.action == "merged")
+  readings = entries.filter(entry => {
+    entry.is_hot() and joins.all(join => join.id > entry.id or join.day() < entry.day())
   })
 
-  for entry in early { expect void(entry.id).status() == 201 }
-  for entry in early.sorted_by(entry => entry.day()) {
-    _ = manager().post("/rows/{id}/temperatures", entry.reading())
-  }
-}
-
-fn correct_into_order(id: Int) {
-  readings = readings_of(id)
   for at, wanted in readings.sorted_by(entry => entry.day()) {
-    if wanted != readings[at] {
-      expect correct(readings[at].id, wanted.reading()).status() == 201
-    }
+    instead = reading_of(wanted.day(), "{wanted.celsius else panic("it's a reading")}")
+    if wanted != readings[at] { expect correct(readings[at].id, instead).status() == 201 }
   }
 }
 
 test "a sheet is put right, whichever order it was typed in" {
   days = each([5, 6, 7], [5, 7, 6], [6, 5, 7], [6, 7, 5], [7, 5, 6], [7, 6, 5])
-  is_by_voiding = each(true, false)
   with_server(() => {
     (id, _) = rows_after_weekend()
     for day in days { _ = probe(id, day) }
-    if is_by_voiding { void_and_send_again(id) } else { correct_into_order(id) }
+    correct_into_order(id)
     expect shows(manager().get("/rows/{id}"), 7, 45)
   })
 }
@@ -253,16 +238,11 @@ test "however readings were typed among other work, the steps count each day and
   seed: Seed,
 ) {
   set_time_limit(5m)
-  is_by_voiding = each(true, false)
   with_server(() => {
     var yard = Yard(seed)
     id = if yard.rng.chance(0.5) { 1 } else { build_row() }
     yard.work_on(id, 14)
-    expect_no_harm(() => if is_by_voiding {
-      void_and_send_again(id)
-    } else {
-      correct_into_order(id)
-    })
+    expect_no_harm(() => correct_into_order(id))
 
     // A merge can cost a day, but mustn't give one.
     hot_days = manager().get("/rows/{id}").int_at("hot_days")
