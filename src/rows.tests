@@ -71,6 +71,30 @@ test "a row that's thrown out can't be worked on" {
   })
 }
 
+test "a turning is for now, and is refused if its body says anything" {
+  with_server(() => {
+    id = build_row()
+    heat([id], 4)
+    pass_days(3)
+    before = manager().get("/journal").body
+    dated = [5, 7].map(day => "\{\"taken_on\":\"{date_of(day)}\"}")
+    for body in dated
+        + [`{"celsius": 60}`, `{"taken_on":null}`, "null", "[]", " ", "\{", "\{}\{}"] {
+      expect manager().post("/rows/{id}/turns", body).status() == 400
+    }
+
+    expect manager().post("/rows/{id}/turns", "taken_on={date_of(5)}", :form).status() == 400
+    expect manager().get("/journal").body == before
+    expect manager().get("/rows/{id}").int_at("turns") == 0
+
+    expect manager().post("/rows/{id}/turns", "").int_at("turns") == 1
+    pass_days(1)
+    expect manager().post("/rows/{id}/turns", "\{}").int_at("turns") == 2
+    pass_days(1)
+    expect manager().post("/rows/{id}/turns", "\{ }\n", :form).int_at("turns") == 3
+  })
+}
+
 // ## Readings that are entered late
 
 test "a weekend's readings count for their own days, and the journal has both dates" {
