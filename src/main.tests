@@ -130,6 +130,24 @@ test "no route writes for a token that was removed or replaced after the request
   })
 }
 
+// This finds each route by itself, including any that's added later. A token's routes record no
+// job, and don't read their bodies.
+test "no route records a job or a setting while dropping a field that it doesn't know" {
+  with_server(() => {
+    _ = build_row()
+    var dropped_by = List<Text>()
+    for (method, pattern) in writing_routes() {
+      if pattern == "/accounts/:id/token" { continue }
+      reply = manager().call(method, pattern.replace(":id", "1"), `{"done_on":"2027-03-01"}`)
+      if reply.status() != 400 or not reply.contains("done_on") {
+        dropped_by.push("{method} {pattern}")
+      }
+    }
+
+    expect dropped_by == []
+  })
+}
+
 // The set-up runs hundreds of times, so it skips the 45 days that these rows would take. The
 // database's rules forbid that, so they're off for this one statement.
 fn backdate(row_ids: [Int]) {
