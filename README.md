@@ -37,7 +37,7 @@ Everyone with a token may read, except for the accounts, and a manager may do ev
 | `GET /rows`, `/rows/:id` | | Each row's stage, progress, date and weights, by `[include_empty]` |
 | `GET /rows/:id/ingredients` | | Its lots, each with its supplier or the row that it was screened from |
 | `POST /rows/:id/temperatures` | hand | `celsius, [taken_on]` |
-| `POST /rows/:id/turns` | hand | No body |
+| `POST /rows/:id/turns` | hand | No body, or `{}`. A turning is for now and takes no date, so any other body gets 400 |
 | `POST /rows/:id/weighings` | hand | `kg`. What the row has lost is booked as lost in composting. A hand can't raise a screened row above its `fine_kg`, less what has been sold or rejected since, and gets `heavier_than_screened`. A manager can, for rain or a mistyped screening |
 | `POST /rows/:id/rejections` | hand | `kg, reason` |
 | `GET /rows/:id/merges` | | The rows that it can be merged with, and the delay that each would cause |

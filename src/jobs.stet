@@ -15,7 +15,7 @@ import ./lots { NewLoad, Rejection }
 import ./materials { Material }
 import ./merges { Merge }
 import ./mixes
-import ./rows { Reading, Weighing }
+import ./rows { Reading, Turning, Weighing }
 
 pub data Recorded {
   id: Int,
@@ -117,8 +117,6 @@ fn read<T: Json + Owned>(instead: RawJson) -> T {
     fail error.with_field(error.bad_request(e.reason_as_sentence()), field)
   }
 }
-
-data Turning is Json {}
 
 fn check_row(sent: Int?, recorded: Int?) {
   if sent != recorded {

@@ -189,7 +189,18 @@ fn record_temperature(hand: Hand, edit tx: Tx, id: Int, reading: Reading) -> Vie
   after.view(today)
 }
 
-fn record_turn(hand: Hand, edit tx: Tx, id: Int) -> View {
+// A turning has nothing to say, not even its date.
+pub data Turning {}
+pub Turning is Json
+
+fn record_turn(
+  hand: Hand,
+  edit tx: Tx,
+  id: Int,
+  body: http.Body,
+  turning: http.Later<Turning>,
+) -> View {
+  if not body.bytes.is_empty() { _ = turning.read() }
   entry = Entry { action: :turned }
   work_on(edit tx, hand.worker, id, entry, (row, today) => row.record_turn(today))
 }
