@@ -95,9 +95,13 @@ test "a proposal follows the yard's ranges, a measured moisture and the room in 
   })
 }
 
-fn deliver_scraps(kg: Int, moisture_percent: Int) -> Int {
-  load = load_of(scraps, kg).replace("}", ",\"moisture_percent\":{moisture_percent}}")
+fn deliver_measured(material_id: Int, kg: Int, moisture_percent: Int) -> Int {
+  load = load_of(material_id, kg).replace("}", ",\"moisture_percent\":{moisture_percent}}")
   manager().post("/loads", load).int_at("id")
+}
+
+fn deliver_scraps(kg: Int, moisture_percent: Int) -> Int {
+  deliver_measured(scraps, kg, moisture_percent)
 }
 
 fn limit_rows(kg: Int) {
@@ -168,5 +172,38 @@ test "topping up a row from some of the loads leaves a mix for the rest of them"
     expect follow("{wanted}&row_id={row}") >= 1
     expect manager().get("/rows/{row}").int_at("kg") > 10_400
     expect follow(wanted) == 1 and food_waiting() == 900
+  })
+}
+
+// ## Keeping the capacity
+
+fn capacity() -> Int { manager().get("/capacity").int_at("can_accept_kg") }
+
+// These chips are too poor in nitrogen to do without some leaves, which are also drier.
+fn deliver_damp_stock() {
+  _ = [deliver(scraps, 2_000), deliver_measured(chips, 2_500, 40), deliver(leaves, 500)]
+}
+
+test "building the proposals leaves what the capacity needs, in one row or several" {
+  (max_row_kg, rows) = each((50_000, 1), (2_000, 2))
+  with_server(() => {
+    limit_rows(max_row_kg)
+    deliver_damp_stock()
+    expect capacity() == 2_166
+    expect follow() == rows and food_waiting() == 0 and capacity() >= 2_150
+
+    // That much then comes, and has a mix.
+    _ = deliver(scraps, capacity())
+    expect follow() >= 1 and food_waiting() == 0
+  })
+}
+
+test "a proposal that keeps the capacity has the least wood" {
+  with_server(() => {
+    _ = [deliver(scraps, 1_000), deliver(chips, 800)]
+    expect capacity() == 600
+    expect manager().get("/proposal").json_at("mix.ingredients")
+      == `[{"lot_id":1,"kg":1000},{"lot_id":2,"kg":500}]`
+    expect follow() == 1 and capacity() == 600
   })
 }
