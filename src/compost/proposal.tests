@@ -37,7 +37,18 @@ fn empty_yard(max_kg: Weight) -> Choices {
   Choices { lots: Map(), food_ids: [], row_id: none, ranges: usual, max_kg }
 }
 
-data Built { proposals: Int = 0, new_rows: Int = 0, kg: Int = 0, food_kg: Int = 0 }
+data Built {
+  proposals: Int = 0,
+  new_rows: Int = 0,
+  kg: Int = 0,
+  food_kg: Int = 0,
+  capacity_kg: Int = 0,
+}
+
+fn Choices.capacity(self) -> Int {
+  usual_food = Analysis { moisture_percent: 75, carbon_percent: 48, nitrogen_percent: 3 }
+  mixer.room_for(usual_food, 1_000_000, @lots.values().filter(lot => lot.on_hand.kg > 0), @ranges)
+}
 
 // Takes the next proposal out of the stock, and returns its weight.
 fn Choices.build(edit self, edit built: Built) -> Int? {
@@ -78,6 +89,7 @@ fn Choices.follow(self, room_kg: Weight = 0) -> Built {
   yard.row_id = none
   yard.max_kg = @max_kg
   while yard.build(edit built) is not none { built.new_rows += 1 }
+  built.capacity_kg = yard.capacity()
   built
 }
 
@@ -141,4 +153,46 @@ test "the size of the rows doesn't decide how much food is mixed" (seed: Seed) {
   (whole, built) = (yard.one_mix(yard.ranges), yard.follow(room_kg))
   expect built.food_kg >= whole.food_kg - yard.most_left_over(built.proposals)
   expect built.new_rows <= whole.kg.ceil_div(yard.max_kg) + 1
+}
+
+// ## Keeping the capacity
+
+// Damp chips need some leaves for their nitrogen, and there are few, so which are used matters.
+fn damp_yard(edit rng: random.Rng, is_food_usual: Bool) -> Choices {
+  var yard = empty_yard(if rng.chance(0.5) { 50_000 } else { rng.between(500, 5_000) })
+  for _ in 0..rng.between(1, 3) {
+    moisture = if is_food_usual { 7_500 } else { rng.between(6_200, 8_800) }
+    yard.scraps(moisture, rng.between(100, 2_000))
+  }
+
+  for _ in 0..rng.between(1, 2) {
+    yard.deliver(:woody, 50, 0.5, rng.between(3_000, 4_800), rng.between(500, 4_000))
+    yard.deliver(:woody, 48, 0.9, rng.between(1_500, 5_000), rng.between(50, 800))
+  }
+
+  if rng.chance(0.3) { yard.deliver(:coarse, 45, 1, 4_000, rng.between(1, 1_000)) }
+  if rng.chance(0.3) { yard.food_ids = [1] }
+  if rng.chance(0.3) {
+    yard.ranges.max_moisture_percent = Moisture.units(rng.between(5_300, 6_500))
+    yard.ranges.max_carbon_ratio = rng.between(27, 45)
+  }
+
+  yard
+}
+
+// For each proposal, rounding may cost 3 kg, and what 5 kg of each dry lot is worth.
+fn Choices.least_capacity_after(self, proposals: Int) -> Int {
+  var poorer = copy self
+  for _, edit lot in poorer.lots {
+    if lot.source != :food { lot.on_hand.kg = max(lot.on_hand.kg - 5 * proposals, 0) }
+  }
+
+  poorer.capacity() - 3 * proposals
+}
+
+test "if only usual scraps are waiting, following the proposals keeps the capacity" (seed: Seed) {
+  var rng = random.new(seed)
+  yard = damp_yard(edit rng, is_food_usual: true)
+  built = yard.follow(if rng.chance(0.3) { rng.between(1, yard.max_kg) } else { 0 })
+  expect built.capacity_kg >= yard.least_capacity_after(built.proposals)
 }
