@@ -26,6 +26,7 @@ None.
 17. A late reading never gives a hot day to a part that may have been merged in after it was taken.
     Readings from before this rule keep the one that they had.
 18. README.md's steps for putting readings right never change a weight, or leave a row further behind.
+19. If only usual scraps are waiting, following the proposals keeps the capacity, beyond rounding.
 
 ## Other rules
 - Days are counted in UTC. If its midnight falls in working hours, two readings in one afternoon count
@@ -71,12 +72,13 @@ None.
   as received a second time.
 - What's turned away at the gate counts as received and as rejected.
 - A lot keeps the analysis that its material had on arrival, and doesn't shrink in stock.
-- A mix is planned with the most food, then the least woody material that will do, and then the least
-  coarse leftovers, so it's usually at the edge of a range. Of lots with the same analysis a proposal
-  takes the oldest first. It reserves nothing.
-- If the row's limit would keep some food out, the proposal is a share of the mix that's planned with no
-  limit. It has its share of each analysis that's 1% or more of that mix, and mostly all or none of the
-  others. It may leave the row some tens of kilograms short of full, where that rounds better.
+- A mix is planned with the most food, then the most capacity left, then the least woody material that
+  will do, and then the least coarse leftovers, so it's usually at the edge of a range. Of lots with the
+  same analysis a proposal takes the oldest first. It reserves nothing.
+- If the row's limit would keep some food out, or cost capacity, the proposal is a share of the mix that's
+  planned with no limit. It has its share of each analysis that's 1% or more of that mix, and mostly all
+  or none of the others. It may leave the row some tens of kilograms short of full, where that rounds
+  better.
 - The search for a mix is bounded, so it can miss the best one, or the only one. That has been seen
   with a few hundred kilograms or less in a moisture range under half a percent wide, and in any range
   with a few kilograms of food among hundreds of different lots.

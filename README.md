@@ -106,6 +106,12 @@ Whole kilograms can leave some food over. **The limit is 3 kg for each proposal 
 - **Food that only just has a mix,** such as scraps at 77% moisture with nothing but chips, which is at the top of both ranges at once. About 1 drawn stock in 1,000 went over 3 kg for that reason. The limit then grows by the food that the one mix would lose if its moisture range were narrower, at each end, by half a kilogram of water in a row. What was left has mostly been some tens of kilograms, and at worst a few hundred.
 - **Tiny rows.** A row may fall a kilogram or two short, so a hundred or more rows of a few hundred kilograms can need more than one extra. In a row of 100 kg or so, whole kilograms may make no mix at all.
 
+### Keeping the capacity
+A proposal mixes the most food, then leaves the most capacity for material 1, and then takes the least wood. So if the mix with the least wood would lower the capacity, the same food gets the dry material that leaves the most, as long as that's over 3 kg more. That mix is heavier, and may take another row. **If all the waiting food has material 1's present analysis, following the proposals keeps the capacity, beyond rounding.** It's the same with `lot_id` or `row_id`. The limits are:
+- **Rounding** usually costs 3 kg or less for each proposal that's built. It can cost what about 5 kg of each dry lot is worth. That matters if the stock only just has a mix, as with chips at about 40% moisture and few leaves. It has then been some tens of kilograms for a proposal, and at worst about two hundred.
+- **Other food,** including scraps with a measured moisture, can lower the capacity, even to 0. The capacity supposes that it shares a mix with the new scraps, where each makes up for the other, and a proposal doesn't wait for those. A proposal never leaves less than the one with the least wood would, though after several rows the capacity can end a few kilograms lower.
+- **The capacity for any other material** isn't looked after. Nor is a capacity of 0, as when some waiting food can't be mixed at all.
+
 ## What's proved, checked and tested
 The proofs are of the rules in src/compost/. It's only tested that a route loads the right records, gives the rules the right dates, and saves all of a job or none of it. Moisture and carbon go by the analyses that were entered.
 
@@ -145,11 +151,13 @@ Checked by Postgres at every commit, whichever route or program makes it:
 
 Only tested:
 - That following the proposals mixes as much as one mix could, within the limits above, and takes the oldest of like lots first. That's tried on drawn stocks of up to 200 loads, in rows of 500 to 8,000 kg.
-- That the search finds the mix with the most food and then the least wood, when one row will do, and that the capacity is the most possible. With generated materials and ranges, both are compared with every possible mix of a few kilograms. For tonnes, they have to do as well as a mix that's known to exist, and thousands of lots as well in one order as in another. NOTES.md says when the search can miss.
+- That following the proposals keeps the capacity, within the limits above, and that a proposal only takes more wood for more capacity. That's tried on drawn stocks of a few lots. With one lot each of chips and leaves, the capacity and the wood are compared with a plain search.
+- That the search finds the mix with the most food and then the least wood, when one row will do and there's no capacity to keep, and that the capacity is the most possible. With generated materials and ranges, both are compared with every possible mix of a few kilograms. For tonnes, they have to do as well as a mix that's known to exist, and thousands of lots as well in one order as in another. NOTES.md says when the search can miss.
 - That however late readings, merges and fresh waste are ordered, a row has no more hot days than any batch in it really had.
 - The routes and the reports. In 32 runs of random work over some months, with sheets that are typed late and out of order, the refusals, rows, lots, proposals, merge options, balance and forecast are compared with a plain ledger. The capacity's route has only fixed cases.
 - Corrections. In 32 more runs, jobs of every kind are corrected and voided at random among other work, and the refusals, replies, rows, lots, ingredients, balance and forecast are compared with a ledger that does every job again. What the journal shows, who may correct, and records from before there were corrections have fixed cases. A script times corrections and late readings on 290,000 entries.
 - Who may call what, that only account 1 can let another manager in, and that no route writes for a token that was ended while its request was on the way.
+- That the steps above for putting readings right change no weight and set no row back. A test follows them on drawn histories.
 - That generated requests get no 500 and leave a balance that adds up.
 - That each of the checks in Postgres refuses a bad write.
-- That races, retries, crashes and lost replies neither lose nor double anything. A script also runs two real servers on a stock of 8,000 lots.
+- That races, retries, crashes and lost replies neither lose nor double anything. A script also runs two real servers on two stocks of 8,000 lots, in one of which the proposal has to keep the capacity.

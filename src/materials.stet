@@ -21,6 +21,9 @@ pub data Material { id: Id<Materials>, name: Text, kind: Kind, analysis: Analysi
 pub Material is Json
 pub Material is Row
 
+// The first material is the food scraps that a new yard starts with.
+pub const usual_food_id = 1
+
 pub fn find(edit tx: Tx, id: Int) -> Material {
   error.found(tx.find<Material>(access.materials(), id))
 }

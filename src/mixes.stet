@@ -14,6 +14,7 @@ import ./compost/weights { Weight }
 import ./compost/windrow { Windrow }
 import ./journal { Entry }
 import ./lots
+import ./materials
 import ./rows
 import ./yard
 
@@ -40,12 +41,16 @@ fn choices_for(edit tx: Tx, wanted: Wanted) -> Choices {
     max_kg = row.room_kg(limits.max_row_kg) catch refusal { fail refusal.error() }
   }
 
+  stock = lots.on_hand(edit tx)
+  held_kg = stock.sum(lot => lot.stock.value.kg) + rows.held_kg(edit tx)
   Choices {
-    lots: Map.of(lots.on_hand(edit tx), lot => (lot.id.value, lot.offer())),
+    lots: Map.of(stock, lot => (lot.id.value, lot.offer())),
     food_ids: wanted.lot_id,
     row_id: wanted.row_id,
     ranges: limits.ranges,
     max_kg,
+    usual_food: materials.find(edit tx, materials.usual_food_id).analysis,
+    free_space_kg: limits.free_space_kg(held_kg),
   }
 }
 

@@ -207,3 +207,33 @@ test "a proposal that keeps the capacity has the least wood" {
     expect follow() == 1 and capacity() == 600
   })
 }
+
+fn proposed_leaves() -> Int { manager().get("/proposal").int_at("mix.ingredients.2.kg") }
+
+test "only as many leaves are spared as the free space and the usual scraps call for" {
+  with_server(() => {
+    _ = build_row()
+    deliver_damp_stock()
+    expect proposed_leaves() == 440
+
+    // The row and the stock take up 6,500 kg.
+    _ = manager().patch("/yard", `{"capacity_kg":7500}`)
+    expect capacity() == 1_000 and proposed_leaves() == 472
+    _ = manager().patch("/yard", `{"capacity_kg":6500}`)
+    expect proposed_leaves() == 500
+
+    // Richer scraps will need no leaves, though those that are waiting keep their analysis.
+    _ = manager().patch("/yard", `{"capacity_kg":1000000}`)
+    _ = manager().patch("/materials/{scraps}", `{"analysis":{"nitrogen_percent":3.5}}`)
+    expect proposed_leaves() == 500
+  })
+}
+
+test "a proposal for one load leaves what the other waiting food needs too" {
+  with_server(() => {
+    deliver_damp_stock()
+    _ = deliver(scraps, 1_500)
+    expect capacity() == 666
+    expect follow("lot_id=1") == 1 and food_waiting() == 1_500 and capacity() >= 663
+  })
+}

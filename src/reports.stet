@@ -50,8 +50,7 @@ fn show_balance(_: SignedIn<Badge>, edit tx: Tx) -> Balance {
     """))
 }
 
-// The first material is the food scraps that a new yard starts with.
-data Incoming is http.Query { material_id: Int = 1 }
+data Incoming is http.Query { material_id: Int = materials.usual_food_id }
 
 type Shortage = space | dry_material
 
@@ -69,13 +68,12 @@ fn show_capacity(_: SignedIn<Badge>, request: http.Request, incoming: Incoming) 
       materials.find(edit tx, incoming.material_id),
       yard.limits(edit tx),
       lots.on_hand(edit tx).map(lot => lot.offer()),
-      rows.on_hand(edit tx).sum(stored => stored.row.kg),
+      rows.held_kg(edit tx),
     )
   )
   error.check(material.kind == :food, "Capacity is for a kind of food waste.")
 
-  // The gate doesn't enforce the capacity, so the yard can be over it.
-  free_space_kg = max(limits.capacity_kg - in_rows - stock.sum(offer => offer.on_hand.kg), 0)
+  free_space_kg = limits.free_space_kg(in_rows + stock.sum(offer => offer.on_hand.kg))
   kg = request.compute(() => mixer.room_for(material.analysis, free_space_kg, stock, limits.ranges))
   Capacity {
     material_id: incoming.material_id,

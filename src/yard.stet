@@ -7,7 +7,7 @@ import server/row
 import server/verbs { Verbs }
 import ./access { Badge, Manager }
 import ./compost/blend { Ranges }
-import ./compost/weights { Portion }
+import ./compost/weights { Kg, Portion }
 
 pub fn add_routes(edit router: http.Router<Badge>) {
   router.query("GET /yard", show_limits)
@@ -20,6 +20,9 @@ pub type Capacity = Int where 0 <= it <= 1_000_000_000
 pub data Limits { ranges: Ranges, max_row_kg: Portion, capacity_kg: Capacity }
 pub Limits is Json
 pub Limits is Row
+
+// The gate doesn't enforce the capacity, so the yard can be over it.
+pub fn Limits.free_space_kg(self, held_kg: Int) -> Kg { max(@capacity_kg - held_kg, 0) }
 
 data Stored is Row { id: Int, limits: Limits }
 

@@ -95,6 +95,33 @@ def mix_a_large_stock(pool):
     assert len(corrected["lots"]) == 1 and [row["id"] for row in corrected["rows"]] == [1], corrected
 
 
+def deliver_damp(n):
+    """These chips need some of the leaves, which a mix with the least wood would all take."""
+    material_id, kg, driest = [(1, 100, None), (2, 150, 3800), (3, 30, 2500)][n % 3]
+    deliver(material_id, kg, n % 2, moisture_percent=driest and (driest + n * 7 % 997) / 100)
+    return kg
+
+
+def use_up_the_stock():
+    while lots := ok("GET", "/lots")["items"]:
+        ok("POST", "/mixes", {"ingredients": [{"lot_id": lot["id"], "kg": lot["kg"]} for lot in lots]})
+
+
+def keep_a_large_capacity(pool):
+    """Returns the weight that was delivered."""
+    use_up_the_stock()
+    delivered_kg = sum(pool.map(deliver_damp, range(LOTS)))
+    promised_kg = timed("GET", "/capacity")["can_accept_kg"]
+    assert promised_kg > 100_000, promised_kg
+
+    started = time.monotonic()
+    proposal = timed("GET", "/proposal")
+    assert time.monotonic() - started < 5 and proposal["food_left_kg"] == 0
+    ok("POST", "/mixes", proposal["mix"])
+    assert ok("GET", "/capacity")["can_accept_kg"] >= promised_kg - 20
+    return delivered_kg
+
+
 def mix_the_heaviest_load():
     food, _ = deliver(1, 1_000_000), deliver(2, 1_000_000)
     assert timed("GET", f"/lots/{food}/needs")["any_one_of"][0]["kg"] == 500_000
@@ -116,10 +143,11 @@ try:
     with ThreadPoolExecutor(8) as pool:
         race_for_one_lot(pool)
         mix_a_large_stock(pool)
+        damp_kg = keep_a_large_capacity(pool)
     mix_the_heaviest_load()
 
     balance = timed("GET", "/balance")
-    assert balance["received_kg"] == balance["held_kg"] == 500 + 100 * LOTS + 2_000_000, balance
+    assert balance["received_kg"] == balance["held_kg"] == 500 + 100 * LOTS + damp_kg + 2_000_000, balance
 finally:
     for server in servers:
         server.terminate()

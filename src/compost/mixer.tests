@@ -23,8 +23,18 @@ fn chips(kg: Kg) -> Offer { offer(:woody, 30, 50, 0.5, kg) }
 fn leaves(kg: Kg) -> Offer { offer(:woody, 35, 48, 0.9, kg) }
 fn coarse(kg: Kg) -> Offer { offer(:coarse, 40, 45, 1, kg) }
 
-fn proposed(offers: [Offer], max_kg: Kg = 50_000, ranges: Ranges = usual) -> List<Int> {
-  (propose(offers, ranges, max_kg) else []).map(part => Int(part.kg))
+fn outlook(free_space_kg: Kg) -> Outlook {
+  Outlook { food: scraps(0).on_hand.analysis, free_space_kg }
+}
+
+// With no free space, there's no capacity to keep.
+fn proposed(
+  offers: [Offer],
+  max_kg: Kg = 50_000,
+  ranges: Ranges = usual,
+  free_space_kg: Kg = 0,
+) -> List<Int> {
+  (propose(offers, ranges, max_kg, outlook(free_space_kg)) else []).map(part => Int(part.kg))
 }
 
 test "a load gets the least woody material, from the oldest lots" {
@@ -169,9 +179,11 @@ test "odd materials and ranges cause no panic" (
   lots: List<(Source, Analysis, u32)>,
   ranges: Ranges,
   max_kg: u32,
+  food: Analysis,
+  free_space_kg: u32,
 ) {
   offers = lots.map(((source, analysis, kg)) => Offer { source, on_hand: Part { analysis, kg } })
-  _ = propose(offers, ranges, max_kg)
+  _ = propose(offers, ranges, max_kg, Outlook { food, free_space_kg })
 }
 
 fn room(stock: [Offer], at_most: Kg = 1_000_000_000) -> Int {

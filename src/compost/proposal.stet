@@ -2,8 +2,8 @@
 import json { Json }
 import sql { Row }
 import ./blend { Analysis, Part, Ranges, Summary }
-import ./mixer { Offer }
-import ./weights { Portion, Weight }
+import ./mixer { Offer, Outlook }
+import ./weights { Kg, Portion, Weight }
 
 pub data Ingredient { lot_id: Int, kg: Portion }
 pub Ingredient is Json
@@ -22,13 +22,16 @@ pub type Proposal {
 
 pub Proposal is Json
 
-// The lots are by their ids, oldest first. With no food ids, it's for all of the food.
+// The lots are by their ids, oldest first. With no food ids, it's for all of the food. The last two
+// are what the capacity to be kept is for, and its limit.
 pub data Choices {
   lots: Map<Int, Offer>,
   food_ids: List<Int>,
   row_id: Int?,
   ranges: Ranges,
   max_kg: Weight,
+  usual_food: Analysis,
+  free_space_kg: Kg,
 }
 
 // ## What a hand would find, going only by the ids and the weights in the reply
@@ -52,6 +55,14 @@ spec fn waiting_in(id: Int, lot: Offer, food_ids: [Int]) -> Int {
 }
 
 // ## Proposing
+
+fn Choices.outlook(self) -> Outlook {
+  other_food = @lots.filter_map((id, lot) => {
+    if lot.source != :food or @food_ids.is_empty() or @food_ids.has(id) { none } else { some(lot) }
+  })
+
+  Outlook { food: @usual_food, free_space_kg: @free_space_kg, other_food }
+}
 
 // Returns none if the mixer found no mix with any of the food.
 pub fn Choices.propose(self) -> Proposal? {
@@ -85,7 +96,7 @@ pub fn Choices.propose(self) -> Proposal? {
     lot.value.source != :food or @food_ids.is_empty() or @food_ids.has(lot.key)
   })
 
-  parts = try mixer.propose(usable.map(lot => lot.value), @ranges, @max_kg)
+  parts = try mixer.propose(usable.map(lot => lot.value), @ranges, @max_kg, @outlook())
   prove every lot in usable { @lots.get(lot.key) == lot.value }
   prove every at, lot in usable {
     every before in 0..at { usable[before].key != lot.key }

@@ -34,7 +34,16 @@ fn Choices.scraps(edit self, moisture: Int, kg: Int) { @deliver(:food, 48, 3, mo
 fn Choices.chips(edit self, kg: Int) { @deliver(:woody, 50, 0.5, 3_000, kg) }
 
 fn empty_yard(max_kg: Weight) -> Choices {
-  Choices { lots: Map(), food_ids: [], row_id: none, ranges: usual, max_kg }
+  usual_food = Analysis { moisture_percent: 75, carbon_percent: 48, nitrogen_percent: 3 }
+  Choices {
+    lots: Map(),
+    food_ids: [],
+    row_id: none,
+    ranges: usual,
+    max_kg,
+    usual_food,
+    free_space_kg: 1_000_000,
+  }
 }
 
 data Built {
@@ -46,8 +55,8 @@ data Built {
 }
 
 fn Choices.capacity(self) -> Int {
-  usual_food = Analysis { moisture_percent: 75, carbon_percent: 48, nitrogen_percent: 3 }
-  mixer.room_for(usual_food, 1_000_000, @lots.values().filter(lot => lot.on_hand.kg > 0), @ranges)
+  stock = @lots.values().filter(lot => lot.on_hand.kg > 0)
+  mixer.room_for(@usual_food, @free_space_kg, stock, @ranges)
 }
 
 // Takes the next proposal out of the stock, and returns its weight.
@@ -172,6 +181,7 @@ fn damp_yard(edit rng: random.Rng, is_food_usual: Bool) -> Choices {
 
   if rng.chance(0.3) { yard.deliver(:coarse, 45, 1, 4_000, rng.between(1, 1_000)) }
   if rng.chance(0.3) { yard.food_ids = [1] }
+  if rng.chance(0.2) { yard.free_space_kg = rng.between(100, 3_000) }
   if rng.chance(0.3) {
     yard.ranges.max_moisture_percent = Moisture.units(rng.between(5_300, 6_500))
     yard.ranges.max_carbon_ratio = rng.between(27, 45)
@@ -195,4 +205,56 @@ test "if only usual scraps are waiting, following the proposals keeps the capaci
   yard = damp_yard(edit rng, is_food_usual: true)
   built = yard.follow(if rng.chance(0.3) { rng.between(1, yard.max_kg) } else { 0 })
   expect built.capacity_kg >= yard.least_capacity_after(built.proposals)
+}
+
+fn Choices.after(self, ingredients: [Ingredient]) -> Choices {
+  var yard = copy self
+  for Ingredient { lot_id, kg } in ingredients { yard.lots[lot_id].on_hand.kg -= kg }
+  yard
+}
+
+// With no free space there's no capacity to keep, so this has the least wood.
+fn Choices.lightest(self) -> Choices { Choices { ..self, free_space_kg: 0 } }
+
+fn Choices.ingredients(self) -> List<Ingredient> { @propose()?.mix.ingredients else [] }
+
+test "for any food, a proposal only takes more wood for more capacity, and mixes as much" (
+  seed: Seed,
+) {
+  var rng = random.new(seed)
+  is_food_usual = rng.chance(0.3)
+  yard = damp_yard(edit rng, is_food_usual)
+  (chosen, lightest) = (yard.ingredients(), yard.lightest().ingredients())
+  expect chosen == lightest or yard.after(chosen).capacity() > yard.after(lightest).capacity() + 3
+
+  (whole, built) = (yard.lightest().one_mix(yard.ranges), yard.follow())
+  expect yard.one_mix(yard.ranges).food_kg == whole.food_kg
+  expect built.food_kg >= whole.food_kg - yard.most_left_over(built.proposals)
+}
+
+// A plain search, which tries each weight of leaves with the fewest chips that dry the food enough.
+test "no mix of the same food leaves much more capacity, or as much with much less wood" (
+  seed: Seed,
+) {
+  var rng = random.new(seed)
+  (wetness, dampness) = (rng.between(7_200, 7_800), rng.between(3_800, 4_600))
+  (food_kg, chips_kg, leaves_kg) = (rng.between(100, 2_000), 4_000, rng.between(100, 400))
+  var yard = empty_yard(50_000)
+  yard.scraps(wetness, food_kg)
+  yard.deliver(:woody, 50, 0.5, dampness, chips_kg)
+  yard.deliver(:woody, 48, 0.9, 3_500, leaves_kg)
+  chosen = yard.ingredients()
+  (kept_kg, weight) = (yard.after(chosen).capacity(), chosen.sum(each => each.kg))
+
+  for leaves in 0..=leaves_kg {
+    water = food_kg * (wetness - 6_000) - leaves * 2_500
+    amounts = [food_kg, max(water, 0).ceil_div(6_000 - dampness), leaves]
+    parts = List.filled_by(3, at => Part { ..yard.lots[at + 1].on_hand, kg: amounts[at] })
+    if not usual.allow(parts) { continue }
+
+    var other = copy yard
+    for at, kg in amounts { other.lots[at + 1].on_hand.kg -= kg }
+    expect chosen[0].kg == food_kg and other.capacity() <= kept_kg + 6
+    if other.capacity() >= kept_kg { expect weight <= amounts.sum() + 6 }
+  }
 }
