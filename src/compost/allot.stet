@@ -1,6 +1,5 @@
 // A linear program like simplex.stet's, for lots that can each be shared among several uses. It has
 // the limits of two mixes, each of which starts with no room. Its answer is only a suggestion too.
-import arrays
 import random
 
 pub const limit_count = 8
@@ -79,7 +78,9 @@ fn Solver.gain(self, column: Size, goal: [F64], prices: PerLimit) -> F64 {
 // Returns how much that move takes from each column in the basis.
 fn Solver.effects(self, column: Size) -> PerLimit {
   (own, key) = (@columns[column].uses, @columns[@key_of(column)].uses)
-  arrays.map(@inverse, row => dot(row, own) - dot(row, key))
+  var effects = [0.0; limit_count]
+  for slot, row in @inverse { effects[slot] = dot(row, own) - dot(row, key) }
+  effects
 }
 
 // Moves as much into a column as can be, which is until another has nothing. Returns whether it
@@ -131,7 +132,8 @@ fn Solver.swap_with_key(edit self, slot: Size) {
 
 fn Solver.pivot(edit self, slot: Size, column: Size) {
   effects = @effects(column)
-  row = arrays.map(@inverse[slot], entry => entry / effects[slot])
+  var row = @inverse[slot]
+  for edit entry in row { entry /= effects[slot] }
   for other in 0..limit_count {
     for limit in 0..limit_count { @inverse[other][limit] -= effects[other] * row[limit] }
   }
