@@ -108,8 +108,8 @@ Whole kilograms can leave some food over. **The limit is 3 kg for each proposal 
 
 ### Keeping the capacity
 A proposal mixes the most food, then leaves the most capacity for material 1, and then takes the least wood. So if the mix with the least wood would lower the capacity, the same food gets the dry material that leaves the most, as long as that's over 3 kg more. That mix is heavier, and may take another row. **If all the waiting food has material 1's present analysis, following the proposals keeps the capacity, beyond rounding.** It's the same with `lot_id` or `row_id`. The limits are:
-- **Rounding** usually costs 3 kg or less for each proposal that's built. It can cost what about 5 kg of each dry lot is worth. That matters if the stock only just has a mix, as with chips at about 40% moisture and few leaves. It has then been some tens of kilograms for a proposal, and at worst about two hundred.
-- **Other food,** including scraps with a measured moisture, can lower the capacity, even to 0. The capacity supposes that it shares a mix with the new scraps, where each makes up for the other, and a proposal doesn't wait for those. A proposal never leaves less than the one with the least wood would, though after several rows the capacity can end a few kilograms lower.
+- **Rounding** usually costs 3 kg or less for each proposal that's built. It costs more if the stock only just has a mix, as with chips at about 40% moisture and few leaves, where a kilogram of leaves can be worth tens of capacity. The limit is then what 5 kg of each dry lot is worth, for each proposal, though about 1 in 6,000 such stocks went over that. The loss has mostly been some tens of kilograms or less, and at worst about two hundred.
+- **Other food,** including scraps with a measured moisture, can lower the capacity, even to 0. The capacity supposes that it shares a mix with the new scraps, where each makes up for the other, and a proposal doesn't wait for those. A proposal leaves no less than the one with the least wood would. Over several rows, about 1 drawn stock in 10,000 still ended lower than if each had had the least wood, by 22 kg at worst.
 - **The capacity for any other material** isn't looked after. Nor is a capacity of 0, as when some waiting food can't be mixed at all.
 
 ## What's proved, checked and tested

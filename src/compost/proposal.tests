@@ -227,34 +227,48 @@ test "for any food, a proposal only takes more wood for more capacity, and mixes
   (chosen, lightest) = (yard.ingredients(), yard.lightest().ingredients())
   expect chosen == lightest or yard.after(chosen).capacity() > yard.after(lightest).capacity() + 3
 
-  (whole, built) = (yard.lightest().one_mix(yard.ranges), yard.follow())
-  expect yard.one_mix(yard.ranges).food_kg == whole.food_kg
+  (whole, built) = (yard.one_mix(yard.ranges), yard.follow())
+  expect whole.food_kg == yard.lightest().one_mix(yard.ranges).food_kg
   expect built.food_kg >= whole.food_kg - yard.most_left_over(built.proposals)
+  expect built.new_rows <= whole.kg.ceil_div(yard.max_kg) + 1
 }
 
-// A plain search, which tries each weight of leaves with the fewest chips that dry the food enough.
+// A plain search of a yard that has one lot each of food, chips and leaves. It tries each weight of
+// leaves, with the fewest chips that dry the food enough.
+fn Choices.expect_no_better_mix(self) {
+  chosen = @ingredients()
+  (kept_kg, weight) = (@after(chosen).capacity(), chosen.sum(each => each.kg))
+  lots = @lots.values().map(lot => lot.on_hand)
+  too_wet_by = lots.map(lot => lot.analysis.moisture_percent.units - 6_000)
+  for leaves in 0..=lots[2].kg {
+    water = lots[0].kg * too_wet_by[0] + leaves * too_wet_by[2]
+    amounts = [lots[0].kg, max(water, 0).ceil_div(-too_wet_by[1]), leaves]
+    parts = List.filled_by(3, at => Part { ..lots[at], kg: amounts[at] })
+    if not usual.allow(parts) { continue }
+
+    var other = copy self
+    for at, kg in amounts { other.lots[at + 1].on_hand.kg -= kg }
+    expect chosen[0].kg == lots[0].kg and other.capacity() <= kept_kg + 6
+    if other.capacity() >= kept_kg { expect weight <= amounts.sum() + 6 }
+  }
+}
+
 test "no mix of the same food leaves much more capacity, or as much with much less wood" (
   seed: Seed,
 ) {
-  var rng = random.new(seed)
-  (wetness, dampness) = (rng.between(7_200, 7_800), rng.between(3_800, 4_600))
-  (food_kg, chips_kg, leaves_kg) = (rng.between(100, 2_000), 4_000, rng.between(100, 400))
+  var rng = random.new(seed), yard = empty_yard(50_000)
+  yard.scraps(rng.between(7_200, 7_800), rng.between(100, 2_000))
+  yard.deliver(:woody, 50, 0.5, rng.between(3_800, 4_600), 4_000)
+  yard.deliver(:woody, 48, 0.9, 3_500, rng.between(100, 400))
+  yard.expect_no_better_mix()
+}
+
+// This is past `least_capacity_after`, as about 1 drawn stock in 6,000 is.
+test "if the stock only just has a mix, every mix in whole kilograms can cost much capacity" {
   var yard = empty_yard(50_000)
-  yard.scraps(wetness, food_kg)
-  yard.deliver(:woody, 50, 0.5, dampness, chips_kg)
-  yard.deliver(:woody, 48, 0.9, 3_500, leaves_kg)
-  chosen = yard.ingredients()
-  (kept_kg, weight) = (yard.after(chosen).capacity(), chosen.sum(each => each.kg))
-
-  for leaves in 0..=leaves_kg {
-    water = food_kg * (wetness - 6_000) - leaves * 2_500
-    amounts = [food_kg, max(water, 0).ceil_div(6_000 - dampness), leaves]
-    parts = List.filled_by(3, at => Part { ..yard.lots[at + 1].on_hand, kg: amounts[at] })
-    if not usual.allow(parts) { continue }
-
-    var other = copy yard
-    for at, kg in amounts { other.lots[at + 1].on_hand.kg -= kg }
-    expect chosen[0].kg == food_kg and other.capacity() <= kept_kg + 6
-    if other.capacity() >= kept_kg { expect weight <= amounts.sum() + 6 }
-  }
+  yard.scraps(7_500, 662)
+  yard.deliver(:woody, 50, 0.5, 3_937, 2_158)
+  yard.deliver(:woody, 48, 0.9, 4_914, 59)
+  expect yard.capacity() == 833 and yard.follow().capacity_kg == 670
+  yard.expect_no_better_mix()
 }
