@@ -1,32 +1,27 @@
 # Notes
 
-## Open questions
-None.
-
 ## What must always hold
-1. Every kilogram that was received is held, sold, rejected or lost in composting.
+1. Every kilogram that was received is held, sold, rejected or lost in composting, whatever is corrected.
 2. A proposed mix is within the yard's moisture and carbon ranges, and uses only what's on hand.
-3. No kilogram is mixed or sold twice, even if two people try at once or a request is retried with
-   its key.
-4. A merged row is only as far along as its least mature part.
+3. No kilogram is used twice, even if two people try to mix or sell it at once, a request is retried with
+   its key, or a job is corrected.
+4. A merged row is only as far along as its least mature part. So a late reading never gives a hot day to
+   a part that may have been merged in after it was taken. Readings from before that rule keep the one
+   that they had.
 5. Fresh waste restarts a row's clock.
-6. Nobody is sold compost that hasn't been heated, turned, cured and screened.
-7. Only the right staff change the yard's records, and strangers see none of them.
-8. The journal's entries are never changed or removed, and its kilograms, as corrected, are those in the
-   books.
-9. The size of the rows doesn't decide how much food gets mixed, beyond rounding.
-10. No hand can put more of a row on sale than came off the screen.
-11. Only account 1 can let another person in as a manager.
-12. After any corrections, the yard is exactly as if the right jobs had been recorded in the first place.
-13. No correction leaves a kilogram unaccounted for or used twice, or compost screened or sold before it
-    was ready.
-14. A correction hides nothing. The journal shows what was first recorded, and who changed it and why.
-15. No day counts twice for a row, and no day counts before it has come.
-16. The journal shows both when a reading was taken and when it was entered.
-17. A late reading never gives a hot day to a part that may have been merged in after it was taken.
-    Readings from before this rule keep the one that they had.
-18. README.md's steps for putting readings right never change a weight, or leave a row further behind.
-19. If only usual scraps are waiting, following the proposals keeps the capacity, beyond rounding.
+6. No compost is screened before it has been heated, turned and cured, or sold before it has been
+   screened, whatever is corrected.
+7. No hand can put more of a row on sale than came off the screen.
+8. No day counts twice for a row, and no day counts before it has come.
+9. Only the right staff change the yard's records, and strangers see none of them. Only account 1 can let
+   another person in as a manager.
+10. The journal hides nothing. Its entries are never changed or removed, so it shows what was first
+    recorded, who corrected it and why, and both when a reading was taken and when it was entered. Its
+    kilograms, as corrected, are those in the books.
+11. After any corrections, the yard is exactly as if the right jobs had been recorded in the first place.
+12. README.md's steps for putting readings right never change a weight, or leave a row further behind.
+13. The size of the rows doesn't decide how much food gets mixed, beyond rounding.
+14. If only usual scraps are waiting, following the proposals keeps the capacity, beyond rounding.
 
 ## Other rules
 - Days are counted in UTC. If its midnight falls in working hours, two readings in one afternoon count
