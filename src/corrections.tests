@@ -135,6 +135,17 @@ test "a weight may be written as 3.0, as on its own route" {
   })
 }
 
+test "a void that's false and an instead that's null count as left out" {
+  with_server(() => {
+    _ = weigh(build_row(), 1_200)
+    path = "/journal/{last_entry()}/corrections"
+    lighter = manager().post(path, `{"reason":"a slip","void":false,"instead":{"kg":1100}}`)
+    expect lighter.status() == 201 and balance() == [1_100, 0, 0, 400]
+    voided = manager().post(path, `{"reason":"a slip","void":true,"instead":null}`)
+    expect voided.status() == 201 and balance() == [1_500, 0, 0, 0]
+  })
+}
+
 test "a correction that makes no sense is refused" {
   with_server(() => {
     reading = tend([build_row()], 1, 3)[0]

@@ -46,6 +46,23 @@ test "nothing fresh gets into a screened row, and a fed row can't be screened" {
   })
 }
 
+test "a row with no fine part is gone, and nothing is proposed for a row once it's screened" {
+  with_server(() => {
+    (emptied, other) = (build_row(), build_row())
+    finish([emptied, other])
+    screened = screen_row(emptied, 0, 300, 50)
+    expect screened.text_at("row.stage") == "gone" and screened.int_at("leftovers.kg") == 300
+    expect balance() == [1_800, 0, 50, 1_150]
+    expect refusal(manager().post("/rows/{emptied}/sales", sale_of(1))) == "not_on_hand"
+
+    expect screen_row(other, 600, 0).status() == 200
+    _ = deliver(scraps, 100)
+    expect refusal(manager().get("/proposal?row_id={emptied}")) == "row_gone"
+    expect refusal(manager().get("/proposal?row_id={other}")) == "already_screened"
+    expect manager().get("/proposal?row_id=3").status() == 404
+  })
+}
+
 test "coarse leftovers are followed into a new row and through a merge, and counted once" {
   with_server(() => {
     first = build_row()

@@ -1,7 +1,8 @@
 import keys
 import server/scenarios
 import ./scene {
-  chips, deliver, hire, load_of, manager, refusal, rejection_of, scraps, test_keys, with_server,
+  balance, chips, deliver, hire, load_of, manager, refusal, rejection_of, scraps, test_keys,
+  with_server,
 }
 
 with scenarios
@@ -24,6 +25,20 @@ test "the clerk weighs a load, and what's turned away never reaches the stock" {
     expect journal.text_at("items.0.action") == "received" and journal.int_at("items.0.kg") == 1_200
     expect journal.text_at("items.1.action") == "rejected" and journal.int_at("items.1.kg") == 50
     expect journal.int_at("items.1.account_id") == 2
+  })
+}
+
+test "a load that's all turned away is in the books, but needs nothing and takes no capacity" {
+  with_server(() => {
+    lot = manager().post("/loads", load_of(scraps, 800).replace("}", `,"rejected_kg":800}`))
+    expect lot.status() == 201 and lot.int_at("arrived_kg") == 800 and lot.int_at("kg") == 0
+    expect manager().get("/lots").json_at("items") == "[]" and balance() == [0, 0, 800, 0]
+    needs = manager().get("/lots/1/needs")
+    expect [0, 1, 2].map(at => needs.int_at("any_one_of.{at}.kg")) == [0, 0, 0]
+
+    _ = deliver(chips, 500)
+    expect refusal(manager().get("/proposal?lot_id=1")) == "no_mix"
+    expect manager().get("/capacity").int_at("can_accept_kg") == 1_000
   })
 }
 

@@ -33,6 +33,17 @@ test "someone who has left is shut out, but stays on the list" {
   })
 }
 
+test "ADMIN_TOKEN is still account 1 once that account's stored token is ended" {
+  with_server(() => {
+    stored = with_new_token("owner", 1)
+    expect stored.get("/accounts").status() == 200
+    expect manager().delete("/accounts/1/token").status() == 204
+    expect stored.get("/accounts").status() == 401
+    expect manager().post("/loads", load_of(scraps, 100)).status() == 201
+    expect manager().get("/journal").int_at("items.0.account_id") == 1
+  })
+}
+
 test "a manager can't let anyone in as a manager, but can let in others and shut anyone out" {
   with_server(() => {
     (ann, bob) = (hire("ann", "manager"), hire("bob", "manager"))

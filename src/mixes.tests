@@ -237,3 +237,18 @@ test "a proposal for one load leaves what the other waiting food needs too" {
     expect follow("lot_id=1") == 1 and food_waiting() == 1_500 and capacity() >= 663
   })
 }
+
+test "the capacity can count on new scraps to give a wet load its mix" {
+  with_server(() => {
+    _ = [deliver_scraps(1_000, 85), deliver(chips, 3_000)]
+    expect capacity() == 4_333
+    expect manager().get("/capacity").text_at("limited_by") == "dry_material"
+    expect refusal(manager().get("/proposal")) == "no_mix"
+
+    _ = deliver(scraps, 4_333)
+    proposal = manager().get("/proposal")
+    expect proposal.json_at("mix.ingredients")
+      == `[{"lot_id":1,"kg":1000},{"lot_id":2,"kg":3000},{"lot_id":3,"kg":4333}]`
+    expect proposal.int_at("food_left_kg") == 0
+  })
+}

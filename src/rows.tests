@@ -45,6 +45,18 @@ test "every reading is kept, even one that doesn't count" {
   })
 }
 
+test "a temperature is from -60 to 100 °C, and a weighing is of at least a kilogram" {
+  with_server(() => {
+    id = build_row()
+    pass_days(1)
+    expect probe(id, none, "-60.1").status() == 400 and probe(id, none, "100.1").status() == 400
+    coldest = probe(id, none, "-60")
+    expect coldest.status() == 200 and coldest.int_at("hot_days") == 0
+    expect probe(id, none, "100").int_at("hot_days") == 1
+    expect weigh(id, 0).status() == 400 and manager().get("/rows/{id}").int_at("kg") == 1_500
+  })
+}
+
 test "what a row loses is in the balance, and rain can only take that back" {
   with_server(() => {
     expect balance() == [0, 0, 0, 0]
@@ -335,6 +347,27 @@ test "a reading for the day of a merge counts if the part was ahead, or it's ent
     pass_days(days_late)
     cured = probe(id, 15)
     expect shows(cured, 15, 45) and cured.text_at("stage") == "curing" and recounts_the_same(id)
+  })
+}
+
+test "a reading that was entered on a merge's day is only late if it's corrected to an earlier one" {
+  with_server(() => {
+    (id, part) = (build_row(), build_row())
+    heat([id, part], 4)
+    pass_days(3)
+    _ = merge_into(id, part)
+    expect probe(id, 7).int_at("hot_days") == 5
+    reading = last_entry()
+
+    pass_days(3)
+    for (instead, hot_days) in [
+      (reading_of(7, "61"), 5),
+      (reading_of(6), 4),
+      (reading_of(none), 5),
+    ] {
+      expect correct(reading, instead).status() == 201
+      expect manager().get("/rows/{id}").int_at("hot_days") == hot_days
+    }
   })
 }
 
