@@ -12,9 +12,10 @@ import server/row
 import server/verbs { Verbs }
 import ./access { Badge, Worker }
 import ./compost/blend { Analysis }
+import ./compost/probe { AbsorbedRow }
 import ./compost/progress { Celsius, Day }
 import ./compost/weights { Portion, Weight }
-import ./compost/windrow { FinePart, Part }
+import ./compost/windrow { FinePart }
 
 pub fn add_routes(edit router: http.Router<Badge>) { router.read("GET /journal", list_entries) }
 
@@ -134,9 +135,10 @@ pub fn fine_part(edit tx: Tx, row_id: Int) -> FinePart {
     """))
 }
 
-// A row keeps the progress that it had when it went into another.
-pub fn parts_merged_since(edit tx: Tx, row_id: Int, day: Day) -> List<Part> {
-  tx.all<Part>("""
+// Returns the rows that went into this one on this day or later. Each has kept the progress that it
+// had then.
+pub fn absorbed_since(edit tx: Tx, row_id: Int, day: Day) -> List<AbsorbedRow> {
+  tx.all<AbsorbedRow>("""
     select day as merged_on, hot_days
     from {counted_entries()} join {access.rows()} on windrow.id = from_row_id
     where row_id = {row_id} and action = 'merged' and day >= {day}

@@ -7,6 +7,7 @@ import error
 import format { Flat }
 import server/db { Tx }
 import ./access
+import ./compost/probe { Probe }
 import ./compost/replay { Arrival, Refused, Step, Use, Work }
 import ./compost/stock { Stock }
 import ./compost/windrow { Screening }
@@ -116,7 +117,7 @@ fn steps_of(counted: [Counted], take unbuilt: Set<Int>, job_id: Int) -> List<Ste
       :probed => {
         celsius = entry.celsius else panic("a reading has its temperature")
         taken_on = entry.taken_on?.day_number() else day
-        if has_old_merge_rule { :old_probe(celsius, taken_on) } else { :probe(celsius, taken_on) }
+        :probe(Probe { celsius, taken_on, has_old_merge_rule })
       }
       :turned => :turn
 

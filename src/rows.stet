@@ -9,6 +9,7 @@ import server/owned
 import server/row
 import server/verbs { Verbs }
 import ./access { Badge, Hand, Worker }
+import ./compost/probe { Probe }
 import ./compost/progress { Celsius, Day }
 import ./compost/refusals { Refusal }
 import ./compost/weights { Portion }
@@ -181,12 +182,14 @@ pub fn Reading.day(self, entered_on: Day, field: Str) -> Day {
 
 fn record_temperature(hand: Hand, edit tx: Tx, id: Int, reading: Reading) -> View {
   today = progress.today()
-  taken_on = reading.day(today, "taken_on")
-  parts = if taken_on < today { journal.parts_merged_since(edit tx, id, taken_on) } else { [] }
-  after = update(edit tx, hand.worker, id, row => {
-    row.record_temperature(reading.celsius, taken_on, parts)
-  })
+  probe = Probe { celsius: reading.celsius, taken_on: reading.day(today, "taken_on") }
+  absorbed = if probe.later_merges_from(today) is some(day) {
+    journal.absorbed_since(edit tx, id, day)
+  } else {
+    []
+  }
 
+  after = update(edit tx, hand.worker, id, row => row.record_temperature(probe, today, absorbed))
   journal.add(edit tx, hand.worker, today, Entry { ..reading.entry(), row_id: id })
   after.view(today)
 }

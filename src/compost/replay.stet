@@ -1,10 +1,11 @@
 // Works out a lot or some rows afresh, by giving the usual rules each of their jobs again. A job is
 // known by the id of one of its entries in the journal, and those are in the order of the work.
-import ./progress { Celsius, Day }
+import ./probe { AbsorbedRow, Probe }
+import ./progress { Day }
 import ./refusals { Refusal }
 import ./stock { Stock }
 import ./weights { Portion, Weight }
-import ./windrow { FinePart, Part, Screening, Weigher, Windrow }
+import ./windrow { FinePart, Screening, Weigher, Windrow }
 
 // The first job that the rules wouldn't have taken.
 pub data Refused { entry_id: Int, refusal: Refusal }
@@ -53,14 +54,12 @@ pub fn lot(arrival: Arrival, uses: [Use]) -> Stock {
 // The yard's own limit may have changed since the work was done.
 const max_row_kg = 1_000_000
 
-// A mix may be given in several steps, of which only a new row's first is a `build`. A reading has
-// the day that it was taken, and a merge names the row that goes into this one. An `old_probe` was
-// recorded when any reading for the day of a merge was of the whole row, and it still is.
+// A mix may be given in several steps, of which only a new row's first is a `build`. A merge names
+// the row that goes into this one.
 pub type Work =
   | build(Portion)
   | feed(Portion)
-  | probe(Celsius, Day)
-  | old_probe(Celsius, Day)
+  | probe(Probe)
   | turn
   | weigh_as_manager(Portion)
   | weigh_as_hand(Portion)
@@ -107,8 +106,8 @@ spec fn sold_from(outcomes: Map<Int, Outcome>) -> Int {
   outcomes.values().sum(each => each.row.sold_kg)
 }
 
-// `parts` has those that have gone into each row.
-fn apply(edit outcomes: Map<Int, Outcome>, edit parts: Map<Int, List<Part>>, step: Step) {
+// `absorbed` has the rows that have gone into each row.
+fn apply(edit outcomes: Map<Int, Outcome>, edit absorbed: Map<Int, List<AbsorbedRow>>, step: Step) {
   claim if succeeds {
     accounted_for(outcomes) == accounted_for(old outcomes) + mixed_by(step)
   }
@@ -135,14 +134,8 @@ fn apply(edit outcomes: Map<Int, Outcome>, edit parts: Map<Int, List<Part>>, ste
       own.row = Windrow(kg, max_row_kg, step.day)
     }
     :feed(kg) => own.row.feed(kg, max_row_kg, step.day)
-    :probe(celsius, taken_on) if taken_on < step.day =>
-      own.row.record_temperature(celsius, taken_on, parts.get_or_insert(step.row_id, []))
-    :old_probe(celsius, taken_on) if taken_on < step.day => {
-      later = parts.get_or_insert(step.row_id, []).filter(part => part.merged_on > taken_on)
-      own.row.record_temperature(celsius, taken_on, later)
-    }
-    :probe(celsius, taken_on) | :old_probe(celsius, taken_on) =>
-      own.row.record_temperature(celsius, taken_on, [])
+    :probe(probe) =>
+      own.row.record_temperature(probe, step.day, absorbed.get_or_insert(step.row_id, []))
     :turn => own.row.record_turn(step.day)
     :weigh_as_manager(kg) => own.row.weigh(kg, :manager)
     :weigh_as_hand(kg) => own.row.weigh(kg, Weigher.hand(own.fine_part))
@@ -155,8 +148,8 @@ fn apply(edit outcomes: Map<Int, Outcome>, edit parts: Map<Int, List<Part>>, ste
       var part = outcomes.get(part_id) else panic("every row that's named is replayed")
       part.merged_kg = part.row.kg
       own.row.absorb(edit part.row, max_row_kg)
-      merged = Part { merged_on: step.day, hot_days: part.row.progress.hot_days }
-      parts.get_or_insert(step.row_id, []).push(merged)
+      merged = AbsorbedRow { merged_on: step.day, hot_days: part.row.progress.hot_days }
+      absorbed.get_or_insert(step.row_id, []).push(merged)
       part.merged_into = step.row_id
       outcomes[part_id] = part
     }
@@ -176,10 +169,10 @@ pub fn rows(days: Map<Int, Day>, steps: [Step]) -> Map<Int, Outcome> {
   claim if succeeds { accounted_for(result) == steps.sum(step => mixed_by(step)) }
   claim if succeeds { sold_from(result) == steps.sum(step => sold_by(step)) }
 
-  var outcomes = Map<Int, Outcome>(), parts = Map<Int, List<Part>>()
+  var outcomes = Map<Int, Outcome>(), absorbed = Map<Int, List<AbsorbedRow>>()
   for id, day in days { outcomes[id] = unbuilt(day) }
   for step in steps {
-    apply(edit outcomes, edit parts, step) catch refusal {
+    apply(edit outcomes, edit absorbed, step) catch refusal {
       fail Refused { entry_id: step.entry_id, refusal }
     }
   }

@@ -20,24 +20,20 @@ fn replayed(jobs: [(Day, Int, Work)]) -> List<Outcome> {
   rows(Map.of_pairs([(1, 0), (2, 0)]), steps).values()
 }
 
+fn hot(taken_on: Day, has_old_merge_rule: Bool = false) -> Work {
+  :probe(Probe { celsius: 60, taken_on, has_old_merge_rule })
+}
+
 // Row 1 is ready on day 45, after these 31 jobs.
 fn heated() -> List<(Day, Int, Work)> {
   var jobs: List<(Day, Int, Work)> = [(0, 1, :build(1_500))]
-  for day in 1..=15 { jobs.extend([(day, 1, :probe(60, day)), (day, 1, :turn)]) }
+  for day in 1..=15 { jobs.extend([(day, 1, hot(day)), (day, 1, :turn)]) }
   jobs
 }
 
 test "a row that isn't built has nothing, and takes no work" {
   expect replayed([])[0].row.stage(0) == :gone
-  work = each<Work>(
-    :feed(5),
-    :probe(60, 0),
-    :turn,
-    :weigh_as_manager(5),
-    :reject(5),
-    :merge(1),
-    :sell(5),
-  )
+  work = each<Work>(:feed(5), hot(0), :turn, :weigh_as_manager(5), :reject(5), :merge(1), :sell(5))
   expect replayed([(0, 1, :build(5)), (0, 2, work)]) fails Refused { entry_id: 2, .. }
 }
 
@@ -50,8 +46,7 @@ test "a row's limit is a thousand tonnes" {
 }
 
 test "a merge takes the progress that its parts had on the day" {
-  outcomes =
-    replayed(heated() + [(15, 2, :build(500)), (16, 2, :probe(60, 16)), (16, 1, :merge(2))])
+  outcomes = replayed(heated() + [(15, 2, :build(500)), (16, 2, hot(16)), (16, 1, :merge(2))])
   expect outcomes[0].row.kg == 2_000 and outcomes[0].row.progress.hot_days == 1
   expect outcomes[1].row.mixed_kg == 0
     and outcomes[1].merged_into == 1
@@ -60,7 +55,11 @@ test "a merge takes the progress that its parts had on the day" {
 
 test "an old reading is of the whole row on the day of a merge, but not before it" {
   merged: List<(Day, Int, Work)> = [(0, 1, :build(5)), (0, 2, :build(5)), (2, 1, :merge(2))]
-  readings: List<Work> = [:old_probe(60, 1), :old_probe(60, 2), :probe(60, 2)]
+  readings: List<Work> = [
+    hot(1, has_old_merge_rule: true),
+    hot(2, has_old_merge_rule: true),
+    hot(2),
+  ]
   expect readings.map(work => replayed(merged + [(3, 1, work)])[0].row.progress.hot_days)
     == [0, 1, 0]
 }
@@ -103,7 +102,7 @@ test "however late readings come, a row has no hot day that one of its batches d
     match event {
       :wait(count) => today += count
       :sheet(a, b) => for taken_on in today - max(a, b)..=today - min(a, b) {
-        jobs.extend([(today, ids[at], :probe(60, taken_on)), (today, ids[at], :turn)])
+        jobs.extend([(today, ids[at], hot(taken_on)), (today, ids[at], :turn)])
         for edit batch in batches[at] {
           was_surely_there = taken_on > batch.came_on or taken_on == today
           if was_surely_there and taken_on > batch.started_on { batch.hot_on.add(taken_on) }

@@ -1,7 +1,8 @@
 // One row of compost: where its kilograms have gone, and what may be done to it.
 import json { Json }
 import sql { Row }
-import ./progress { Celsius, Day, Progress }
+import ./probe { AbsorbedRow, Probe, came_after }
+import ./progress { Day, Progress }
 import ./refusals { Refusal }
 import ./weights { Kg, Portion, Weight }
 
@@ -113,40 +114,31 @@ pub fn Windrow.feed(edit self, kg: Kg, max_kg: Portion, today: Day) {
   @progress = Progress(today)
 }
 
-// A row that went into another, and the hot days that it had by then.
-pub data Part { merged_on: Day, hot_days: Int }
-pub Part is Row
-
-// A late reading says nothing of a part that has come in since it was taken, so it can't take the
-// row past that part. It has no time of day, so that includes one that came in on the same day.
-// Pass no parts for a reading that's entered on its day, which is of the whole row.
-pub fn Windrow.record_temperature(edit self, celsius: Celsius, taken_on: Day, parts: [Part]) {
-  spec is_held_back = not every part in parts {
-    part.merged_on < taken_on or part.hot_days > old @progress.hot_days
+// `absorbed` has the rows that have gone into this one.
+pub fn Windrow.record_temperature(edit self, probe: Probe, today: Day, absorbed: [AbsorbedRow]) {
+  spec is_held_back = not every part in absorbed {
+    not came_after(part.merged_on, probe, today) or part.hot_days > old @progress.hot_days
   }
 
   claim fails == (old @kg == 0)
   claim if is_held_back {
     @progress == old @progress
   } else if succeeds {
-    @progress == (old @progress).with_temperature(celsius, taken_on)
+    @progress == (old @progress).with_temperature(probe.celsius, probe.taken_on)
   }
 
   claim same_but_progress(self, old self)
 
   // Typing a sheet after a merge is no way to get a part a hot day that it may not have had.
-  claim every part in parts {
-    if taken_on <= part.merged_on and old @progress.hot_days <= part.hot_days {
+  claim every part in absorbed {
+    if came_after(part.merged_on, probe, today) and old @progress.hot_days <= part.hot_days {
       @progress.hot_days <= part.hot_days
     }
   }
 
   @must_be_there()
-  if parts.any(part => part.merged_on >= taken_on and part.hot_days <= @progress.hot_days) {
-    return
-  }
-
-  @progress.record_temperature(celsius, taken_on)
+  if probe.is_held_back(today, @progress.hot_days, absorbed) { return }
+  @progress.record_temperature(probe.celsius, probe.taken_on)
 }
 
 pub fn Windrow.record_turn(edit self, today: Day) {
