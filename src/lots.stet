@@ -12,7 +12,7 @@ import server/verbs { Verbs }
 import ./access { Badge, Clerk, Lots, Worker }
 import ./accounts { Name }
 import ./compost/blend { Analysis, Kind, Moisture, Part }
-import ./compost/mixer { Offer, Source }
+import ./compost/offers { Offer, Source }
 import ./compost/progress
 import ./compost/refusals { Refusal }
 import ./compost/stock { Stock }

@@ -1,5 +1,6 @@
 import random
 import ./blend { Analysis, Moisture, Share }
+import ./offers { Source }
 
 const usual = Ranges {
   min_moisture_percent: 50,

@@ -2,7 +2,8 @@
 import json { Json }
 import sql { Row }
 import ./blend { Analysis, Part, Ranges, Summary }
-import ./mixer { Offer, Outlook }
+import ./mixer { Outlook }
+import ./offers { Offer }
 import ./weights { Kg, Portion, Weight }
 
 pub data Ingredient { lot_id: Int, kg: Portion }

@@ -2,7 +2,7 @@
 // mixer.tests checks that such a mix has the most food.
 import random
 import ./blend { Moisture, Share }
-import ./mixer { Source }
+import ./offers { Source }
 
 const usual = Ranges {
   min_moisture_percent: 50,
