@@ -8,7 +8,7 @@ import server/http { SignedIn }
 import server/row
 import server/verbs { Verbs }
 import ./access { Badge }
-import ./compost/mixer
+import ./compost/capacity { room_for }
 import ./compost/progress
 import ./compost/windrow { Stage }
 import ./lots
@@ -74,7 +74,7 @@ fn show_capacity(_: SignedIn<Badge>, request: http.Request, incoming: Incoming) 
   error.check(material.kind == :food, "Capacity is for a kind of food waste.")
 
   free_space_kg = limits.free_space_kg(in_rows + stock.sum(offer => offer.on_hand.kg))
-  kg = request.compute(() => mixer.room_for(material.analysis, free_space_kg, stock, limits.ranges))
+  kg = request.compute(() => room_for(material.analysis, free_space_kg, stock, limits.ranges))
   Capacity {
     material_id: incoming.material_id,
     can_accept_kg: kg,

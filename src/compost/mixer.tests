@@ -1,5 +1,6 @@
 import random
 import ./blend { Analysis, Moisture, Share }
+import ./capacity { room_for }
 import ./offers { Source }
 
 const usual = Ranges {

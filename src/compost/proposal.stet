@@ -2,8 +2,9 @@
 import json { Json }
 import sql { Row }
 import ./blend { Analysis, Part, Ranges, Summary }
-import ./mixer { Outlook }
+import ./mixer
 import ./offers { Offer }
+import ./sparing { Outlook }
 import ./weights { Kg, Portion, Weight }
 
 pub data Ingredient { lot_id: Int, kg: Portion }

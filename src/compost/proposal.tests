@@ -2,6 +2,7 @@
 // mixer.tests checks that such a mix has the most food.
 import random
 import ./blend { Moisture, Share }
+import ./capacity { room_for }
 import ./offers { Source }
 
 const usual = Ranges {
@@ -56,7 +57,7 @@ data Built {
 
 fn Choices.capacity(self) -> Int {
   stock = @lots.values().filter(lot => lot.on_hand.kg > 0)
-  mixer.room_for(@usual_food, @free_space_kg, stock, @ranges)
+  room_for(@usual_food, @free_space_kg, stock, @ranges)
 }
 
 // Takes the next proposal out of the stock, and returns its weight.
