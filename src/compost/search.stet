@@ -5,15 +5,29 @@ import ./pools { pooled, unpooled }
 import ./simplex { Column, PerLimit }
 import ./weights { Kg, Weight }
 
-// The first four limits are the ranges, each narrowed at both ends by `inset` of its width. The
-// last is the weight. The divisions bring the numbers near 1, which the solver's tolerance suits.
-internal fn uses_of(material: Analysis, ranges: Ranges, inset: F64) -> PerLimit {
+// The moisture and the carbon ratio each have a minimum and a maximum.
+internal const range_limit_count = 4
+
+// Returns what a kilogram uses of each of those limits, with the ranges narrowed at both ends by
+// `inset` of their width. The divisions bring the numbers near 1, which the solvers' tolerance
+// suits.
+internal fn range_uses(material: Analysis, ranges: Ranges, inset: F64) -> [F64; range_limit_count] {
   margins = ranges.margins(material)
   (too_dry, too_wet) = (F64(margins[0]) / 1e4, F64(margins[1]) / 1e4)
   (too_rich, too_poor) = (F64(margins[2]) / 1e7, F64(margins[3]) / 1e7)
   (moisture, carbon) = (inset * (too_dry + too_wet), inset * (too_rich + too_poor))
-  [moisture - too_dry, moisture - too_wet, carbon - too_rich, carbon - too_poor, 1.0]
+  [moisture - too_dry, moisture - too_wet, carbon - too_rich, carbon - too_poor]
 }
+
+// One mix has the limits of the ranges, and then one on its weight.
+internal fn uses_of(material: Analysis, ranges: Ranges, inset: F64) -> PerLimit {
+  var uses = [1.0; simplex.limit_count]
+  for limit, used in range_uses(material, ranges, inset) { uses[limit] = used }
+  uses
+}
+
+// A mix has no room in the ranges' limits, but for what its own parts give back.
+internal fn room_in_mix(max_kg: F64) -> PerLimit { [0.0, 0.0, 0.0, 0.0, max_kg] }
 
 // Returns every way of rounding the amounts to whole kilograms, of which there are at most 32.
 internal fn roundings(amounts: [F64], offers: [Offer]) -> List<List<Part>> {
@@ -53,6 +67,10 @@ type Search {
 // An amount that's this near to a whole number of kilograms is taken to be one.
 internal const crumb = 1e-4
 
+// The time that a solve takes goes by its number of pools. A search that repeats one stops at about
+// this many pools in all, which takes a few hundredths of a second.
+internal const max_pools_solved = 20_000
+
 data Bounds { least: F64, most: F64 }
 
 // Returns the best amounts within the bounds, in fractions of a kilogram. The solver starts from
@@ -66,7 +84,7 @@ fn Search.solve(self, bounds: [Bounds], inset: F64) -> List<F64>? {
   var goals = @goals.map(goal => goal + goal)
   goals.insert(0, List.filled(size, 1.0) + List.filled(size, 0.0))
 
-  amounts = simplex.maximize(forced + free, [0.0, 0.0, 0.0, 0.0, F64(@max_kg)], goals)
+  amounts = simplex.maximize(forced + free, room_in_mix(F64(@max_kg)), goals)
   for at, bound in bounds {
     if amounts[at] < bound.least - crumb { return none }
   }
@@ -86,16 +104,20 @@ fn Search.consider(edit self, amounts: [F64]) {
   }
 }
 
-// Returns how much better the amounts are than the best mix, by one of the goals.
-fn Search.gain(self, goal: Size, amounts: [F64]) -> F64 {
-  if @best is none { F64.infinity() } else { worth(@goals[goal], amounts) - @best_scores[goal] }
+// A search goes on while it could gain by one of its first two goals, which are these.
+type Rank = main_goal | tie_break
+
+// Returns how much better the amounts are than the best mix, by one of those goals.
+fn Search.gain(self, rank: Rank, amounts: [F64]) -> F64 {
+  if @best is none { return F64.infinity() }
+  worth(@goals[Int(rank)], amounts) - @best_scores[Int(rank)]
 }
 
 // The solver may give up a lot of the second goal for a crumb of the first, so the second is only
 // judged at a tie. It counts whole kilograms, so a smaller gain can't be had.
 fn Search.could_gain(self, amounts: [F64]) -> Bool {
-  first = @gain(0, amounts)
-  first > 0.0 or (first > -crumb and @gain(1, amounts) > 1.0 - crumb)
+  main_gain = @gain(:main_goal, amounts)
+  main_gain > 0.0 or (main_gain > -crumb and @gain(:tie_break, amounts) > 1.0 - crumb)
 }
 
 // The best amounts are at the edge of a range, where rounding can push them out. So this aims
@@ -104,7 +126,7 @@ fn Search.aim_inside(edit self, bounds: [Bounds]) {
   for inset in [0.0, 0.0001, 0.0003, 0.001, 0.003, 0.01, 0.03, 0.1, 0.25, 0.5] {
     amounts = @solve(bounds, inset) else panic("zero is within these bounds")
     @consider(amounts)
-    if @gain(0, amounts) < 1.0 - crumb { return }
+    if @gain(:main_goal, amounts) < 1.0 - crumb { return }
   }
 }
 
@@ -128,7 +150,7 @@ fn Search.try_one_lot(edit self) {
 fn Search.worst_fraction(self, amounts: [F64], bounds: [Bounds]) -> Size? {
   effects = List.filled_by(amounts.size, at => {
     amount = amounts[at].clamp(bounds[at].least, bounds[at].most)
-    uses = uses_of(@offers[at].on_hand.analysis, @ranges, 0.0)
+    uses = range_uses(@offers[at].on_hand.analysis, @ranges, 0.0)
     (amount - amount.round()).abs()
       * (uses[0].abs() + uses[1].abs() + uses[2].abs() + uses[3].abs())
   })
@@ -138,10 +160,10 @@ fn Search.worst_fraction(self, amounts: [F64], bounds: [Bounds]) -> Size? {
 }
 
 // For small weights, a kilogram is a large step. This is branch and bound, which would find the
-// best whole amounts in the end, but is only given a few hundredths of a second.
+// best whole amounts in the end, but is only given so many steps.
 fn Search.branch(edit self, take bounds: List<Bounds>) {
   var untried: List<List<Bounds>> = [bounds]
-  for _ in 0..20_000 / (@offers.size + 10) {
+  for _ in 0..max_pools_solved / (@offers.size + 10) {
     var below = untried.pop() else return
     amounts = @solve(below, 0.0) else continue
     @consider(amounts)

@@ -7,7 +7,7 @@ import ./blend { Analysis, Part, Ranges }
 import ./capacity { room_for }
 import ./offers { Offer, food_in, is_sound, left_after, passes_check }
 import ./pools { pooled, unpooled }
-import ./search { Goal, most_food, roundings, uses_of }
+import ./search { Goal, most_food, range_limit_count, range_uses, roundings }
 import ./splitting { split }
 import ./weights { Kg }
 
@@ -22,6 +22,18 @@ fn Outlook.capacity(self, stock: [Offer], ranges: Ranges) -> Kg {
   room_for(@food, @free_space_kg, stock + @other_food, ranges)
 }
 
+// The two mixes that are planned together. Each has its own limits, in this order.
+type Planned = now | later
+
+fn Planned.uses_of(self, offer: Offer, ranges: Ranges, inset: F64) -> allot.PerLimit {
+  var uses = [0.0; allot.limit_count]
+  for limit, used in range_uses(offer.on_hand.analysis, ranges, inset) {
+    uses[Int(self) * range_limit_count + limit] = used
+  }
+
+  uses
+}
+
 // Returns how much of each pool to mix now, in fractions of a kilogram, and the capacity that's
 // left. The later mix has the other food and the new food, and may draw on any dry pool.
 fn Outlook.solve(self, pools: [Offer], ranges: Ranges, inset: F64) -> (List<F64>, F64) {
@@ -29,14 +41,12 @@ fn Outlook.solve(self, pools: [Offer], ranges: Ranges, inset: F64) -> (List<F64>
   lots = pools + @other_food + [expected]
   var columns = List<allot.Column>()
   for lot, pool in pools {
-    [a, b, c, d, _] = uses_of(pool.on_hand.analysis, ranges, inset)
-    columns.push(allot.Column { lot, uses: [a, b, c, d, 0.0, 0.0, 0.0, 0.0] })
+    columns.push(allot.Column { lot, uses: Planned.now.uses_of(pool, ranges, inset) })
   }
 
   for lot, offer in lots {
     if lot < pools.size and offer.source == :food { continue }
-    [a, b, c, d, _] = uses_of(offer.on_hand.analysis, ranges, inset)
-    columns.push(allot.Column { lot, uses: [0.0, 0.0, 0.0, 0.0, a, b, c, d] })
+    columns.push(allot.Column { lot, uses: Planned.later.uses_of(offer, ranges, inset) })
   }
 
   amounts = allot.maximize(lots.map(lot => F64(lot.on_hand.kg)), columns, [

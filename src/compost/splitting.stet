@@ -6,7 +6,7 @@
 import ./blend { Analysis, Part, Ranges }
 import ./offers { Offer, food_in, is_sound, passes_check }
 import ./pools { pooled, unpooled }
-import ./search { Goal, crumb, most_food, roundings, uses_of, worth }
+import ./search { Goal, crumb, max_pools_solved, most_food, room_in_mix, roundings, uses_of, worth }
 import ./simplex { Column, PerLimit }
 import ./weights { Kg }
 
@@ -47,7 +47,7 @@ fn stranded_by(mix: [Part], plan: [Offer], ranges: Ranges) -> F64 {
   })
 
   food = plan.map(pool => Goal.most(:food).worth_of(pool.source))
-  mixed = simplex.maximize(columns, [0.0, 0.0, 0.0, 0.0, rest.sum()], [copy food])
+  mixed = simplex.maximize(columns, room_in_mix(rest.sum()), [copy food])
   worth(food, rest) - worth(food, mixed)
 }
 
@@ -81,7 +81,7 @@ fn Split.consider(edit self, take mix: List<Part>) {
 // A plan is at the edge of a range, so a share that's rounded inward leaves the rest a little
 // outside. Some weights round much better than others, so this tries those just under a full row.
 fn Split.try_weights(edit self) {
-  tries = min(@leeway_kg().to_int_clamped(0, 64), 20_000 / @plan.size) + 4
+  tries = min(@leeway_kg().to_int_clamped(0, 64), max_pools_solved / @plan.size) + 4
   for short in 0..min(tries, @max_kg) {
     for mix in roundings(share_of(@plan, @max_kg - short), @plan) { @consider(mix) }
     if @best_cost < 0.01 { return }
