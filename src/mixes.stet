@@ -12,6 +12,7 @@ import ./compost/proposal { Choices, Ingredient, Mix, Proposal }
 import ./compost/refusals { Refusal }
 import ./compost/weights { Weight }
 import ./compost/windrow { Windrow }
+import ./holdings
 import ./journal { Entry }
 import ./lots
 import ./materials
@@ -41,16 +42,15 @@ fn choices_for(edit tx: Tx, wanted: Wanted) -> Choices {
     max_kg = row.room_kg(limits.max_row_kg) catch refusal { fail refusal.error() }
   }
 
-  stock = lots.on_hand(edit tx)
-  held_kg = stock.sum(lot => lot.stock.value.kg) + rows.held_kg(edit tx)
+  held = holdings.current(edit tx, limits)
   Choices {
-    lots: Map.of(stock, lot => (lot.id.value, lot.offer())),
+    lots: Map.of(held.stock, lot => (lot.id.value, lot.offer())),
     food_ids: wanted.lot_id,
     row_id: wanted.row_id,
     ranges: limits.ranges,
     max_kg,
     usual_food: materials.find(edit tx, materials.usual_food_id).analysis,
-    free_space_kg: limits.free_space_kg(held_kg),
+    free_space_kg: held.free_space_kg,
   }
 }
 

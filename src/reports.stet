@@ -11,7 +11,7 @@ import ./access { Badge }
 import ./compost/capacity { room_for }
 import ./compost/progress
 import ./compost/windrow { Stage }
-import ./lots
+import ./holdings
 import ./materials
 import ./rows
 import ./yard
@@ -63,17 +63,15 @@ data Capacity is Json {
 }
 
 fn show_capacity(_: SignedIn<Badge>, request: http.Request, incoming: Incoming) -> Capacity {
-  (material, limits, stock, in_rows) = db.snapshot(
-    tx => (
-      materials.find(edit tx, incoming.material_id),
-      yard.limits(edit tx),
-      lots.on_hand(edit tx).map(lot => lot.offer()),
-      rows.held_kg(edit tx),
-    )
-  )
+  (material, limits, held) = db.snapshot(tx => {
+    material = materials.find(edit tx, incoming.material_id)
+    limits = yard.limits(edit tx)
+    (material, limits, holdings.current(edit tx, limits))
+  })
+
   error.check(material.kind == :food, "Capacity is for a kind of food waste.")
 
-  free_space_kg = limits.free_space_kg(in_rows + stock.sum(offer => offer.on_hand.kg))
+  (stock, free_space_kg) = (held.stock.map(lot => lot.offer()), held.free_space_kg)
   kg = request.compute(() => room_for(material.analysis, free_space_kg, stock, limits.ranges))
   Capacity {
     material_id: incoming.material_id,

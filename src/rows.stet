@@ -72,8 +72,6 @@ pub fn on_hand(edit tx: Tx) -> List<Stored> {
   tx.all<Stored>("select * from {access.rows()} where kg > 0 order by id")
 }
 
-pub fn held_kg(edit tx: Tx) -> Int { on_hand(edit tx).sum(stored => stored.row.kg) }
-
 pub fn add(edit tx: Tx, worker: Worker, new: Windrow) -> Stored {
   id = row.required(tx.execute_one<Int>("select nextval('windrow_id_seq')"))
   added = Stored { id, row: new }
