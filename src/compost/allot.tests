@@ -1,5 +1,8 @@
-fn column(lot: Size, first: F64, second: F64) -> Column {
-  Column { lot, uses: [first, second, 0.0, 0.0, 0.0, 0.0, 0.0, 0.0] }
+import random
+import ./sums { total }
+
+fn column(lot: Size, first: F64, second: F64) -> Allotment {
+  Allotment { lot, uses: [first, second, 0.0, 0.0, 0.0, 0.0, 0.0, 0.0] }
 }
 
 // Lots 0 and 1 each use a limit of their own, and lot 2 can give either of them back.
@@ -12,13 +15,7 @@ test "a lot goes to its best use first, and a later goal only decides ties" {
   expect plenty == ["10.000", "10.000", "10.000", "5.000"]
 }
 
-fn total(each_unit: [F64], amounts: [F64]) -> F64 {
-  var sum = 0.0
-  for at, amount in amounts { sum += each_unit[at] * amount }
-  sum
-}
-
-fn fits(lots: [F64], columns: [Column], amounts: [F64]) -> Bool {
+fn fits(lots: [F64], columns: [Allotment], amounts: [F64]) -> Bool {
   for limit in 0..limit_count {
     if total(columns.map(each => each.uses[limit]), amounts) > 1e-6 { return false }
   }
@@ -32,10 +29,10 @@ fn fits(lots: [F64], columns: [Column], amounts: [F64]) -> Bool {
 }
 
 // Most limits are given back, or else hardly any amounts would be within all eight.
-fn draw_column(edit rng: random.Rng, lot: Size) -> Column {
+fn draw_column(edit rng: random.Rng, lot: Size) -> Allotment {
   var uses = [0.0; limit_count]
   for edit used in uses { used = F64(rng.between(-4, 2)) }
-  Column { lot, uses }
+  Allotment { lot, uses }
 }
 
 type Seed = u16

@@ -1,8 +1,9 @@
 // Searches for the one mix, in whole kilograms, that does best by some goals.
 import ./blend { Analysis, Part, Ranges }
 import ./offers { Offer, Source, is_sound, passes_check }
+import ./pivoting { PerLimit }
 import ./pools { pooled, unpooled }
-import ./simplex { Column, PerLimit }
+import ./simplex { Column, limit_count }
 import ./weights { Kg, Weight }
 
 // The moisture and the carbon ratio each have a minimum and a maximum.
@@ -11,7 +12,11 @@ internal const range_limit_count = 4
 // Returns what a kilogram uses of each of those limits, with the ranges narrowed at both ends by
 // `inset` of their width. The divisions bring the numbers near 1, which the solvers' tolerance
 // suits.
-internal fn range_uses(material: Analysis, ranges: Ranges, inset: F64) -> [F64; range_limit_count] {
+internal fn range_uses(
+  material: Analysis,
+  ranges: Ranges,
+  inset: F64,
+) -> PerLimit<range_limit_count> {
   margins = ranges.margins(material)
   (too_dry, too_wet) = (F64(margins[0]) / 1e4, F64(margins[1]) / 1e4)
   (too_rich, too_poor) = (F64(margins[2]) / 1e7, F64(margins[3]) / 1e7)
@@ -20,14 +25,13 @@ internal fn range_uses(material: Analysis, ranges: Ranges, inset: F64) -> [F64; 
 }
 
 // One mix has the limits of the ranges, and then one on its weight.
-internal fn uses_of(material: Analysis, ranges: Ranges, inset: F64) -> PerLimit {
-  var uses = [1.0; simplex.limit_count]
-  for limit, used in range_uses(material, ranges, inset) { uses[limit] = used }
-  uses
+internal fn uses_of(material: Analysis, ranges: Ranges, inset: F64) -> PerLimit<limit_count> {
+  [too_dry, too_wet, too_rich, too_poor] = range_uses(material, ranges, inset)
+  [too_dry, too_wet, too_rich, too_poor, 1.0]
 }
 
 // A mix has no room in the ranges' limits, but for what its own parts give back.
-internal fn room_in_mix(max_kg: F64) -> PerLimit { [0.0, 0.0, 0.0, 0.0, max_kg] }
+internal fn room_in_mix(max_kg: F64) -> PerLimit<limit_count> { [0.0, 0.0, 0.0, 0.0, max_kg] }
 
 // Returns every way of rounding the amounts to whole kilograms, of which there are at most 32.
 internal fn roundings(amounts: [F64], offers: [Offer]) -> List<List<Part>> {

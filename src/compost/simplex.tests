@@ -1,3 +1,5 @@
+import ./sums { total }
+
 fn column(first: F64, second: F64, most: F64) -> Column {
   Column { uses: [first, second, 0.0, 0.0, 0.0], most }
 }
@@ -21,7 +23,7 @@ test "a later goal only decides ties" {
 type Small = Int where -3 <= it <= 3
 data Drawn { uses: [Small; limit_count], worth: Small }
 
-fn per_limit(numbers: [Small; limit_count], change: fn(Int) -> Int) -> PerLimit {
+fn per_limit(numbers: [Small; limit_count], change: fn(Int) -> Int) -> PerLimit<limit_count> {
   var floats = [0.0; limit_count]
   for limit, number in numbers { floats[limit] = F64(change(number)) }
   floats
@@ -43,13 +45,7 @@ test "the answer is within the limits, and no whole amounts do better" (
   }
 }
 
-fn total(each_unit: [F64], amounts: [F64]) -> F64 {
-  var sum = 0.0
-  for at, amount in amounts { sum += each_unit[at] * amount }
-  sum
-}
-
-fn fits(columns: [Column], room: PerLimit, amounts: [F64]) -> Bool {
+fn fits(columns: [Column], room: PerLimit<limit_count>, amounts: [F64]) -> Bool {
   for limit, left in room {
     if total(columns.map(each => each.uses[limit]), amounts) > left + 1e-6 { return false }
   }

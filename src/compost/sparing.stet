@@ -2,10 +2,11 @@
 //
 // The least wood is the driest, which food that's still to come may need. So a row that would lower
 // the capacity is planned again, along with a later mix of as much new food as can be.
-import ./allot
+import ./allot { Allotment }
 import ./blend { Analysis, Part, Ranges }
 import ./capacity { room_for }
 import ./offers { Offer, food_in, is_sound, left_after, passes_check }
+import ./pivoting { PerLimit }
 import ./pools { pooled, unpooled }
 import ./search { Goal, most_food, range_limit_count, range_uses, roundings }
 import ./splitting { split }
@@ -25,7 +26,7 @@ fn Outlook.capacity(self, stock: [Offer], ranges: Ranges) -> Kg {
 // The two mixes that are planned together. Each has its own limits, in this order.
 type Planned = now | later
 
-fn Planned.uses_of(self, offer: Offer, ranges: Ranges, inset: F64) -> allot.PerLimit {
+fn Planned.uses_of(self, offer: Offer, ranges: Ranges, inset: F64) -> PerLimit<allot.limit_count> {
   var uses = [0.0; allot.limit_count]
   for limit, used in range_uses(offer.on_hand.analysis, ranges, inset) {
     uses[Int(self) * range_limit_count + limit] = used
@@ -39,19 +40,19 @@ fn Planned.uses_of(self, offer: Offer, ranges: Ranges, inset: F64) -> allot.PerL
 fn Outlook.solve(self, pools: [Offer], ranges: Ranges, inset: F64) -> (List<F64>, F64) {
   expected = Offer { source: :expected, on_hand: Part { analysis: @food, kg: @free_space_kg } }
   lots = pools + @other_food + [expected]
-  var columns = List<allot.Column>()
+  var allotments = List<Allotment>()
   for lot, pool in pools {
-    columns.push(allot.Column { lot, uses: Planned.now.uses_of(pool, ranges, inset) })
+    allotments.push(Allotment { lot, uses: Planned.now.uses_of(pool, ranges, inset) })
   }
 
   for lot, offer in lots {
     if lot < pools.size and offer.source == :food { continue }
-    columns.push(allot.Column { lot, uses: Planned.later.uses_of(offer, ranges, inset) })
+    allotments.push(Allotment { lot, uses: Planned.later.uses_of(offer, ranges, inset) })
   }
 
-  amounts = allot.maximize(lots.map(lot => F64(lot.on_hand.kg)), columns, [
-    columns.map(column => Goal.most(:food).worth_of(lots[column.lot].source)),
-    columns.map(column => Goal.most(:expected).worth_of(lots[column.lot].source)),
+  amounts = allot.maximize(lots.map(lot => F64(lot.on_hand.kg)), allotments, [
+    allotments.map(each => Goal.most(:food).worth_of(lots[each.lot].source)),
+    allotments.map(each => Goal.most(:expected).worth_of(lots[each.lot].source)),
     pools.map(pool => Goal.least(:woody).worth_of(pool.source)),
     pools.map(pool => Goal.least(:coarse).worth_of(pool.source)),
   ])

@@ -5,13 +5,14 @@
 // the plan is then in range too, for the next proposal to find. A plan is a list of pools.
 import ./blend { Analysis, Part, Ranges }
 import ./offers { Offer, food_in, is_sound, passes_check }
+import ./pivoting { PerLimit }
 import ./pools { pooled, unpooled }
 import ./search { Goal, crumb, max_pools_solved, most_food, room_in_mix, roundings, uses_of, worth }
-import ./simplex { Column, PerLimit }
+import ./simplex { Column, limit_count }
 import ./weights { Kg }
 
 // A kilogram's water, carbon, nitrogen and weight, each scaled to be near 1.
-fn makeup_of(material: Analysis) -> PerLimit {
+fn makeup_of(material: Analysis) -> PerLimit<limit_count> {
   water = F64(material.moisture_percent.units) / 1e4
   carbon = (1.0 - water) * F64(material.carbon_percent.units) / 1e3
   nitrogen = (1.0 - water) * F64(material.nitrogen_percent.units) / 1e2
@@ -23,7 +24,7 @@ fn makeup_of(material: Analysis) -> PerLimit {
 // sent to hundreds of lots for a few kilograms of each.
 fn share_of(plan: [Offer], kg: Int) -> List<F64> {
   plan_kg = F64(plan.sum(pool => pool.on_hand.kg))
-  var least = List<F64>(), columns = List<Column>(), room = [0.0; simplex.limit_count]
+  var least = List<F64>(), columns = List<Column>(), room = [0.0; limit_count]
   for pool in plan {
     held = F64(pool.on_hand.kg)
     share = held * F64(kg) / plan_kg
