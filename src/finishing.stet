@@ -29,12 +29,7 @@ pub fn check_screening(screening: Screening) {
 pub fn screening_entries(screening: Screening, row_id: Int?, lot_id: Int?) -> List<Entry> {
   Screening { fine_kg, coarse_kg, trash_kg } = screening
   var entries: List<Entry> = [Entry { action: :screened, row_id, kg: fine_kg }]
-
-  // With a note, the database would take the trash off the fine part's weight.
-  if trash_kg > 0 {
-    entries.push(Entry { action: :rejected, row_id, kg: trash_kg })
-  }
-
+  if trash_kg > 0 { entries.push(journal.discard(trash_kg, row_id: row_id)) }
   if coarse_kg > 0 {
     entries.push(Entry { action: :stocked, lot_id, row_id, kg: coarse_kg })
   }

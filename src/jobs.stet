@@ -35,12 +35,12 @@ pub data Job { first: Recorded, entries: Map<Int, Entry>, counted: List<Counted>
 // An older entry has no day, and goes by its time.
 pub fn Job.day(self) -> Day { @first.day else time.date(@first.at).day_number() }
 
-// What's turned away at the gate, and a screening's trash, are the rejections with no note.
+// Says whether an entry belongs to the job that began with `first`, just before it.
 fn continues(entry: Entry, first: Entry) -> Bool {
   match entry.action {
     :mixed => first.action == :mixed
     :stocked => true
-    :rejected => entry.note is none
+    :rejected => entry.is_discard()
     else => false
   }
 }

@@ -54,6 +54,18 @@ pub Entry is Row
 pub fn Entry.weight(self) -> Weight { Weight(@kg else panic("this kind of entry has a weight")) }
 pub fn Entry.portion(self) -> Portion { Portion(@weight()) }
 
+// A discard is what's turned away from a load at the gate, or a screening's trash. It's part of
+// that job, whereas any other rejection is a job of its own and has a reason. So a discard is
+// stored as a rejection with no note, and `weight_matches_journal` in database.stet goes by that
+// too.
+pub fn discard(kg: Weight, lot_id: Int? = none, row_id: Int? = none) -> Entry {
+  Entry { action: :rejected, lot_id, row_id, kg }
+}
+
+pub fn Entry.is_discard(self) -> Bool { @action == :rejected and @note is none }
+
+fn is_discard_in_sql() -> sql.Fragment<Entry> { "action = 'rejected' and note is null" }
+
 data Signed is Row { account_id: Int, day: Day, has_old_merge_rule: Bool = false, entry: Entry }
 
 // Pass the same day that the job's rules were given, since a correction will give them this one.
@@ -122,14 +134,13 @@ pub fn first_entries(edit tx: Tx, row_ids: [Int]) -> Set<Int> {
     """))
 }
 
-// Both weights are zero until the row is screened. The screening's own trash is the one rejection
-// with no note, and was never in the fine part.
+// Both weights are zero until the row is screened. Its discard was never in the fine part.
 pub fn fine_part(edit tx: Tx, row_id: Int) -> FinePart {
   row.required(tx.one<FinePart>("""
     select
       coalesce(sum(kg) filter (where action = 'screened'), 0)::bigint as fine_kg,
-      coalesce(sum(kg) filter (where action = 'rejected' and note is not null), 0)::bigint
-        as rejected_kg
+      coalesce(sum(kg) filter (where action = 'rejected' and not ({is_discard_in_sql()})), 0)
+        ::bigint as rejected_kg
     from {counted_entries()} where row_id = {row_id} and entry_id >= (
       select entry_id from {counted_entries()} where row_id = {row_id} and action = 'screened')
     """))

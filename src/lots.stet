@@ -137,9 +137,7 @@ pub fn NewLoad.check(self, edit tx: Tx) -> (Material, Stock) {
 
 pub fn NewLoad.entries(self, lot_id: Int?) -> List<Entry> {
   var entries: List<Entry> = [Entry { action: :received, lot_id, kg: @gross_kg - @tare_kg }]
-  if @rejected_kg > 0 {
-    entries.push(Entry { action: :rejected, lot_id, kg: @rejected_kg })
-  }
+  if @rejected_kg > 0 { entries.push(journal.discard(@rejected_kg, lot_id: lot_id)) }
 
   entries
 }

@@ -95,7 +95,7 @@ fn steps_of(counted: [Counted], take unbuilt: Set<Int>, job_id: Int) -> List<Ste
   for each in counted {
     Counted { entry_id, day, is_by_hand, has_old_merge_rule, entry, .. } = each
     row_id = entry.row_id else continue
-    if entry.action == :stocked or entry.action == :rejected and entry.note is none {
+    if entry.action == :stocked or entry.is_discard() {
       edit step = steps[screenings.get(row_id) else panic("its screening came first")]
       if edit step.work is :screen(screening) {
         if entry.action == :stocked {
