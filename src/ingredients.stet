@@ -17,15 +17,15 @@ data Ingredient is Row {
   place: Int,
 }
 
-data Mixed is Row { id: Int, row_id: Int, lot_id: Int }
+data MixEntry is Row { id: Int, row_id: Int, lot_id: Int }
 
 // Returns each ingredient of these rows, with an entry of the mix that it came from. They have to
 // be all the rows that any merge has tied together.
-fn traced(edit tx: Tx, row_ids: [Int]) -> List<(Ingredient, Mixed)> {
+fn traced(edit tx: Tx, row_ids: [Int]) -> List<(Ingredient, MixEntry)> {
   held = tx.all<Ingredient>(
     "select * from {access.ingredients()} where row_id = any({row_ids}) order by id"
   )
-  entries = tx.all<Mixed>("""
+  entries = tx.all<MixEntry>("""
     select id, row_id, lot_id from {access.journal()}
     where row_id = any({row_ids}) and action = 'mixed' order by id desc
     """)

@@ -108,7 +108,7 @@ fn show_row(_: SignedIn<Badge>, edit tx: Tx, id: Int) -> View {
 }
 
 // Coarse leftovers have the row that they were screened from, whose ingredients go further back.
-data Source is Row {
+data TracedIngredient is Row {
   id: Int,
   lot_id: Int,
   kg: Int,
@@ -120,7 +120,7 @@ data Source is Row {
 }
 
 // These two only give the order.
-Source is Json {
+TracedIngredient is Json {
   skip first_id
   skip place
 }
@@ -130,15 +130,15 @@ fn list_ingredients(
   edit tx: Tx,
   id: Int,
   paging: owned.Wanted<100>,
-) -> Page<Source> {
+) -> Page<TracedIngredient> {
   stored = find(edit tx, id)
-  sources: sql.Rows<Source> = """
+  traced: sql.Rows<TracedIngredient> = """
     select ingredient.id, lot_id, ingredient.kg, material_id, supplier, from_row_id,
       coalesce(first_id, ingredient.id) as first_id, place
     from {access.ingredients()} join {access.lots()} on lot.id = lot_id
     where row_id = {stored.id} and ingredient.kg > 0
     """
-  tx.page<Source>(sources, "first_id, place", paging.page())
+  tx.page<TracedIngredient>(traced, "first_id, place", paging.page())
 }
 
 // Does one job on a row, and puts it in the journal.

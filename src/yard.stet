@@ -14,10 +14,10 @@ pub fn add_routes(edit router: http.Router<Badge>) {
   router.change("PATCH /yard", change_limits)
 }
 
-pub type Capacity = Int where 0 <= it <= 1_000_000_000
+pub type SiteKg = Int where 0 <= it <= 1_000_000_000
 
 // The capacity covers everything on the site, whether it's in stock or in a row.
-pub data Limits { ranges: Ranges, max_row_kg: Portion, capacity_kg: Capacity }
+pub data Limits { ranges: Ranges, max_row_kg: Portion, capacity_kg: SiteKg }
 pub Limits is Json
 pub Limits is Row
 
