@@ -6,26 +6,25 @@ import server/test_db
 import ./database
 import ./main
 import ./scene {
-  balance, build_row, chips, correct, correct_as, deliver, leaves, load_of, merge_into, mix_of,
-  void_as, mix, scraps, finish, date_of, hire, last_entry, manager, pass_days, refusal, reading_of,
-  rejection_of, sale_of, screen_row, test_keys, void, weigh, weigh_as, with_server,
+  balance, build_row, chips, correct, correct_as, date_of, deliver, finish, hire, last_entry,
+  leaves, load_of, manager, merge_into, mix, mix_of, pass_days, probe, reading_of, refusal,
+  rejection_of, sale_of, scraps, screen_row, screening_of, test_keys, turn, void, void_as, weigh,
+  weigh_as, with_server,
 }
 
 with scenarios
 with Keys, keys.KeyChecks = test_keys()
 
-// Passes each of these days, and tends the rows on it as the ticket's cases do. Returns the
-// readings' entries.
-fn tend(row_ids: [Int], first: Int, last: Int) -> List<Int> {
+// Passes each of these days of the scene. Each has a hot reading, and every third has a turning.
+// Returns the readings' entries.
+fn work_days(row_ids: [Int], first: Int, last: Int) -> List<Int> {
   var readings = List<Int>()
   for day in first..=last {
     pass_days(1)
     for id in row_ids {
-      expect manager().post("/rows/{id}/temperatures", `{"celsius":60}`).status() == 200
+      expect probe(id, none).status() == 200
       readings.push(last_entry())
-      if day % 3 == 0 {
-        expect manager().post("/rows/{id}/turns", "").status() == 200
-      }
+      if day % 3 == 0 { expect turn(id).status() == 200 }
     }
   }
 
@@ -49,7 +48,7 @@ fn books() -> List<Text> {
 test "a corrected reading is counted afresh, unless the row would have been screened too soon" {
   with_server(() => {
     id = build_row()
-    reading = tend([id], 1, 16)[3]
+    reading = work_days([id], 1, 16)[3]
     pass_days(4)
     voided = void(reading)
     expect voided.status() == 201 and voided.json_at("lots") == "[]"
@@ -74,7 +73,7 @@ test "a corrected reading is counted afresh, unless the row would have been scre
 test "a turning only counts if there's still a hot day before it, and can be brought back" {
   with_server(() => {
     id = build_row()
-    readings = tend([id], 1, 3)
+    readings = work_days([id], 1, 3)
     turning = last_entry()
     expect void(turning).int_at("rows.0.turns") == 0
     expect void(turning).json_at("rows") == "[]"
@@ -148,7 +147,7 @@ test "a void that's false and an instead that's null count as left out" {
 
 test "a correction that makes no sense is refused" {
   with_server(() => {
-    reading = tend([build_row()], 1, 3)[0]
+    reading = work_days([build_row()], 1, 3)[0]
     turning = last_entry()
     before = books()
     for body in [
@@ -197,11 +196,10 @@ test "a load that was entered too heavy is corrected, but not to less than was m
 
 test "a corrected load takes its material's present analysis, and what it replaced is shown" {
   with_server(() => {
-    first = manager()
-      .post("/loads", load_of(scraps, 100).replace("}", `,"rejected_kg":10,"moisture_percent":80}`))
+    first = manager().post("/loads", load_of(scraps, 100, rejected_kg: 10, moisture_percent: 80))
     _ = manager().patch("/materials/{leaves}", `{"analysis":{"carbon_percent":44}}`)
     pass_days(1)
-    expect correct(2, load_of(leaves, 100).replace("Rose Hall", "Oak & Sons")).status() == 201
+    expect correct(2, load_of(leaves, 100, supplier: "Oak & Sons")).status() == 201
 
     lot = manager().get("/lots/1")
     expect lot.text_at("kind") == "woody" and lot.int_at("material_id") == leaves
@@ -216,8 +214,7 @@ test "a corrected load takes its material's present analysis, and what it replac
     expect journal.int_at("items.2.was.material_id") == scraps
     expect journal.json_at("items.2.was.analysis") == first.json_at("analysis")
 
-    measured =
-      correct(1, load_of(chips, 100).replace("}", `,"rejected_kg":5,"moisture_percent":20}`))
+    measured = correct(1, load_of(chips, 100, rejected_kg: 5, moisture_percent: 20))
     expect measured.json_at("lots.0.analysis.moisture_percent") == "20.00"
     expect balance() == [95, 0, 5, 0]
   })
@@ -226,8 +223,8 @@ test "a corrected load takes its material's present analysis, and what it replac
 test "a corrected load is refused as a new one is" {
   with_server(() => {
     _ = deliver(scraps, 100)
-    too_much_rejected = load_of(scraps, 10).replace("}", `,"rejected_kg":11}`)
-    blank = load_of(scraps, 10).replace("Rose Hall", " ")
+    too_much_rejected = load_of(scraps, 10, rejected_kg: 11)
+    blank = load_of(scraps, 10, supplier: " ")
     for body in [load_of(scraps, 0), load_of(4, 10), too_much_rejected, blank] {
       expect correct(1, body).status() == 400
     }
@@ -254,14 +251,10 @@ test "a lot's rejection is corrected, and a void lot has nothing to reject" {
   })
 }
 
-fn screening_of(fine_kg: Int, coarse_kg: Int) -> Text {
-  "\{\"fine_kg\":{fine_kg},\"coarse_kg\":{coarse_kg}}"
-}
-
 test "a screening can be corrected to no less than has been sold and mixed" {
   with_server(() => {
     (id, clerk, hand) = (build_row(), hire("cal", "clerk"), hire("hal", "hand"))
-    _ = tend([id], 1, 15)
+    _ = work_days([id], 1, 15)
     pass_days(30)
     screening = last_entry() + 1
     leftovers = screen_row(id, 600, 200, 10).int_at("leftovers.id")
@@ -344,7 +337,7 @@ fn ingredients_of(id: Int) -> List<(Int, Int, Int)> {
 test "voiding a mix into the wrong row gives the row its progress back" {
   with_server(() => {
     (id, hand) = (build_row(), hire("hal", "hand"))
-    _ = tend([id], 1, 15)
+    _ = work_days([id], 1, 15)
     pass_days(25)
     lot_id = deliver(scraps, 200)
     _ = hand.post("/mixes", mix_of([(lot_id, 200)], id))
@@ -361,10 +354,10 @@ test "voiding a mix into the wrong row gives the row its progress back" {
 test "a corrected mix keeps its row's later work, if that still fits" {
   with_server(() => {
     id = build_row()
-    _ = tend([id], 1, 8)
+    _ = work_days([id], 1, 8)
     _ = weigh(id, 1_200)
     weighing = last_entry()
-    _ = tend([id], 9, 10)
+    _ = work_days([id], 9, 10)
 
     corrected = correct(3, mix_of([(1, 1_000), (2, 400)]))
     expect corrected.int_at("rows.0.mixed_kg") == 1_400
@@ -433,12 +426,12 @@ test "a corrected mix keeps its place among the ingredients, and they keep their
 test "voiding a merge parts the rows, and later work stays with the row that it named" {
   with_server(() => {
     first = build_row()
-    _ = tend([first], 1, 8)
+    _ = work_days([first], 1, 8)
     second = build_row()
-    reading = tend([first, second], 9, 10)[1]
+    reading = work_days([first, second], 9, 10)[1]
     _ = merge_into(first, second)
     merge = last_entry()
-    _ = tend([first], 11, 12)
+    _ = work_days([first], 11, 12)
     merged = books()[..3].join("")
 
     expect void(merge).int_at("rows.size") == 2
@@ -561,7 +554,7 @@ test "a row's mix isn't voided while its temperature is taken" {
 test "corrections at the same time each see the others, and the latest counts" {
   with_server(() => {
     id = build_row()
-    readings = tend([id], 1, 2)
+    readings = work_days([id], 1, 2)
     _ = weigh(id, 1_000)
     weighing = last_entry()
     replies = simulate(only: [], () => tasks.map_index(4, at => {

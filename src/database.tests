@@ -4,8 +4,8 @@ import tasks
 import server/scenarios { becomes_true, move_clock }
 import server/test_db
 import ./scene {
-  balance, build_row, chips, deliver, finish, first_day, last_entry, void, manager, merge_into,
-  pass_days, tend, rejection_of, sale_of, scraps, screen_row, test_keys, weigh, with_server,
+  balance, build_row, chips, deliver, finish, first_day, last_entry, manager, merge_into, pass_days,
+  rejection_of, sale_of, scraps, screen_row, tend, test_keys, turn, void, weigh, with_server,
 }
 
 with scenarios
@@ -61,7 +61,7 @@ test "the database refuses a write that would unbalance the books" {
 test "nothing in the journal can be edited or deleted, or be added without its details" {
   with_server(() => {
     row_id = build_row()
-    _ = manager().post("/rows/{row_id}/turns", "")
+    _ = turn(row_id)
     before = manager().get("/journal").body
 
     expect outcome(["update entry set kg = 0 where kg > 0"]) == "entry_is_final"

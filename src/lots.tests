@@ -30,7 +30,7 @@ test "the clerk weighs a load, and what's turned away never reaches the stock" {
 
 test "a load that's all turned away is in the books, but needs nothing and takes no capacity" {
   with_server(() => {
-    lot = manager().post("/loads", load_of(scraps, 800).replace("}", `,"rejected_kg":800}`))
+    lot = manager().post("/loads", load_of(scraps, 800, rejected_kg: 800))
     expect lot.status() == 201 and lot.int_at("arrived_kg") == 800 and lot.int_at("kg") == 0
     expect manager().get("/lots").json_at("items") == "[]" and balance() == [0, 0, 800, 0]
     needs = manager().get("/lots/1/needs")
@@ -44,7 +44,7 @@ test "a load that's all turned away is in the books, but needs nothing and takes
 
 test "a load that makes no sense is refused" {
   with_server(() => {
-    too_much_rejected = load_of(scraps, 10).replace("}", `,"rejected_kg":11}`)
+    too_much_rejected = load_of(scraps, 10, rejected_kg: 11)
     for body in [load_of(scraps, 0), load_of(scraps, -5), load_of(4, 10), too_much_rejected] {
       expect manager().post("/loads", body).status() == 400
     }

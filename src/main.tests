@@ -7,8 +7,9 @@ import server/request_search
 import server/scenarios { Call, anonymous, served_routes, wait }
 import server/test_db
 import ./scene {
-  balance, build_row, chips, correct_as, last_entry, void, deliver, hire, load_of, manager,
-  rejection_of, sale_of, scraps, screen_row, test_keys, with_new_token, with_server, with_token,
+  balance, build_row, chips, correct_as, deliver, hire, last_entry, load_of, manager, rejection_of,
+  sale_of, scraps, screen_row, screening_of, test_keys, void, with_new_token, with_server,
+  with_token,
 }
 
 with scenarios
@@ -182,7 +183,7 @@ fn set_up_yard(name: Str) -> Customer {
   (clerk, hand) = (hire("{name} the clerk", "clerk"), hire("{name} the hand", "hand"))
   (for_sale, ready) = (build_row(), build_row())
   backdate([for_sale, ready])
-  _ = hand.post("/rows/{for_sale}/screening", `{"fine_kg":600,"coarse_kg":200}`)
+  _ = hand.post("/rows/{for_sale}/screening", screening_of(600, 200))
   _ = clerk.post("/rows/{for_sale}/sales", sale_of(5))
   (kept, part) = (build_row(), build_row())
   _ = hand.post("/rows/{kept}/merges", "\{\"row_id\":{part}}")

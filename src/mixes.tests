@@ -3,7 +3,7 @@ import keys
 import tasks
 import server/scenarios
 import ./scene {
-  build_row, chips, deliver, leaves, load_of, manager, mix, refusal, scraps, test_keys, with_server,
+  build_row, chips, deliver, leaves, manager, mix, refusal, scraps, test_keys, with_server,
 }
 
 with scenarios
@@ -77,7 +77,7 @@ test "the proposal for a new load can be posted as it is" {
 test "a proposal follows the yard's ranges, a measured moisture and the room in a row" {
   with_server(() => {
     (row, wood) = (build_row(), deliver(leaves, 9_000))
-    _ = manager().post("/loads", load_of(scraps, 1_000).replace("}", `,"moisture_percent":85}`))
+    _ = deliver_scraps(1_000, 85)
 
     // It takes a tonne of leaves to dry that load, and they bring its carbon ratio to 37.
     expect refusal(manager().get("/proposal")) == "no_mix"
@@ -95,14 +95,7 @@ test "a proposal follows the yard's ranges, a measured moisture and the room in 
   })
 }
 
-fn deliver_measured(material_id: Int, kg: Int, moisture_percent: Int) -> Int {
-  load = load_of(material_id, kg).replace("}", ",\"moisture_percent\":{moisture_percent}}")
-  manager().post("/loads", load).int_at("id")
-}
-
-fn deliver_scraps(kg: Int, moisture_percent: Int) -> Int {
-  deliver_measured(scraps, kg, moisture_percent)
-}
+fn deliver_scraps(kg: Int, moisture_percent: Int) -> Int { deliver(scraps, kg, moisture_percent) }
 
 fn limit_rows(kg: Int) {
   expect manager().patch("/yard", json.object().put("max_row_kg", kg).finish()).status() == 200
@@ -181,7 +174,7 @@ fn capacity() -> Int { manager().get("/capacity").int_at("can_accept_kg") }
 
 // These chips are too poor in nitrogen to do without some leaves, which are also drier.
 fn deliver_damp_stock() {
-  _ = [deliver(scraps, 2_000), deliver_measured(chips, 2_500, 40), deliver(leaves, 500)]
+  _ = [deliver(scraps, 2_000), deliver(chips, 2_500, moisture_percent: 40), deliver(leaves, 500)]
 }
 
 test "building the proposals leaves what the capacity needs, in one row or several" {

@@ -2,9 +2,9 @@ import keys
 import tasks
 import server/scenarios { Reply, move_clock }
 import ./scene {
-  correct, correct_as, date_of, heat, shows, hire, last_entry, merge_into, probe, reading_of,
-  screen_row, void, balance, build_row, deliver, leaves, manager, mix, pass_days, refusal,
-  rejection_of, scraps, tend, test_keys, weigh, with_server,
+  balance, build_row, correct, correct_as, date_of, deliver, heat, hire, last_entry, leaves,
+  manager, merge_into, mix, pass_days, probe, reading_of, refusal, rejection_of, scraps, screen_row,
+  shows, tend, test_keys, turn, void, weigh, with_server,
 }
 
 with scenarios
@@ -77,7 +77,7 @@ test "a row that's thrown out can't be worked on" {
     expect manager().post("/rows/{id}/rejections", rejection_of(900)).text_at("stage") == "gone"
     expect refusal(weigh(id, 1)) == "row_gone"
     expect refusal(mix([(deliver(scraps, 1), 1)], id)) == "row_gone"
-    expect refusal(manager().post("/rows/{id}/turns", "")) == "row_gone"
+    expect refusal(turn(id)) == "row_gone"
     expect manager().get("/rows").int_at("items.size") == 0
     expect manager().get("/rows?include_empty=true").int_at("items.size") == 1
   })
@@ -92,16 +92,16 @@ test "a turning is for now, and is refused if its body says anything" {
     dated = [5, 7].map(day => "\{\"taken_on\":\"{date_of(day)}\"}")
     for body in dated
         + [`{"celsius": 60}`, `{"taken_on":null}`, "null", "[]", " ", "\{", "\{}\{}"] {
-      expect manager().post("/rows/{id}/turns", body).status() == 400
+      expect turn(id, body).status() == 400
     }
 
     expect manager().post("/rows/{id}/turns", "taken_on={date_of(5)}", :form).status() == 400
     expect manager().get("/journal").body == before
     expect manager().get("/rows/{id}").int_at("turns") == 0
 
-    expect manager().post("/rows/{id}/turns", "").int_at("turns") == 1
+    expect turn(id).int_at("turns") == 1
     pass_days(1)
-    expect manager().post("/rows/{id}/turns", "\{}").int_at("turns") == 2
+    expect turn(id, "\{}").int_at("turns") == 2
     pass_days(1)
     expect manager().post("/rows/{id}/turns", "\{ }\n", :form).int_at("turns") == 3
   })
@@ -144,7 +144,7 @@ test "a sheet is put right weeks later by giving its entries the readings in ord
     id = build_row()
     pass_days(3)
     for day in [3, 1, 2] { expect probe(id, day).int_at("hot_days") == 1 }
-    expect manager().post("/rows/{id}/turns", "").int_at("turns") == 1
+    expect turn(id).int_at("turns") == 1
     pass_days(20)
     for day in 1..=3 { expect correct(4 + day, reading_of(day)).status() == 201 }
     row = manager().get("/rows/{id}")
@@ -221,7 +221,7 @@ test "a late reading doesn't count for the clock's first day, or bring in an ear
   with_server(() => {
     id = build_row()
     pass_days(2)
-    _ = manager().post("/rows/{id}/turns", "")
+    _ = turn(id)
     pass_days(1)
     expect probe(id, 0).int_at("hot_days") == 0
     late = probe(id, 1)

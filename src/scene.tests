@@ -38,18 +38,32 @@ pub const scraps = 1
 pub const chips = 2
 pub const leaves = 3
 
-pub fn load_of(material_id: Int, kg: Int) -> Text {
-  json.object()
-    .put("supplier", "Rose Hall")
-    .put("material_id", material_id)
-    .put("gross_kg", kg + 3_000)
-    .put("tare_kg", 3_000)
-    .finish()
+data Load is json.Json {
+  supplier: Text,
+  material_id: Int,
+  gross_kg: Int,
+  tare_kg: Int,
+  rejected_kg: Int?,
+  moisture_percent: Int?,
+}
+
+// In this body and those below, a field that's none is left out.
+pub fn load_of(
+  material_id: Int,
+  kg: Int,
+  rejected_kg: Int? = none,
+  moisture_percent: Int? = none,
+  supplier: Str = "Rose Hall",
+) -> Text {
+  (gross_kg, tare_kg) = (kg + 3_000, 3_000)
+  json.encode(Load { supplier, material_id, gross_kg, tare_kg, rejected_kg, moisture_percent })
 }
 
 // Returns the lot's id.
-pub fn deliver(material_id: Int, kg: Int) -> Int {
-  manager().post("/loads", load_of(material_id, kg)).int_at("id")
+pub fn deliver(material_id: Int, kg: Int, moisture_percent: Int? = none) -> Int {
+  manager()
+    .post("/loads", load_of(material_id, kg, moisture_percent: moisture_percent))
+    .int_at("id")
 }
 
 pub fn rejection_of(kg: Int) -> Text { json.object().put("kg", kg).put("reason", "glass").finish() }
@@ -85,13 +99,15 @@ pub fn date_of(days: Int) -> Text { "{Date.from_day_number(first_day + days)}" }
 
 pub fn pass_days(days: Int) { move_clock(day * days) }
 
+pub fn turn(row_id: Int, body: Str = "") -> Reply { manager().post("/rows/{row_id}/turns", body) }
+
 // Each of the next days has a hot reading and a turning.
 pub fn tend(row_ids: [Int], days: Int) {
   for _ in 0..days {
     pass_days(1)
     for id in row_ids {
-      expect manager().post("/rows/{id}/temperatures", `{"celsius":61.5}`).status() == 200
-      expect manager().post("/rows/{id}/turns", "").status() == 200
+      expect probe(id, none, "61.5").status() == 200
+      expect turn(id).status() == 200
     }
   }
 }
@@ -136,9 +152,14 @@ pub fn finish(row_ids: [Int]) {
   pass_days(30)
 }
 
+data Screening is json.Json { fine_kg: Int, coarse_kg: Int, trash_kg: Int? }
+
+pub fn screening_of(fine_kg: Int, coarse_kg: Int, trash_kg: Int? = none) -> Text {
+  json.encode(Screening { fine_kg, coarse_kg, trash_kg })
+}
+
 pub fn screen_row(row_id: Int, fine_kg: Int, coarse_kg: Int, trash_kg: Int = 0) -> Reply {
-  body = json.object().put("fine_kg", fine_kg).put("coarse_kg", coarse_kg).put("trash_kg", trash_kg)
-  manager().post("/rows/{row_id}/screening", body.finish())
+  manager().post("/rows/{row_id}/screening", screening_of(fine_kg, coarse_kg, trash_kg))
 }
 
 pub fn sale_of(kg: Int) -> Text {

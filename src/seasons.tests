@@ -8,9 +8,9 @@ import server/scenarios { Reply, TestClient }
 import ./diary { Diary, Load, Work }
 import ./ledger { Ledger, Lot, Row }
 import ./scene {
-  balance, chips, correct, mix_of, void, hire, leaves, load_of, manager, merge_into, mix, pass_days,
-  probe, reading_of, refusal, rejection_of, sale_of, scraps, screen_row, test_keys, weigh, weigh_as,
-  with_server,
+  balance, chips, correct, hire, leaves, load_of, manager, merge_into, mix, mix_of, pass_days,
+  probe, reading_of, refusal, rejection_of, sale_of, scraps, screen_row, screening_of, test_keys,
+  turn, void, weigh, weigh_as, with_server,
 }
 
 with scenarios
@@ -139,19 +139,14 @@ fn compare_blend(ledger: Ledger, ingredients: [(Int, Int)], reply: Reply) {
 
 fn body_of(work: Work) -> Text {
   match work {
-    :receive(load) => load_of(load.material_id, load.kg)
-      .replace("}", ",\"rejected_kg\":{load.turned_away_kg},\"moisture_percent\":{load.moisture}}")
+    :receive(load) => load_of(load.material_id, load.kg, load.turned_away_kg, load.moisture)
     :reject_from_lot(_, kg) | :reject_from_row(_, kg) => rejection_of(kg)
     :mix(ingredients, row_id) => mix_of(ingredients, row_id)
     :probe(_, is_hot, taken_on) => reading_of(taken_on, if is_hot { "55" } else { "54.9" })
     :turn(_) => "\{}"
     :weigh(_, kg) | :weigh_by_hand(_, kg) => json.object().put("kg", kg).finish()
     :merge(_, part_id) => json.object().put("row_id", part_id).finish()
-    :screen(_, fine_kg, coarse_kg, trash_kg) => json.object()
-      .put("fine_kg", fine_kg)
-      .put("coarse_kg", coarse_kg)
-      .put("trash_kg", trash_kg)
-      .finish()
+    :screen(_, fine_kg, coarse_kg, trash_kg) => screening_of(fine_kg, coarse_kg, trash_kg)
     :sell(_, kg) => sale_of(kg)
   }
 }
@@ -270,9 +265,7 @@ fn Season.draw_date(edit self, entered_on: Int) -> Int? {
   if @rng.chance(0.2) { none } else { some(entered_on - @rng.between(-1, 8)) }
 }
 
-fn Season.turn(edit self, id: Int) {
-  expect outcome(manager().post("/rows/{id}/turns", "")) == @record(:turn(id))
-}
+fn Season.turn(edit self, id: Int) { expect outcome(turn(id)) == @record(:turn(id)) }
 
 fn Season.wait(edit self, days: Int) {
   pass_days(days)

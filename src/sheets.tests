@@ -6,8 +6,8 @@ import time { Date }
 import server/scenarios
 import ./compost/progress { Celsius }
 import ./scene {
-  correct, reading_of, balance, build_row, deliver, mix, rejection_of, scraps, heat, manager,
-  merge_into, pass_days, probe, shows, tend, test_keys, void, weigh, with_server,
+  balance, build_row, correct, deliver, heat, manager, merge_into, mix, pass_days, probe,
+  reading_of, rejection_of, scraps, shows, tend, test_keys, turn, void, weigh, with_server,
 }
 
 with scenarios
@@ -78,7 +78,7 @@ fn Yard.work_on(edit self, id: Int, job_count: Int) {
         taken_on = if @rng.chance(0.2) { none } else { some(@today - @rng.below(5)) }
         _ = probe(id, taken_on, if @rng.chance(0.8) { "60" } else { "40" })
       }
-      :turn => _ = manager().post("/rows/{id}/turns", "")
+      :turn => _ = turn(id)
       :weigh => _ = weigh(id, @rng.between(700, 1_400))
       :reject => _ = manager().post("/rows/{id}/rejections", rejection_of(10))
       :feed => _ = mix([(deliver(scraps, 10), 10)], id)
@@ -166,7 +166,7 @@ test "a merged row that has been tended keeps its hot days and turnings" {
     (id, part) = rows_after_weekend()
     _ = merge_into(id, part)
     _ = probe(id, none)
-    _ = manager().post("/rows/{id}/turns", "")
+    _ = turn(id)
     tend([id], 2)
     type_sheets_after_merge(id, part, [5, 6])
 
