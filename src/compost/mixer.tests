@@ -1,24 +1,9 @@
+// Tests the mixer's stages together, by way of `propose` and the capacity's `room_for`.
 import random
 import ./blend { Analysis, Moisture, Share }
 import ./capacity { room_for }
 import ./offers { Source }
-
-const usual = Ranges {
-  min_moisture_percent: 50,
-  max_moisture_percent: 60,
-  min_carbon_ratio: 25,
-  max_carbon_ratio: 35,
-}
-
-fn offer(source: Source, moisture: Moisture, carbon: Share, nitrogen: Share, kg: Kg) -> Offer {
-  analysis = Analysis {
-    moisture_percent: moisture,
-    carbon_percent: carbon,
-    nitrogen_percent: nitrogen,
-  }
-
-  Offer { source, on_hand: Part { analysis, kg } }
-}
+import ./samples { offer, usual }
 
 fn scraps(kg: Kg) -> Offer { offer(:food, 75, 48, 3, kg) }
 fn chips(kg: Kg) -> Offer { offer(:woody, 30, 50, 0.5, kg) }

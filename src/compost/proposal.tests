@@ -4,13 +4,7 @@ import random
 import ./blend { Moisture, Share }
 import ./capacity { room_for }
 import ./offers { Source }
-
-const usual = Ranges {
-  min_moisture_percent: 50,
-  max_moisture_percent: 60,
-  min_carbon_ratio: 25,
-  max_carbon_ratio: 35,
-}
+import ./samples { offer, usual }
 
 // The moisture is in hundredths of a percent.
 fn Choices.deliver(
@@ -21,14 +15,8 @@ fn Choices.deliver(
   moisture: Int,
   kg: Int,
 ) {
-  analysis = Analysis {
-    moisture_percent: Moisture.units(moisture),
-    carbon_percent: carbon,
-    nitrogen_percent: nitrogen,
-  }
-
   id = @lots.size + 1
-  @lots[id] = Offer { source, on_hand: Part { analysis, kg } }
+  @lots[id] = offer(source, Moisture.units(moisture), carbon, nitrogen, kg)
 }
 
 fn Choices.scraps(edit self, moisture: Int, kg: Int) { @deliver(:food, 48, 3, moisture, kg) }
