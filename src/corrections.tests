@@ -584,6 +584,16 @@ test "a correction is saved whole and once, whatever fails" {
 
 // ## Older records
 
+// How many of database.stet's steps two earlier releases had. The first ended just before
+// `add_entry_day`, and the second just before `add_old_merge_rule`.
+const steps_before_corrections = 25
+const steps_before_merge_rule = 53
+
+// Starts the server on a database that had run so many steps, and then been given these records.
+fn after_upgrade(step_count: Size, records: Sql, scene: fn()) {
+  test_db.run(main.main, database.Migrations.steps[..step_count], inserts: [records], scene)
+}
+
 // As the release before corrections left them. Rows 1 and 2 were mixed at once, 50 days before the
 // scene, so their entries alternate. Row 1 was then fed twice, tended and screened, and a hand
 // weighed it above its screening, as hands once could. The rules are off while these go in.
@@ -627,7 +637,7 @@ const old_records: Sql = """
   """
 
 test "jobs that were recorded before there were corrections can be corrected" {
-  test_db.run(main.main, database.Migrations.steps[..25], inserts: [old_records], () => {
+  after_upgrade(steps_before_corrections, old_records, () => {
     (reading, screening, weighing) = (10, 40, 41)
     expect later_work(correct(3, load_of(scraps, 609))) == 8
     expect later_work(correct(3, load_of(scraps, 599))) == 5
@@ -685,7 +695,7 @@ const old_merge: Sql = """
   """
 
 test "a reading that was recorded under the old rule for merges keeps it in corrections" {
-  test_db.run(main.main, database.Migrations.steps[..53], inserts: [old_merge], () => {
+  after_upgrade(steps_before_merge_rule, old_merge, () => {
     reading = last_entry()
     expect screen_row(1, 600, 0).status() == 200
     expect manager().post("/rows/1/sales", sale_of(5)).status() == 200

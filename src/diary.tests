@@ -1,4 +1,4 @@
-// Corrections for the plain ledger, written from the words of their ticket. Every job is kept, and
+// Corrections for the plain ledger, as README.md and NOTES.md describe them. Every job is kept, and
 // a correction does them all again in an empty ledger. It mustn't use the server's code.
 import ./ledger { Ledger, Lot, empty_row }
 

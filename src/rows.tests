@@ -108,6 +108,7 @@ test "a turning is for now, and is refused if its body says anything" {
 }
 
 // ## Readings that are entered late
+// These test the rules. sheets.tests follows README.md's steps for putting readings right.
 
 test "a weekend's readings count for their own days, and the journal has both dates" {
   with_server(() => {
@@ -125,7 +126,7 @@ test "a weekend's readings count for their own days, and the journal has both da
   })
 }
 
-test "a sheet that was typed out of order is put right by a void" {
+test "voiding today's reading lets one for an earlier day count, though it was entered later" {
   with_server(() => {
     id = build_row()
     heat([id], 4)
@@ -139,7 +140,7 @@ test "a sheet that was typed out of order is put right by a void" {
   })
 }
 
-test "a sheet is put right weeks later by giving its entries the readings in order" {
+test "readings that are given other dates weeks later count in the order of their entries" {
   with_server(() => {
     id = build_row()
     pass_days(3)
@@ -371,7 +372,7 @@ test "a reading that was entered on a merge's day is only late if it's corrected
   })
 }
 
-test "a merge that came before the sheets is voided, and recorded again after them" {
+test "a void merge no longer holds a reading back, and its rows can be merged again" {
   with_server(() => {
     (id, part) = (build_row(), build_row())
     pass_days(3)
