@@ -1,37 +1,11 @@
 #!/usr/bin/env python3
 """Runs two copies of the built server on one database, with a very large stock."""
-import json
-import os
-import subprocess
 import time
-import urllib.error
-import urllib.request
 from concurrent.futures import ThreadPoolExecutor
 
-TOKEN = "the-token-for-this-script"
-PORT = int(os.environ["PORT"])
+from yard_server import call, ok, serving
+
 LOTS = 8_000
-opener = urllib.request.build_opener(urllib.request.ProxyHandler({}))
-
-
-def call(method, path, body=None, copy=0):
-    request = urllib.request.Request(
-        f"http://127.0.0.1:{PORT + copy}{path}",
-        data=None if body is None else json.dumps(body).encode(),
-        headers={"authorization": f"Bearer {TOKEN}", "content-type": "application/json"},
-        method=method,
-    )
-    try:
-        with opener.open(request, timeout=60) as reply:
-            return reply.status, json.load(reply)
-    except urllib.error.HTTPError as reply:
-        return reply.code, json.load(reply)
-
-
-def ok(method, path, body=None, copy=0):
-    status, reply = call(method, path, body, copy)
-    assert status in (200, 201), (method, path, status, reply)
-    return reply
 
 
 def timed(method, path, body=None):
@@ -39,15 +13,6 @@ def timed(method, path, body=None):
     reply = ok(method, path, body)
     print(f"{method} {path}: {time.monotonic() - started:.2f} s")
     return reply
-
-
-def wait_until_up(copy):
-    for _ in range(600):
-        try:
-            return ok("GET", "/yard", copy=copy)
-        except OSError:
-            time.sleep(0.1)
-    raise SystemExit("the server didn't start")
 
 
 def deliver(material_id, kg, copy=0, **more):
@@ -128,18 +93,7 @@ def mix_the_heaviest_load():
     assert timed("POST", "/mixes", timed("GET", "/proposal")["mix"])["blend"]["is_in_range"]
 
 
-servers = [
-    subprocess.Popen(
-        [os.environ["PROGRAM"]],
-        env=os.environ | {"ADMIN_TOKEN": TOKEN, "PORT": str(PORT + copy)},
-        stdout=subprocess.DEVNULL,
-        stderr=open(f"server-{copy}.log", "w"),
-    )
-    for copy in (0, 1)
-]
-try:
-    for copy in (0, 1):
-        wait_until_up(copy)
+with serving(copies=2):
     with ThreadPoolExecutor(8) as pool:
         race_for_one_lot(pool)
         mix_a_large_stock(pool)
@@ -148,7 +102,3 @@ try:
 
     balance = timed("GET", "/balance")
     assert balance["received_kg"] == balance["held_kg"] == 500 + 100 * LOTS + damp_kg + 2_000_000, balance
-finally:
-    for server in servers:
-        server.terminate()
-        server.wait()

@@ -1,19 +1,16 @@
 #!/usr/bin/env python3
 """Times corrections and late readings in a yard that has five years of journal."""
 import datetime
-import json
 import os
 import shutil
 import subprocess
 import time
-import urllib.error
-import urllib.request
 
-TOKEN = "the-token-for-this-script"
+from yard_server import call, serving
+
 DAYS = 1_825
 ROWS = 2 * DAYS
 CHIPS = 10 * ROWS + 1
-opener = urllib.request.build_opener(urllib.request.ProxyHandler({}))
 
 # Two rows are built each day, from ten loads of their own and one great lot of chips, and are then
 # tended, screened and sold. There's also a heap, which each day is merged into a new row, so that
@@ -78,29 +75,6 @@ def sql(statements):
     return subprocess.run(command, input=statements, text=True, check=True, stdout=subprocess.PIPE).stdout
 
 
-def call(method, path, body=None):
-    request = urllib.request.Request(
-        os.environ["URL"] + path,
-        data=None if body is None else json.dumps(body).encode(),
-        headers={"authorization": f"Bearer {TOKEN}", "content-type": "application/json"},
-        method=method,
-    )
-    try:
-        with opener.open(request, timeout=60) as reply:
-            return reply.status, json.load(reply)
-    except urllib.error.HTTPError as reply:
-        return reply.code, json.load(reply)
-
-
-def wait_until_up():
-    for _ in range(600):
-        try:
-            return call("GET", "/yard")
-        except OSError:
-            time.sleep(0.1)
-    raise SystemExit("the server didn't start")
-
-
 def correct(action, of, status, instead=None):
     """Corrects the first such job, and returns the seconds that it took."""
     entry = int(sql(f"select min(id) from entry where action = '{action}' and {of}"))
@@ -162,14 +136,7 @@ if shutil.which("psql") is None:
     open(os.environ["SKIP_FILE"], "w").write("psql isn't installed")
     raise SystemExit
 
-server = subprocess.Popen(
-    [os.environ["PROGRAM"]],
-    env=os.environ | {"ADMIN_TOKEN": TOKEN},
-    stdout=subprocess.DEVNULL,
-    stderr=open("server.log", "w"),
-)
-try:
-    wait_until_up()
+with serving():
     sql(YEARS)
     print(int(sql("select count(*) from entry")), "entries")
     assert max(correct_the_oldest_jobs()) < 1
@@ -185,6 +152,3 @@ try:
     assert balance["received_kg"] == balance["held_kg"] + balance["sold_kg"] + balance["lost_kg"]
     _, heap = call("GET", f"/rows/{ROWS + DAYS}")
     assert heap["kg"] == 100 * DAYS - 10 and heap["hot_days"] == 7, heap
-finally:
-    server.terminate()
-    server.wait()
