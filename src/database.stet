@@ -7,6 +7,10 @@ pub type Migrations {}
 
 // At startup the server runs any of these that it hasn't run before. To change a table, add a step
 // at the end, and never edit one that has run.
+//
+// So this is a history, and a rule is changed by adding another and dropping the first. Each of the
+// seven that are no longer in force is marked "Dropped", with the rule that took over from it. All
+// of the others are in force.
 pub Migrations is db.Schema {
   steps = [
     // Another app has another id, so neither starts on the other's database. Only change it if you
@@ -77,6 +81,7 @@ pub Migrations is db.Schema {
     ),
     // A day is kept as its number, counting from 1970-01-01. An ingredient names the row that has
     // it now, so a merge moves it. The journal has the row that it was first mixed into.
+    // `stamp_corrected_ingredients` later lets one that was corrected away weigh nothing.
     db.step(
       "create_windrow",
       """
@@ -107,6 +112,7 @@ pub Migrations is db.Schema {
         create index ingredient_by_lot on ingredient (lot_id)
         """,
     ),
+    // `allow_void_leftovers` later narrows this `unique` to the lots that aren't void.
     db.step(
       "add_leftovers",
       """
@@ -168,6 +174,7 @@ pub Migrations is db.Schema {
           and kg >= 0)
         """,
     ),
+    // Dropped, and replaced by `lot_matches_journal`.
     db_rules.always(
       "lot_is_in_journal",
       "lot",
@@ -179,6 +186,7 @@ pub Migrations is db.Schema {
           from entry where lot_id = lot.id)
         """,
     ),
+    // Dropped, and replaced by `sales_match_journal`.
     db_rules.always(
       "sales_are_in_journal",
       "windrow",
@@ -187,8 +195,7 @@ pub Migrations is db.Schema {
           select coalesce(sum(kg), 0) from entry where row_id = windrow.id and action = 'sold')
         """,
     ),
-    // A row holds what it last weighed, with what has come and gone since. A screening's trash is
-    // the one rejection with no note, and is already out of that weight.
+    // Dropped, and replaced by `weight_matches_journal`.
     db_rules.always(
       "weight_is_in_journal",
       "windrow",
@@ -203,8 +210,7 @@ pub Migrations is db.Schema {
             where row_id = windrow.id and action in ('weighed', 'screened')))
         """,
     ),
-    // A merged row also has its parts' rejections. Following those back would take a recursive
-    // query, for which every write at the yard would have to wait its turn.
+    // Dropped, and replaced by `rejections_match_journal`.
     db_rules.always(
       "rejections_are_in_journal",
       "windrow",
@@ -216,6 +222,7 @@ pub Migrations is db.Schema {
           from entry where row_id = windrow.id)
         """,
     ),
+    // Dropped, and replaced by `merge_matches_journal`.
     db_rules.always(
       "merge_is_in_journal",
       "windrow",
@@ -238,7 +245,7 @@ pub Migrations is db.Schema {
               and screened_on >= greatest(next_hot_on, next_turn_on) - 1 + 30))
         """,
     ),
-    // The hour allows for a server whose clock is behind the database's at midnight.
+    // Dropped, and replaced by `mixing_restarts_clock_or_corrects`.
     db_rules.on_insert(
       "mixing_restarts_clock",
       "ingredient",
@@ -248,14 +255,15 @@ pub Migrations is db.Schema {
             and started_on >= floor(extract(epoch from now() - interval '1 hour') / 86400))
         """,
     ),
-    // Otherwise, more could get into a row without an insert.
+    // Without this, more could get into a row by an update, which wouldn't restart its clock.
     db_rules.on_update(
       "ingredient_is_final",
       "ingredient",
       "new.lot_id = old.lot_id and new.kg = old.kg",
     ),
-    // A merge is held to both of its parts: by this rule to the one that goes, and by the next to
-    // the one that stays. The lower `next_hot_on - hot_days` is, the sooner a row can be ready.
+    // A merge is held to both of its parts: by this rule to the one that goes, and by
+    // `progress_is_earned_or_corrected` to the one that stays. The lower `next_hot_on - hot_days`
+    // is, the sooner a row can be ready.
     db_rules.on_update(
       "merge_is_least_mature",
       "ingredient",
@@ -269,8 +277,7 @@ pub Migrations is db.Schema {
             and whole.next_turn_on - whole.turns >= part.next_turn_on - part.turns)
         """,
     ),
-    // Unless a row starts again today, its date never comes sooner. A count goes up by one at a
-    // time, and not in a merge.
+    // Dropped, and replaced by `progress_is_earned_or_corrected`.
     db_rules.on_update(
       "progress_is_earned",
       "windrow",
@@ -336,7 +343,8 @@ pub Migrations is db.Schema {
       "amendment",
       "exists (select 1 from correction where id = new.correction_id and at = now())",
     ),
-    // These five take over from the rules about the journal above, and only add its amendments.
+    // The next five hold the books to the journal as it's corrected, which is its entries and its
+    // amendments together. First, a lot has received, mixed and rejected what the journal says.
     db_rules.always(
       "lot_matches_journal",
       "lot",
@@ -350,6 +358,7 @@ pub Migrations is db.Schema {
             union all select action, sign * kg from amendment where lot_id = lot.id) e)
         """,
     ),
+    // A row has sold what its sales add up to.
     db_rules.always(
       "sales_match_journal",
       "windrow",
@@ -361,6 +370,9 @@ pub Migrations is db.Schema {
           where e.action = 'sold')
         """,
     ),
+    // A row holds what it last weighed, with what has come and gone since. A weighing that has been
+    // reversed doesn't count. A rejection with no note is a screening's trash (`journal.discard`),
+    // and is already out of that weight.
     db_rules.always(
       "weight_matches_journal",
       "windrow",
@@ -384,6 +396,9 @@ pub Migrations is db.Schema {
             ) weighing))
         """,
     ),
+    // A row has rejected what the journal says, or at least that if it has taken in another, since
+    // it then has its parts' rejections too. Following those back would take a recursive query, for
+    // which every write at the yard would have to wait its turn.
     db_rules.always(
       "rejections_match_journal",
       "windrow",
@@ -397,6 +412,8 @@ pub Migrations is db.Schema {
             union all select action, sign * kg, sign from amendment where row_id = windrow.id) e)
         """,
     ),
+    // A row has gone into another just if a merge that still counts says so, and its own account is
+    // then empty.
     db_rules.always(
       "merge_matches_journal",
       "windrow",
@@ -422,6 +439,8 @@ pub Migrations is db.Schema {
           add foreign key (correction_id, corrected_at) references correction (id, at) match full
         """,
     ),
+    // Outside such a correction, a row's date never comes sooner unless it starts again today. A
+    // count goes up by one at a time, and not in a merge.
     db_rules.on_update(
       "progress_is_earned_or_corrected",
       "windrow",
@@ -475,6 +494,9 @@ pub Migrations is db.Schema {
         drop index ingredient_by_row
         """,
     ),
+    // A row that gets an ingredient starts again today, unless this transaction's correction adds
+    // it. The hour, here and in `progress_is_earned_or_corrected`, allows for a server whose clock
+    // is behind the database's at midnight.
     db_rules.on_insert(
       "mixing_restarts_clock_or_corrects",
       "ingredient",
