@@ -317,7 +317,7 @@ test "for any materials and ranges, tonnes of food are all mixed if they can be"
   amounts = proposed(offers, 1_000_000, ranges)
   expect contents_of(offers, amounts).is_within(ranges)
 
-  // As NOTES.md says, the search can run out of steps if the range is a hair wide.
+  // As README.md says, the search can run out of steps if the range is a hair wide.
   if ranges.max_moisture_percent - ranges.min_moisture_percent < 0.5 { return }
   expect amounts.first_items(2) == offers[..2].map(food => Int(food.on_hand.kg))
   Part { analysis, kg } = offers[0].on_hand
