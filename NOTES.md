@@ -26,11 +26,8 @@
 ## Other rules
 - Days are counted in UTC. If its midnight falls in working hours, two readings in one afternoon count
   as two hot days.
-- A hot day or a turning counts at most once a day, and not on the day that the clock starts. A
-  turning only counts if a hot day had been entered before it. A cold day doesn't undo the hot ones.
+- A cold day doesn't undo a row's hot ones.
 - Work is dated when it's recorded, and keeps that date and its place in the order if it's corrected.
-  Only a reading can be backdated, by a `taken_on` of up to 7 days before it was first entered. It's
-  then a hot day only if that's after the start of the clock, and after the last hot day that counted.
 - A bad `taken_on` gets 400 before the row is looked at. A row that's gone takes no reading, even for a
   day when it was there.
 - In a merge, the part with more hot days is wound back by a day for each that it loses. The merged
@@ -45,8 +42,9 @@
   who is asking (403), `instead`, the job at its time, and later work. `"void": false` and a null count
   as left out. One that changes nothing is still taken, and is in the journal.
 - In a corrected mix, a lot that doesn't exist gets 404, and one that's void or came later is
-  `not_on_hand`. A job on a row that now never came about is refused as on any empty row.
-- A row that now never came about is `gone`, with the date of its void mix.
+  `not_on_hand`.
+- A row that now never came about is `gone`, with the date of its void mix. A job on it is refused as on
+  any empty row.
 - A corrected mix keeps its place among its row's ingredients, and each of its lots keeps its id there.
 - Leftovers that a correction first gives a screening have the screening's time, and the present analysis
   of coarse leftovers. They have a new id, so a proposal takes them as the newest lot. If a void screening
@@ -57,9 +55,6 @@
   for any earlier job on that row, until a manager has corrected it, which can be to the same weight.
 - Loss is net. A row that gains weight, as from rain, takes back what it had lost, but never more.
 - A recorded mix that's out of range is kept, and the reply flags it.
-- A mix for an existing row is judged by itself, so nothing is proposed to put a wet row right.
-- Anything that's mixed into a row restarts its clock, even chips or coarse leftovers.
-- If one part of a merge is behind in heat and the other in turnings, the row takes the lower of each.
 - Any two unscreened rows may be merged, if together they're within `max_row_kg`.
 - A row can't be screened in two goes. A screened row can't be fed or merged, and a row with nothing
   left in it can't be used again.
@@ -67,27 +62,22 @@
   as received a second time.
 - What's turned away at the gate counts as received and as rejected.
 - A lot keeps the analysis that its material had on arrival, and doesn't shrink in stock.
-- A mix is planned with the most food, then the most capacity left, then the least woody material that
-  will do, and then the least coarse leftovers, so it's usually at the edge of a range. Of lots with the
-  same analysis a proposal takes the oldest first. It reserves nothing.
+- Of mixes with equally little wood, a proposal has the least coarse leftovers, so it's usually at the edge
+  of a range. It reserves nothing.
 - If the row's limit would keep some food out, or cost capacity, the proposal is a share of the mix that's
   planned with no limit. It has its share of each analysis that's 1% or more of that mix, and mostly all
   or none of the others. It may leave the row some tens of kilograms short of full, where that rounds
   better.
-- The search for a mix is bounded, so it can miss the best one, or the only one. That has been seen
-  with a few hundred kilograms or less in a moisture range under half a percent wide, and in any range
-  with a few kilograms of food among hundreds of different lots.
 - The capacity is advice. The gate doesn't refuse a load, and the clerk records what was turned away.
 - Capacity supposes that the waiting food and the new food share the dry stock in the best way. It's
   zero if the waiting food couldn't all be mixed, even with new food. Everything on the site takes up
   space.
 - A forecast supposes that no hot day or turning is missed from now on, so a neglected row's date slips.
 - A server's clock mustn't be more than an hour behind the database's, or mixes fail after midnight.
-- The `Idempotency-Key` is optional, and without one a repeated sale or mix is booked again.
 - Someone who has the database's password can get around the yard's rules, so keep it to the server.
 - A name, supplier, customer or reason that's only white space gets 400. That includes Unicode's spaces
-  and zero-width characters. Any other is kept as it was sent, and old records may still be blank.
+  and zero-width characters. Any other is kept as it was sent.
 - One entered weight is at most 1,000,000 kg, and a temperature is from -60 to 100 °C.
 - Once a token is removed or replaced, a write that was still on its way is refused. One that the
   database is already working on may finish, as if it had come first.
-- ADMIN_TOKEN always signs in as account 1, a manager, even after that account's own token is removed.
+- ADMIN_TOKEN still works after account 1's own token is removed.
